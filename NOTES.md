@@ -1,0 +1,36 @@
+# Notes
+
+## Open questions
+The brief is silent on these. Each says what the app does for now.
+
+- **Whose midnight ends a day?** The circle's. Its time zone is chosen when it's started, and can't be changed, since that would move days that are over.
+- **Does a day on which everyone is paused join the streak?** It neither adds to the streak nor ends it. If someone checks in all the same, it adds.
+- **How far ahead is a "planned" pause?** It may begin today, for someone who wakes up ill, but never earlier. So an organizer can excuse today until midnight, their own too. Everyone sees it.
+- **Is a spare day given back if yesterday is lost anyway?** No. The giver is warned first if their cover can't save the day.
+- **What if the organizer vanishes?** Nobody else can take over. The others can go on checking in and covering, or start a new circle.
+
+## Rules that always hold
+A *circle* is a group of friends with one streak.
+
+### Who may see and do what
+- A **visitor** can only create an account or sign in.
+- **Anyone signed in** can start a circle, and is then its organizer. With a circle's invitation link, they see its name, its organizer's name, its size and its time zone, and can ask to join. They see nothing else of it until they're admitted.
+- A **member** sees the circle's board, calendar, members and granted pauses. They check in, cover friends, ask for pauses, change their own habit, and can leave.
+- The **organizer** is a member who also admits and removes members, grants pauses, renames the circle, replaces its link and can hand the job on.
+- The reason for a pause, and a pause that hasn't been granted, are seen only by its member and the organizer.
+- Someone who has left sees no more than a stranger.
+- The site's **staff and admins** look after accounts. That gives them nothing in any circle.
+
+### The streak
+- A day joins the streak only when every unpaused member checked in or was covered.
+- You check in only for yourself, only for today, and only once.
+- Every seven of your check-ins earn you a spare day.
+- Nobody spends a day that they haven't earned.
+- Nobody covers their own miss, or spends someone else's spare day.
+- Only a real miss from yesterday can be covered.
+- If two friends cover the same miss, only one is charged. A cover is never changed or taken back.
+- Only the organizer admits someone, and only someone who has asked.
+- Only the organizer grants a pause.
+- No pause, arrival or departure changes who was due on a day that's over.
+
+## Other rules
