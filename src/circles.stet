@@ -1,20 +1,31 @@
 // Starting a circle.
 import calls
 import tzdata
-import server/backend { Tx, User }
+import server/backend { Now, Tx, User }
+import server/private_rows { Private }
 import ./access
-import ./state { Circle, CircleName, State }
+import ./rows { Circle, CircleName, Habit, Member }
+import ./state { State }
 
-export query mine(user: User, db: State) -> List<Text> {
-  access.circles_of(db, user).map(circle => circle.name)
+export query mine(user: User, db: State, now: Now) -> List<Text> {
+  access.circles_of(db, user, now).map(viewer => viewer.circle.name)
 }
 
 // Returns the new circle's id.
-export mutation start(edit db: State, edit tx: Tx, name: CircleName, zone: Text) -> Text {
+export mutation start(
+  edit db: State,
+  edit tx: Tx,
+  name: CircleName,
+  habit: Habit,
+  zone: Text,
+) -> Text {
   clock =
     tzdata.load(zone) else fail calls.invalid("Choose a time zone from the list.", field: "zone")
   id = tx.new_id()
   started_on = clock.to_local(tx.now).date
-  db.circles.insert(id, Circle { name, zone, started_on, organizer_id: tx.user_id })
+  invite_code = tx.new_id()
+  circle = Circle { name, zone_name: zone, started_on, organizer_id: tx.user_id, invite_code }
+  db.circles.insert(id, circle)
+  db.members.insert((id, tx.user_id), Member { habit: Private(id, habit), since: started_on })
   id
 }

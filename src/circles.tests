@@ -10,6 +10,7 @@ test "a newcomer starts a circle" with test_tabs {
     tab = open_tab("/")
     join_by_form(tab, "ann")
     tab.type("Circle name", "Larks")
+    tab.type("Your daily habit", "Run")
     tab.click("Start the circle")
     expect tab.texts(css("li")) == ["Larks"]
   })
@@ -17,7 +18,7 @@ test "a newcomer starts a circle" with test_tabs {
 
 test "a circle needs a real time zone" {
   play(() => {
-    expect joined("ann").send(Server.circles.start("Larks", "Mars/Olympus")) fails e
+    expect joined("ann").send(Server.circles.start("Larks", "Run", "Mars/Olympus")) fails e
       and e.message == "Choose a time zone from the list."
   })
 }

@@ -4,22 +4,28 @@ import time { Date }
 import server/members
 import server/saved_state
 import server/store
+import ./indexes { ByApplicant, ByInviteCode, ByMember }
 import ./roles { Role }
+import ./rows { Circle, JoinRequest, Member }
+import ./rules/membership
 
 // A form shows the message that follows each `where`.
 pub type UserName = Text
   where not it.is_blank() and it.char_count() <= 100, "Enter a name of up to 100 characters."
 
-pub type CircleName = Text
-  where not it.is_blank() and it.char_count() <= 40, "Name your circle, in up to 40 characters."
-
-// A group of friends with one streak. Its days begin at midnight in `zone`.
-pub data Circle { name: CircleName, zone: Text, started_on: Date, organizer_id: Text }
+pub type CircleId = Text
+pub type PersonId = Text
 
 pub type State {
-  // By user id. Show these to others, and not email addresses.
-  pub names: store.Table<Text, UserName> = store.Table(),
-  pub circles: store.Table<Text, Circle> = store.Table(),  // by id
+  // Show these to others, and not email addresses.
+  pub names: store.Table<PersonId, UserName> = store.Table(),
+  pub circles: store.Table<CircleId, Circle, store.InMemory, ByInviteCode> = store.Table(),
+  pub join_requests: store.Table<(CircleId, PersonId), JoinRequest, store.InMemory, ByApplicant> =
+    store.Table(),
+  pub members: store.Table<(CircleId, PersonId), Member, store.InMemory, ByMember> = store.Table(),
+
+  // The day on which someone left, by the day on which they had joined.
+  pub past_stays: store.Table<(CircleId, PersonId, Date), Date> = store.Table(),
 }
 
 pub State is store.Tables
@@ -43,10 +49,10 @@ pub State is saved_state.Stored {
   staff_role = Role.staff.rank()  // The lowest rank for an export that takes `Staff`.
 
   // This runs after every change, whichever mutation, job or sign-up made it. If a rule is broken,
-  // nothing is saved. To add a rule, copy one of these, and test it in state.tests.
+  // nothing is saved. Each `proved require` also has `stet prove` show that no mutation breaks it.
   fn rules(before: State, after: State, edit tx: saved_state.Tx) {
-    // A new table won't compile until it's listed here. Give it a rule, or write `name: _`.
-    State { names, circles } = after
+    // A new table won't compile until it's listed here. Give it a rule in src/rules/.
+    State { names, circles: _, join_requests: _, members: _, past_stays: _ } = after
 
     only_own_name = names.all_changes(before.names, (member_id, _, _) => member_id == tx.user_id)
     tx.guard_rule(
@@ -54,8 +60,49 @@ pub State is saved_state.Stored {
       only_own_name or tx.role >= Role.staff.rank(),
     )
 
-    by_organizer = circles.all_old_rows(before.circles, circle => circle.organizer_id == tx.user_id)
-    kept_circles = tx.keeps_rule("only its organizer changes a circle", by_organizer)
+    kept_circles = tx.keeps_rule(
+      "only its organizer changes a circle, and never its days",
+      membership.circles_change_by_organizer(before, after, tx),
+    )
     proved require kept_circles
+
+    kept_requests = tx.keeps_rule(
+      "nobody asks to join in someone else's name",
+      membership.requests_are_personal(before, after, tx),
+    )
+    proved require kept_requests
+
+    kept_members = tx.keeps_rule(
+      "only the organizer admits or removes someone else",
+      membership.members_are_admitted(before, after, tx),
+    )
+    proved require kept_members
+
+    kept_stays = tx.keeps_rule(
+      "joining or leaving doesn't change a day that's over",
+      membership.past_stays_are_fixed(before, after, tx),
+    )
+    proved require kept_stays
   }
+}
+
+// The rules and the mutations both call these, so only their claims would notice a mistake in them.
+
+pub fn State.is_member(self, circle_id: Str, person_id: Str) -> Bool {
+  claim result == (@members.row((circle_id, person_id)) is not none)
+
+  @members.has((circle_id, person_id))
+}
+
+// A circle that everyone has left has no organizer.
+pub fn State.is_organizer(self, circle_id: Str, person_id: Str) -> Bool {
+  claim if result {
+    @circles.row(circle_id) is some(circle) and circle.organizer_id == person_id
+  }
+
+  @circles.get(circle_id)?.organizer_id == person_id and @is_member(circle_id, person_id)
+}
+
+pub fn State.today(self, circle_id: Str, now: Moment) -> Date? {
+  @circles.get(circle_id)?.today(now)
 }

@@ -1,25 +1,42 @@
-// These tests break each rule in `State.rules` on purpose. The mutations never do, so nothing else
-// would notice if a rule were weakened or removed. The same works for a rule that you add.
+// The tests in src/rules/ break each rule on purpose. The mutations never do, so nothing else would
+// notice if a rule were weakened or removed. These are their helpers.
+import server/private_rows { Private }
 
-// Returns whether the rules let `user_id` make this edit, starting from a State in which Ann has
-// one circle.
-fn is_allowed(user_id: Str, role: Int = 0, make_edit: fn(edit State)) -> Bool {
-  var before = State {}
-  started_on = time.date(Moment.epoch())
-  before.circles.insert("1", Circle { name: "Larks", zone: "UTC", started_on, organizer_id: "ann" })
-  var after = copy before, tx = saved_state.fake_tx(user_id, Moment.epoch(), role)
+pub fn march(day: Int) -> Date { Date.of(2027, 3, day) else panic("there's no such day") }
+
+pub fn words(text: Str) -> Private<Text> { Private("larks", Text(text)) }
+
+pub fn member_since(day: Int) -> Member { Member { habit: words("Run"), since: march(day) } }
+
+pub fn larks(organizer_id: Str) -> Circle {
+  Circle { name: "Larks", zone_name: "UTC", started_on: march(1), organizer_id, invite_code: "a" }
+}
+
+pub fn join_request() -> JoinRequest { JoinRequest { habit: words("Run"), email: words("a@b.c") } }
+
+// Ann organizes the Larks. Bo and Cy have been members since March 1, and Di has asked to join.
+pub fn sample_state() -> State {
+  var db = State {}
+  db.circles.insert("larks", larks("ann"))
+  for id in ["ann", "bo", "cy"] { db.members.insert(("larks", id), member_since(1)) }
+  db.join_requests.insert(("larks", "di"), join_request())
+  db
+}
+
+// Returns whether the rules let `user_id` make this edit on March 10.
+pub fn allows(before: State, user_id: Str, role: Int = 0, make_edit: fn(edit State)) -> Bool {
+  var after = copy before, tx = saved_state.fake_tx(user_id, march(10).start_of_day(), role)
   make_edit(edit after)
   saved_state.run_rules(before, after, edit tx)
-  tx.broken_rule is none  // It's an Error, whose text() is the rule's message, or else its name.
+  tx.broken_rule is none
+}
+
+pub fn is_allowed(user_id: Str, role: Int = 0, make_edit: fn(edit State)) -> Bool {
+  allows(sample_state(), user_id, role, make_edit)
 }
 
 test "only staff can set someone else's name" {
   expect is_allowed("ann", current => current.names.put("ann", "Ann"))
   expect not is_allowed("bo", current => current.names.put("ann", "Ann"))
   expect is_allowed("bo", Role.staff.rank(), current => current.names.put("ann", "Ann"))
-}
-
-test "only its organizer changes a circle" {
-  expect is_allowed("ann", current => current.circles.remove("1"))
-  expect not is_allowed("bo", current => current.circles.remove("1"))
 }

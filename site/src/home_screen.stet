@@ -15,6 +15,7 @@ view HomeScreen() at "/" in Layout {
   </ul>
   <form on.submit={_ = await Server.circles.start(form)}>
     <Field label="Circle name" name="name" required/>
+    <Field label="Your daily habit" name="habit" required/>
     <Field label="Time zone" name="zone" value={locale.zone_name() else "UTC"} required/>
     <button class="primary">"Start the circle"</button>
   </form>

@@ -1,0 +1,24 @@
+// The other keys by which rows are found.
+import server/store
+import ./rows { Circle, JoinRequest, Member }
+import ./state { CircleId, PersonId }
+
+pub data ByInviteCode { invite_code: store.Index<Text> }
+
+pub ByInviteCode is store.Indexes<CircleId, Circle> {
+  fn add_keys(edit self, _id: CircleId, circle: Circle) {
+    @invite_code.add_unique(circle.invite_code)
+  }
+}
+
+pub data ByApplicant { person: store.Index<PersonId> }
+
+pub ByApplicant is store.Indexes<(CircleId, PersonId), JoinRequest> {
+  fn add_keys(edit self, key: (CircleId, PersonId), _request: JoinRequest) { @person.add(key.1) }
+}
+
+pub data ByMember { person: store.Index<PersonId> }
+
+pub ByMember is store.Indexes<(CircleId, PersonId), Member> {
+  fn add_keys(edit self, key: (CircleId, PersonId), _member: Member) { @person.add(key.1) }
+}

@@ -1,0 +1,35 @@
+// The rows that the server saves. state.stet has their tables.
+//
+// Whatever people write about themselves is `Private` to their circle, so that only access.stet can
+// read it.
+import time { Date }
+import tzdata
+import zone { Zone }
+import server/private_rows { Private }
+
+// A form shows the message that follows each `where`.
+pub type CircleName = Text
+  where not it.is_blank() and it.char_count() <= 40, "Name your circle, in up to 40 characters."
+
+pub type Habit = Text
+  where not it.is_blank() and it.char_count() <= 60, "Name your habit, in up to 60 characters."
+
+// A group of friends with one streak. Its days begin at midnight in its time zone.
+pub data Circle {
+  name: CircleName,
+  zone_name: Text,
+  started_on: Date,
+  organizer_id: Text,
+  invite_code: Text,
+}
+
+pub fn Circle.zone(self) -> Zone {
+  tzdata.load(@zone_name) else panic("a circle's zone is checked when it's started")
+}
+
+pub fn Circle.today(self, now: Moment) -> Date { @zone().to_local(now).date }
+
+// Anyone can pick any name, so the organizer is also shown the address, which has been confirmed.
+pub data JoinRequest { habit: Private<Text>, email: Private<Text> }
+
+pub data Member { habit: Private<Text>, since: Date }

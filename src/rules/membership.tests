@@ -1,0 +1,54 @@
+import ../roles { Role }
+import ../rows { Circle, Member }
+import ../state { is_allowed, join_request, larks, march, member_since, words }
+
+fn remove(edit db: State, id: Str, left_on: Int) {
+  db.members.remove(("larks", id))
+  db.past_stays.put(("larks", id, march(1)), march(left_on))
+}
+
+test "only its organizer changes a circle, and hands it only to a member" {
+  expect is_allowed("ann", db => db.circles.put("larks", larks("bo")))
+  expect not is_allowed("bo", db => db.circles.put("larks", larks("bo")))
+  expect not is_allowed("ann", db => db.circles.put("larks", larks("di")))
+}
+
+test "a circle's days can't be moved" {
+  moved = each(
+    Circle { ..larks("ann"), zone_name: "Asia/Tokyo" },
+    Circle { ..larks("ann"), started_on: march(2) },
+  )
+  expect not is_allowed("ann", db => db.circles.put("larks", moved))
+}
+
+test "people ask to join for themselves, and only the organizer turns them away" {
+  user = each("ann", "bo", "di", "ed")
+  expect is_allowed(user, db => db.join_requests.put(("larks", "ed"), join_request()))
+    == (user == "ed")
+  expect is_allowed(user, db => db.join_requests.remove(("larks", "di"))) == (user is "ann" | "di")
+}
+
+test "only the organizer admits someone, and only if they've asked" {
+  expect is_allowed("ann", db => db.members.put(("larks", "di"), member_since(10)))
+  expect not is_allowed("ann", db => db.members.put(("larks", "ed"), member_since(10)))
+  expect not is_allowed(
+    each("bo", "di"),
+    Role.admin.rank(),
+    db => db.members.put(("larks", "di"), member_since(10)),
+  )
+}
+
+test "a member changes their own habit, and goes by their own choice or the organizer's" {
+  user = each("ann", "bo", "cy")
+  swimmer = Member { ..member_since(1), habit: words("Swim") }
+  expect is_allowed(user, db => db.members.put(("larks", "bo"), swimmer)) == (user == "bo")
+  expect is_allowed(user, db => remove(edit db, "bo", 10)) == (user != "cy")
+}
+
+test "joining or leaving doesn't change a day that's over" {
+  expect not is_allowed("ann", db => db.members.put(("larks", "di"), member_since(9)))
+  expect not is_allowed("bo", db => db.members.put(("larks", "bo"), member_since(10)))
+  expect not is_allowed("bo", db => db.members.remove(("larks", "bo")))
+  expect not is_allowed("bo", db => remove(edit db, "bo", 9))
+  expect not is_allowed("ann", db => remove(edit db, "di", 10))
+}
