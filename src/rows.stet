@@ -6,6 +6,7 @@ import time { Date }
 import tzdata
 import zone { Zone }
 import server/private_rows { Private }
+import ./span { Span }
 
 // A form shows the message that follows each `where`.
 pub type CircleName = Text
@@ -33,3 +34,9 @@ pub fn Circle.today(self, now: Moment) -> Date { @zone().to_local(now).date }
 pub data JoinRequest { habit: Private<Text>, email: Private<Text> }
 
 pub data Member { habit: Private<Text>, since: Date }
+
+pub type PauseStatus = asked | granted | declined
+
+pub data Pause { days: Span, status: PauseStatus, reason: Private<Text> }
+
+pub fn Pause.excuses(self, day: Date) -> Bool { @status is :granted and @days.has(day) }

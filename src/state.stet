@@ -6,8 +6,9 @@ import server/saved_state
 import server/store
 import ./indexes { ByApplicant, ByInviteCode, ByMember }
 import ./roles { Role }
-import ./rows { Circle, JoinRequest, Member }
+import ./rows { Circle, JoinRequest, Member, Pause }
 import ./rules/membership
+import ./rules/pausing
 
 // A form shows the message that follows each `where`.
 pub type UserName = Text
@@ -15,6 +16,7 @@ pub type UserName = Text
 
 pub type CircleId = Text
 pub type PersonId = Text
+pub type PauseId = Text
 
 pub type State {
   // Show these to others, and not email addresses.
@@ -26,6 +28,7 @@ pub type State {
 
   // The day on which someone left, by the day on which they had joined.
   pub past_stays: store.Table<(CircleId, PersonId, Date), Date> = store.Table(),
+  pub pauses: store.Table<(CircleId, PersonId, PauseId), Pause> = store.Table(),
 }
 
 pub State is store.Tables
@@ -52,7 +55,7 @@ pub State is saved_state.Stored {
   // nothing is saved. Each `proved require` also has `stet prove` show that no mutation breaks it.
   fn rules(before: State, after: State, edit tx: saved_state.Tx) {
     // A new table won't compile until it's listed here. Give it a rule in src/rules/.
-    State { names, circles: _, join_requests: _, members: _, past_stays: _ } = after
+    State { names, circles: _, join_requests: _, members: _, past_stays: _, pauses: _ } = after
 
     only_own_name = names.all_changes(before.names, (member_id, _, _) => member_id == tx.user_id)
     tx.guard_rule(
@@ -83,6 +86,18 @@ pub State is saved_state.Stored {
       membership.past_stays_are_fixed(before, after, tx),
     )
     proved require kept_stays
+
+    kept_grants = tx.keeps_rule(
+      "only the organizer grants a pause",
+      pausing.organizer_grants_pauses(before, after, tx),
+    )
+    proved require kept_grants
+
+    kept_pauses = tx.keeps_rule(
+      "a pause doesn't change a day that's over",
+      pausing.past_pauses_are_fixed(before, after, tx),
+    )
+    proved require kept_pauses
   }
 }
 

@@ -1,6 +1,8 @@
 // The tests in src/rules/ break each rule on purpose. The mutations never do, so nothing else would
 // notice if a rule were weakened or removed. These are their helpers.
 import server/private_rows { Private }
+import ./rows { PauseStatus }
+import ./span { Span }
 
 pub fn march(day: Int) -> Date { Date.of(2027, 3, day) else panic("there's no such day") }
 
@@ -13,6 +15,10 @@ pub fn larks(organizer_id: Str) -> Circle {
 }
 
 pub fn join_request() -> JoinRequest { JoinRequest { habit: words("Run"), email: words("a@b.c") } }
+
+pub fn pause(first: Int, until: Int, status: PauseStatus) -> Pause {
+  Pause { days: Span { first: march(first), until: march(until) }, status, reason: words("") }
+}
 
 // Ann organizes the Larks. Bo and Cy have been members since March 1, and Di has asked to join.
 pub fn sample_state() -> State {

@@ -1,0 +1,32 @@
+// The rules about pauses. `State.rules` names each one.
+import time { Date }
+import server/saved_state { Tx }
+import ../rows { Pause }
+import ../span { Span }
+import ../state { State }
+
+// A member can ask for a pause, or give up days of their own, but can't gain any.
+pub fn organizer_grants_pauses(before: State, after: State, tx: Tx) -> Bool {
+  after.pauses.all_changes(before.pauses, ((circle_id, person_id, _), was, now) => {
+    before.is_organizer(circle_id, tx.user_id)
+      or (person_id == tx.user_id and is_within(granted_days(now), granted_days(was)))
+  })
+}
+
+pub fn past_pauses_are_fixed(before: State, after: State, tx: Tx) -> Bool {
+  after.pauses.all_changes(before.pauses, ((circle_id, _, _), was, now) => {
+    today = before.today(circle_id, tx.now) else return false
+    granted_before(today, was) == granted_before(today, now)
+  })
+}
+
+fn granted_days(pause: Pause?) -> Span? {
+  if pause is some(saved) and saved.status is :granted { saved.days } else { none }
+}
+
+fn granted_before(day: Date, pause: Pause?) -> Span? { (try granted_days(pause)).part_before(day) }
+
+fn is_within(inner: Span?, outer: Span?) -> Bool {
+  part = inner else return true
+  outer is some(whole) and whole.first <= part.first and part.until <= whole.until
+}

@@ -1,0 +1,29 @@
+import ../state { allows, is_allowed, pause, sample_state }
+
+const bos_pause: (Text, Text, Text) = ("larks", "bo", "1")
+
+// Bo has been paused since March 8, and is due back on the 15th.
+fn during_pause() -> State {
+  var db = sample_state()
+  db.pauses.insert(bos_pause, pause(8, 15, :granted))
+  db
+}
+
+test "a member asks for their own pause, and only the organizer grants it" {
+  user = each("ann", "bo", "cy")
+  expect is_allowed(user, db => db.pauses.put(bos_pause, pause(10, 12, :asked))) == (user != "cy")
+  expect is_allowed(user, db => db.pauses.put(bos_pause, pause(10, 12, :granted)))
+    == (user == "ann")
+}
+
+test "a member can cut their pause short, but not lengthen it" {
+  expect allows(during_pause(), "bo", db => db.pauses.put(bos_pause, pause(8, 10, :granted)))
+  expect not allows(during_pause(), "bo", db => db.pauses.put(bos_pause, pause(8, 16, :granted)))
+}
+
+test "not even the organizer can pause or unpause a day that's over" {
+  expect not is_allowed("ann", db => db.pauses.put(bos_pause, pause(9, 12, :granted)))
+  expect not allows(during_pause(), "ann", db => db.pauses.put(bos_pause, pause(8, 9, :granted)))
+  expect not allows(during_pause(), "ann", db => db.pauses.put(bos_pause, pause(8, 15, :declined)))
+  expect not allows(during_pause(), "ann", db => db.pauses.remove(bos_pause))
+}
