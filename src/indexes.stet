@@ -1,7 +1,7 @@
 // The other keys by which rows are found.
 import server/store
-import ./rows { Circle, JoinRequest, Member }
-import ./state { CircleId, PersonId }
+import ./rows { Circle, Cover, JoinRequest, Member }
+import ./state { CircleId, PersonDay, PersonId }
 
 pub data ByInviteCode { invite_code: store.Index<Text> }
 
@@ -21,4 +21,10 @@ pub data ByMember { person: store.Index<PersonId> }
 
 pub ByMember is store.Indexes<(CircleId, PersonId), Member> {
   fn add_keys(edit self, key: (CircleId, PersonId), _member: Member) { @person.add(key.1) }
+}
+
+pub data ByGiver { giver: store.Index<(CircleId, PersonId)> }
+
+pub ByGiver is store.Indexes<PersonDay, Cover> {
+  fn add_keys(edit self, key: PersonDay, cover: Cover) { @giver.add((key.0, cover.giver_id)) }
 }

@@ -40,3 +40,8 @@ pub type PauseStatus = asked | granted | declined
 pub data Pause { days: Span, status: PauseStatus, reason: Private<Text> }
 
 pub fn Pause.excuses(self, day: Date) -> Bool { @status is :granted and @days.has(day) }
+
+pub data CheckIn { at: Moment, note: Private<Text> }
+
+// A spare day that was spent on a friend's miss.
+pub data Cover { giver_id: Text, note: Private<Text> }

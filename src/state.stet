@@ -4,9 +4,10 @@ import time { Date }
 import server/members
 import server/saved_state
 import server/store
-import ./indexes { ByApplicant, ByInviteCode, ByMember }
+import ./indexes { ByApplicant, ByGiver, ByInviteCode, ByMember }
 import ./roles { Role }
-import ./rows { Circle, JoinRequest, Member, Pause }
+import ./rows { CheckIn, Circle, Cover, JoinRequest, Member, Pause }
+import ./rules/earning
 import ./rules/membership
 import ./rules/pausing
 
@@ -17,6 +18,7 @@ pub type UserName = Text
 pub type CircleId = Text
 pub type PersonId = Text
 pub type PauseId = Text
+pub type PersonDay = (CircleId, PersonId, Date)
 
 pub type State {
   // Show these to others, and not email addresses.
@@ -27,8 +29,12 @@ pub type State {
   pub members: store.Table<(CircleId, PersonId), Member, store.InMemory, ByMember> = store.Table(),
 
   // The day on which someone left, by the day on which they had joined.
-  pub past_stays: store.Table<(CircleId, PersonId, Date), Date> = store.Table(),
+  pub past_stays: store.Table<PersonDay, Date> = store.Table(),
   pub pauses: store.Table<(CircleId, PersonId, PauseId), Pause> = store.Table(),
+  pub check_ins: store.Table<PersonDay, CheckIn> = store.Table(),
+
+  // By the miss that was covered.
+  pub covers: store.Table<PersonDay, Cover, store.InMemory, ByGiver> = store.Table(),
 }
 
 pub State is store.Tables
@@ -55,7 +61,16 @@ pub State is saved_state.Stored {
   // nothing is saved. Each `proved require` also has `stet prove` show that no mutation breaks it.
   fn rules(before: State, after: State, edit tx: saved_state.Tx) {
     // A new table won't compile until it's listed here. Give it a rule in src/rules/.
-    State { names, circles: _, join_requests: _, members: _, past_stays: _, pauses: _ } = after
+    State {
+      names,
+      circles: _,
+      join_requests: _,
+      members: _,
+      past_stays: _,
+      pauses: _,
+      check_ins: _,
+      covers: _,
+    } = after
 
     only_own_name = names.all_changes(before.names, (member_id, _, _) => member_id == tx.user_id)
     tx.guard_rule(
@@ -98,6 +113,36 @@ pub State is saved_state.Stored {
       pausing.past_pauses_are_fixed(before, after, tx),
     )
     proved require kept_pauses
+
+    kept_check_ins = tx.keeps_rule(
+      "a member checks in only for themselves, and only for today",
+      earning.check_ins_are_own_and_todays(before, after, tx),
+    )
+    proved require kept_check_ins
+
+    kept_gifts = tx.keeps_rule(
+      "nobody covers their own miss, or spends someone else's spare day",
+      earning.covers_are_gifts(before, after, tx),
+    )
+    proved require kept_gifts
+
+    kept_misses = tx.keeps_rule(
+      "only a real miss from yesterday can be covered",
+      earning.covers_are_for_yesterdays_misses(before, after, tx),
+    )
+    proved require kept_misses
+
+    kept_covers = tx.keeps_rule(
+      "only one friend is charged for a miss",
+      earning.covers_are_final(before, after),
+    )
+    proved require kept_covers
+
+    kept_earnings = tx.keeps_rule(
+      "nobody spends a day that they haven't earned",
+      earning.spent_days_were_earned(before, after),
+    )
+    proved require kept_earnings
   }
 }
 

@@ -20,6 +20,10 @@ pub fn pause(first: Int, until: Int, status: PauseStatus) -> Pause {
   Pause { days: Span { first: march(first), until: march(until) }, status, reason: words("") }
 }
 
+pub fn check_in() -> CheckIn { CheckIn { at: Moment.epoch(), note: words("") } }
+
+pub fn cover_by(giver_id: Str) -> Cover { Cover { giver_id, note: words("") } }
+
 // Ann organizes the Larks. Bo and Cy have been members since March 1, and Di has asked to join.
 pub fn sample_state() -> State {
   var db = State {}

@@ -3,8 +3,8 @@ import server/saved_state { Tx }
 import ../state { State }
 
 pub fn circles_change_by_organizer(before: State, after: State, tx: Tx) -> Bool {
-  after.circles.all_changes(before.circles, (id, was, now) => {
-    circle = now else return false
+  after.circles.all_changes(before.circles, (id, was, becomes) => {
+    circle = becomes else return false
     previous = was else return after.is_organizer(id, tx.user_id)
     before.is_organizer(id, tx.user_id)
       and after.is_member(id, circle.organizer_id)
@@ -13,16 +13,16 @@ pub fn circles_change_by_organizer(before: State, after: State, tx: Tx) -> Bool 
 }
 
 pub fn requests_are_personal(before: State, after: State, tx: Tx) -> Bool {
-  after.join_requests.all_changes(before.join_requests, ((circle_id, person_id), _, now) => {
-    person_id == tx.user_id or (now is none and before.is_organizer(circle_id, tx.user_id))
+  after.join_requests.all_changes(before.join_requests, ((circle_id, person_id), _, becomes) => {
+    person_id == tx.user_id or (becomes is none and before.is_organizer(circle_id, tx.user_id))
   })
 }
 
 pub fn members_are_admitted(before: State, after: State, tx: Tx) -> Bool {
-  after.members.all_changes(before.members, ((circle_id, person_id), was, now) => {
+  after.members.all_changes(before.members, ((circle_id, person_id), was, becomes) => {
     is_own = person_id == tx.user_id
     by_organizer = before.is_organizer(circle_id, tx.user_id)
-    match (was, now) {
+    match (was, becomes) {
       (none, _) if not before.circles.has(circle_id) => is_own
       (none, _) => by_organizer and before.join_requests.has((circle_id, person_id))
       (some(_), some(_)) => is_own
@@ -36,10 +36,10 @@ pub fn members_are_admitted(before: State, after: State, tx: Tx) -> Bool {
 pub fn past_stays_are_fixed(before: State, after: State, tx: Tx) -> Bool {
   moves_count_from_today = after.members.all_changes(
     before.members,
-    ((circle_id, person_id), was, now) => {
+    ((circle_id, person_id), was, becomes) => {
       today = after.today(circle_id, tx.now) else return false
-      previous = was else return now?.since == today
-      if now is some(member) { return member.since == previous.since }
+      previous = was else return becomes?.since == today
+      if becomes is some(member) { return member.since == previous.since }
       previous.since >= today
         or after.past_stays.get((circle_id, person_id, previous.since)) == today
     },

@@ -7,16 +7,16 @@ import ../state { State }
 
 // A member can ask for a pause, or give up days of their own, but can't gain any.
 pub fn organizer_grants_pauses(before: State, after: State, tx: Tx) -> Bool {
-  after.pauses.all_changes(before.pauses, ((circle_id, person_id, _), was, now) => {
+  after.pauses.all_changes(before.pauses, ((circle_id, person_id, _), was, becomes) => {
     before.is_organizer(circle_id, tx.user_id)
-      or (person_id == tx.user_id and is_within(granted_days(now), granted_days(was)))
+      or (person_id == tx.user_id and is_within(granted_days(becomes), granted_days(was)))
   })
 }
 
 pub fn past_pauses_are_fixed(before: State, after: State, tx: Tx) -> Bool {
-  after.pauses.all_changes(before.pauses, ((circle_id, _, _), was, now) => {
+  after.pauses.all_changes(before.pauses, ((circle_id, _, _), was, becomes) => {
     today = before.today(circle_id, tx.now) else return false
-    granted_before(today, was) == granted_before(today, now)
+    granted_before(today, was) == granted_before(today, becomes)
   })
 }
 
