@@ -2,9 +2,11 @@
 // test the user themselves.
 import calls
 import time { Date }
+import unicode
 import server/backend { User }
 import server/private_rows { Private, Reader }
-import ./rows { Circle }
+import ./account
+import ./rows { Circle, JoinRequest }
 import ./state { State }
 
 // A member, looking at their circle today. Only this module can make one.
@@ -32,4 +34,62 @@ pub fn member(db: State, user: User, circle_id: Str, now: Moment) -> Viewer {
 pub fn circles_of(db: State, user: User, now: Moment) -> List<Viewer> {
   keys = db.members.all_with_key(it => it.person, user.id).keys()
   keys.map(((circle_id, _)) => member(db, user, circle_id, now))
+}
+
+pub fn Viewer.is_organizer(self) -> Bool { @circle.organizer_id == @id }
+
+pub fn organizer(db: State, user: User, circle_id: Str, now: Moment) -> Viewer {
+  viewer = member(db, user, circle_id, now)
+  if not viewer.is_organizer() {
+    fail calls.forbidden("Only the circle's organizer can do that.")
+  }
+
+  viewer
+}
+
+// Only the organizer sees who is waiting. Each request comes with its sender's id.
+pub fn Viewer.join_requests(self, db: State) -> List<(Text, JoinRequest)> {
+  if not @is_organizer() { return [] }
+  db.join_requests.all().under(@circle_id).map(row => (row.key().1, row.value()))
+}
+
+// ## What people write
+
+// Makes text that only this circle's members can read.
+pub fn seal(circle_id: Str, text: Str) -> Private<Text> {
+  Private(circle_id, Text(unicode.trim(text)))
+}
+
+pub fn Viewer.open(self, sealed: Private<Text>) -> Text {
+  sealed.read(@reader) else panic("that belongs to another circle")
+}
+
+// ## People who aren't members yet
+
+// All that an invitation shows of a circle.
+pub data Preview { name: Text, organizer: Text, size: Int, zone_name: Text }
+
+// Returns the circle's id too. A circle that everyone has left can't be joined.
+pub fn invited_to(db: State, code: Str) -> (Text, Preview) {
+  found = db.circles.find(it => it.invite_code, code)
+  if found is some((id, circle)) and db.members.count_under(id) > 0 {
+    return (id, preview(db, id, circle))
+  }
+
+  fail calls.not_found("This invitation no longer works. Ask your friend for a new link.")
+}
+
+// The circles that the user has asked to join, by id.
+pub fn awaited_circles(db: State, user: User) -> List<(Text, Preview)> {
+  keys = db.join_requests.all_with_key(it => it.person, user.id).keys()
+  keys.filter_map(((id, _)) => (id, preview(db, id, try db.circles.get(id))))
+}
+
+fn preview(db: State, id: Str, circle: Circle) -> Preview {
+  Preview {
+    name: circle.name,
+    organizer: account.name_of(db, circle.organizer_id),
+    size: db.members.count_under(id),
+    zone_name: circle.zone_name,
+  }
 }

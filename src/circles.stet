@@ -2,8 +2,8 @@
 import calls
 import tzdata
 import server/backend { Now, Tx, User }
-import server/private_rows { Private }
 import ./access
+import ./limits
 import ./rows { Circle, CircleName, Habit, Member }
 import ./state { State }
 
@@ -21,11 +21,12 @@ export mutation start(
 ) -> Text {
   clock =
     tzdata.load(zone) else fail calls.invalid("Choose a time zone from the list.", field: "zone")
+  limits.check_person_has_room(db, tx.user_id)
   id = tx.new_id()
   started_on = clock.to_local(tx.now).date
   invite_code = tx.new_id()
   circle = Circle { name, zone_name: zone, started_on, organizer_id: tx.user_id, invite_code }
   db.circles.insert(id, circle)
-  db.members.insert((id, tx.user_id), Member { habit: Private(id, habit), since: started_on })
+  db.members.insert((id, tx.user_id), Member { habit: access.seal(id, habit), since: started_on })
   id
 }

@@ -4,6 +4,8 @@ import server/http
 import ./account
 import ./account_mail
 import ./circles
+import ./invitations
+import ./roster
 import ./people
 import ./reset
 import ./state { database }
@@ -11,7 +13,7 @@ import ./state { database }
 // To keep one user from filling the server, add `calls_per_tenant` (`stet doc OVERLOAD`).
 pub fn config() -> http.Config {
   http.Config {
-    logged_params: ["id"],  // The log shows each mutation's id, so it mustn't be a secret.
+    logged_params: ["id", "circle_id"],  // The log shows these, so they mustn't be secrets.
   }
 }
 
@@ -19,6 +21,8 @@ pub fn config() -> http.Config {
 pub fn add(edit router: backend.Router) {
   account.add_routes(edit router)
   circles.add_routes(edit router)
+  invitations.add_routes(edit router)
+  roster.add_routes(edit router)
   people.add_routes(edit router)
   reset.add_routes(edit router)
   backend.add_sign_out(edit router, database)
