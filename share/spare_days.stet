@@ -16,6 +16,8 @@ pub fn Savings.spare_days(self) -> Int {
 // The check-ins that count toward the next spare day.
 pub fn Savings.progress(self) -> Int { @check_ins % check_ins_per_spare_day }
 
+pub fn Savings.check_ins_to_go(self) -> Int { check_ins_per_spare_day - @progress() }
+
 expect Savings { check_ins: 6, given: 0 }.spare_days() == 0
 expect Savings { check_ins: 7, given: 0 }.spare_days() == 1
 expect Savings { check_ins: 23, given: 1 }.spare_days() == 2

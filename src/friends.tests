@@ -1,6 +1,8 @@
 // Helpers for scenes that are about one circle.
-import server/scenarios { TestClient }
+import server/scenarios { TestClient, move_clock }
 import ./account { joined }
+import ./board
+import ./check_ins
 import ./circles
 import ./invitations
 import ./roster
@@ -32,4 +34,22 @@ pub fn Larks.admitted(self, name: Str) -> TestClient {
   newcomer = @applicant(name)
   @ann.send(Server.invitations.admit(@id, @id_of(name)))
   newcomer
+}
+
+pub fn Larks.board(self) -> board.Board { @ann.send(Server.board.show(@id)) }
+
+// Each member's balance, in the order of their names.
+pub fn Larks.spare_days(self) -> List<Int> { @board().members.map(it => it.savings.spare_days()) }
+
+pub fn Larks.check_in(self, members: [TestClient]) {
+  today = @board().today
+  for member in members { _ = member.send(Server.check_ins.add(@id, today, "")) }
+}
+
+// On each day these members check in, and then the next day comes.
+pub fn Larks.pass_days(self, count: Int, members: [TestClient]) {
+  for _ in 0..count {
+    @check_in(members)
+    move_clock(24h)
+  }
 }

@@ -6,6 +6,8 @@ import ./account_mail
 import ./circles
 import ./invitations
 import ./roster
+import ./board
+import ./check_ins
 import ./people
 import ./reset
 import ./state { database }
@@ -23,6 +25,8 @@ pub fn add(edit router: backend.Router) {
   circles.add_routes(edit router)
   invitations.add_routes(edit router)
   roster.add_routes(edit router)
+  board.add_routes(edit router)
+  check_ins.add_routes(edit router)
   people.add_routes(edit router)
   reset.add_routes(edit router)
   backend.add_sign_out(edit router, database)

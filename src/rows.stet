@@ -15,6 +15,8 @@ pub type CircleName = Text
 pub type Habit = Text
   where not it.is_blank() and it.char_count() <= 60, "Name your habit, in up to 60 characters."
 
+pub type Note = Text where it.char_count() <= 140, "Keep it to 140 characters."
+
 // A group of friends with one streak. Its days begin at midnight in its time zone.
 pub data Circle {
   name: CircleName,

@@ -1,0 +1,43 @@
+// Checking in. Each call says which day the person was looking at, so that a page left open past
+// midnight can't count for the wrong one.
+import calls
+import time { Date }
+import server/backend { Now, User }
+import ./access { Viewer }
+import ./ledger
+import ./rows { CheckIn, Note }
+import ./state { PersonDay, State }
+
+// Returns whether this one has earned a spare day.
+export mutation add(
+  user: User,
+  edit db: State,
+  now: Now,
+  circle_id: Text,
+  day: Date,
+  note: Note,
+) -> Bool {
+  key = todays_key(access.member(db, user, circle_id, now), day)
+  if db.check_ins.has(key) { fail calls.invalid("You've already checked in today.") }
+  db.check_ins.insert(key, CheckIn { at: now, note: access.seal(circle_id, note) })
+  ledger.savings(db, circle_id, user.id).progress() == 0
+}
+
+export mutation undo(user: User, edit db: State, now: Now, circle_id: Text, day: Date) {
+  key = todays_key(access.member(db, user, circle_id, now), day)
+  db.check_ins.remove(key)
+  if ledger.savings(db, circle_id, user.id).spare_days() < 0 {
+    fail calls.invalid(
+      "This check-in has to stay, since you've given away the spare day it earned."
+    )
+  }
+}
+
+fn todays_key(viewer: Viewer, day: Date) -> PersonDay {
+  if day < viewer.today {
+    fail calls.invalid("That day is over. Only a friend can cover it now.")
+  }
+
+  if day != viewer.today { fail calls.invalid("That day hasn't begun yet.") }
+  (viewer.circle_id, viewer.id, day)
+}

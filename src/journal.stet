@@ -1,0 +1,82 @@
+// A circle's history, day by day. Nothing is saved at midnight: it's all worked out from check-ins,
+// covers and pauses, so it's right even if the server was down for a week.
+import time { Date }
+import ./access { Viewer }
+import ./account
+import ./ledger { Attendance, Standing }
+import ./rescue
+import ./span { Span, day_before }
+import ./state { PersonDay, State }
+import ./streak { Outcome, Streak, outcome_of }
+
+// `people` has everyone who has ever been a member, in the order of their names.
+pub type Journal { pub readonly viewer: Viewer, pub readonly people: List<Attendance> }
+
+pub fn Journal.new(db: State, take viewer: Viewer) -> Journal {
+  var ids = db.members.all().under(viewer.circle_id).keys().map(key => key.1)
+  for (_, id, _) in db.past_stays.all().under(viewer.circle_id).keys() {
+    if not ids.has(id) { ids.push(id) }
+  }
+
+  ids.sort_by(id => account.name_of(db, id))
+  people = ids.map(id => Attendance(db, viewer.circle_id, id))
+  Journal { viewer, people }
+}
+
+pub fn Journal.outcome(self, db: State, day: Date) -> Outcome {
+  outcome_of(@people.filter_map(person => person.standing(db, day)))
+}
+
+pub fn Journal.streak(self, db: State) -> Streak {
+  yesterday = day_before(@viewer.today)
+  earlier = Span { first: @viewer.circle.started_on, until: yesterday }
+  can_rescue = rescue.prospect(@rescuers(db)) is not :out_of_reach
+  Streak(
+    earlier.days().map(day => @outcome(db, day)),
+    @outcome(db, yesterday),
+    @outcome(db, @viewer.today),
+    can_rescue,
+  )
+}
+
+// What each of `people` needs from yesterday's rescue, and can bring to it. Someone who has just
+// left may still need covering, but can't give.
+pub fn Journal.rescuers(self, db: State) -> List<rescue.Friend> {
+  @people.map(person => {
+    has_missed = person.standing(db, day_before(@viewer.today)) == :missing
+    today = person.standing(db, @viewer.today)
+      else return rescue.Friend { has_missed, spare_days: 0 }
+    savings = ledger.savings(db, @viewer.circle_id, person.person_id)
+    earns_one_today = today is not :checked_in and savings.check_ins_to_go() == 1
+    rescue.Friend { has_missed, spare_days: savings.spare_days(), earns_one_today }
+  })
+}
+
+// One person's day. `note` is from their check-in, or from the friend who covered them.
+pub data Entry {
+  key id: Text,
+  name: Text,
+  is_me: Bool,
+  standing: Standing,
+  checked_in_at: Moment?,
+  covered_by: Text?,
+  note: Text,
+}
+
+pub fn Journal.entries(self, db: State, day: Date) -> List<Entry> {
+  @people.filter_map(person => {
+    id = person.person_id
+    key: PersonDay = (@viewer.circle_id, id, day)
+    (check_in, cover) = (db.check_ins.get(key), db.covers.get(key))
+    note = check_in?.note else cover?.note
+    Entry {
+      id,
+      name: account.name_of(db, id),
+      is_me: id == @viewer.id,
+      standing: try person.standing(db, day),
+      checked_in_at: check_in?.at,
+      covered_by: cover.map(it => account.name_of(db, it.giver_id)),
+      note: note.map(sealed => @viewer.open(sealed)) else "",
+    }
+  })
+}
