@@ -1,11 +1,14 @@
 // Helpers for scenes that are about one circle.
+import calls { ExportCall }
 import server/scenarios { TestClient, move_clock }
 import ./account { joined }
 import ./board
 import ./check_ins
 import ./circles
+import ./covers
 import ./invitations
 import ./roster
+import ./state { march }
 
 // A circle that Ann organizes.
 pub data Larks { id: Text, ann: TestClient }
@@ -52,4 +55,16 @@ pub fn Larks.pass_days(self, count: Int, members: [TestClient]) {
     @check_in(members)
     move_clock(24h)
   }
+}
+
+// Returns the circle, Bo and Cy on March 8. All three have kept a week, and have one spare day.
+pub fn after_a_week() -> (Larks, TestClient, TestClient) {
+  larks = Larks()
+  (bo, cy) = (larks.admitted("bo"), larks.admitted("cy"))
+  larks.pass_days(7, [larks.ann, bo, cy])
+  (larks, bo, cy)
+}
+
+pub fn Larks.cover(self, name: Str, day: Int) -> ExportCall<()> {
+  Server.covers.give(@id, @id_of(name), march(day), "")
 }

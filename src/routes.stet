@@ -8,6 +8,7 @@ import ./invitations
 import ./roster
 import ./board
 import ./check_ins
+import ./covers
 import ./people
 import ./reset
 import ./state { database }
@@ -27,6 +28,7 @@ pub fn add(edit router: backend.Router) {
   roster.add_routes(edit router)
   board.add_routes(edit router)
   check_ins.add_routes(edit router)
+  covers.add_routes(edit router)
   people.add_routes(edit router)
   reset.add_routes(edit router)
   backend.add_sign_out(edit router, database)
