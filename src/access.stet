@@ -6,8 +6,8 @@ import unicode
 import server/backend { User }
 import server/private_rows { Private, Reader }
 import ./account
-import ./rows { Circle, JoinRequest }
-import ./state { State }
+import ./rows { Circle, JoinRequest, Pause }
+import ./state { PauseKey, State }
 
 // A member, looking at their circle today. Only this module can make one.
 pub check Viewer {
@@ -51,6 +51,26 @@ pub fn organizer(db: State, user: User, circle_id: Str, now: Moment) -> Viewer {
 pub fn Viewer.join_requests(self, db: State) -> List<(Text, JoinRequest)> {
   if not @is_organizer() { return [] }
   db.join_requests.all().under(@circle_id).map(row => (row.key().1, row.value()))
+}
+
+// ## Pauses
+
+// A pause is the business of its member and the organizer.
+pub fn Viewer.speaks_for(self, person_id: Str) -> Bool { @id == person_id or @is_organizer() }
+
+pub fn speaker_for(db: State, user: User, circle_id: Str, person_id: Str, now: Moment) -> Viewer {
+  viewer = member(db, user, circle_id, now)
+  if not viewer.speaks_for(person_id) { fail calls.forbidden("That isn't your pause.") }
+  viewer
+}
+
+pub fn Viewer.pauses(self, db: State) -> List<(PauseKey, Pause)> {
+  everyones = db.pauses.all().under(@circle_id).to_list()
+  everyones.filter(((key, pause)) => pause.status is :granted or @speaks_for(key.1))
+}
+
+pub fn Viewer.pause_reason(self, person_id: Str, pause: Pause) -> Text {
+  if @speaks_for(person_id) { @open(pause.reason) } else { "" }
 }
 
 // ## What people write

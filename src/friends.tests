@@ -7,6 +7,7 @@ import ./check_ins
 import ./circles
 import ./covers
 import ./invitations
+import ./pauses
 import ./roster
 import ./state { march }
 
@@ -67,4 +68,12 @@ pub fn after_a_week() -> (Larks, TestClient, TestClient) {
 
 pub fn Larks.cover(self, name: Str, day: Int) -> ExportCall<()> {
   Server.covers.give(@id, @id_of(name), march(day), "")
+}
+
+pub fn plan(first: Int, last: Int, reason: Str = "") -> pauses.Plan {
+  pauses.Plan { first: march(first), last: march(last), reason }
+}
+
+pub fn Larks.grant_pause(self, name: Str, first: Int, last: Int) {
+  @ann.send(Server.pauses.grant(@id, @id_of(name), plan(first, last)))
 }

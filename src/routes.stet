@@ -9,6 +9,7 @@ import ./roster
 import ./board
 import ./check_ins
 import ./covers
+import ./pauses
 import ./people
 import ./reset
 import ./state { database }
@@ -29,6 +30,7 @@ pub fn add(edit router: backend.Router) {
   board.add_routes(edit router)
   check_ins.add_routes(edit router)
   covers.add_routes(edit router)
+  pauses.add_routes(edit router)
   people.add_routes(edit router)
   reset.add_routes(edit router)
   backend.add_sign_out(edit router, database)

@@ -17,7 +17,7 @@ pub type UserName = Text
 
 pub type CircleId = Text
 pub type PersonId = Text
-pub type PauseId = Text
+pub type PauseKey = (CircleId, PersonId, Text)
 pub type PersonDay = (CircleId, PersonId, Date)
 
 pub type State {
@@ -30,7 +30,7 @@ pub type State {
 
   // The day on which someone left, by the day on which they had joined.
   pub past_stays: store.Table<PersonDay, Date> = store.Table(),
-  pub pauses: store.Table<(CircleId, PersonId, PauseId), Pause> = store.Table(),
+  pub pauses: store.Table<PauseKey, Pause> = store.Table(),
   pub check_ins: store.Table<PersonDay, CheckIn> = store.Table(),
 
   // By the miss that was covered.

@@ -1,0 +1,164 @@
+// Planned time off. A member asks for it, and the organizer grants it.
+import calls
+import time { Date }
+import server/backend { Now, Tx, User }
+import ./access { Viewer }
+import ./account
+import ./rows { Note, Pause, PauseStatus }
+import ./span { Span, day_after }
+import ./state { PauseKey, State }
+
+const max_length = 60
+const max_days_ahead = 365
+
+pub data Plan { first: Date, last: Date, reason: Note }
+
+// `reason` is empty unless the user may see it.
+pub data Listed {
+  key id: Text,
+  person_id: Text,
+  name: Text,
+  first: Date,
+  last: Date,
+  status: PauseStatus,
+  reason: Text,
+  may_answer: Bool,
+  may_end: Bool,
+}
+
+// Lists the pauses that aren't over, soonest first.
+export query list(user: User, db: State, now: Now, circle_id: Text) -> List<Listed> {
+  viewer = access.member(db, user, circle_id, now)
+  listed = viewer.pauses(db).map((((_, person_id, id), pause)) => Listed {
+    id,
+    person_id,
+    name: account.name_of(db, person_id),
+    first: pause.days.first,
+    last: pause.days.last(),
+    status: pause.status,
+    reason: viewer.pause_reason(person_id, pause),
+    may_answer: pause.status is :asked and viewer.is_organizer(),
+    may_end: viewer.speaks_for(person_id),
+  })
+
+  listed.filter(pause => pause.last >= viewer.today).sorted_by(pause => pause.first)
+}
+
+export mutation ask(user: User, edit db: State, edit tx: Tx, circle_id: Text, plan: Plan) {
+  viewer = access.member(db, user, circle_id, tx.now)
+  add(edit db, edit tx, viewer, user.id, plan, :asked)
+}
+
+// The organizer needn't wait to be asked.
+export mutation grant(
+  user: User,
+  edit db: State,
+  edit tx: Tx,
+  circle_id: Text,
+  person_id: Text,
+  plan: Plan,
+) {
+  viewer = access.organizer(db, user, circle_id, tx.now)
+  if not db.is_member(circle_id, person_id) { fail calls.not_found("They aren't in this circle.") }
+  add(edit db, edit tx, viewer, person_id, plan, :granted)
+}
+
+pub fn add(
+  edit db: State,
+  edit tx: Tx,
+  viewer: Viewer,
+  person_id: Str,
+  plan: Plan,
+  status: PauseStatus,
+) {
+  days = planned_days(plan, viewer.today)
+  others = db.pauses.all().under((viewer.circle_id, person_id)).values()
+  if others.any(other => other.status is not :declined and other.days.overlaps(days)) {
+    fail calls.invalid("Some of those days are already paused, or have been asked for.")
+  }
+
+  pause = Pause { days, status, reason: access.seal(viewer.circle_id, plan.reason) }
+  db.pauses.insert((viewer.circle_id, person_id, tx.new_id()), pause)
+}
+
+fn planned_days(plan: Plan, today: Date) -> Span {
+  if plan.first < today {
+    fail calls.invalid(
+      "A pause can't begin in the past. Only a friend can cover a miss.",
+      field: "first",
+    )
+  }
+
+  if time.days_between(today, plan.first) > max_days_ahead {
+    fail calls.invalid("A pause has to begin within a year.", field: "first")
+  }
+
+  if plan.last < plan.first {
+    fail calls.invalid("The last day can't be before the first.", field: "last")
+  }
+
+  if time.days_between(plan.first, plan.last) >= max_length {
+    fail calls.invalid("A pause can last up to {max_length} days.", field: "last")
+  }
+
+  Span { first: plan.first, until: day_after(plan.last) }
+}
+
+// If the answer comes late, only the days that are left are granted.
+export mutation approve(
+  user: User,
+  edit db: State,
+  now: Now,
+  circle_id: Text,
+  person_id: Text,
+  id: Text,
+) {
+  today = access.organizer(db, user, circle_id, now).today
+  var pause = unanswered(db, (circle_id, person_id, id))
+  if pause.days.until <= today { fail calls.invalid("Those days have already passed.") }
+  if pause.days.first < today { pause.days.first = today }
+  pause.status = :granted
+  db.pauses.put((circle_id, person_id, id), pause)
+}
+
+export mutation decline(
+  user: User,
+  edit db: State,
+  now: Now,
+  circle_id: Text,
+  person_id: Text,
+  id: Text,
+) {
+  _ = access.organizer(db, user, circle_id, now)
+  key: PauseKey = (circle_id, person_id, id)
+  db.pauses.put(key, Pause { ..unanswered(db, key), status: :declined })
+}
+
+fn unanswered(db: State, key: PauseKey) -> Pause {
+  if db.pauses.get(key) is some(pause) and pause.status is :asked { return pause }
+  fail calls.not_found("That request has already been answered or withdrawn.")
+}
+
+export mutation end(
+  user: User,
+  edit db: State,
+  now: Now,
+  circle_id: Text,
+  person_id: Text,
+  id: Text,
+) {
+  viewer = access.speaker_for(db, user, circle_id, person_id, now)
+  key: PauseKey = (circle_id, person_id, id)
+  if not db.pauses.has(key) { fail calls.not_found("That pause has already been removed.") }
+  cut_short(edit db, key, viewer.today)
+}
+
+// Keeps only the days of a pause that have already been taken.
+pub fn cut_short(edit db: State, key: PauseKey, today: Date) {
+  pause = db.pauses.get(key) else return
+  if pause.status is :granted and pause.days.part_before(today) is some(days) {
+    db.pauses.put(key, Pause { ..pause, days })
+  } else {
+    db.pauses.remove(key)
+  }
+}

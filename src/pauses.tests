@@ -1,0 +1,97 @@
+import server/scenarios { move_clock }
+import ./friends { Larks, after_a_week, plan }
+import ./invitations
+import ./main { play }
+import ./state { march }
+
+with scenarios
+
+fn first_pause(larks: Larks) -> Listed { larks.ann.send(Server.pauses.list(larks.id))[0] }
+
+test "the streak goes on without a paused member, until the day they're due back" {
+  play(() => {
+    (larks, bo, _) = after_a_week()
+    larks.grant_pause("cy", 8, 9)
+    larks.pass_days(2, [larks.ann, bo])
+    expect bo.send(larks.cover("cy", 9)) fails e and e.message.contains("paused yesterday")
+    larks.check_in([larks.ann, bo])
+    expect larks.board().streak.days == 9
+    expect larks.ann.send(Server.pauses.list(larks.id)).is_empty()
+  })
+}
+
+test "a member can't grant or answer a pause, or end someone else's" {
+  play(() => {
+    larks = Larks()
+    (bo, cy) = (larks.admitted("bo"), larks.admitted("cy"))
+    bo.send(Server.pauses.ask(larks.id, plan(1, 2)))
+    Listed { person_id, id, .. } = first_pause(larks)
+    expect bo.send(Server.pauses.approve(larks.id, person_id, id)) fails e and e.kind is :forbidden
+    expect cy.send(Server.pauses.decline(larks.id, person_id, id)) fails e and e.kind is :forbidden
+    expect cy.send(Server.pauses.end(larks.id, person_id, id)) fails e and e.kind is :forbidden
+    expect bo.send(Server.pauses.grant(larks.id, person_id, plan(5, 6))) fails e
+      and e.kind is :forbidden
+    expect larks.board().members[1].entry.standing is :missing
+  })
+}
+
+test "a request that's granted late doesn't excuse the days that have passed" {
+  play(() => {
+    larks = Larks()
+    larks.admitted("bo").send(Server.pauses.ask(larks.id, plan(2, 4)))
+    asked = first_pause(larks)
+    approving = Server.pauses.approve(larks.id, asked.person_id, asked.id)
+    if each(true, false) {
+      move_clock(72h)
+      larks.ann.send(approving)
+      expect first_pause(larks).first == march(4)
+    } else {
+      move_clock(96h)
+      expect larks.ann.send(approving) fails e and e.message == "Those days have already passed."
+    }
+  })
+}
+
+test "ending a pause makes its member due today, and leaves the days before" {
+  play(() => {
+    larks = Larks()
+    bo = larks.admitted("bo")
+    larks.grant_pause("bo", 1, 9)
+    larks.pass_days(3, [larks.ann])
+    bo.send(Server.pauses.end(larks.id, larks.id_of("bo"), first_pause(larks).id))
+    expect larks.board().streak.days == 3 and larks.board().members[1].entry.standing is :missing
+  })
+}
+
+test "someone who is admitted to start tomorrow is paused for today" {
+  play(() => {
+    larks = Larks()
+    _ = larks.applicant("bo")
+    larks.ann.send(Server.invitations.admit(larks.id, larks.id_of("bo"), starts_tomorrow: true))
+    larks.pass_days(1, [larks.ann])
+    expect larks.board().streak.days == 1 and larks.board().members[1].entry.standing is :missing
+  })
+}
+
+test "dates that make no sense are refused" {
+  play(() => {
+    larks = Larks()
+    larks.grant_pause("ann", 10, 12)
+    for (first, last, reason) in [
+      ("2027-02-28", "2027-03-02", "in the past"),
+      ("2027-03-05", "2027-03-04", "before the first"),
+      ("2027-04-01", "2027-05-31", "up to 60 days"),
+      ("9999-12-31", "9999-12-31", "within a year"),
+      ("2027-03-12", "2027-03-13", "already paused"),
+    ] {
+      wanted = Plan {
+        first: Date.parse(first) else never,
+        last: Date.parse(last) else never,
+        reason: "",
+      }
+
+      expect larks.ann.send(Server.pauses.ask(larks.id, wanted)) fails e
+        and e.message.contains(reason)
+    }
+  })
+}
