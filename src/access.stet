@@ -2,7 +2,6 @@
 // test the user themselves.
 import calls
 import time { Date }
-import unicode
 import server/backend { User }
 import server/private_rows { Private, Reader }
 import ./account
@@ -76,9 +75,7 @@ pub fn Viewer.pause_reason(self, person_id: Str, pause: Pause) -> Text {
 // ## What people write
 
 // Makes text that only this circle's members can read.
-pub fn seal(circle_id: Str, text: Str) -> Private<Text> {
-  Private(circle_id, Text(unicode.trim(text)))
-}
+pub fn seal(circle_id: Str, text: Str) -> Private<Text> { Private(circle_id, Text(text)) }
 
 pub fn Viewer.open(self, sealed: Private<Text>) -> Text {
   sealed.read(@reader) else panic("that belongs to another circle")

@@ -1,5 +1,5 @@
 // Starting a circle.
-import calls
+import calls { Edit }
 import tzdata
 import server/backend { Now, Tx, User }
 import ./access
@@ -29,4 +29,17 @@ export mutation start(
   db.circles.insert(id, circle)
   db.members.insert((id, tx.user_id), Member { habit: access.seal(id, habit), since: started_on })
   id
+}
+
+export mutation rename(
+  user: User,
+  edit db: State,
+  now: Now,
+  circle_id: Text,
+  change: Edit<CircleName>,
+) -> CircleName {
+  circle = access.organizer(db, user, circle_id, now).circle
+  name = change.over(circle.name)
+  db.circles.put(circle_id, Circle { ..circle, name })
+  name
 }

@@ -1,14 +1,17 @@
 // Who is in a circle, and who is waiting to be.
+import calls { Edit }
 import time { Date }
 import server/backend { Now, User }
-import ./access
+import ./access { Viewer }
 import ./account
+import ./pauses
+import ./rows { Circle, Habit, Member }
 import ./state { State }
 
 pub data Friend {
   key id: Text,
   name: Text,
-  habit: Text,
+  habit: Habit,
   since: Date,
   is_me: Bool,
   is_organizer: Bool,
@@ -22,7 +25,7 @@ export query list(user: User, db: State, now: Now, circle_id: Text) -> Roster {
   members = db.members.all().under(circle_id).to_list().map((((_, id), member)) => Friend {
     id,
     name: account.name_of(db, id),
-    habit: viewer.open(member.habit),
+    habit: habit_of(viewer, member),
     since: member.since,
     is_me: id == viewer.id,
     is_organizer: id == viewer.circle.organizer_id,
@@ -40,4 +43,62 @@ export query list(user: User, db: State, now: Now, circle_id: Text) -> Roster {
     applicants,
     invite_code: viewer.circle.invite_code,
   }
+}
+
+export mutation set_habit(
+  user: User,
+  edit db: State,
+  now: Now,
+  circle_id: Text,
+  change: Edit<Habit>,
+) -> Habit {
+  viewer = access.member(db, user, circle_id, now)
+  member = find_member(db, circle_id, user.id)
+  habit = change.over(habit_of(viewer, member))
+  db.members.put((circle_id, user.id), Member { ..member, habit: access.seal(circle_id, habit) })
+  habit
+}
+
+export mutation hand_over(user: User, edit db: State, now: Now, circle_id: Text, person_id: Text) {
+  viewer = access.organizer(db, user, circle_id, now)
+  _ = find_member(db, circle_id, person_id)
+  db.circles.put(circle_id, Circle { ..viewer.circle, organizer_id: person_id })
+}
+
+export mutation remove(user: User, edit db: State, now: Now, circle_id: Text, person_id: Text) {
+  end_stay(edit db, access.organizer(db, user, circle_id, now), person_id)
+}
+
+export mutation leave(user: User, edit db: State, now: Now, circle_id: Text) {
+  end_stay(edit db, access.member(db, user, circle_id, now), user.id)
+}
+
+// Their check-ins and covers stay, so the calendar doesn't change, and their spare days are still
+// there if they come back.
+fn end_stay(edit db: State, viewer: Viewer, person_id: Str) {
+  (circle_id, today) = (viewer.circle_id, viewer.today)
+  since = find_member(db, circle_id, person_id).since
+  if person_id == viewer.circle.organizer_id { close_circle(edit db, circle_id) }
+  db.members.remove((circle_id, person_id))
+  if since < today { db.past_stays.insert((circle_id, person_id, since), today) }
+  for key in db.pauses.keys_in(:under((circle_id, person_id))) {
+    pauses.cut_short(edit db, key, today)
+  }
+}
+
+// The organizer is the last to go, and nobody is left waiting on them.
+fn close_circle(edit db: State, circle_id: Str) {
+  if db.members.count_under(circle_id) > 1 {
+    fail calls.invalid("Make someone else the organizer before you leave.")
+  }
+
+  for key in db.join_requests.keys_in(:under(circle_id)) { db.join_requests.remove(key) }
+}
+
+fn find_member(db: State, circle_id: Str, person_id: Str) -> Member {
+  db.members.get((circle_id, person_id)) else fail calls.not_found("They aren't in this circle.")
+}
+
+fn habit_of(viewer: Viewer, member: Member) -> Habit {
+  Habit.of(viewer.open(member.habit)) else panic("a habit is checked before it's saved")
 }

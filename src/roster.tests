@@ -1,0 +1,76 @@
+import server/scenarios
+import ./board
+import ./circles
+import ./covers
+import ./friends { Larks, after_a_week }
+import ./invitations
+import ./main { play }
+
+with scenarios
+
+test "removing someone doesn't undo their miss, though it can still be covered" {
+  play(() => {
+    (larks, bo, cy) = after_a_week()
+    larks.pass_days(1, [larks.ann, bo])
+    covering = larks.cover("cy", 8)
+    larks.ann.send(Server.roster.remove(larks.id, larks.id_of("cy")))
+    expect cy.send(Server.board.show(larks.id)) fails e and e.kind is :not_found
+    expect larks.board().streak.if_rescued == 8
+
+    bo.send(covering)
+    larks.check_in([larks.ann, bo])
+    expect larks.board().streak.days == 9
+  })
+}
+
+test "the spare days of someone who has left can't rescue anyone" {
+  play(() => {
+    larks = Larks()
+    bo = larks.admitted("bo")
+    larks.pass_days(7, [bo])
+    expect bo.send(Server.covers.yesterday(larks.id)).prospect is :ready
+    bo.send(Server.roster.leave(larks.id))
+    expect larks.ann.send(Server.covers.yesterday(larks.id)).prospect is :out_of_reach
+    expect bo.send(larks.cover("ann", 7)) fails e and e.kind is :not_found
+  })
+}
+
+test "someone who comes back has their spare days, but not their pause, and missed nothing" {
+  play(() => {
+    (larks, bo, cy) = after_a_week()
+    larks.grant_pause("cy", 9, 20)
+    cy.send(Server.roster.leave(larks.id))
+    larks.pass_days(2, [larks.ann, bo])
+    cy.send(Server.invitations.ask(larks.roster().invite_code, "Swim"))
+    larks.ann.send(Server.invitations.admit(larks.id, larks.id_of("cy")))
+    expect larks.board().streak.days == 9 and larks.spare_days() == [1, 1, 1]
+    expect larks.board().members[2].entry.standing is :missing
+  })
+}
+
+test "the organizer hands over before leaving, and loses their powers by it" {
+  play(() => {
+    larks = Larks()
+    (ann, bo) = (larks.ann, larks.admitted("bo"))
+    expect ann.send(Server.roster.leave(larks.id)) fails e and e.message.contains("someone else")
+    ann.send(Server.roster.hand_over(larks.id, larks.id_of("bo")))
+    expect ann.send(Server.roster.hand_over(larks.id, larks.id_of("ann"))) fails e
+      and e.kind is :forbidden
+    expect ann.send(Server.roster.remove(larks.id, larks.id_of("bo"))) fails e
+      and e.kind is :forbidden
+    expect ann.send(Server.circles.rename(larks.id, Edit.of("Larks", "Owls"))) fails e
+      and e.kind is :forbidden
+    ann.send(Server.roster.leave(larks.id))
+    expect bo.send(Server.roster.list(larks.id)).members.map(it => it.name) == ["bo"]
+  })
+}
+
+test "a circle closes when its last member leaves" {
+  play(() => {
+    larks = Larks()
+    (bo, code) = (larks.applicant("bo"), larks.roster().invite_code)
+    larks.ann.send(Server.roster.leave(larks.id))
+    expect bo.send(Server.invitations.awaited()).is_empty()
+    expect bo.send(Server.invitations.open(code)) fails e and e.kind is :not_found
+  })
+}
