@@ -5,6 +5,7 @@ import server/backend { Now, Tx, User }
 import ./access { Viewer }
 import ./account
 import ./rows { Note, Pause, PauseStatus }
+import ./rules/pausing { granted_before }
 import ./span { Span, day_after }
 import ./state { PauseKey, State }
 
@@ -153,8 +154,23 @@ export mutation end(
   cut_short(edit db, key, viewer.today)
 }
 
+pub fn end_all(edit db: State, circle_id: Str, person_id: Str, today: Date) {
+  spec original = db.pauses
+  for key in db.pauses.keys_in(:under((circle_id, person_id))) {
+    invariant every other: PauseKey {
+      if other.0 == circle_id {
+        granted_before(today, db.pauses.row(other)) == granted_before(today, original.row(other))
+      } else {
+        identical(db.pauses.row(other), original.row(other))
+      }
+    }
+
+    cut_short(edit db, key, today)
+  }
+}
+
 // Keeps only the days of a pause that have already been taken.
-pub fn cut_short(edit db: State, key: PauseKey, today: Date) {
+fn cut_short(edit db: State, key: PauseKey, today: Date) {
   pause = db.pauses.get(key) else return
   if pause.status is :granted and pause.days.part_before(today) is some(days) {
     db.pauses.put(key, Pause { ..pause, days })

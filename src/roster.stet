@@ -81,9 +81,7 @@ fn end_stay(edit db: State, viewer: Viewer, person_id: Str) {
   if person_id == viewer.circle.organizer_id { close_circle(edit db, circle_id) }
   db.members.remove((circle_id, person_id))
   if since < today { db.past_stays.insert((circle_id, person_id, since), today) }
-  for key in db.pauses.keys_in(:under((circle_id, person_id))) {
-    pauses.cut_short(edit db, key, today)
-  }
+  pauses.end_all(edit db, circle_id, person_id, today)
 }
 
 // The organizer is the last to go, and nobody is left waiting on them.

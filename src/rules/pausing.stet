@@ -24,7 +24,9 @@ fn granted_days(pause: Pause?) -> Span? {
   if pause is some(saved) and saved.status is :granted { saved.days } else { none }
 }
 
-fn granted_before(day: Date, pause: Pause?) -> Span? { (try granted_days(pause)).part_before(day) }
+pub fn granted_before(day: Date, pause: Pause?) -> Span? {
+  (try granted_days(pause)).part_before(day)
+}
 
 fn is_within(inner: Span?, outer: Span?) -> Bool {
   part = inner else return true
