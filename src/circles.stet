@@ -1,14 +1,36 @@
-// Starting a circle.
+// A user's circles, and starting or renaming one.
 import calls { Edit }
+import text_search
 import tzdata
 import server/backend { Now, Tx, User }
 import ./access
+import ./journal { Journal }
 import ./limits
 import ./rows { Circle, CircleName, Habit, Member }
 import ./state { State }
+import ./streak { Streak }
 
-export query mine(user: User, db: State, now: Now) -> List<Text> {
-  access.circles_of(db, user, now).map(viewer => viewer.circle.name)
+// `missing` is how many members are still to check in today.
+pub data Summary { key id: Text, name: Text, streak: Streak, missing: Int, is_my_turn: Bool }
+
+export query mine(user: User, db: State, now: Now) -> List<Summary> {
+  access.circles_of(db, user, now).map(viewer => {
+    history = Journal(db, viewer)
+    missing = history.entries(db, viewer.today).filter(entry => entry.standing is :missing)
+    Summary {
+      id: viewer.circle_id,
+      name: viewer.circle.name,
+      streak: history.streak(db),
+      missing: missing.size,
+      is_my_turn: missing.any(entry => entry.is_me),
+    }
+  })
+}
+
+export query zones_matching(_user: User, typed: Text) -> List<Text> {
+  var names = tzdata.names().filter(name => text_search.contains(name.replace("_", " "), typed))
+  names.truncate(50)
+  names
 }
 
 // Returns the new circle's id.

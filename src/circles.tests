@@ -1,18 +1,54 @@
 import test_tabs { css, open_tab }
-import server/scenarios
+import server/scenarios { becomes_true }
 import ./account { join_by_form, joined }
+import ./friends { Larks, after_a_week }
 import ./main { play }
 
 with scenarios
 
-test "a newcomer starts a circle" with test_tabs {
+test "a newcomer starts a circle, in a time zone that they search for" with test_tabs {
   play(() => {
     tab = open_tab("/")
     join_by_form(tab, "ann")
+    expect tab.is_visible("A streak is better with company")
+    tab.click("Start a circle")
     tab.type("Circle name", "Larks")
     tab.type("Your daily habit", "Run")
+    tab.type("Time zone", "new york")
+    tab.click("America/New York")
     tab.click("Start the circle")
-    expect tab.texts(css("li")) == ["Larks"]
+    expect tab.texts(css(".circle h2")) == ["Larks"]
+  })
+}
+
+test "the first screen says how long each streak is, and what it's waiting for" with test_tabs {
+  play(() => {
+    (larks, bo, cy) = after_a_week()
+    larks.pass_days(1, [larks.ann, bo])
+    _ = bo.send(Server.circles.start("Owls", "Read", "UTC"))
+    larks.check_in([bo])
+    tab = bo.open_tab("/")
+    expect tab.texts(css(".circle :is(h2, .days, .badge)")) == [
+      "Larks", "7 days", "Yesterday needs a rescue", "Waiting for 2 friends",
+      "Owls", "0 days", "You haven't checked in",
+    ]
+
+    bo.send(larks.cover("cy", 8))
+    larks.check_in([larks.ann, cy])
+    expect becomes_true(
+      5s,
+      () => tab.is_visible("9 days") and tab.is_visible("Nobody is missing today"),
+    )
+  })
+}
+
+test "someone who is waiting to join can withdraw" with test_tabs {
+  play(() => {
+    larks = Larks()
+    tab = larks.applicant("bo").open_tab("/")
+    expect tab.is_visible("Waiting for ann to let you in.")
+    tab.click("Withdraw my request")
+    expect larks.roster().applicants.is_empty()
   })
 }
 
