@@ -16,6 +16,8 @@ body { overflow-wrap: anywhere }
 h1 { font-size: 1.875rem }
 h2 { font-size: 1.25rem }
 .shell > main { max-width: 70rem }
+q { display: block; font-family: var(--font-heading); font-style: italic }
+.eyebrow { color: var(--muted-foreground); font-size: .75rem; font-weight: 650; letter-spacing: .06em; text-transform: uppercase }
 .lone-card { width: 100%; max-width: 32rem; margin-inline: auto }
 
 /* A disc with an icon, for how a day went for one person or for the whole circle. */
@@ -31,6 +33,7 @@ h2 { font-size: 1.25rem }
 }
 
 .mark svg { width: 55%; height: 55% }
+.mark.missing { border: 1.5px dashed var(--input); background: none }
 .mark.kept { background: var(--primary); color: var(--primary-foreground) }
 .mark.checked_in { background: var(--success); color: var(--background) }
 .mark.covered { background: var(--gift); color: var(--background) }

@@ -1,6 +1,7 @@
 // A user's circles, and starting or renaming one.
 import calls { Edit }
 import text_search
+import time { Date }
 import tzdata
 import server/backend { Now, Tx, User }
 import ./access
@@ -25,6 +26,19 @@ export query mine(user: User, db: State, now: Now) -> List<Summary> {
       is_my_turn: missing.any(entry => entry.is_me),
     }
   })
+}
+
+// What every screen of a circle needs.
+pub data About { name: CircleName, zone_name: Text, today: Date, is_organizer: Bool }
+
+export query about(user: User, db: State, now: Now, circle_id: Text) -> About {
+  viewer = access.member(db, user, circle_id, now)
+  About {
+    name: viewer.circle.name,
+    zone_name: viewer.circle.zone_name,
+    today: viewer.today,
+    is_organizer: viewer.is_organizer(),
+  }
 }
 
 export query zones_matching(_user: User, typed: Text) -> List<Text> {

@@ -17,7 +17,7 @@ test "a newcomer starts a circle, in a time zone that they search for" with test
     tab.type("Time zone", "new york")
     tab.click("America/New York")
     tab.click("Start the circle")
-    expect tab.texts(css(".circle h2")) == ["Larks"]
+    expect tab.texts(css("h1")) == ["Larks"] and tab.has_text(css(".today"), "America/New York")
   })
 }
 

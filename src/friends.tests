@@ -1,5 +1,6 @@
 // Helpers for scenes that are about one circle.
 import calls { ExportCall }
+import test_tabs { BrowserTab }
 import server/scenarios { TestClient, move_clock }
 import ./account { joined }
 import ./board
@@ -76,4 +77,8 @@ pub fn plan(first: Int, last: Int, reason: Str = "") -> pauses.Plan {
 
 pub fn Larks.grant_pause(self, name: Str, first: Int, last: Int) {
   @ann.send(Server.pauses.grant(@id, @id_of(name), plan(first, last)))
+}
+
+pub fn Larks.open(self, member: TestClient, screen: Str = "") -> BrowserTab {
+  member.open_tab("/circles/{@id}{screen}")
 }

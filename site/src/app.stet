@@ -4,6 +4,7 @@ import calls { CallError }
 import site
 import ./layout { Layout }
 import ./account_screen
+import ./board/screen as board_screen
 import ./home_screen
 import ./new_circle_screen
 import ./people_screen

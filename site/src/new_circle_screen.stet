@@ -11,8 +11,8 @@ view NewCircleScreen() at "/new" in HomeLayout {
   <form
     class="card lone-card"
     on.submit={
-      _ = await Server.circles.start(form)
-      router.push("/")
+      id = await Server.circles.start(form)
+      router.push("/circles/{id}")
     }
   >
     <hgroup>

@@ -1,0 +1,66 @@
+// The user's own check-in, and the spare days that they've earned.
+import icons { Icon }
+import time { Date }
+import widgets/toasts
+import ../../../share/spare_days { Savings, check_ins_per_spare_day }
+import ../../../src/board { MemberToday }
+import ../../../src/check_ins
+import ../layout { Field }
+import ../marks { StandingMark }
+
+pub view MyDay(circle_id: Str, today: Date, me: MemberToday) {
+  <div class="card stack">
+    <hgroup>
+      <p class="eyebrow">"Your habit"</p>
+      <h2>{me.habit}</h2>
+    </hgroup>
+    if me.entry.standing is :checked_in {
+      <div class="done">
+        <StandingMark standing={:checked_in}/>
+        <strong>"Done for today"</strong>
+        <button class="link" on.click={await Server.check_ins.undo(circle_id, today)}>
+          "Undo"
+        </button>
+      </div>
+    } else {
+      if me.entry.standing is :paused {
+        <p class="muted">
+          "You're paused, so nobody is waiting. A check-in still counts toward a spare day."
+        </p>
+      }
+      <CheckInForm circle_id={circle_id} today={today}/>
+    }
+    <PunchCard savings={me.savings}/>
+  </div>
+}
+
+view CheckInForm(circle_id: Str, today: Date) {
+  <form
+    on.submit={
+      has_earned = await Server.check_ins.add(circle_id, today, form)
+      if has_earned {
+        toasts.show("That's seven. You've earned a spare day!", kind: :success)
+      }
+    }
+  >
+    <Field label="A note for your friends (optional)" name="note" autocomplete="off"/>
+    <button class="primary check-in"><Icon name={icons.check}/>"Check in"</button>
+  </form>
+}
+
+view PunchCard(savings: Savings) {
+  <div class="punch-card">
+    <p class="balance">
+      <Icon name={icons.ticket}/>
+      "{savings.spare_days().with_noun("spare day", "spare days")} to give"
+    </p>
+    <div class="holes" aria-hidden="true">
+      for hole in 1..=check_ins_per_spare_day {
+        <span class.punched={hole <= savings.progress()}>"{hole}"</span>
+      }
+    </div>
+    <small>
+      "{savings.check_ins_to_go().with_noun("more check-in earns", "more check-ins earn")} the next."
+    </small>
+  </div>
+}

@@ -1,0 +1,26 @@
+// A circle's board, which is where its members come each day.
+import locale
+import ../../../src/board
+import ../../../src/circles
+import ../circle_layout { CircleLayout }
+import ./my_day { MyDay }
+import ./today_list { TodayList }
+
+view BoardScreen(circle_id: Text) at "/circles/{circle_id}" in CircleLayout {
+  live circle = await Server.circles.about(circle_id)
+  live shown = await Server.board.show(circle_id)
+
+  <title>"{@circle.name} · Today"</title>
+  <header>
+    <hgroup>
+      <h1>{@circle.name}</h1>
+      <p>{locale.date(@shown.today, :full)}</p>
+    </hgroup>
+  </header>
+  <div class="board">
+    if @shown.members.first_where(member => member.entry.is_me) is some(me) {
+      <MyDay circle_id={circle_id} today={@shown.today} me={me}/>
+    }
+    <TodayList board={@shown} zone_name={@circle.zone_name}/>
+  </div>
+}

@@ -1,0 +1,27 @@
+// Goes around the screens of one circle.
+import icons { Icon }
+import router
+import ../../src/account
+import ../../src/circles
+import ./layout { Frame, Layout }
+
+pub view CircleLayout(circle_id: Text, children: view()) at "/circles/{circle_id}" in Layout {
+  live user_name = await Server.account.my_name()
+  live circle = await Server.circles.about(circle_id)
+
+  <Frame user_name={@user_name}>
+    view links() {
+      <nav aria-label={@circle.name}>
+        <NavLink section="" href="/circles/{circle_id}"><Icon name={icons.sun}/>"Today"</NavLink>
+      </nav>
+    }
+    children()
+  </Frame>
+}
+
+// `section` is the part of the path after the circle's id.
+view NavLink(section: Str, children: view(), ...a) {
+  <a aria-current={if (router.segments().get(2) else "") == section { "page" }} ...>
+    children()
+  </a>
+}
