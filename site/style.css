@@ -18,6 +18,9 @@ h2 { font-size: 1.25rem }
 .shell > main { max-width: 70rem }
 q { display: block; font-family: var(--font-heading); font-style: italic }
 .eyebrow { color: var(--muted-foreground); font-size: .75rem; font-weight: 650; letter-spacing: .06em; text-transform: uppercase }
+button.gift { border-color: transparent; background: var(--gift); color: var(--background) }
+button.gift:hover { filter: brightness(1.1) }
+button.gift svg { color: inherit }
 .lone-card { width: 100%; max-width: 32rem; margin-inline: auto }
 
 /* A disc with an icon, for how a day went for one person or for the whole circle. */
@@ -34,6 +37,7 @@ q { display: block; font-family: var(--font-heading); font-style: italic }
 
 .mark svg { width: 55%; height: 55% }
 .mark.missing { border: 1.5px dashed var(--input); background: none }
+.mark.missed { background: var(--destructive-soft); color: var(--destructive) }
 .mark.kept { background: var(--primary); color: var(--primary-foreground) }
 .mark.checked_in { background: var(--success); color: var(--background) }
 .mark.covered { background: var(--gift); color: var(--background) }

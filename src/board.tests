@@ -65,3 +65,64 @@ test "a check-in that arrives after midnight doesn't count for the new day" {
     expect tab.is_visible("Tuesday, March 2, 2027") and tab.count(css(".punched")) == 0
   })
 }
+
+test "a friend rescues yesterday, and the one who missed sees it happen" {
+  play(() => {
+    (larks, bo, cy) = after_a_week()
+    larks.pass_days(1, [larks.ann, bo])
+    (giver, receiver) = (larks.open(bo), larks.open(cy))
+    expect giver.texts(css(".length, .caption")) == ["7", "On the line. A rescue makes it 8."]
+    expect giver.is_visible("Yesterday can be rescued")
+    expect receiver.is_visible("Only a friend can cover you.")
+      and not receiver.is_visible("Cover cy")
+
+    giver.click("Cover cy")
+    expect giver.is_visible("This rescues yesterday.")
+    giver.type("A note to go with it (optional)", "Feel better")
+    giver.set_network(each(:ok, :lost_reply(1)))
+    giver.click("Give my spare day")
+    wait(10s)
+    expect giver.is_visible("0 spare days to give") and receiver.is_visible("1 spare day to give")
+    expect receiver.texts(css(".rescue :is(h2, strong, q)"))
+      == ["Yesterday was rescued", "bo covered cy", "Feel better"]
+    expect receiver.texts(css(".length, .caption")) == ["8", "Your longest streak yet."]
+    recent = receiver.texts(css(".recent .sr-only"))
+    expect recent[4..6] == ["Feb 28: Nobody due", "Mar 1: Kept"]
+    expect recent[11..] == ["Mar 7: Kept", "Mar 8: Rescued", "Mar 9: Still open"]
+    expect receiver.count(css(".recent .kept")) == 7
+      and receiver.count(css(".recent .covered")) == 1
+  })
+}
+
+test "a friend whose cover is overtaken is told that they've kept their day" {
+  play(() => {
+    (larks, bo, _) = after_a_week()
+    larks.pass_days(1, [larks.ann, bo])
+    tab = larks.open(bo)
+    tab.click("Cover cy")
+    tab.set_network(:late_request(2s))
+    tab.click("Give my spare day")
+    larks.ann.send(larks.cover("cy", 8))
+    expect becomes_true(
+      5s,
+      () => tab.is_visible("That miss is already covered, so this cost you nothing."),
+    )
+    expect tab.is_visible("ann covered cy") and tab.is_visible("1 spare day to give")
+  })
+}
+
+test "with more misses than spare days, the board says that yesterday is lost, and warns a giver" {
+  play(() => {
+    (larks, bo, _) = after_a_week()
+    di = larks.admitted("di")
+    move_clock(24h)
+    expect larks.open(di).count(css(".rescue button")) == 0
+    tab = larks.open(bo)
+    expect tab.is_visible("Yesterday can't be rescued") and tab.count(css(".rescue button")) == 3
+    expect tab.texts(css(".length, .caption")) == ["0", "Your record is 7 days."]
+    tab.click("Cover di")
+    expect tab.has_text(css("dialog .warning"), "won't save the streak")
+    tab.click("Give my spare day")
+    expect tab.is_visible("bo covered di") and tab.is_visible("Yesterday can't be rescued")
+  })
+}

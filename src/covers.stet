@@ -10,25 +10,17 @@ import ./rescue { Effect, Prospect }
 import ./rows { Cover, Note }
 import ./span { day_before }
 import ./state { State }
-import ./streak { Outcome }
 
 // `effect` is what the user's cover would do, or none if they can't give one.
 pub data Miss { key id: Text, name: Text, is_me: Bool, effect: Effect? }
 
-pub data Yesterday {
-  date: Date,
-  outcome: Outcome,
-  prospect: Prospect,
-  misses: List<Miss>,
-  covered: List<Entry>,
-}
+pub data Yesterday { date: Date, prospect: Prospect, misses: List<Miss>, covered: List<Entry> }
 
 export query yesterday(user: User, db: State, now: Now, circle_id: Text) -> Yesterday {
   history = Journal(db, access.member(db, user, circle_id, now))
   date = day_before(history.viewer.today)
   Yesterday {
     date,
-    outcome: history.outcome(db, date),
     prospect: rescue.prospect(history.rescuers(db)),
     misses: misses(db, history),
     covered: history.entries(db, date).filter(entry => entry.standing is :covered),
@@ -51,6 +43,8 @@ fn misses(db: State, history: Journal) -> List<Miss> {
   found
 }
 
+// `is_warned` says that the giver was told that this won't save yesterday. Another friend's cover
+// can make that so while they're deciding.
 export mutation give(
   user: User,
   edit db: State,
@@ -58,10 +52,16 @@ export mutation give(
   circle_id: Text,
   friend_id: Text,
   day: Date,
+  is_warned: Bool,
   note: Note,
 ) {
   viewer = access.member(db, user, circle_id, now)
   if obstacle(db, viewer, friend_id, day) is some(reason) { fail calls.invalid(reason) }
+  miss = misses(db, Journal(db, viewer)).first_where(it => it.id == friend_id)
+  if not is_warned and miss?.effect is some(:strands | :in_vain) {
+    fail calls.invalid("This cover would no longer save yesterday, so you've kept your spare day.")
+  }
+
   db.covers.insert((circle_id, friend_id, day), Cover {
     giver_id: user.id,
     note: access.seal(circle_id, note),

@@ -105,3 +105,19 @@ test "a miss that nobody covers ends the streak at the next midnight" {
     expect larks.board().streak == Streak { days: 1, best: 7, if_rescued: none }
   })
 }
+
+test "a cover that has become useless is refused, unless its giver has been warned" {
+  play(() => {
+    (larks, bo, _) = after_a_week()
+    _ = larks.admitted("di")
+    larks.pass_days(1, [larks.ann])
+    larks.ann.send(larks.cover("bo", 8))
+
+    // Di has nothing to give, so Cy can now only be covered by Bo.
+    expect bo.send(larks.cover("di", 8)) fails e
+      and e.message.contains("you've kept your spare day")
+    expect larks.spare_days() == [0, 1, 1, 0]
+    bo.send(larks.cover("di", 8, is_warned: true))
+    expect larks.board().streak == Streak { days: 0, best: 7, if_rescued: none }
+  })
+}

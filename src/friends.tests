@@ -67,8 +67,8 @@ pub fn after_a_week() -> (Larks, TestClient, TestClient) {
   (larks, bo, cy)
 }
 
-pub fn Larks.cover(self, name: Str, day: Int) -> ExportCall<()> {
-  Server.covers.give(@id, @id_of(name), march(day), "")
+pub fn Larks.cover(self, name: Str, day: Int, is_warned: Bool = false) -> ExportCall<()> {
+  Server.covers.give(@id, @id_of(name), march(day), is_warned, "")
 }
 
 pub fn plan(first: Int, last: Int, reason: Str = "") -> pauses.Plan {

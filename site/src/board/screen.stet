@@ -2,13 +2,17 @@
 import locale
 import ../../../src/board
 import ../../../src/circles
+import ../../../src/covers
 import ../circle_layout { CircleLayout }
 import ./my_day { MyDay }
+import ./rescue_panel { RescuePanel }
+import ./streak_banner { StreakBanner }
 import ./today_list { TodayList }
 
 view BoardScreen(circle_id: Text) at "/circles/{circle_id}" in CircleLayout {
   live circle = await Server.circles.about(circle_id)
   live shown = await Server.board.show(circle_id)
+  live yesterday = await Server.covers.yesterday(circle_id)
 
   <title>"{@circle.name} · Today"</title>
   <header>
@@ -17,6 +21,10 @@ view BoardScreen(circle_id: Text) at "/circles/{circle_id}" in CircleLayout {
       <p>{locale.date(@shown.today, :full)}</p>
     </hgroup>
   </header>
+  <StreakBanner board={@shown}/>
+
+  // The key closes an open dialog at midnight, when it would come to mean another day.
+  <RescuePanel key={@yesterday.date} circle_id={circle_id} yesterday={@yesterday}/>
   <div class="board">
     if @shown.members.first_where(member => member.entry.is_me) is some(me) {
       <MyDay circle_id={circle_id} today={@shown.today} me={me}/>
