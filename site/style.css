@@ -13,9 +13,12 @@
 }
 
 body { overflow-wrap: anywhere }
+p, hgroup { margin-block: 0 }
 h1 { font-size: 1.875rem }
 h2 { font-size: 1.25rem }
-.shell > main { max-width: 70rem }
+.shell > main { display: flex; flex-direction: column; gap: 1.25rem }
+.shell > main > * { margin-block: 0 }
+.list > li { align-items: center }
 q { display: block; font-family: var(--font-heading); font-style: italic }
 .eyebrow { color: var(--muted-foreground); font-size: .75rem; font-weight: 650; letter-spacing: .06em; text-transform: uppercase }
 button.gift { border-color: transparent; background: var(--gift); color: var(--background) }
