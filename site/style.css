@@ -26,6 +26,14 @@ button.gift:hover { filter: brightness(1.1) }
 button.gift svg { color: inherit }
 .lone-card { width: 100%; max-width: 32rem; margin-inline: auto }
 
+.calls-for-answer { border-color: var(--ring) }
+.actions { display: flex; flex-wrap: wrap; gap: .375rem }
+.with-aside { display: grid; grid-template-columns: minmax(0, 1fr); align-items: start; gap: 1.25rem }
+
+@media (min-width: 60rem) {
+  .with-aside { grid-template-columns: minmax(0, 1fr) 22rem }
+}
+
 /* A disc with an icon, for how a day went for one person or for the whole circle. */
 .mark {
   display: inline-grid;

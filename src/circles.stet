@@ -29,7 +29,13 @@ export query mine(user: User, db: State, now: Now) -> List<Summary> {
 }
 
 // What every screen of a circle needs.
-pub data About { name: CircleName, zone_name: Text, today: Date, is_organizer: Bool }
+pub data About {
+  name: CircleName,
+  zone_name: Text,
+  today: Date,
+  is_organizer: Bool,
+  join_requests: Int,
+}
 
 export query about(user: User, db: State, now: Now, circle_id: Text) -> About {
   viewer = access.member(db, user, circle_id, now)
@@ -38,6 +44,7 @@ export query about(user: User, db: State, now: Now, circle_id: Text) -> About {
     zone_name: viewer.circle.zone_name,
     today: viewer.today,
     is_organizer: viewer.is_organizer(),
+    join_requests: viewer.join_requests(db).size,
   }
 }
 

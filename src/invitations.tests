@@ -1,7 +1,9 @@
-import server/scenarios
-import ./account { joined }
+import test_tabs { css, open_tab }
+import server/scenarios { becomes_true, wait }
+import ./account { join_by_form, joined }
 import ./circles
 import ./friends { Larks }
+import ./ledger { Standing }
 import ./main { play }
 import ./roster
 
@@ -65,5 +67,46 @@ test "a person has room for twenty circles, counting those that they've asked to
     starting = Server.circles.start("Owls", "Read", "UTC")
     for _ in 0..19 { _ = bo.send(starting) }
     expect bo.send(starting) fails e and e.message.contains("up to 20 circles")
+  })
+}
+
+// ## Through the page
+
+test "a friend follows the link, creates an account, asks to join and is let in" with test_tabs {
+  play(() => {
+    larks = Larks()
+    organizer = larks.open(larks.ann)
+    organizer.click("Invite a friend")
+    organizer.click("Copy link")
+    (link, path) = (organizer.value("Invitation link"), Text("/join/{larks.roster().invite_code}"))
+    expect link.starts_with("http") and link.ends_with(path) and organizer.copied() == link
+
+    friend = open_tab(path)
+    join_by_form(friend, "bo")
+    expect friend.is_visible("1 member, organized by ann. Days end at midnight in UTC.")
+    friend.type("Your daily habit", "Swim")
+    friend.click("Ask to join")
+    wait(5s)
+    expect organizer.texts(css("nav .waiting")) == ["1 waiting"]
+    expect organizer.is_visible("bo@example.com") and organizer.is_visible("Swim")
+    (button, first_day) =
+      each(("Admit today", Standing.missing), ("From tomorrow", Standing.paused))
+    organizer.click(button)
+    expect becomes_true(5s, () => friend.is_visible("You're in. Go to the board"))
+    expect larks.board().members[1].entry.standing == first_day
+  })
+}
+
+test "the organizer turns someone away, and replaces the link" with test_tabs {
+  play(() => {
+    larks = Larks()
+    _ = larks.applicant("mal")
+    tab = larks.open(larks.ann, "/members")
+    old_link = tab.value("Invitation link")
+    tab.click("Decline")
+    expect larks.roster().applicants.is_empty() and larks.roster().members.size == 1
+    tab.click("Replace link")
+    tab.click("Replace")
+    expect tab.value("Invitation link") != old_link
   })
 }

@@ -6,6 +6,8 @@ import ./layout { Layout }
 import ./account_screen
 import ./board/screen as board_screen
 import ./home_screen
+import ./join_screen
+import ./members/screen as members_screen
 import ./new_circle_screen
 import ./people_screen
 import ./reset_screens

@@ -13,15 +13,26 @@ pub view CircleLayout(circle_id: Text, children: view()) at "/circles/{circle_id
     view links() {
       <nav aria-label={@circle.name}>
         <NavLink section="" href="/circles/{circle_id}"><Icon name={icons.sun}/>"Today"</NavLink>
+        <NavLink
+          section="members"
+          href="/circles/{circle_id}/members"
+          waiting={@circle.join_requests}
+        >
+          <Icon name={icons.users}/>"Members"
+        </NavLink>
       </nav>
     }
     children()
   </Frame>
 }
 
-// `section` is the part of the path after the circle's id.
-view NavLink(section: Str, children: view(), ...a) {
+// `section` is the part of the path after the circle's id, and `waiting` is how many requests there
+// need the user's answer.
+view NavLink(section: Str, waiting: Int = 0, children: view(), ...a) {
   <a aria-current={if (router.segments().get(2) else "") == section { "page" }} ...>
     children()
+    if waiting > 0 {
+      <span class="waiting">"{waiting}" <span class="sr-only">" waiting"</span></span>
+    }
   </a>
 }

@@ -25,6 +25,14 @@ view BoardScreen(circle_id: Text) at "/circles/{circle_id}" in CircleLayout {
 
   // The key closes an open dialog at midnight, when it would come to mean another day.
   <RescuePanel key={@yesterday.date} circle_id={circle_id} yesterday={@yesterday}/>
+  if @shown.members.size == 1 {
+    <p class="alert primary">
+      <span>
+        "It's just you so far, so nobody can cover you. "
+        <a href="/circles/{circle_id}/members">"Invite a friend"</a>
+      </span>
+    </p>
+  }
   <div class="board">
     if @shown.members.first_where(member => member.entry.is_me) is some(me) {
       <MyDay circle_id={circle_id} today={@shown.today} me={me}/>

@@ -1,0 +1,29 @@
+// Who is in a circle, and how others get in.
+import ../../../src/circles
+import ../../../src/roster
+import ../circle_layout { CircleLayout }
+import ./admission { Applicants, InviteCard }
+
+view MembersScreen(circle_id: Text) at "/circles/{circle_id}/members" in CircleLayout {
+  live circle = await Server.circles.about(circle_id)
+  live people = await Server.roster.list(circle_id)
+
+  <title>"{@circle.name} · Members"</title>
+  <header>
+    <hgroup><h1>"Members"</h1><p>{@circle.name}</p></hgroup>
+  </header>
+  <div class="with-aside">
+    <div class="stack">
+      if not @people.applicants.is_empty() {
+        <Applicants circle_id={circle_id} applicants={@people.applicants}/>
+      }
+    </div>
+    <div class="stack">
+      <InviteCard
+        circle_id={circle_id}
+        code={@people.invite_code}
+        may_replace={@circle.is_organizer}
+      />
+    </div>
+  </div>
+}
