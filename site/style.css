@@ -27,6 +27,8 @@ button.gift svg { color: inherit }
 .lone-card { width: 100%; max-width: 32rem; margin-inline: auto }
 
 .calls-for-answer { border-color: var(--ring) }
+.one-line { display: grid; grid-template-columns: minmax(0, 1fr) auto; align-items: end; gap: .5rem }
+.one-line > button ~ * { grid-column: 1 / -1 }
 .actions { display: flex; flex-wrap: wrap; gap: .375rem }
 .with-aside { display: grid; grid-template-columns: minmax(0, 1fr); align-items: start; gap: 1.25rem }
 

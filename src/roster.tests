@@ -1,3 +1,4 @@
+import test_tabs { css }
 import server/scenarios
 import ./board
 import ./circles
@@ -72,5 +73,43 @@ test "a circle closes when its last member leaves" {
     larks.ann.send(Server.roster.leave(larks.id))
     expect bo.send(Server.invitations.awaited()).is_empty()
     expect bo.send(Server.invitations.open(code)) fails e and e.kind is :not_found
+  })
+}
+
+// ## Through the page
+
+test "the organizer renames the circle, removes one member and hands over to another"
+    with test_tabs {
+  play(() => {
+    (larks, _, _) = after_a_week()
+    tab = larks.open(larks.ann, "/members")
+    tab.type("Circle name", "Owls")
+    tab.click("Save the circle's name")
+    expect tab.texts(css("h1 + p")) == ["Owls"]
+
+    for target in ["Manage cy", "Remove from circle", "Remove"] { tab.click(target) }
+    expect tab.texts(css(".members :is(strong, .badge)")) == ["ann", "Organizer", "bo"]
+    for target in ["Manage bo", "Make organizer", "Hand over"] { tab.click(target) }
+    expect tab.texts(css(".members :is(strong, .badge)")) == ["ann", "bo", "Organizer"]
+    for control in ["Manage bo", "Circle name", "Replace link"] {
+      expect not tab.is_visible(control)
+    }
+  })
+}
+
+test "a member changes their habit, but not to a blank, and later leaves" with test_tabs {
+  play(() => {
+    (larks, bo, _) = after_a_week()
+    tab = larks.open(bo, "/members")
+    tab.type("Your daily habit", " ")
+    tab.click("Save your habit")
+    expect tab.is_visible("Name your habit, in up to 60 characters.")
+    tab.type("Your daily habit", "Swim")
+    tab.click("Save your habit")
+    expect tab.texts(css(".members small"))[1] == "Swim · joined Mar 1, 2027"
+
+    tab.click("Leave this circle")
+    tab.click("Leave")
+    expect tab.address() == "/" and larks.roster().members.size == 2
   })
 }

@@ -3,6 +3,8 @@ import ../../../src/circles
 import ../../../src/roster
 import ../circle_layout { CircleLayout }
 import ./admission { Applicants, InviteCard }
+import ./member_list { MemberList }
+import ./settings_card { SettingsCard }
 
 view MembersScreen(circle_id: Text) at "/circles/{circle_id}/members" in CircleLayout {
   live circle = await Server.circles.about(circle_id)
@@ -17,6 +19,11 @@ view MembersScreen(circle_id: Text) at "/circles/{circle_id}/members" in CircleL
       if not @people.applicants.is_empty() {
         <Applicants circle_id={circle_id} applicants={@people.applicants}/>
       }
+      <MemberList
+        circle_id={circle_id}
+        members={@people.members}
+        may_manage={@circle.is_organizer}
+      />
     </div>
     <div class="stack">
       <InviteCard
@@ -24,6 +31,9 @@ view MembersScreen(circle_id: Text) at "/circles/{circle_id}/members" in CircleL
         code={@people.invite_code}
         may_replace={@circle.is_organizer}
       />
+      if @people.members.first_where(member => member.is_me) is some(me) {
+        <SettingsCard circle_id={circle_id} circle={@circle} me={me}/>
+      }
     </div>
   </div>
 }

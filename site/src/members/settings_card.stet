@@ -1,0 +1,64 @@
+// Changing your habit or the circle's name, and leaving.
+import editing { Draft }
+import router
+import widgets/dialog
+import widgets/toasts
+import ../../../src/circles { About }
+import ../../../src/roster { Friend }
+import ../layout { Field }
+
+pub view SettingsCard(circle_id: Str, circle: About, me: Friend) {
+  fn leave() {
+    detail = if circle.is_organizer {
+      "An organizer can only leave last, which closes the circle for good."
+    } else {
+      "Your earlier days stay on its calendar. To come back, you'll have to be admitted again."
+    }
+
+    if await dialog.confirm("Leave {circle.name}?", detail, accept: "Leave", is_destructive: true) {
+      await Server.roster.leave(circle_id)
+      router.push("/")
+    }
+  }
+
+  <section class="card stack">
+    <h2>"Settings"</h2>
+    <HabitForm circle_id={circle_id} me={me}/>
+    if circle.is_organizer { <NameForm circle_id={circle_id} circle={circle}/> }
+    <div><button class="link danger" on.click={await leave()}>"Leave this circle"</button></div>
+  </section>
+}
+
+view HabitForm(circle_id: Str, me: Friend) {
+  var draft = Draft.of(me.habit)
+
+  <form
+    class="one-line"
+    edits={edit @draft}
+    key={circle_id}
+    on.submit={
+      await Server.roster.set_habit(circle_id, form)
+      toasts.show("Your habit is saved.", kind: :success)
+    }
+  >
+    <Field label="Your daily habit" value={edit @draft} required/>
+    <button aria-label="Save your habit">"Save"</button>
+  </form>
+}
+
+view NameForm(circle_id: Str, circle: About) {
+  var draft = Draft.of(circle.name)
+
+  <form
+    class="one-line"
+    edits={edit @draft}
+    key={circle_id}
+    on.submit={
+      await Server.circles.rename(circle_id, form)
+      toasts.show("The circle's name is saved.", kind: :success)
+    }
+  >
+    <Field label="Circle name" value={edit @draft} required/>
+    <button aria-label="Save the circle's name">"Save"</button>
+  </form>
+}
