@@ -63,10 +63,14 @@ pub fn speaker_for(db: State, user: User, circle_id: Str, person_id: Str, now: M
   viewer
 }
 
+// Leaves out those that are over.
 pub fn Viewer.pauses(self, db: State) -> List<(PauseKey, Pause)> {
-  everyones = db.pauses.all().under(@circle_id).to_list()
-  everyones.filter(((key, pause)) => pause.status is :granted or @speaks_for(key.1))
+  current =
+    db.pauses.all().under(@circle_id).to_list().filter(((_, pause)) => @today < pause.days.until)
+  current.filter(((key, pause)) => pause.status is :granted or @speaks_for(key.1))
 }
+
+pub fn Viewer.may_answer(self, pause: Pause) -> Bool { pause.status is :asked and @is_organizer() }
 
 pub fn Viewer.pause_reason(self, person_id: Str, pause: Pause) -> Text {
   if @speaks_for(person_id) { @open(pause.reason) } else { "" }

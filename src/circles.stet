@@ -28,13 +28,14 @@ export query mine(user: User, db: State, now: Now) -> List<Summary> {
   })
 }
 
-// What every screen of a circle needs.
+// What every screen of a circle needs. The counts are of requests that the user can answer.
 pub data About {
   name: CircleName,
   zone_name: Text,
   today: Date,
   is_organizer: Bool,
   join_requests: Int,
+  pause_requests: Int,
 }
 
 export query about(user: User, db: State, now: Now, circle_id: Text) -> About {
@@ -45,6 +46,7 @@ export query about(user: User, db: State, now: Now, circle_id: Text) -> About {
     today: viewer.today,
     is_organizer: viewer.is_organizer(),
     join_requests: viewer.join_requests(db).size,
+    pause_requests: viewer.pauses(db).count(((_, pause)) => viewer.may_answer(pause)),
   }
 }
 

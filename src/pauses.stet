@@ -38,11 +38,11 @@ export query list(user: User, db: State, now: Now, circle_id: Text) -> List<List
     last: pause.days.last(),
     status: pause.status,
     reason: viewer.pause_reason(person_id, pause),
-    may_answer: pause.status is :asked and viewer.is_organizer(),
+    may_answer: viewer.may_answer(pause),
     may_end: viewer.speaks_for(person_id),
   })
 
-  listed.filter(pause => pause.last >= viewer.today).sorted_by(pause => pause.first)
+  listed.sorted_by(pause => pause.first)
 }
 
 export mutation ask(user: User, edit db: State, edit tx: Tx, circle_id: Text, plan: Plan) {

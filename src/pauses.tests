@@ -1,4 +1,5 @@
-import server/scenarios { move_clock }
+import test_tabs { css }
+import server/scenarios { move_clock, wait }
 import ./friends { Larks, after_a_week, plan }
 import ./invitations
 import ./main { play }
@@ -93,5 +94,53 @@ test "dates that make no sense are refused" {
       expect larks.ann.send(Server.pauses.ask(larks.id, wanted)) fails e
         and e.message.contains(reason)
     }
+  })
+}
+
+// ## Through the page
+
+test "a member asks for a pause, and sees the organizer's answer" with test_tabs {
+  play(() => {
+    (larks, bo, cy) = after_a_week()
+    asker = larks.open(bo, "/pauses")
+    asker.type("First day", "2027-03-10")
+    asker.type("Last day", "2027-03-09")
+    asker.type("Reason (optional)", "Surgery")
+    asker.click("Ask the organizer")
+    expect asker.is_visible("The last day can't be before the first.")
+    asker.type("Last day", "2027-03-12")
+    asker.click("Ask the organizer")
+    expect asker.is_visible("Not granted yet") and not asker.is_visible("Grant")
+
+    (organizer, other) = (larks.open(larks.ann, "/pauses"), larks.open(cy, "/pauses"))
+    expect organizer.texts(css("nav .waiting")) == ["1 waiting"] and organizer.is_visible("Surgery")
+    if each(true, false) {
+      organizer.click("Grant")
+      wait(5s)
+      expect other.texts(css(".granted :is(strong, small, q, button, .badge)"))
+        == ["bo", "Mar 10 to Mar 12 · 3 days"]
+    } else {
+      organizer.click("Decline")
+      wait(5s)
+      expect asker.is_visible("Declined") and other.count(css("main li")) == 0
+    }
+
+    expect organizer.count(css("nav .waiting")) == 0
+  })
+}
+
+test "the organizer grants a pause unasked, and ends it" with test_tabs {
+  play(() => {
+    (larks, _, _) = after_a_week()
+    tab = larks.open(larks.ann, "/pauses")
+    tab.type("Who", "cy")
+    tab.type("First day", "2027-03-08")
+    tab.type("Last day", "2027-03-08")
+    tab.click("Grant the pause")
+    expect tab.texts(css(".granted :is(strong, small, .badge)"))
+      == ["cy", "Mar 8 · 1 day", "Paused now"]
+    tab.click("End")
+    tab.click("End the pause")
+    expect tab.is_visible("Nobody has a pause planned.")
   })
 }

@@ -9,6 +9,7 @@ import ./home_screen
 import ./join_screen
 import ./members/screen as members_screen
 import ./new_circle_screen
+import ./pauses/screen as pauses_screen
 import ./people_screen
 import ./reset_screens
 import ./welcome { Welcome }

@@ -14,6 +14,13 @@ pub view CircleLayout(circle_id: Text, children: view()) at "/circles/{circle_id
       <nav aria-label={@circle.name}>
         <NavLink section="" href="/circles/{circle_id}"><Icon name={icons.sun}/>"Today"</NavLink>
         <NavLink
+          section="pauses"
+          href="/circles/{circle_id}/pauses"
+          waiting={@circle.pause_requests}
+        >
+          <Icon name={icons.tree_palm}/>"Pauses"
+        </NavLink>
+        <NavLink
           section="members"
           href="/circles/{circle_id}/members"
           waiting={@circle.join_requests}

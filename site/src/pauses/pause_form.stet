@@ -1,0 +1,53 @@
+// The form on which the organizer grants a pause, and anyone else asks for one.
+import time { Date }
+import ../../../src/circles { About }
+import ../../../src/pauses
+import ../../../src/roster { Friend }
+import ../layout { Field }
+
+pub view PauseForm(circle_id: Str, circle: About, members: [Friend]) {
+  if circle.is_organizer {
+    <form
+      class="card"
+      on.submit={
+        await Server.pauses.grant(circle_id, form)
+        form.reset()
+      }
+    >
+      <h2>"Grant a pause"</h2>
+      <label>
+        "Who"
+        <select name="person_id" required>
+          <option value="">"Choose a member"</option>
+          for member in members { <option value={member.id}>{member.name}</option> }
+        </select>
+      </label>
+      <PlanFields today={circle.today}/>
+      <button class="primary">"Grant the pause"</button>
+    </form>
+  } else {
+    <form
+      class="card"
+      on.submit={
+        await Server.pauses.ask(circle_id, form)
+        form.reset()
+      }
+    >
+      <h2>"Ask for a pause"</h2>
+      <PlanFields today={circle.today}/>
+      <button class="primary">"Ask the organizer"</button>
+    </form>
+  }
+}
+
+view PlanFields(today: Date) {
+  <Field label="First day" name="first" type="date" min={today} required/>
+  <Field label="Last day" name="last" type="date" min={today} required/>
+  <div>
+    <label>
+      "Reason (optional)"
+      <input name="reason" aria-label="Reason (optional)" autocomplete="off"/>
+      <small>"The rest of the circle sees only the dates."</small>
+    </label>
+  </div>
+}
