@@ -10,6 +10,7 @@ import ./board
 import ./check_ins
 import ./covers
 import ./pauses
+import ./calendar
 import ./people
 import ./reset
 import ./state { database }
@@ -31,6 +32,7 @@ pub fn add(edit router: backend.Router) {
   check_ins.add_routes(edit router)
   covers.add_routes(edit router)
   pauses.add_routes(edit router)
+  calendar.add_routes(edit router)
   people.add_routes(edit router)
   reset.add_routes(edit router)
   backend.add_sign_out(edit router, database)

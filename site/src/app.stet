@@ -5,6 +5,7 @@ import site
 import ./layout { Layout }
 import ./account_screen
 import ./board/screen as board_screen
+import ./calendar/screen as calendar_screen
 import ./home_screen
 import ./join_screen
 import ./members/screen as members_screen

@@ -13,6 +13,9 @@ pub view CircleLayout(circle_id: Text, children: view()) at "/circles/{circle_id
     view links() {
       <nav aria-label={@circle.name}>
         <NavLink section="" href="/circles/{circle_id}"><Icon name={icons.sun}/>"Today"</NavLink>
+        <NavLink section="calendar" href="/circles/{circle_id}/calendar">
+          <Icon name={icons.calendar_heart}/>"Calendar"
+        </NavLink>
         <NavLink
           section="pauses"
           href="/circles/{circle_id}/pauses"

@@ -1,0 +1,42 @@
+// A circle's months, and who has carried whom.
+import time { Date, YearMonth }
+import server/backend { Now, User }
+import ./access
+import ./journal { Entry, Journal }
+import ./state { State }
+import ./streak { Outcome }
+
+// A day has no outcome if it's still to come, or was before the circle began.
+pub data Day { key date: Date, outcome: Outcome?, entries: List<Entry> }
+pub data Month { first_day: Date, previous: YearMonth?, next: YearMonth?, days: List<Day> }
+
+// The calendar runs from the circle's first day to its last planned pause. For any other month,
+// this gives the present one.
+export query month(user: User, db: State, now: Now, circle_id: Text, wanted: YearMonth?) -> Month {
+  viewer = access.member(db, user, circle_id, now)
+  granted = viewer.pauses(db).filter(((_, pause)) => pause.status is :granted)
+  last = (granted.map(((_, pause)) => pause.days.last()).max() else viewer.today).year_month()
+  first = viewer.circle.started_on.year_month()
+  shown = if wanted is some(it) and first <= it and it <= last {
+    it
+  } else {
+    viewer.today.year_month()
+  }
+
+  history = Journal(db, viewer)
+  Month {
+    first_day: shown.first_day(),
+    previous: if first < shown { shown.plus_months(-1) } else { none },
+    next: if shown < last { shown.plus_months(1) } else { none },
+    days: shown.first_day().through(shown.last_day()).map(date => describe(db, history, date)),
+  }
+}
+
+fn describe(db: State, history: Journal, date: Date) -> Day {
+  entries = history.entries(db, date)
+  if date < history.viewer.circle.started_on or date > history.viewer.today {
+    return Day { date, outcome: none, entries: entries.filter(entry => entry.standing is :paused) }
+  }
+
+  Day { date, outcome: history.outcome(db, date), entries }
+}
