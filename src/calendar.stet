@@ -1,10 +1,12 @@
 // A circle's months, and who has carried whom.
+import fields
 import time { Date, YearMonth }
 import server/backend { Now, User }
 import ./access
 import ./journal { Entry, Journal }
 import ./state { State }
 import ./streak { Outcome }
+import ./account
 
 // A day has no outcome if it's still to come, or was before the circle began.
 pub data Day { key date: Date, outcome: Outcome?, entries: List<Entry> }
@@ -39,4 +41,24 @@ fn describe(db: State, history: Journal, date: Date) -> Day {
   }
 
   Day { date, outcome: history.outcome(db, date), entries }
+}
+
+// All the days that one friend has covered for another.
+pub data Carried { id: Text, giver: Text, receiver: Text, days: Int, latest: Date }
+
+pub Carried is fields.Fields
+
+export query carried(user: User, db: State, now: Now, circle_id: Text) -> List<Carried> {
+  viewer = access.member(db, user, circle_id, now)
+  var pairs = Map<Text, Carried>()
+  for ((_, receiver_id, day), cover) in db.covers.all().under(viewer.circle_id).to_list() {
+    id: Text = "{cover.giver_id} {receiver_id}"
+    (giver, receiver) = (account.name_of(db, cover.giver_id), account.name_of(db, receiver_id))
+
+    // Each receiver's covers come in the order of their days, so this one is the latest so far.
+    days = (pairs.get(id)?.days else 0) + 1
+    pairs[id] = Carried { id, giver, receiver, days, latest: day }
+  }
+
+  pairs.values()
 }

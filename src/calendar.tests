@@ -3,6 +3,7 @@ import server/scenarios
 import ./friends { Larks, after_a_week }
 import ./main { play }
 import ./pauses
+import ./roster
 import ./state { march }
 
 with scenarios, test_tabs
@@ -51,5 +52,28 @@ test "the months run from the circle's first day to its last planned pause" {
     expect tab.count(css(".day .paused")) == 2
     tab.click("Previous month")
     expect tab.is_visible("March 2027")
+  })
+}
+
+test "covers are counted for each pair of friends, in each direction, even after one has left" {
+  play(() => {
+    (larks, bo, cy) = after_a_week()
+    larks.pass_days(7, [larks.ann, bo, cy])
+    for day in [15, 16] {
+      larks.pass_days(1, [larks.ann, bo])
+      bo.send(larks.cover("cy", day))
+    }
+
+    larks.pass_days(1, [larks.ann, cy])
+    cy.send(larks.cover("bo", 17))
+    larks.pass_days(1, [larks.ann, bo])
+    larks.ann.send(larks.cover("cy", 18))
+    cy.send(Server.roster.leave(larks.id))
+
+    expect larks.open(bo, "/calendar").texts(css("td :is(strong, .figure)")) == [
+      "bo", "cy", "2", "Mar 16, 2027",
+      "ann", "cy", "1", "Mar 18, 2027",
+      "cy", "bo", "1", "Mar 17, 2027",
+    ]
   })
 }

@@ -5,6 +5,7 @@ import time { Date, YearMonth }
 import ../../../src/calendar
 import ../../../src/circles
 import ../circle_layout { CircleLayout }
+import ./carried_table { CarriedTable }
 import ./day_details { DayDetails }
 import ./month_grid { MonthGrid }
 
@@ -14,6 +15,7 @@ view CalendarScreen(
 ) at "/circles/{circle_id}/calendar" in CircleLayout {
   live circle = await Server.circles.about(circle_id)
   live shown = await Server.calendar.month(circle_id, @month)
+  live pairs = await Server.calendar.carried(circle_id)
   var picked: Date? = none
   live selected = @picked else @circle.today
 
@@ -45,4 +47,5 @@ view CalendarScreen(
       <p class="card muted">"Pick a day to see how it went."</p>
     }
   </div>
+  <CarriedTable pairs={@pairs}/>
 }
