@@ -5,6 +5,7 @@ import ../share/spare_days { Savings }
 import ./access
 import ./journal { Entry, Journal }
 import ./ledger
+import ./nudges
 import ./span { day_after }
 import ./state { State }
 import ./streak { Outcome, Streak }
@@ -18,7 +19,7 @@ pub data Board {
 }
 
 pub data RecentDay { key date: Date, outcome: Outcome, has_cover: Bool }
-pub data MemberToday { entry: Entry, habit: Text, savings: Savings }
+pub data MemberToday { entry: Entry, habit: Text, savings: Savings, nudged_by: Text? }
 
 export query show(user: User, db: State, now: Now, circle_id: Text) -> Board {
   viewer = access.member(db, user, circle_id, now)
@@ -48,5 +49,6 @@ fn members_today(db: State, history: Journal) -> List<MemberToday> {
     entry,
     habit: viewer.open(try db.members.get((viewer.circle_id, entry.id))?.habit),
     savings: ledger.savings(db, viewer.circle_id, entry.id),
+    nudged_by: nudges.nudged_by(db, viewer, entry.id),
   })
 }

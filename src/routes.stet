@@ -3,16 +3,18 @@ import server/backend
 import server/http
 import ./account
 import ./account_mail
-import ./circles
-import ./invitations
-import ./roster
 import ./board
-import ./check_ins
-import ./covers
-import ./pauses
 import ./calendar
+import ./check_ins
+import ./circles
+import ./covers
+import ./invitations
+import ./nudge_mail
+import ./nudges
+import ./pauses
 import ./people
 import ./reset
+import ./roster
 import ./state { database }
 
 // To keep one user from filling the server, add `calls_per_tenant` (`stet doc OVERLOAD`).
@@ -25,19 +27,21 @@ pub fn config() -> http.Config {
 // A file's add_routes serves its queries and mutations.
 pub fn add(edit router: backend.Router) {
   account.add_routes(edit router)
-  circles.add_routes(edit router)
-  invitations.add_routes(edit router)
-  roster.add_routes(edit router)
   board.add_routes(edit router)
-  check_ins.add_routes(edit router)
-  covers.add_routes(edit router)
-  pauses.add_routes(edit router)
   calendar.add_routes(edit router)
+  check_ins.add_routes(edit router)
+  circles.add_routes(edit router)
+  covers.add_routes(edit router)
+  invitations.add_routes(edit router)
+  nudges.add_routes(edit router)
+  pauses.add_routes(edit router)
   people.add_routes(edit router)
   reset.add_routes(edit router)
+  roster.add_routes(edit router)
   backend.add_sign_out(edit router, database)
   router.background(() => account_mail.send_codes(database))
   router.background(() => account_mail.send_links(database))
+  router.background(() => nudge_mail.send_queued())
 }
 
 // Says who sent each request.

@@ -47,3 +47,5 @@ pub data CheckIn { at: Moment, note: Private<Text> }
 
 // A spare day that was spent on a friend's miss.
 pub data Cover { giver_id: Text, note: Private<Text> }
+
+pub data Nudge { sender_id: Text, day: Date }

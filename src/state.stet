@@ -6,9 +6,10 @@ import server/saved_state
 import server/store
 import ./indexes { ByApplicant, ByGiver, ByInviteCode, ByMember }
 import ./roles { Role }
-import ./rows { CheckIn, Circle, Cover, JoinRequest, Member, Pause }
+import ./rows { CheckIn, Circle, Cover, JoinRequest, Member, Nudge, Pause }
 import ./rules/earning
 import ./rules/membership
+import ./rules/nudging
 import ./rules/pausing
 
 // A form shows the message that follows each `where`.
@@ -35,6 +36,9 @@ pub type State {
 
   // By the miss that was covered.
   pub covers: store.Table<PersonDay, Cover, store.InMemory, ByGiver> = store.Table(),
+
+  // The latest that each member has been sent.
+  pub nudges: store.Table<(CircleId, PersonId), Nudge> = store.Table(),
 }
 
 pub State is store.Tables
@@ -70,6 +74,7 @@ pub State is saved_state.Stored {
       pauses: _,
       check_ins: _,
       covers: _,
+      nudges: _,
     } = after
 
     only_own_name = names.all_changes(before.names, (member_id, _, _) => member_id == tx.user_id)
@@ -143,6 +148,12 @@ pub State is saved_state.Stored {
       earning.spent_days_were_earned(before, after),
     )
     proved require kept_earnings
+
+    kept_nudges = tx.keeps_rule(
+      "a friend is nudged at most once a day",
+      nudging.nudges_are_daily(before, after, tx),
+    )
+    proved require kept_nudges
   }
 }
 

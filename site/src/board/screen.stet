@@ -37,6 +37,6 @@ view BoardScreen(circle_id: Text) at "/circles/{circle_id}" in CircleLayout {
     if @shown.members.first_where(member => member.entry.is_me) is some(me) {
       <MyDay circle_id={circle_id} today={@shown.today} me={me}/>
     }
-    <TodayList board={@shown} zone_name={@circle.zone_name}/>
+    <TodayList circle_id={circle_id} board={@shown} zone_name={@circle.zone_name}/>
   </div>
 }

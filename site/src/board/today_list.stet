@@ -4,10 +4,11 @@ import icons { Icon }
 import locale
 import widgets/relative_time { RelativeTime }
 import ../../../src/board { Board, MemberToday }
+import ../../../src/nudges
 import ../marks { StandingMark }
 import ../wording { zone_label }
 
-pub view TodayList(board: Board, zone_name: Str) {
+pub view TodayList(circle_id: Str, board: Board, zone_name: Str) {
   live due = board.members.filter(member => member.entry.standing is not :paused)
   live missing =
     @due.filter(member => member.entry.standing is :missing).map(member => member.entry.name)
@@ -33,7 +34,7 @@ pub view TodayList(board: Board, zone_name: Str) {
     <ul class="list">
       for member in board.members.sorted_by(it => it.entry.standing is not :missing)
           key member.entry.id {
-        <MemberRow member={member}/>
+        <MemberRow circle_id={circle_id} member={member}/>
       }
     </ul>
     <small class="muted">
@@ -42,7 +43,7 @@ pub view TodayList(board: Board, zone_name: Str) {
   </section>
 }
 
-view MemberRow(member: MemberToday) {
+view MemberRow(circle_id: Str, member: MemberToday) {
   live entry = member.entry
   live spare_days = member.savings.spare_days()
 
@@ -62,8 +63,19 @@ view MemberRow(member: MemberToday) {
         {locale.moment_time(at)}
       } else if @entry.standing is :paused {
         "Paused"
-      } else {
+      } else if member.nudged_by is some(sender) {
+        "Nudged by {sender}"
+      } else if @entry.is_me {
         "Not yet"
+      } else {
+        <button
+          class="small"
+          aria-label="Nudge {@entry.name}"
+          data-tip="Email them a reminder"
+          on.click={await Server.nudges.send(circle_id, @entry.id)}
+        >
+          <Icon name={icons.bell}/>"Nudge"
+        </button>
       }
     </span>
     <StandingMark standing={@entry.standing}/>

@@ -1,0 +1,60 @@
+// The email that follows a nudge.
+import json { Json }
+import smtp
+import time { Date }
+import server/jobs
+import server/mail
+import server/saved_state { Tx }
+import ./account
+import ./ledger
+import ./mail_settings
+import ./state { database, State }
+
+data Reminder { circle_id: Text, friend_id: Text, day: Date }
+Reminder is Json { is_saved = true }
+
+data Reminders {}
+
+Reminders is jobs.Queue {
+  name = "nudges"
+  Value = Reminder
+}
+
+pub fn queue(edit tx: Tx, circle_id: Str, friend_id: Str, day: Date) {
+  Reminders {}.add(edit tx, circle_id, Reminder { circle_id, friend_id, day })
+}
+
+// This runs until the server stops.
+pub fn send_queued() {
+  Reminders {}.run_calls(database, :one_peer, job => send(job.value))
+}
+
+// If this fails, it's called again later.
+fn send(reminder: Reminder) {
+  words = message(database.state(), reminder, Clock.now()) else return
+  friend = database.members().get(reminder.friend_id) else return
+  if friend.disabled { return }
+  address = smtp.Address.parse_international(friend.name) else return
+  mailer = mail_settings.mailer()
+  link: Href = "{mail_settings.site_url()}/circles/{reminder.circle_id}"
+  email = smtp.Mail {
+    sender: smtp.Mailbox { name: "Spare Days", address: mailer.sender },
+    to: [smtp.Mailbox { name: "", address }],
+    subject: "Your friends are waiting for your check-in",
+    text: "{words}\n\n{link}\n",
+  }
+
+  with mail.Transport = mailer.relay { jobs.require_sent(mail.try_send("", email)) }
+}
+
+// Returns none if the email would come too late, because they've checked in or the day is over.
+fn message(db: State, reminder: Reminder, now: Moment) -> Text? {
+  Reminder { circle_id, friend_id, day } = reminder
+  circle = try db.circles.get(circle_id)
+  if circle.today(now) != day or ledger.standing(db, circle_id, friend_id, day) != :missing {
+    return none
+  }
+
+  sender = account.name_of(db, try db.nudges.get((circle_id, friend_id))?.sender_id)
+  "{sender} nudged you in {circle.name}. There's still time to check in today."
+}

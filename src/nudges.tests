@@ -1,0 +1,53 @@
+import test_tabs
+import server/scenarios { checkpoint, last_as_reply, move_clock, set_peer, wait }
+import ./friends { Larks }
+import ./main { play }
+
+with scenarios
+
+test "a missing friend gets one nudge a day, on the board and by email" with test_tabs {
+  play(() => {
+    larks = Larks()
+    (bo, cy) = (larks.admitted("bo"), larks.admitted("cy"))
+    (since, nudging) = (checkpoint(), Server.nudges.send(larks.id, larks.id_of("bo")))
+    tab = larks.open(larks.ann)
+    tab.click("Nudge bo")
+    expect not tab.is_visible("Nudge bo") and not tab.is_visible("Nudge ann")
+    expect larks.open(bo).is_visible("Nudged by ann")
+    expect cy.send(nudging) fails e and e.message == "They've already been nudged today."
+    wait(30s)
+    mails = since.outgoing_calls("MAIL bo@example.com")
+    expect mails.size == 1 and last_as_reply(mails).contains("ann nudged you in Larks.")
+
+    move_clock(24h)
+    cy.send(nudging)
+  })
+}
+
+test "nobody nudges themselves, or a friend who is paused or has checked in" {
+  play(() => {
+    larks = Larks()
+    (bo, _) = (larks.admitted("bo"), larks.admitted("cy"))
+    larks.check_in([bo])
+    larks.grant_pause("cy", 1, 1)
+    for name in ["ann", "bo", "cy"] {
+      expect larks.ann.send(Server.nudges.send(larks.id, larks.id_of(name))) fails e
+        and e.kind is :invalid
+    }
+  })
+}
+
+test "an email that's held up is sent later, unless the friend has checked in by then" {
+  play(() => {
+    larks = Larks()
+    (bo, has_checked_in) = (larks.admitted("bo"), each(false, true))
+    set_peer("smtp", :down)
+    larks.ann.send(Server.nudges.send(larks.id, larks.id_of("bo")))
+    wait(2s)
+    if has_checked_in { larks.check_in([bo]) }
+    since = checkpoint()
+    set_peer("smtp", :ok)
+    wait(3m)
+    expect since.outgoing_calls("MAIL bo@example.com").is_empty() == has_checked_in
+  })
+}
