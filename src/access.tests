@@ -1,25 +1,38 @@
 import server/access_test { Customer }
-import server/scenarios { anonymous }
+import server/scenarios { TestClient, anonymous, move_clock }
 import server/two_worlds
 import ./account { joined, signed_in }
+import ./friends { Larks, plan }
 import ./main { play }
 import ./people { invited }
+import ./state { march }
+import ./pauses
+import ./roster
+import ./circles
+import ./board
+import ./covers
+import ./calendar
+import ./check_ins
+import ./nudges
+import ./invitations
 
-// This fails if a user can see or change what's another's, or use what's only for staff. It finds
-// each export by itself, so keep it when you replace the example. If the app is meant to share
-// something, list that here.
+// This fails if a user can see or change another circle's data, or use what's only for staff. It
+// finds each export by itself.
 test "each route keeps users apart" with scenarios {
   set_time_limit(5m)
   access_test.run(play, set_up_users, [
     :shared("/_calls/account/join"),
     :shared("/_calls/reset/*"),
+    :shared("/_calls/circles/zones_matching"),
+    // An invitation works for whoever has its link.
+    :shared_input("POST /_calls/invitations/open", "code"),
+    :shared_input("POST /_calls/invitations/ask", "code"),
   ])
 }
 
 // The test above lets a `:shared` route send anything. This one plays a scene twice, changing only
-// a secret, and fails if any route then sends an outsider something different. Copy it for each
-// thing that your app hides, such as a private title or a bid.
-test "only staff can tell what a member's email address is" with scenarios {
+// a secret, and fails if any route then sends an outsider something different.
+test "only staff can tell an invited person's email address" with scenarios {
   set_time_limit(5m)
   two_worlds.run(play, worlds => {
     (admin, (bo, _)) = (signed_in("admin"), invited("bo"))
@@ -29,6 +42,52 @@ test "only staff can tell what a member's email address is" with scenarios {
       () => admin.post_call(Server.people.invite("Ann", "ann@example.com", :member)),
       () => admin.post_call(Server.people.invite("Ann", "amy@example.com", :member)),
     )
+  })
+}
+
+test "the rest of a circle can't tell why someone is paused, or what they've asked for"
+    with scenarios {
+  set_time_limit(5m)
+  two_worlds.run(play, worlds => {
+    larks = Larks()
+    (bo, cy) = (larks.admitted("bo"), larks.admitted("cy"))
+    bo_id = larks.id_of("bo")
+    _ = worlds.secretly_either(
+      owner: larks.ann,
+      outsiders: [cy],
+      () => {
+        bo.send(Server.pauses.ask(larks.id, plan(10, 11, "Exams")))
+        larks.ann.post_call(Server.pauses.grant(larks.id, bo_id, plan(1, 2, "Surgery")))
+      },
+      () => {
+        bo.send(Server.pauses.ask(larks.id, plan(20, 25, "Wedding")))
+        larks.ann.post_call(Server.pauses.grant(larks.id, bo_id, plan(1, 2, "Holiday")))
+      },
+    )
+  })
+}
+
+test "nobody outside a circle can read it or act in it, not even the site's admin" with scenarios {
+  play(() => {
+    larks = Larks()
+    (id, ann_id, former) = (larks.id, larks.id_of("ann"), larks.admitted("bo"))
+    former.send(Server.roster.leave(id))
+    for outsider in [former, larks.applicant("cy"), joined("mal"), signed_in("admin")] {
+      replies = [
+        outsider.post_call(Server.circles.about(id)),
+        outsider.post_call(Server.board.show(id)),
+        outsider.post_call(Server.covers.yesterday(id)),
+        outsider.post_call(Server.calendar.month(id, none)),
+        outsider.post_call(Server.calendar.carried(id)),
+        outsider.post_call(Server.pauses.list(id)),
+        outsider.post_call(Server.roster.list(id)),
+        outsider.post_call(Server.check_ins.add(id, march(1), "")),
+        outsider.post_call(Server.pauses.ask(id, plan(1, 2))),
+        outsider.post_call(Server.nudges.send(id, ann_id)),
+        outsider.post_call(larks.cover("ann", 1)),
+      ]
+      expect replies.all(reply => reply.contains("You aren't a member of this circle."))
+    }
   })
 }
 
@@ -45,6 +104,7 @@ fn set_up_users(name: Str) -> Customer {
   expect signed_out.post("/_calls/sign_out", "").status() == 204
   ((clerk, _), (leaver, leaver_id)) =
     (invited("clerk-{name}", :staff), invited("left-{name}", :staff))
+  set_up_circle(user, name)
   Customer {
     people: [user],
     staff: [copy admin, copy clerk],  // They may see every user's data.
@@ -52,4 +112,34 @@ fn set_up_users(name: Str) -> Customer {
     refused: [(signed_out, "/_calls/account/my_name"), (clerk, only_for_admins)],
     leavers: [(leaver, admin.new_call(Server.people.set_disabled(leaver_id, true)))],
   }
+}
+
+// Gives the organizer a circle with a row of every kind in it. It begins a week ago, so that both
+// users' circles are on the same day when the test starts.
+fn set_up_circle(organizer: TestClient, name: Str) {
+  move_clock(-24h * 7)
+  id = organizer.send(Server.circles.start("{name}'s circle", "{name}'s habit", "UTC"))
+  circle = Larks { id, ann: organizer }
+  friend = circle.admitted("friend-{name}")
+  circle.pass_days(7, [organizer])
+
+  yesterday = organizer.send(Server.covers.yesterday(id))
+  organizer.send(
+    Server.covers.give(id, yesterday.misses[0].id, yesterday.date, false, "{name}'s gift")
+  )
+  _ = organizer.send(Server.check_ins.add(id, march(1), "{name}'s note"))
+  _ = organizer.send(Server.calendar.month(id, yesterday.date.year_month()))
+  _ = circle.applicant("waiting-{name}")
+  friend.send(Server.pauses.ask(id, plan(3, 4, "{name}'s reason")))
+  circle.grant_pause(name, 6, 7)
+  ask_to_join_twice(organizer, friend, name)
+}
+
+// The first request is withdrawn, which shows the test how that's done.
+fn ask_to_join_twice(user: TestClient, organizer: TestClient, name: Str) {
+  id = organizer.send(Server.circles.start("{name}'s other circle", "Run", "UTC"))
+  asking = Server.invitations.ask(organizer.send(Server.roster.list(id)).invite_code, "Swim")
+  user.send(asking)
+  user.send(Server.invitations.withdraw(id))
+  user.send(asking)
 }
