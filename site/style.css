@@ -19,6 +19,10 @@ h2 { font-size: 1.25rem }
 .shell > main { display: flex; flex-direction: column; gap: 1.25rem }
 .shell > main > * { margin-block: 0 }
 .list > li { align-items: center }
+.list small { white-space: normal }
+.card:has(> .list) { --gap: .5rem }
+.alert { max-width: none }
+[role=combobox] { width: 100% }
 q { display: block; font-family: var(--font-heading); font-style: italic }
 .eyebrow { color: var(--muted-foreground); font-size: .75rem; font-weight: 650; letter-spacing: .06em; text-transform: uppercase }
 button.gift { border-color: transparent; background: var(--gift); color: var(--background) }
@@ -28,6 +32,8 @@ button.gift svg { color: inherit }
 
 .calls-for-answer { border-color: var(--ring) }
 .one-line { display: grid; grid-template-columns: minmax(0, 1fr) auto; align-items: end; gap: .5rem }
+.one-line > * { margin-block: 0 }
+.one-line > button { align-self: end }
 .one-line > button ~ * { grid-column: 1 / -1 }
 .actions { display: flex; flex-wrap: wrap; gap: .375rem }
 .with-aside { display: grid; grid-template-columns: minmax(0, 1fr); align-items: start; gap: 1.25rem }

@@ -60,5 +60,5 @@ export query carried(user: User, db: State, now: Now, circle_id: Text) -> List<C
     pairs[id] = Carried { id, giver, receiver, days, latest: day }
   }
 
-  pairs.values()
+  pairs.values().sorted_by(pair => -pair.latest.day_number())
 }

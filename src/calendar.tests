@@ -27,7 +27,7 @@ test "the calendar shows how each day went, and who covered whom" {
     tab = larks.open(bo, "/calendar")
     expect tab.count(css(".day")) == 31 and tab.count(css(".day .kept")) == 8
     expect tab.texts(css(".weekday"))[tab.count(css(".blank"))] == "Mon"
-    expect tab.texts(css(".carry span")) == ["bo", "cy"]
+    expect tab.texts(css(".carry span")) == ["bo", "→ cy"]
     expect dots_on(tab, "Mar 8: Rescued, bo covered cy") == [2, 1, 0, 0]
     expect tab.texts(css(".details :is(strong, small)"))[4..] == ["cy", "Covered by bo"]
     expect dots_on(tab, "Mar 9: Kept") == [2, 0, 1, 0]

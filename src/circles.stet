@@ -12,15 +12,24 @@ import ./state { State }
 import ./streak { Streak }
 
 // `missing` is how many members are still to check in today.
-pub data Summary { key id: Text, name: Text, streak: Streak, missing: Int, is_my_turn: Bool }
+pub data Summary {
+  key id: Text,
+  name: Text,
+  member_names: List<Text>,
+  streak: Streak,
+  missing: Int,
+  is_my_turn: Bool,
+}
 
 export query mine(user: User, db: State, now: Now) -> List<Summary> {
   access.circles_of(db, user, now).map(viewer => {
     history = Journal(db, viewer)
-    missing = history.entries(db, viewer.today).filter(entry => entry.standing is :missing)
+    everyone = history.entries(db, viewer.today)
+    missing = everyone.filter(entry => entry.standing is :missing)
     Summary {
       id: viewer.circle_id,
       name: viewer.circle.name,
+      member_names: everyone.map(entry => entry.name),
       streak: history.streak(db),
       missing: missing.size,
       is_my_turn: missing.any(entry => entry.is_me),

@@ -28,6 +28,7 @@ test "the first screen says how long each streak is, and what it's waiting for" 
     _ = bo.send(Server.circles.start("Owls", "Read", "UTC"))
     larks.check_in([bo])
     tab = bo.open_tab("/")
+    expect tab.texts(css(".circle h2 + p")) == ["ann, bo, and cy", "bo"]
     expect tab.texts(css(".circle :is(h2, .days, .badge)")) == [
       "Larks", "7 days", "Yesterday needs a rescue", "Waiting for 2 friends",
       "Owls", "0 days", "You haven't checked in",

@@ -138,7 +138,7 @@ test "the organizer grants a pause unasked, and ends it" with test_tabs {
     tab.type("Last day", "2027-03-08")
     tab.click("Grant the pause")
     expect tab.texts(css(".granted :is(strong, small, .badge)"))
-      == ["cy", "Mar 8 · 1 day", "Paused now"]
+      == ["cy", "Paused now", "Mar 8 · 1 day"]
     tab.click("End")
     tab.click("End the pause")
     expect tab.is_visible("Nobody has a pause planned.")

@@ -1,5 +1,6 @@
 // The first screen lists the user's circles, and those that they're waiting to join.
 import icons { Icon }
+import locale
 import ../../src/circles { Summary }
 import ../../src/invitations { Awaited }
 import ./layout { HomeLayout }
@@ -32,7 +33,7 @@ view HomeScreen() at "/" in HomeLayout {
 
 view CircleCard(circle: Summary) {
   <a class="card circle" href="/circles/{circle.id}">
-    <h2>{circle.name}</h2>
+    <hgroup><h2>{circle.name}</h2><p>{locale.list(circle.member_names)}</p></hgroup>
     <p class="days"><Icon name={icons.flame}/>{circle.streak.days.with_noun("day", "days")}</p>
     <div class="row">
       if circle.streak.if_rescued is not none {

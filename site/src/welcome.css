@@ -11,6 +11,6 @@
 
 .pitch { display: grid; gap: 1.25rem }
 .name { display: flex; align-items: center; gap: .5rem; color: var(--primary-text); font-weight: 700 }
-h1 { max-width: 10ch; font-size: clamp(2.25rem, 6vw, 3.75rem); line-height: 1.05 }
+h1 { margin: 0; max-width: 10ch; font-size: clamp(2.25rem, 6vw, 3.75rem); line-height: 1.05 }
 ul { display: grid; gap: 1rem; margin: 0; padding: 0 }
 li { display: flex; align-items: center; gap: .875rem }

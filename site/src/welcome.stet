@@ -25,7 +25,7 @@ pub view Welcome() {
     </div>
     <div class="stack sign-in">
       if router.segments().first() == "join" {
-        <p class="alert primary">
+        <p class="alert">
           "You've been invited to a circle. Sign in or create an account to see it."
         </p>
       }

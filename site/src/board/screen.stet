@@ -26,7 +26,7 @@ view BoardScreen(circle_id: Text) at "/circles/{circle_id}" in CircleLayout {
   // The key closes an open dialog at midnight, when it would come to mean another day.
   <RescuePanel key={@yesterday.date} circle_id={circle_id} yesterday={@yesterday}/>
   if @shown.members.size == 1 {
-    <p class="alert primary">
+    <p class="alert">
       <span>
         "It's just you so far, so nobody can cover you. "
         <a href="/circles/{circle_id}/members">"Invite a friend"</a>

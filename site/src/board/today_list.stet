@@ -48,7 +48,7 @@ view MemberRow(circle_id: Str, member: MemberToday) {
   live spare_days = member.savings.spare_days()
 
   <li>
-    <Avatar name={@entry.name}/>
+    <Avatar name={@entry.name} class="wide-only"/>
     <div class="who">
       <strong>{@entry.name}</strong>
       if @spare_days > 0 {

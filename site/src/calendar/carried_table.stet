@@ -11,13 +11,8 @@ pub view CarriedTable(pairs: List<Carried>) {
     data_table.column("days", "Days"),
     data_table.column("latest", "Most recently"),
   ]
-  live table = data_table.table(
-    pairs,
-    pair => pair.id,
-    @columns,
-    default_sort: "-days,-latest",
-    is_paged: false,
-  )
+  live table =
+    data_table.table(pairs, pair => pair.id, @columns, default_sort: "-days", is_paged: false)
 
   <section class="card stack">
     <h2>"Who has carried whom"</h2>
@@ -41,5 +36,5 @@ pub view CarriedTable(pairs: List<Carried>) {
 }
 
 view Person(name: Str) {
-  <span class="person"><Avatar name={name}/><strong>{name}</strong></span>
+  <span class="person"><Avatar name={name} class="wide-only"/><strong>{name}</strong></span>
 }

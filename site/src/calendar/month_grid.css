@@ -21,9 +21,8 @@
 .carried { background: var(--gift-soft) }
 
 .top { display: flex; align-items: center; justify-content: space-between; font-size: .875rem; white-space: nowrap }
-.carry { display: flex; flex-wrap: wrap; align-items: center; gap: 0 .125rem; color: var(--gift); font-size: .75rem; font-weight: 650; line-height: 1.2 }
+.carry { display: flex; flex-wrap: wrap; align-items: center; gap: 0 .25em; color: var(--gift); font-size: .75rem; font-weight: 650; line-height: 1.2 }
 .carry span { overflow: hidden; text-overflow: ellipsis; white-space: nowrap }
-.carry :global(svg) { width: 1em; height: 1em }
 
 /* The dots differ in shape too, for people who can't tell their colors apart. */
 .dots { display: flex; flex-wrap: wrap; align-items: center; gap: 3px; margin-top: auto }

@@ -1,5 +1,4 @@
 // A month of days, each with how it went and who covered whom.
-import icons { Icon }
 import locale
 import time { Date }
 import ../../../src/calendar { Day, Month }
@@ -61,7 +60,7 @@ view DayCell(day: Day, is_today: Bool, ...button) {
     for entry in day.entries {
       giver = entry.covered_by else continue
       <span class="carry">
-        <span>{giver}</span><Icon name={icons.arrow_right}/><span>{entry.name}</span>
+        <span>{first_name(giver)}</span><span>"→ {first_name(entry.name)}"</span>
       </span>
     }
     <span class="dots">
@@ -69,6 +68,8 @@ view DayCell(day: Day, is_today: Bool, ...button) {
     </span>
   </button>
 }
+
+fn first_name(name: Str) -> Str { name.trim().cut(' ').0 }
 
 fn has_cover(day: Day) -> Bool { day.entries.any(entry => entry.standing is :covered) }
 

@@ -22,22 +22,24 @@ view CalendarScreen(
   <title>"{@circle.name} · Calendar"</title>
   <header>
     <hgroup><h1>{locale.date(@shown.first_day, :month_and_year)}</h1><p>{@circle.name}</p></hgroup>
-    <button
-      class="icon"
-      aria-label="Previous month"
-      disabled={@shown.previous is none}
-      on.click={@month = @shown.previous}
-    >
-      <Icon name={icons.chevron_left}/>
-    </button>
-    <button
-      class="icon"
-      aria-label="Next month"
-      disabled={@shown.next is none}
-      on.click={@month = @shown.next}
-    >
-      <Icon name={icons.chevron_right}/>
-    </button>
+    <div class="actions">
+      <button
+        class="icon"
+        aria-label="Previous month"
+        disabled={@shown.previous is none}
+        on.click={@month = @shown.previous}
+      >
+        <Icon name={icons.chevron_left}/>
+      </button>
+      <button
+        class="icon"
+        aria-label="Next month"
+        disabled={@shown.next is none}
+        on.click={@month = @shown.next}
+      >
+        <Icon name={icons.chevron_right}/>
+      </button>
+    </div>
   </header>
   <div class="with-aside">
     <MonthGrid month={@shown} today={@circle.today} selected={@selected} on.pick={@picked = value}/>

@@ -32,7 +32,12 @@ view MembersScreen(circle_id: Text) at "/circles/{circle_id}/members" in CircleL
         may_replace={@circle.is_organizer}
       />
       if @people.members.first_where(member => member.is_me) is some(me) {
-        <SettingsCard circle_id={circle_id} circle={@circle} me={me}/>
+        <SettingsCard
+          circle_id={circle_id}
+          circle={@circle}
+          me={me}
+          is_alone={@people.members.size == 1}
+        />
       }
     </div>
   </div>

@@ -7,10 +7,10 @@ import ../../../src/circles { About }
 import ../../../src/roster { Friend }
 import ../layout { Field }
 
-pub view SettingsCard(circle_id: Str, circle: About, me: Friend) {
+pub view SettingsCard(circle_id: Str, circle: About, me: Friend, is_alone: Bool) {
   fn leave() {
-    detail = if circle.is_organizer {
-      "An organizer can only leave last, which closes the circle for good."
+    detail = if is_alone {
+      "You're its last member, so this closes the circle for good."
     } else {
       "Your earlier days stay on its calendar. To come back, you'll have to be admitted again."
     }
@@ -25,7 +25,11 @@ pub view SettingsCard(circle_id: Str, circle: About, me: Friend) {
     <h2>"Settings"</h2>
     <HabitForm circle_id={circle_id} me={me}/>
     if circle.is_organizer { <NameForm circle_id={circle_id} circle={circle}/> }
-    <div><button class="link danger" on.click={await leave()}>"Leave this circle"</button></div>
+    if circle.is_organizer and not is_alone {
+      <small class="muted">"To leave this circle, first make someone else its organizer."</small>
+    } else {
+      <div><button class="link danger" on.click={await leave()}>"Leave this circle"</button></div>
+    }
   </section>
 }
 

@@ -7,6 +7,7 @@ import ../layout { Field }
 
 pub view PauseForm(circle_id: Str, circle: About, members: [Friend]) {
   if circle.is_organizer {
+    // allow(unchecked-edit): This adds a pause, and replaces nothing.
     <form
       class="card"
       on.submit={
@@ -26,6 +27,7 @@ pub view PauseForm(circle_id: Str, circle: About, members: [Friend]) {
       <button class="primary">"Grant the pause"</button>
     </form>
   } else {
+    // allow(unchecked-edit): This adds a pause, and replaces nothing.
     <form
       class="card"
       on.submit={

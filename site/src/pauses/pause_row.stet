@@ -10,18 +10,14 @@ pub view PauseRow(circle_id: Str, today: Date, pause: Listed) {
     <Avatar name={pause.name}/>
     <div>
       <strong>{pause.name}</strong>
-      <small>{describe_days(pause.first, pause.last)}</small>
+      " "
+      <StatusBadge pause={pause} today={today}/>
+      <small>{describe_days(pause.first, pause.last, today)}</small>
       if pause.status is :asked and pause.first < today {
         <small>"Only the days from today on can be granted."</small>
       }
       if not pause.reason.is_blank() { <q>{pause.reason}</q> }
     </div>
-    match pause.status {
-      :asked if not pause.may_answer => <span class="badge warning">"Not granted yet"</span>
-      :declined => <span class="badge danger">"Declined"</span>
-      :granted if pause.first <= today => <span class="badge">"Paused now"</span>
-      else => {}
-    }
     if pause.may_answer {
       <span class="actions">
         <button
@@ -43,6 +39,15 @@ pub view PauseRow(circle_id: Str, today: Date, pause: Listed) {
   </li>
 }
 
+view StatusBadge(pause: Listed, today: Date) {
+  match pause.status {
+    :asked if not pause.may_answer => <span class="badge warning">"Not granted yet"</span>
+    :declined => <span class="badge danger">"Declined"</span>
+    :granted if pause.first <= today => <span class="badge">"Paused now"</span>
+    else => {}
+  }
+}
+
 view EndButton(circle_id: Str, pause: Listed) {
   fn end() {
     if pause.status is :granted {
@@ -62,8 +67,15 @@ view EndButton(circle_id: Str, pause: Listed) {
   </button>
 }
 
-fn describe_days(first: Date, last: Date) -> Text {
-  start = locale.date(first, :month_and_day)
-  if first == last { return "{start} · 1 day" }
-  "{start} to {locale.date(last, :month_and_day)} · {time.days_between(first, last) + 1} days"
+fn describe_days(first: Date, last: Date, today: Date) -> Text {
+  (start, end) = (short_date(first, today), short_date(last, today))
+  if first == last {
+    "{start} · 1 day"
+  } else {
+    "{start} to {end} · {time.days_between(first, last) + 1} days"
+  }
+}
+
+fn short_date(day: Date, today: Date) -> Text {
+  locale.date(day, if day.year == today.year { :month_and_day } else { :medium })
 }

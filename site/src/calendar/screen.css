@@ -1,0 +1,2 @@
+header { flex-wrap: nowrap }
+.actions { flex: none }
