@@ -24,8 +24,9 @@ export mutation add(
 }
 
 export mutation undo(user: User, edit db: State, now: Now, circle_id: Text, day: Date) {
-  key = todays_key(access.member(db, user, circle_id, now), day)
-  db.check_ins.remove(key)
+  viewer = access.member(db, user, circle_id, now)
+  if day != viewer.today { fail calls.invalid("Only today's check-in can be undone.") }
+  db.check_ins.remove((circle_id, user.id, day))
   if ledger.savings(db, circle_id, user.id).spare_days() < 0 {
     fail calls.invalid(
       "This check-in has to stay, since you've given away the spare day it earned."

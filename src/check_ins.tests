@@ -35,7 +35,8 @@ test "a check-in can be undone that day, along with what it earned" {
     larks.check_in([larks.ann])
     larks.ann.send(Server.check_ins.undo(larks.id, march(7)))
     expect larks.spare_days() == [0] and larks.board().streak.days == 6
-    expect larks.ann.send(Server.check_ins.undo(larks.id, march(6))) fails e and e.kind is :invalid
+    expect larks.ann.send(Server.check_ins.undo(larks.id, march(6))) fails e
+      and e.message == "Only today's check-in can be undone."
   })
 }
 

@@ -1,6 +1,6 @@
-import test_tabs { css, open_tab }
+import test_tabs { css, open_blank_tab, open_tab }
 import server/scenarios { becomes_true }
-import ./account { join_by_form, joined }
+import ./account { join_by_form, joined, sign_in_by_form }
 import ./friends { Larks, after_a_week }
 import ./main { play }
 
@@ -18,6 +18,19 @@ test "a newcomer starts a circle, in a time zone that they search for" with test
     tab.click("America/New York")
     tab.click("Start the circle")
     expect tab.texts(css("h1")) == ["Larks"] and tab.has_text(css(".today"), "America/New York")
+  })
+}
+
+test "a circle starts in the device's time zone unless another is chosen" with test_tabs {
+  play(() => {
+    (_, tab) = (joined("ann"), open_blank_tab())
+    tab.set_time_zone("Asia/Tokyo")
+    tab.visit("/new")
+    sign_in_by_form(tab, "ann", "a-password")
+    tab.type("Circle name", "Larks")
+    tab.type("Your daily habit", "Run")
+    tab.click("Start the circle")
+    expect tab.is_visible("The day ends in 5 hours, at midnight in Asia/Tokyo.")
   })
 }
 

@@ -39,7 +39,7 @@ view ZoneField() {
         name="zone"
         aria-label="Time zone"
         required
-        initial={zone_option(locale.zone_name() else "UTC")}
+        initial={locale.zone_name().map(name => zone_option(name))}
         options={@zones?.map(name => zone_option(name))}
         on.search={@typed = value}
       />
