@@ -126,3 +126,30 @@ test "with more misses than spare days, the board says that yesterday is lost, a
     expect tab.is_visible("bo covered di") and tab.is_visible("Yesterday can't be rescued")
   })
 }
+
+test "the board says when today's check-in would earn the spare day for a rescue" {
+  play(() => {
+    larks = Larks()
+    larks.pass_days(5, [larks.ann, larks.admitted("bo")])
+    larks.pass_days(1, [larks.ann])
+    tab = larks.open(larks.ann)
+    expect tab.is_visible("Yesterday isn't lost yet") and not tab.is_visible("Cover bo")
+    expect tab.texts(css(".length, .caption")) == ["5", "On the line. A rescue makes it 6."]
+    expect tab.count(css(".recent .missed")) == 1 and tab.count(css(".recent .missing")) == 1
+    tab.click("Check in")
+    expect tab.is_visible("Yesterday can be rescued") and tab.is_visible("Cover bo")
+  })
+}
+
+test "a cover that's still being considered at midnight doesn't move to the next day" {
+  play(() => {
+    (larks, bo, _) = after_a_week()
+    larks.pass_days(1, [larks.ann, bo])
+    tab = larks.open(bo)
+    tab.click("Cover cy")
+    expect tab.is_visible("Give my spare day")
+    larks.pass_days(1, [larks.ann, bo])
+    expect becomes_true(10s, () => tab.is_visible("Wednesday, March 10, 2027"))
+    expect not tab.is_visible("Give my spare day")
+  })
+}

@@ -20,6 +20,9 @@ pub fn Span.part_before(self, day: Date) -> Span? {
 
 // These are for days near the present, so limit a date from a form before passing it.
 pub fn day_before(day: Date) -> Date {
+  // The rule that only yesterday can be covered shares this with the code that it checks.
+  claim result.day_number() == day.day_number() - 1
+
   day.plus_days(-1) else panic("the calendar has no earlier day")
 }
 
