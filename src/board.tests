@@ -16,7 +16,8 @@ test "the board says who is still missing, and follows friends as they check in"
     expect tab.is_visible("Still missing: bo and cy.") and tab.is_visible("1 of 3 in")
     expect tab.texts(css(".who strong")) == ["bo", "cy", "ann", "di"]
     expect tab.texts(css(".spares")) == ["1 spare", "1 spare", "1 spare"]
-    expect tab.is_visible("In the rain") and tab.is_visible("Paused")
+    expect tab.texts(css(".who :is(small, q)")) == ["Read", "Read", "Run", "In the rain", "Read"]
+    expect tab.texts(css(".state")) == ["Nudge", "Nudge", "Checked in at 9:00 AM", "Paused"]
     expect tab.is_visible("The day ends in 14 hours, at midnight in UTC.")
 
     larks.check_in([bo, cy])
@@ -86,6 +87,8 @@ test "a friend rescues yesterday, and the one who missed sees it happen" {
     expect receiver.texts(css(".rescue :is(h2, strong, q)"))
       == ["Yesterday was rescued", "bo covered cy", "Feel better"]
     expect receiver.texts(css(".length, .caption")) == ["8", "Your longest streak yet."]
+    expect receiver.texts(css(".who :is(strong, .spares)"))
+      == ["ann", "1 spare", "bo", "cy", "1 spare"]
     recent = receiver.texts(css(".recent .sr-only"))
     expect recent[4..6] == ["Feb 28: Nobody due", "Mar 1: Kept"]
     expect recent[11..] == ["Mar 7: Kept", "Mar 8: Rescued", "Mar 9: Still open"]

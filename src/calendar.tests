@@ -68,10 +68,13 @@ test "covers are counted for each pair of friends, in each direction, even after
     cy.send(larks.cover("bo", 17))
     larks.pass_days(1, [larks.ann, bo])
     larks.ann.send(larks.cover("cy", 18))
+    larks.pass_days(1, [larks.ann, cy])
+    larks.ann.send(larks.cover("bo", 19))
     cy.send(Server.roster.leave(larks.id))
 
     expect larks.open(bo, "/calendar").texts(css("td :is(strong, .figure)")) == [
       "bo", "cy", "2", "Mar 16, 2027",
+      "ann", "bo", "1", "Mar 19, 2027",
       "ann", "cy", "1", "Mar 18, 2027",
       "cy", "bo", "1", "Mar 17, 2027",
     ]
