@@ -34,3 +34,17 @@ A *circle* is a group of friends with one streak.
 - No pause, arrival or departure changes who was due on a day that's over.
 
 ## Other rules
+- The seven check-ins needn't be in a row. A covered day isn't a check-in, but a check-in during a pause is.
+- Spare days never expire, and stay in the circle where they were earned, even if their owner leaves and comes back. A paused member can give one.
+- Today's check-in can be undone until midnight, unless the spare day that it earned has been given.
+- Today joins the streak as soon as everyone is in, and can't end it before midnight.
+- Yesterday can be rescued if there's a way to cover every miss, counting spare days that today's check-ins would earn. While it can, the streak up to the day before is shown as "on the line". Once it can't, the streak starts again.
+- A newcomer is due on the day that they're admitted. Admitting them "from tomorrow" pauses that day.
+- Someone who leaves or is removed isn't due from that day, and loses the rest of their pauses. Their earlier days and notes stay, and their miss from yesterday can still be covered.
+- The organizer can only leave last. That closes the circle, whose rows are kept but shown to nobody.
+- A pause lasts up to 60 days, begins within a year, and can't overlap another of that member's pauses or open requests. A request that's granted late counts only from the day that it's granted.
+- A pause can be ended early by its member or the organizer. The member is then due that same day.
+- Every member can share the circle's link. It works until the organizer replaces it, even for someone who was removed, though they'd have to be admitted again.
+- A missing member can be nudged once a day in each circle. The email isn't sent if they're no longer missing by then, or the day is over.
+- A circle has up to 12 members. A person is in up to 20 circles, counting those that they've asked to join.
+- Dates are the circle's, and the time of a check-in is shown by the reader's own clock.
