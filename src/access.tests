@@ -127,6 +127,8 @@ fn set_up_circle(organizer: TestClient, name: Str) {
   organizer.send(
     Server.covers.give(id, yesterday.misses[0].id, yesterday.date, false, "{name}'s gift")
   )
+  circle.check_in([organizer])
+  organizer.send(Server.check_ins.undo(id, march(1)))
   _ = organizer.send(Server.check_ins.add(id, march(1), "{name}'s note"))
   _ = organizer.send(Server.calendar.month(id, yesterday.date.year_month()))
   _ = circle.applicant("waiting-{name}")
