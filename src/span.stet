@@ -14,6 +14,12 @@ pub fn Span.days(self) -> List<Date> { @first.through(@last()) }
 
 // Returns none if the span has no days before this one.
 pub fn Span.part_before(self, day: Date) -> Span? {
+  // The rule that keeps past pauses shares this with the code that it checks.
+  claim every other: Date {
+    (result is some(part) and part.first <= other and other < part.until)
+      == (@first <= other and other < @until and other < day)
+  }
+
   if @first >= day { return none }
   Span { first: @first, until: if day < @until { day } else { @until } }
 }
