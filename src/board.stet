@@ -34,6 +34,8 @@ export query show(user: User, db: State, now: Now, circle_id: Text) -> Board {
 }
 
 fn last_two_weeks(db: State, history: Journal) -> List<RecentDay> {
+  proved require history.agrees_with(db)
+
   today = history.viewer.today
   first = today.plus_days(-13) else panic("the calendar has no earlier day")
   first.through(today).map(date => RecentDay {
@@ -44,6 +46,8 @@ fn last_two_weeks(db: State, history: Journal) -> List<RecentDay> {
 }
 
 fn members_today(db: State, history: Journal) -> List<MemberToday> {
+  proved require history.agrees_with(db)
+
   viewer = history.viewer
   history.entries(db, viewer.today).filter_map(entry => MemberToday {
     entry,

@@ -35,6 +35,8 @@ export query month(user: User, db: State, now: Now, circle_id: Text, wanted: Yea
 }
 
 fn describe(db: State, history: Journal, date: Date) -> Day {
+  proved require history.agrees_with(db)
+
   entries = history.entries(db, date)
   if date < history.viewer.circle.started_on or date > history.viewer.today {
     return Day { date, outcome: none, entries: entries.filter(entry => entry.standing is :paused) }

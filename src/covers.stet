@@ -28,6 +28,8 @@ export query yesterday(user: User, db: State, now: Now, circle_id: Text) -> Yest
 }
 
 fn misses(db: State, history: Journal) -> List<Miss> {
+  proved require history.agrees_with(db)
+
   (viewer, friends) = (history.viewer, history.rescuers(db))
   me = history.people.find_where(person => person.person_id == viewer.id)
     else panic("a viewer is a member")

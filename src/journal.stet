@@ -4,6 +4,7 @@ import time { Date }
 import ./access { Viewer }
 import ./account
 import ./ledger { Attendance, Standing }
+import ./meaning
 import ./rescue
 import ./span { Span, day_before }
 import ./state { PersonDay, State }
@@ -12,22 +13,90 @@ import ./streak { Outcome, Streak, outcome_of }
 // `people` has everyone who has ever been a member, in the order of their names.
 pub type Journal { pub readonly viewer: Viewer, pub readonly people: List<Attendance> }
 
-pub fn Journal.new(db: State, take viewer: Viewer) -> Journal {
-  var ids = db.members.all().under(viewer.circle_id).keys().map(key => key.1)
-  for (_, id, _) in db.past_stays.all().under(viewer.circle_id).keys() {
-    if not ids.has(id) { ids.push(id) }
+// Whether it has everyone who was ever due, once each, with their own stays and pauses.
+pub spec fn Journal.agrees_with(self, db: State) -> Bool {
+  circle_id = @viewer.circle_id
+  are_right = every person in @people { person.circle_id == circle_id and person.agrees_with(db) }
+  are_distinct = every j in 0..@people.size {
+    every i in 0..j { @people[i].person_id != @people[j].person_id }
   }
 
+  are_all_there = every id: Text {
+    every day: Date {
+      if meaning.was_member(db, circle_id, id, day) {
+        any person in @people { person.person_id == id }
+      }
+    }
+  }
+
+  are_right and are_distinct and are_all_there
+}
+
+pub fn Journal.new(db: State, take viewer: Viewer) -> Journal {
+  claim identical(result.viewer, old viewer) and result.agrees_with(db)
+
+  var ids = members_past_and_present(db, viewer.circle_id)
   ids.sort_by(id => account.name_of(db, id))
   people = ids.map(id => Attendance(db, viewer.circle_id, id))
   Journal { viewer, people }
 }
 
+fn members_past_and_present(db: State, circle_id: Str) -> List<Text> {
+  claim every id: Text {
+    every day: Date {
+      if meaning.was_member(db, circle_id, id, day) { result.has(id) }
+    }
+  }
+
+  claim every j in 0..result.size {
+    every i in 0..j { result[i] != result[j] }
+  }
+
+  var ids = db.members.all().under(circle_id).keys().map(key => key.1)
+  stays = db.past_stays.all().under(circle_id).keys()
+  for at, (_, id, _) in stays {
+    invariant every member: Text {
+      if db.members.row((circle_id, member)) is not none { ids.has(member) }
+    }
+
+    invariant every i in 0..at { ids.has(stays[i].1) }
+    invariant every j in 0..ids.size {
+      every i in 0..j { ids[i] != ids[j] }
+    }
+
+    if not ids.has(id) { ids.push(id) }
+  }
+
+  ids
+}
+
 pub fn Journal.outcome(self, db: State, day: Date) -> Outcome {
-  outcome_of(@people.filter_map(person => person.standing(db, day)))
+  proved require @agrees_with(db)
+  claim result == meaning.outcome(db, @viewer.circle_id, day)
+
+  standings = @people.filter_map(person => person.standing(db, day))
+  prove every person in @people {
+    if meaning.standing(db, @viewer.circle_id, person.person_id, day) is some(it) {
+      standings.has(it)
+    }
+  }
+
+  prove every it in standings {
+    any person in @people {
+      meaning.standing(db, @viewer.circle_id, person.person_id, day) == it
+    }
+  }
+
+  prove every id: Text {
+    if meaning.standing(db, @viewer.circle_id, id, day) is some(it) { standings.has(it) }
+  }
+
+  outcome_of(standings)
 }
 
 pub fn Journal.streak(self, db: State) -> Streak {
+  proved require @agrees_with(db)
+
   yesterday = day_before(@viewer.today)
   earlier = Span { first: @viewer.circle.started_on, until: yesterday }
   can_rescue = rescue.prospect(@rescuers(db)) is not :out_of_reach
@@ -42,6 +111,8 @@ pub fn Journal.streak(self, db: State) -> Streak {
 // What each of `people` needs from yesterday's rescue, and can bring to it. Someone who has just
 // left may still need covering, but can't give.
 pub fn Journal.rescuers(self, db: State) -> List<rescue.Friend> {
+  proved require @agrees_with(db)
+
   @people.map(person => {
     has_missed = person.standing(db, day_before(@viewer.today)) == :missing
     today = person.standing(db, @viewer.today)
@@ -64,6 +135,8 @@ pub data Entry {
 }
 
 pub fn Journal.entries(self, db: State, day: Date) -> List<Entry> {
+  proved require @agrees_with(db)
+
   @people.filter_map(person => {
     id = person.person_id
     key: PersonDay = (@viewer.circle_id, id, day)

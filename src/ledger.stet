@@ -2,6 +2,7 @@
 // earned.
 import time { Date }
 import ../share/spare_days { Savings }
+import ./meaning
 import ./rows { Pause }
 import ./state { PersonDay, State }
 
@@ -10,21 +11,61 @@ pub type Standing = checked_in | covered | paused | missing
 // The days on which someone was due. It's read once, and can then be asked about any number of
 // days.
 pub type Attendance {
-  circle_id: Text,
+  pub readonly circle_id: Text,
   pub readonly person_id: Text,
   member_since: Date?,
   past_stays: List<(PersonDay, Date)>,
   pauses: List<Pause>,
 }
 
+// Whether it has all of this person's stays and pauses, and nobody else's.
+pub spec fn Attendance.agrees_with(self, db: State) -> Bool {
+  opaque
+
+  every day: Date {
+    @was_member(day) == meaning.was_member(db, @circle_id, @person_id, day)
+      and @was_paused(day) == meaning.was_paused(db, @circle_id, @person_id, day)
+  }
+}
+
 pub fn Attendance.new(db: State, circle_id: Str, person_id: Str) -> Attendance {
-  Attendance {
+  claim result.circle_id == circle_id and result.person_id == person_id and result.agrees_with(db)
+
+  found = Attendance {
     circle_id,
     person_id,
     member_since: db.members.get((circle_id, person_id))?.since,
     past_stays: db.past_stays.all().under((circle_id, person_id)).to_list(),
     pauses: db.pauses.all().under((circle_id, person_id)).values(),
   }
+
+  prove every (stay, left_on) in found.past_stays {
+    (stay.0, stay.1) == (circle_id, person_id) and db.past_stays.row(stay) == left_on
+  }
+
+  prove every stay: PersonDay {
+    if (stay.0, stay.1) == (circle_id, person_id) and db.past_stays.row(stay) is some(left_on) {
+      found.past_stays.has((stay, left_on))
+    }
+  }
+
+  prove every day: Date {
+    if found.was_member(day) { meaning.was_member(db, circle_id, person_id, day) }
+  }
+
+  prove every day: Date {
+    if meaning.was_member(db, circle_id, person_id, day) { found.was_member(day) }
+  }
+
+  prove every day: Date {
+    if found.was_paused(day) { meaning.was_paused(db, circle_id, person_id, day) }
+  }
+
+  prove every day: Date {
+    if meaning.was_paused(db, circle_id, person_id, day) { found.was_paused(day) }
+  }
+
+  found
 }
 
 fn Attendance.was_member(self, day: Date) -> Bool {
@@ -32,33 +73,22 @@ fn Attendance.was_member(self, day: Date) -> Bool {
     or @past_stays.any((((_, _, joined_on), left_on)) => joined_on <= day and day < left_on)
 }
 
+fn Attendance.was_paused(self, day: Date) -> Bool { @pauses.any(pause => pause.excuses(day)) }
+
 // Returns none if they weren't in the circle on that day.
 pub fn Attendance.standing(self, db: State, day: Date) -> Standing? {
+  proved require @agrees_with(db)
+  claim result == meaning.standing(db, @circle_id, @person_id, day)
+
   if not @was_member(day) { return none }
   key: PersonDay = (@circle_id, @person_id, day)
   if db.check_ins.has(key) { return :checked_in }
   if db.covers.has(key) { return :covered }
-  if @pauses.any(pause => pause.excuses(day)) { :paused } else { :missing }
+  if @was_paused(day) { :paused } else { :missing }
 }
 
 pub fn standing(db: State, circle_id: Str, person_id: Str, day: Date) -> Standing? {
-  spec has_checked_in = db.check_ins.row((circle_id, person_id, day)) is not none
-  spec is_covered = db.covers.row((circle_id, person_id, day)) is not none
-  spec is_paused = any key: (Text, Text, Text) {
-    (key.0, key.1) == (circle_id, person_id)
-      and db.pauses.row(key) is some(pause)
-      and pause.status is :granted
-      and pause.days.first <= day
-      and day < pause.days.until
-  }
-
-  claim match result {
-    some(:checked_in) => has_checked_in
-    some(:covered) => is_covered
-    some(:paused) => is_paused
-    some(:missing) => not (has_checked_in or is_covered or is_paused)
-    none => not (db.members.row((circle_id, person_id)) is some(member) and member.since <= day)
-  }
+  claim result == meaning.standing(db, circle_id, person_id, day)
 
   Attendance(db, circle_id, person_id).standing(db, day)
 }
