@@ -5,6 +5,7 @@ import ../share/spare_days { Savings }
 import ./access
 import ./journal { Entry, Journal }
 import ./ledger
+import ./meaning
 import ./nudges
 import ./span { day_after }
 import ./state { State }
@@ -22,6 +23,20 @@ pub data RecentDay { key date: Date, outcome: Outcome, has_cover: Bool }
 pub data MemberToday { entry: Entry, habit: Text, savings: Savings, nudged_by: Text? }
 
 export query show(user: User, db: State, now: Now, circle_id: Text) -> Board {
+  claim succeeds == (db.is_member(circle_id, user.id) and db.circles.has(circle_id))
+  claim if succeeds and db.circles.row(circle_id) is some(circle) {
+    result.today == circle.today(now)
+      and meaning.is_the_streak(result.streak, db, circle_id, circle.started_on, result.today)
+  }
+
+  claim if succeeds {
+    shows_every_member(result.members, db, circle_id, result.today)
+  }
+
+  claim if succeeds {
+    every day in result.recent_days { day.outcome == meaning.outcome(db, circle_id, day.date) }
+  }
+
   viewer = access.member(db, user, circle_id, now)
   history = Journal(db, viewer)
   Board {
@@ -35,6 +50,9 @@ export query show(user: User, db: State, now: Now, circle_id: Text) -> Board {
 
 fn last_two_weeks(db: State, history: Journal) -> List<RecentDay> {
   proved require history.agrees_with(db)
+  claim every day in result {
+    day.outcome == meaning.outcome(db, history.viewer.circle_id, day.date)
+  }
 
   today = history.viewer.today
   first = today.plus_days(-13) else panic("the calendar has no earlier day")
@@ -45,8 +63,21 @@ fn last_two_weeks(db: State, history: Journal) -> List<RecentDay> {
   })
 }
 
+spec fn shows_every_member(shown: [MemberToday], db: State, circle_id: Str, today: Date) -> Bool {
+  are_right = every it in shown {
+    meaning.standing(db, circle_id, it.entry.id, today) == it.entry.standing
+  }
+
+  are_right and every id: Text {
+    if db.members.row((circle_id, id)) is some(member) and member.since <= today {
+      any it in shown { it.entry.id == id }
+    }
+  }
+}
+
 fn members_today(db: State, history: Journal) -> List<MemberToday> {
   proved require history.agrees_with(db)
+  claim shows_every_member(result, db, history.viewer.circle_id, history.viewer.today)
 
   viewer = history.viewer
   history.entries(db, viewer.today).filter_map(entry => MemberToday {

@@ -4,6 +4,7 @@ import time { Date, YearMonth }
 import server/backend { Now, User }
 import ./access
 import ./journal { Entry, Journal }
+import ./meaning
 import ./state { State }
 import ./streak { Outcome }
 import ./account
@@ -15,6 +16,14 @@ pub data Month { first_day: Date, previous: YearMonth?, next: YearMonth?, days: 
 // The calendar runs from the circle's first day to its last planned pause. For any other month,
 // this gives the present one.
 export query month(user: User, db: State, now: Now, circle_id: Text, wanted: YearMonth?) -> Month {
+  claim if succeeds and db.circles.row(circle_id) is some(circle) {
+    every day in result.days {
+      if circle.started_on <= day.date and day.date <= circle.today(now) {
+        is_as_saved(day, db, circle_id)
+      }
+    }
+  }
+
   viewer = access.member(db, user, circle_id, now)
   granted = viewer.pauses(db).filter(((_, pause)) => pause.status is :granted)
   last = (granted.map(((_, pause)) => pause.days.last()).max() else viewer.today).year_month()
@@ -32,6 +41,11 @@ export query month(user: User, db: State, now: Now, circle_id: Text, wanted: Yea
     next: if shown < last { shown.plus_months(1) } else { none },
     days: shown.first_day().through(shown.last_day()).map(date => describe(db, history, date)),
   }
+}
+
+spec fn is_as_saved(day: Day, db: State, circle_id: Str) -> Bool {
+  day.outcome == meaning.outcome(db, circle_id, day.date)
+    and meaning.lists_everyone(day.entries, db, circle_id, day.date)
 }
 
 fn describe(db: State, history: Journal, date: Date) -> Day {

@@ -7,6 +7,7 @@ import server/backend { Now, Tx, User }
 import ./access
 import ./journal { Journal }
 import ./limits
+import ./meaning
 import ./rows { Circle, CircleName, Habit, Member }
 import ./state { State }
 import ./streak { Streak }
@@ -22,6 +23,20 @@ pub data Summary {
 }
 
 export query mine(user: User, db: State, now: Now) -> List<Summary> {
+  claim if succeeds {
+    every summary in result {
+      db.is_member(summary.id, user.id)
+        and db.circles.row(summary.id) is some(circle)
+        and meaning.is_the_streak(
+          summary.streak,
+          db,
+          summary.id,
+          circle.started_on,
+          circle.today(now),
+        )
+    }
+  }
+
   access.circles_of(db, user, now).map(viewer => {
     history = Journal(db, viewer)
     everyone = history.entries(db, viewer.today)

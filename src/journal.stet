@@ -1,6 +1,8 @@
 // A circle's history, day by day. Nothing is saved at midnight: it's all worked out from check-ins,
 // covers and pauses, so it's right even if the server was down for a week.
-import time { Date }
+part proofs/journal
+
+import time { Date, date_of_epoch_day, epoch_day }
 import ./access { Viewer }
 import ./account
 import ./ledger { Attendance, Standing }
@@ -8,7 +10,7 @@ import ./meaning
 import ./rescue
 import ./span { Span, day_before }
 import ./state { PersonDay, State }
-import ./streak { Outcome, Streak, outcome_of }
+import ./streak { Outcome, Streak, kept_in_a_row, most_in_a_row, outcome_of }
 
 // `people` has everyone who has ever been a member, in the order of their names.
 pub type Journal { pub readonly viewer: Viewer, pub readonly people: List<Attendance> }
@@ -96,16 +98,23 @@ pub fn Journal.outcome(self, db: State, day: Date) -> Outcome {
 
 pub fn Journal.streak(self, db: State) -> Streak {
   proved require @agrees_with(db)
+  claim meaning.is_the_streak(
+    result, db, @viewer.circle_id, @viewer.circle.started_on, @viewer.today,
+  )
 
   yesterday = day_before(@viewer.today)
-  earlier = Span { first: @viewer.circle.started_on, until: yesterday }
+  earlier =
+    Span { first: @viewer.circle.started_on, until: yesterday }.days().map(day => @outcome(db, day))
+  (yesterdays, todays) = (@outcome(db, yesterday), @outcome(db, @viewer.today))
+
+  spec first = epoch_day(yesterday) - earlier.size
+  prove first == min(epoch_day(@viewer.circle.started_on), epoch_day(@viewer.today) - 1)
+  proof days_add_up(db, @viewer.circle_id, first, earlier)
+  proof days_add_up(db, @viewer.circle_id, first, earlier + [yesterdays])
+  proof days_add_up(db, @viewer.circle_id, first, earlier + [yesterdays, todays])
+
   can_rescue = rescue.prospect(@rescuers(db)) is not :out_of_reach
-  Streak(
-    earlier.days().map(day => @outcome(db, day)),
-    @outcome(db, yesterday),
-    @outcome(db, @viewer.today),
-    can_rescue,
-  )
+  Streak(earlier, yesterdays, todays, can_rescue)
 }
 
 // What each of `people` needs from yesterday's rescue, and can bring to it. Someone who has just
@@ -136,20 +145,34 @@ pub data Entry {
 
 pub fn Journal.entries(self, db: State, day: Date) -> List<Entry> {
   proved require @agrees_with(db)
+  claim meaning.lists_everyone(result, db, @viewer.circle_id, day)
 
-  @people.filter_map(person => {
-    id = person.person_id
-    key: PersonDay = (@viewer.circle_id, id, day)
-    (check_in, cover) = (db.check_ins.get(key), db.covers.get(key))
-    note = check_in?.note else cover?.note
-    Entry {
-      id,
-      name: account.name_of(db, id),
-      is_me: id == @viewer.id,
-      standing: try person.standing(db, day),
-      checked_in_at: check_in?.at,
-      covered_by: cover.map(it => account.name_of(db, it.giver_id)),
-      note: note.map(sealed => @viewer.open(sealed)) else "",
+  entries = @people.filter_map(person => @entry(db, person, day))
+  prove every person in @people {
+    if meaning.was_member(db, @viewer.circle_id, person.person_id, day) {
+      any entry in entries { entry.id == person.person_id }
     }
-  })
+  }
+
+  entries
+}
+
+fn Journal.entry(self, db: State, person: Attendance, day: Date) -> Entry? {
+  proved require person.agrees_with(db)
+  claim result?.standing == meaning.standing(db, person.circle_id, person.person_id, day)
+  claim if result is some(entry) { entry.id == person.person_id }
+
+  id = person.person_id
+  key: PersonDay = (@viewer.circle_id, id, day)
+  (check_in, cover) = (db.check_ins.get(key), db.covers.get(key))
+  note = check_in?.note else cover?.note
+  Entry {
+    id,
+    name: account.name_of(db, id),
+    is_me: id == @viewer.id,
+    standing: try person.standing(db, day),
+    checked_in_at: check_in?.at,
+    covered_by: cover.map(it => account.name_of(db, it.giver_id)),
+    note: note.map(sealed => @viewer.open(sealed)) else "",
+  }
 }

@@ -1,9 +1,10 @@
 // What the brief's words mean, in terms of the saved rows alone. Claims are stated with these, and
 // they never run. They call none of the code that they judge, so that one slip can't change both.
-import time { Date }
+import time { Date, date_of_epoch_day, epoch_day }
+import ./journal { Entry }
 import ./ledger { Standing }
 import ./state { PauseKey, PersonDay, State }
-import ./streak { Outcome }
+import ./streak { Outcome, Streak }
 
 // A stay includes the day of admission, but not the day of leaving.
 pub spec fn was_member(db: State, circle_id: Str, person_id: Str, day: Date) -> Bool {
@@ -33,6 +34,18 @@ pub spec fn standing(db: State, circle_id: Str, person_id: Str, day: Date) -> St
   if was_paused(db, circle_id, person_id, day) { :paused } else { :missing }
 }
 
+// Whether these are the people who were in the circle that day, each with their own standing.
+pub spec fn lists_everyone(entries: [Entry], db: State, circle_id: Str, day: Date) -> Bool {
+  opaque
+
+  are_right = every entry in entries { standing(db, circle_id, entry.id, day) == entry.standing }
+  are_right and every id: Text {
+    if was_member(db, circle_id, id, day) {
+      any entry in entries { entry.id == id }
+    }
+  }
+}
+
 pub spec fn outcome(db: State, circle_id: Str, day: Date) -> Outcome {
   opaque
 
@@ -42,4 +55,75 @@ pub spec fn outcome(db: State, circle_id: Str, day: Date) -> Outcome {
   }
 
   if is_anyone_in { :kept } else { :rest }
+}
+
+// The streak at the end of day `last`, counting from day `first`. Those are numbers of days.
+pub spec fn streak_through(db: State, circle_id: Str, first: Int, last: Int) -> Int {
+  decreases last - first + 1
+
+  if last < first { return 0 }
+  match outcome(db, circle_id, date_of_epoch_day(last)) {
+    :short => 0
+    :rest => streak_through(db, circle_id, first, last - 1)
+    :kept => streak_through(db, circle_id, first, last - 1) + 1
+  }
+}
+
+pub spec fn best_through(db: State, circle_id: Str, first: Int, last: Int) -> Int {
+  decreases last - first + 1
+
+  if last < first { return 0 }
+  max(best_through(db, circle_id, first, last - 1), streak_through(db, circle_id, first, last))
+}
+
+// Whether these figures are right for this circle today, given that `if_rescued` is there just when
+// yesterday can be rescued.
+pub spec fn is_the_streak(
+  shown: Streak,
+  db: State,
+  circle_id: Str,
+  started_on: Date,
+  today: Date,
+) -> Bool {
+  opaque
+
+  now = epoch_day(today)
+  first = min(epoch_day(started_on), now - 1)  // Even a new circle has a yesterday.
+  at_stake = streak_through(db, circle_id, first, now - 2)
+  for_today = if outcome(db, circle_id, today) is :kept { 1 } else { 0 }
+  shown.best == best_through(db, circle_id, first, now) and match shown.if_rescued {
+    none => shown.days == streak_through(db, circle_id, first, now - 1) + for_today
+    some(promised) =>
+      shown.days == max(at_stake, for_today) and promised == at_stake + 1 + for_today
+  }
+}
+
+// ## The harm that must never happen
+
+// The brief's main rule, in its own words: a day joins the streak only when every unpaused member
+// checked in or was covered.
+pub proof fn a_day_needs_everyone(db: State, circle_id: Str, first: Int, id: Text, day: Date) {
+  require was_member(db, circle_id, id, day) and not was_paused(db, circle_id, id, day)
+  claim if streak_through(db, circle_id, first, epoch_day(day)) > 0 {
+    db.check_ins.row((circle_id, id, day)) is not none
+      or db.covers.row((circle_id, id, day)) is not none
+  }
+}
+
+// No streak reaches back past a miss, whoever has come or gone since.
+pub proof fn no_streak_spans_a_miss(
+  db: State,
+  circle_id: Str,
+  first: Int,
+  last: Int,
+  id: Text,
+  day: Date,
+) {
+  require standing(db, circle_id, id, day) == :missing and epoch_day(day) <= last
+  claim streak_through(db, circle_id, first, last) <= last - epoch_day(day)
+  decreases last - epoch_day(day)
+
+  if epoch_day(day) < last {
+    no_streak_spans_a_miss(db, circle_id, first, last - 1, id, day)
+  }
 }

@@ -15,7 +15,7 @@ pub fn outcome_of(standings: [Standing]) -> Outcome {
 }
 
 // The streak that these days end with.
-spec fn kept_in_a_row(days: [Outcome]) -> Int {
+pub spec fn kept_in_a_row(days: [Outcome]) -> Int {
   last = days.last() else return 0
   match last {
     :short => 0
@@ -24,9 +24,15 @@ spec fn kept_in_a_row(days: [Outcome]) -> Int {
   }
 }
 
+// The longest streak that any of these days ended with.
+pub spec fn most_in_a_row(days: [Outcome]) -> Int {
+  if days.is_empty() { return 0 }
+  max(most_in_a_row(days[..days.size - 1]), kept_in_a_row(days))
+}
+
 // Returns the streak that these days end with, and the longest among them.
 fn runs(days: [Outcome]) -> (Int, Int) {
-  claim result.0 == kept_in_a_row(days)
+  claim result.0 == kept_in_a_row(days) and result.1 == most_in_a_row(days)
   claim 0 <= result.0 <= result.1 <= days.count(day => day is :kept)
 
   var latest = 0, longest = 0
@@ -58,6 +64,10 @@ pub fn Streak.new(
     :short => if can_rescue and at_stake > 0 { at_stake } else { for_today }
   }
 
+  claim result.best == most_in_a_row(earlier + [yesterday, today])
+  claim (result.if_rescued is not none) == (yesterday is :short and can_rescue)
+  claim if result.if_rescued is some(promised) { promised == at_stake + 1 + for_today }
+
   // A circle is never credited with a day that it didn't keep.
   claim result.days <= result.best <= (earlier + [yesterday, today]).count(day => day is :kept)
 
@@ -72,4 +82,10 @@ pub fn Streak.new(
 
   if_rescued = if is_on_the_line { some(run + 1 + todays) } else { none }
   Streak { days, best: max(longest, days), if_rescued }
+}
+
+// Nobody gives a spare day for a longer streak than they then get.
+pub proof fn a_rescue_keeps_its_promise(earlier: [Outcome], today: Outcome, can_rescue: Bool) {
+  claim Streak(earlier, :short, today, true).if_rescued
+    == Streak(earlier, :kept, today, can_rescue).days
 }
