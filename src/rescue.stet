@@ -1,13 +1,69 @@
 // Whether a circle's spare days are enough to rescue yesterday.
+part proofs/rescue
 
 // `earns_one_today` is for someone whose check-in today, if they make it, would be their seventh.
 pub data Friend { has_missed: Bool, spare_days: Int, earns_one_today: Bool = false }
 
 pub type Prospect = ready | after_check_ins | out_of_reach
 
+// What a friend has to give, now or else `later`, once everyone has checked in today.
+spec fn funds(friend: Friend, later: Bool) -> Int {
+  friend.spare_days + if later and friend.earns_one_today { 1 } else { 0 }
+}
+
+// `giver` and `receiver` are positions in `friends`.
+spec fn may_cover(friends: [Friend], giver: Int, receiver: Int, later: Bool) -> Bool {
+  0 <= giver < friends.size
+    and 0 <= receiver < friends.size
+    and giver != receiver
+    and funds(friends[giver], later) > 0
+    and friends[receiver].has_missed
+}
+
+spec fn after_cover(friends: [Friend], giver: Int, receiver: Int) -> [Friend] {
+  require 0 <= giver < friends.size
+    and 0 <= receiver < friends.size
+    and friends[giver].spare_days >= 0
+
+  friends
+    .with_item_at(giver, Friend { ..friends[giver], spare_days: friends[giver].spare_days - 1 })
+    .with_item_at(receiver, Friend { ..friends[receiver], has_missed: false })
+}
+
+// Whether some series of up to this many covers leaves nobody missing.
+spec fn has_plan_of(covers: Int, friends: [Friend], later: Bool) -> Bool {
+  decreases covers
+
+  if every friend in friends { not friend.has_missed } { return true }
+  covers > 0 and any giver in 0..friends.size {
+    any receiver in 0..friends.size {
+      may_cover(friends, giver, receiver, later)
+        and has_plan_of(covers - 1, after_cover(friends, giver, receiver), later)
+    }
+  }
+}
+
+pub spec fn has_plan(friends: [Friend], later: Bool) -> Bool {
+  has_plan_of(friends.size, friends, later)
+}
+
+pub spec fn none_in_debt(friends: [Friend]) -> Bool {
+  every friend in friends { friend.spare_days >= 0 }
+}
+
 pub fn prospect(friends: [Friend]) -> Prospect {
+  claim if none_in_debt(friends) {
+    (result is :ready) == has_plan(friends, later: false)
+      and (result is not :out_of_reach) == has_plan(friends, later: true)
+  }
+
+  proof counting_decides(friends.size, friends, false)
+  proof counting_decides(friends.size, friends, true)
+  proof checking_in_never_hurts(friends)
   if can_cover_all(friends) { return :ready }
-  if can_cover_all(friends.map(after_checking_in)) { :after_check_ins } else { :out_of_reach }
+  hopes = friends.map(after_checking_in)
+  proof same_funds_same_answer(hopes, friends)
+  if can_cover_all(hopes) { :after_check_ins } else { :out_of_reach }
 }
 
 fn after_checking_in(friend: Friend) -> Friend {
@@ -18,6 +74,8 @@ fn after_checking_in(friend: Friend) -> Friend {
 // It takes a spare day for each miss, and nobody who missed can be holding them all. That's enough,
 // by Hall's theorem, since any two people who missed can draw on every spare day between them.
 fn can_cover_all(friends: [Friend]) -> Bool {
+  claim result == is_enough(friends, later: false)
+
   total = friends.sum(friend => friend.spare_days)
   missed = friends.filter(friend => friend.has_missed)
   total >= missed.size and missed.all(friend => friend.spare_days < total)
@@ -29,6 +87,14 @@ pub type Effect = saves_the_day | helps | strands | in_vain
 
 // `giver` and `receiver` are positions in `friends`.
 pub fn effect_of_cover(friends: [Friend], giver: Int, receiver: Int) -> Effect {
+  claim if none_in_debt(friends) and may_cover(friends, giver, receiver, later: false) {
+    after = after_cover(friends, giver, receiver)
+    (result is :saves_the_day) == (every friend in after { not friend.has_missed })
+      and (result is :saves_the_day | :helps) == has_plan(after, later: true)
+      and (result is :in_vain) == not has_plan(friends, later: true)
+  }
+
+  proof no_cover_brings_a_plan(friends, giver, receiver)
   if prospect(friends) is :out_of_reach { return :in_vain }
   var afterward: List<Friend> = friends
   afterward[giver].spare_days -= 1
