@@ -66,6 +66,7 @@ fn last_two_weeks(db: State, history: Journal) -> List<RecentDay> {
 spec fn shows_every_member(shown: [MemberToday], db: State, circle_id: Str, today: Date) -> Bool {
   are_right = every it in shown {
     meaning.standing(db, circle_id, it.entry.id, today) == it.entry.standing
+      and meaning.are_their_savings(it.savings, db, circle_id, it.entry.id)
   }
 
   are_right and every id: Text {

@@ -6,10 +6,12 @@ import ./access { Viewer }
 import ./account
 import ./journal { Entry, Journal }
 import ./ledger { Standing }
-import ./rescue { Effect, Prospect }
+import ./meaning
+import ./rescue { Effect, Friend, Prospect, after_cover, has_plan, none_in_debt }
 import ./rows { Cover, Note }
+import ./rules/earning { has_earned_gifts }
 import ./span { day_before }
-import ./state { State }
+import ./state { PersonDay, State }
 
 // `effect` is what the user's cover would do, or none if they can't give one.
 pub data Miss { key id: Text, name: Text, is_me: Bool, effect: Effect? }
@@ -17,6 +19,12 @@ pub data Miss { key id: Text, name: Text, is_me: Bool, effect: Effect? }
 pub data Yesterday { date: Date, prospect: Prospect, misses: List<Miss>, covered: List<Entry> }
 
 export query yesterday(user: User, db: State, now: Now, circle_id: Text) -> Yesterday {
+  claim if succeeds and Journal(db, access.member(db, user, circle_id, now)) returns history {
+    result.date == meaning.yesterday(history.viewer.today)
+      and result.prospect == rescue.prospect(history.rescuers(db))
+      and are_the_misses(result.misses, db, history, history.rescuers(db))
+  }
+
   history = Journal(db, access.member(db, user, circle_id, now))
   date = day_before(history.viewer.today)
   Yesterday {
@@ -27,19 +35,66 @@ export query yesterday(user: User, db: State, now: Now, circle_id: Text) -> Yest
   }
 }
 
+// Whether these are just the people who missed yesterday, each with what the viewer's cover would
+// do.
+spec fn are_the_misses(listed: [Miss], db: State, history: Journal, friends: [Friend]) -> Bool {
+  are_right = every miss in listed {
+    any at in 0..friends.size { is_the_miss(miss, db, history, friends, at) }
+  }
+
+  are_right and every at, friend in friends {
+    if friend.has_missed {
+      any miss in listed { is_the_miss(miss, db, history, friends, at) }
+    }
+  }
+}
+
+spec fn is_the_miss(miss: Miss, db: State, history: Journal, friends: [Friend], at: Int) -> Bool {
+  opaque
+
+  (viewer, people) = (history.viewer, history.people)
+  can_give = miss.id != viewer.id and meaning.spare_days(db, viewer.circle_id, viewer.id) >= 1
+  0 <= at < people.size
+    and at < friends.size
+    and friends[at].has_missed
+    and miss.id == people[at].person_id
+    and (miss.effect is not none) == can_give
+    and every me, person in people {
+      if person.person_id == viewer.id and miss.effect is some(effect) {
+        rescue.is_the_effect(effect, friends, me, at)
+      }
+    }
+}
+
 fn misses(db: State, history: Journal) -> List<Miss> {
   proved require history.agrees_with(db)
+  claim are_the_misses(result, db, history, history.rescuers(db))
 
   (viewer, friends) = (history.viewer, history.rescuers(db))
   me = history.people.find_where(person => person.person_id == viewer.id)
     else panic("a viewer is a member")
   var found = List<Miss>()
   for at, person in history.people {
+    invariant every miss in found {
+      any i in 0..at { is_the_miss(miss, db, history, friends, i) }
+    }
+
+    invariant every i in 0..at {
+      if friends[i].has_missed {
+        any miss in found { is_the_miss(miss, db, history, friends, i) }
+      }
+    }
+
     if not friends[at].has_missed { continue }
     id = person.person_id
+    prove meaning.is_their_part(friends[at], db, viewer.circle_id, id, viewer.today)
     may_cover = obstacle(db, viewer, id, day_before(viewer.today)) is none
+    prove may_cover
+      == (id != viewer.id and meaning.spare_days(db, viewer.circle_id, viewer.id) >= 1)
     effect = if may_cover { some(rescue.effect_of_cover(friends, me, at)) } else { none }
-    found.push(Miss { id, name: account.name_of(db, id), is_me: at == me, effect })
+    miss = Miss { id, name: account.name_of(db, id), is_me: at == me, effect }
+    prove is_the_miss(miss, db, history, friends, at)
+    found.push(miss)
   }
 
   found
@@ -57,17 +112,82 @@ export mutation give(
   is_warned: Bool,
   note: Note,
 ) {
+  spec is_valid = (old db).is_member(circle_id, user.id)
+    and (old db).today(circle_id, now) is some(today)
+    and meaning.may_cover(old db, circle_id, user.id, friend_id, day, today)
+
+  // A valid cover is accepted, and only needs a warning if it leaves no way to rescue yesterday.
+  claim if succeeds { is_valid } else { identical(db, old db) }
+  claim if is_valid
+      and Journal(old db, access.member(old db, user, circle_id, now)) returns history {
+    succeeds == (is_warned or not is_useless(old db, history, friend_id))
+  }
+
+  // It's saved, and nothing else changes.
+  claim if succeeds {
+    meaning.standing(db, circle_id, friend_id, day) == :covered
+      and db.covers.row((circle_id, friend_id, day))?.giver_id == user.id
+  }
+
+  claim identical(db, State { ..old db, covers: db.covers })
+    and db.covers.differs_only_at((old db).covers, (circle_id, friend_id, day))
+
+  // It costs its giver exactly one day in this circle, and costs nobody else anything.
+  claim every circle: Text {
+    every id: Text {
+      cost = if succeeds and (circle, id) == (circle_id, user.id) { 1 } else { 0 }
+      meaning.spare_days(db, circle, id) == meaning.spare_days(old db, circle, id) - cost
+    }
+  }
+
+  claim if succeeds and has_earned_gifts(db, circle_id, user.id) returns is_earned { is_earned }
+
   viewer = access.member(db, user, circle_id, now)
   if obstacle(db, viewer, friend_id, day) is some(reason) { fail calls.invalid(reason) }
-  miss = misses(db, Journal(db, viewer)).first_where(it => it.id == friend_id)
-  if not is_warned and miss?.effect is some(:strands | :in_vain) {
+  if not is_warned and is_useless(db, Journal(db, viewer), friend_id) {
     fail calls.invalid("This cover would no longer save yesterday, so you've kept your spare day.")
   }
 
-  db.covers.insert((circle_id, friend_id, day), Cover {
+  save(edit db, (circle_id, friend_id, day), Cover {
     giver_id: user.id,
     note: access.seal(circle_id, note),
   })
+}
+
+// A cover is the only record of its charge, so these claims would notice an index that charged the
+// wrong person.
+fn save(edit db: State, miss: PersonDay, cover: Cover) {
+  require ledger.savings(db, miss.0, cover.giver_id).spare_days() >= 1
+  claim identical(db, State { ..old db, covers: db.covers })
+  claim identical(db.covers.row(miss), some(cover))
+  claim db.covers.differs_only_at((old db).covers, miss)
+  claim every circle_id: Text {
+    every id: Text {
+      cost = if (circle_id, id) == (miss.0, cover.giver_id) { 1 } else { 0 }
+      meaning.days_given(db, circle_id, id) == meaning.days_given(old db, circle_id, id) + cost
+    }
+  }
+
+  claim if has_earned_gifts(db, miss.0, cover.giver_id) returns is_earned { is_earned }
+
+  db.covers.insert(miss, cover)
+}
+
+// Whether the viewer's cover for this friend would leave no way to rescue yesterday.
+fn is_useless(db: State, history: Journal, friend_id: Str) -> Bool {
+  proved require history.agrees_with(db)
+  claim if history.rescuers(db) returns friends and none_in_debt(friends) {
+    every me, giver in history.people {
+      every at, receiver in history.people {
+        if (giver.person_id, receiver.person_id) == (history.viewer.id, friend_id)
+            and rescue.may_cover(friends, me, at, later: false) {
+          result == not has_plan(after_cover(friends, me, at), later: true)
+        }
+      }
+    }
+  }
+
+  misses(db, history).any(it => it.id == friend_id and it.effect is some(:strands | :in_vain))
 }
 
 // Returns why the viewer can't cover this friend, or none if they can.
@@ -75,10 +195,7 @@ fn obstacle(db: State, viewer: Viewer, friend_id: Str, day: Date) -> Literal? {
   // The store's rules would all hold if every cover were refused, so this says exactly when one is
   // accepted.
   claim (result is none)
-    == (friend_id != viewer.id
-      and day == day_before(viewer.today)
-      and ledger.standing(db, viewer.circle_id, friend_id, day) == :missing
-      and ledger.savings(db, viewer.circle_id, viewer.id).spare_days() >= 1)
+    == meaning.may_cover(db, viewer.circle_id, viewer.id, friend_id, day, viewer.today)
 
   refusal(
     is_own: friend_id == viewer.id,

@@ -7,7 +7,7 @@ import ./access { Viewer }
 import ./account
 import ./ledger { Attendance, Standing }
 import ./meaning
-import ./rescue
+import ./rescue { Friend, has_plan, none_in_debt }
 import ./span { Span, day_before }
 import ./state { PersonDay, State }
 import ./streak { Outcome, Streak, kept_in_a_row, most_in_a_row, outcome_of }
@@ -102,6 +102,11 @@ pub fn Journal.streak(self, db: State) -> Streak {
     result, db, @viewer.circle_id, @viewer.circle.started_on, @viewer.today,
   )
 
+  claim if @rescuers(db) returns friends and none_in_debt(friends) {
+    is_short = meaning.outcome(db, @viewer.circle_id, meaning.yesterday(@viewer.today)) is :short
+    (result.if_rescued is not none) == (is_short and has_plan(friends, later: true))
+  }
+
   yesterday = day_before(@viewer.today)
   earlier =
     Span { first: @viewer.circle.started_on, until: yesterday }.days().map(day => @outcome(db, day))
@@ -119,17 +124,25 @@ pub fn Journal.streak(self, db: State) -> Streak {
 
 // What each of `people` needs from yesterday's rescue, and can bring to it. Someone who has just
 // left may still need covering, but can't give.
-pub fn Journal.rescuers(self, db: State) -> List<rescue.Friend> {
+pub fn Journal.rescuers(self, db: State) -> List<Friend> {
   proved require @agrees_with(db)
+  claim result.size == @people.size
+  claim every at, person in @people {
+    meaning.is_their_part(result[at], db, @viewer.circle_id, person.person_id, @viewer.today)
+  }
 
-  @people.map(person => {
-    has_missed = person.standing(db, day_before(@viewer.today)) == :missing
-    today = person.standing(db, @viewer.today)
-      else return rescue.Friend { has_missed, spare_days: 0 }
-    savings = ledger.savings(db, @viewer.circle_id, person.person_id)
-    earns_one_today = today is not :checked_in and savings.check_ins_to_go() == 1
-    rescue.Friend { has_missed, spare_days: savings.spare_days(), earns_one_today }
-  })
+  @people.map(person => part_in_rescue(db, person, @viewer.today))
+}
+
+fn part_in_rescue(db: State, person: Attendance, today: Date) -> Friend {
+  proved require person.agrees_with(db)
+  claim meaning.is_their_part(result, db, person.circle_id, person.person_id, today)
+
+  has_missed = person.standing(db, day_before(today)) == :missing
+  standing = person.standing(db, today) else return Friend { has_missed, spare_days: 0 }
+  savings = ledger.savings(db, person.circle_id, person.person_id)
+  earns_one_today = standing is not :checked_in and savings.check_ins_to_go() == 1
+  Friend { has_missed, spare_days: savings.spare_days(), earns_one_today }
 }
 
 // One person's day. `note` is from their check-in, or from the friend who covered them.

@@ -1,8 +1,10 @@
 // What the brief's words mean, in terms of the saved rows alone. Claims are stated with these, and
 // they never run. They call none of the code that they judge, so that one slip can't change both.
 import time { Date, date_of_epoch_day, epoch_day }
+import ../share/spare_days { Savings }
 import ./journal { Entry }
 import ./ledger { Standing }
+import ./rescue { Friend }
 import ./state { PauseKey, PersonDay, State }
 import ./streak { Outcome, Streak }
 
@@ -96,6 +98,55 @@ pub spec fn is_the_streak(
     some(promised) =>
       shown.days == max(at_stake, for_today) and promised == at_stake + 1 + for_today
   }
+}
+
+// The store counts no further than 2^50.
+pub spec fn check_ins(db: State, circle_id: Str, person_id: Str) -> Int {
+  opaque
+
+  claim 0 <= result <= 1 << 50
+
+  min(db.check_ins.count_in(:under((circle_id, person_id))), 1 << 50)
+}
+
+pub spec fn days_given(db: State, circle_id: Str, person_id: Str) -> Int {
+  db.covers.count_by(it => it.giver, (circle_id, person_id))
+}
+
+pub spec fn spare_days(db: State, circle_id: Str, person_id: Str) -> Int {
+  check_ins(db, circle_id, person_id) / 7 - days_given(db, circle_id, person_id)
+}
+
+pub spec fn are_their_savings(savings: Savings, db: State, circle_id: Str, person_id: Str) -> Bool {
+  savings.check_ins == check_ins(db, circle_id, person_id)
+    and savings.given == days_given(db, circle_id, person_id)
+}
+
+pub spec fn yesterday(today: Date) -> Date { date_of_epoch_day(epoch_day(today) - 1) }
+
+pub spec fn may_cover(
+  db: State,
+  circle_id: Str,
+  giver_id: Str,
+  friend_id: Str,
+  day: Date,
+  today: Date,
+) -> Bool {
+  giver_id != friend_id
+    and day == yesterday(today)
+    and standing(db, circle_id, friend_id, day) == :missing
+    and spare_days(db, circle_id, giver_id) >= 1
+}
+
+// Whether this is what someone needs from yesterday's rescue, and can bring to it.
+pub spec fn is_their_part(friend: Friend, db: State, circle_id: Str, id: Str, today: Date) -> Bool {
+  opaque
+
+  is_here = was_member(db, circle_id, id, today)
+  may_check_in = is_here and db.check_ins.row((circle_id, id, today)) is none
+  friend.has_missed == (standing(db, circle_id, id, yesterday(today)) == :missing)
+    and friend.spare_days == (if is_here { spare_days(db, circle_id, id) } else { 0 })
+    and friend.earns_one_today == (may_check_in and (check_ins(db, circle_id, id) + 1) % 7 == 0)
 }
 
 // ## The harm that must never happen

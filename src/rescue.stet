@@ -12,7 +12,7 @@ spec fn funds(friend: Friend, later: Bool) -> Int {
 }
 
 // `giver` and `receiver` are positions in `friends`.
-spec fn may_cover(friends: [Friend], giver: Int, receiver: Int, later: Bool) -> Bool {
+pub spec fn may_cover(friends: [Friend], giver: Int, receiver: Int, later: Bool) -> Bool {
   0 <= giver < friends.size
     and 0 <= receiver < friends.size
     and giver != receiver
@@ -20,7 +20,7 @@ spec fn may_cover(friends: [Friend], giver: Int, receiver: Int, later: Bool) -> 
     and friends[receiver].has_missed
 }
 
-spec fn after_cover(friends: [Friend], giver: Int, receiver: Int) -> [Friend] {
+pub spec fn after_cover(friends: [Friend], giver: Int, receiver: Int) -> [Friend] {
   require 0 <= giver < friends.size
     and 0 <= receiver < friends.size
     and friends[giver].spare_days >= 0
@@ -44,6 +44,8 @@ spec fn has_plan_of(covers: Int, friends: [Friend], later: Bool) -> Bool {
 }
 
 pub spec fn has_plan(friends: [Friend], later: Bool) -> Bool {
+  opaque
+
   has_plan_of(friends.size, friends, later)
 }
 
@@ -85,14 +87,20 @@ fn can_cover_all(friends: [Friend]) -> Bool {
 // that could have gone there, and it's `in_vain` if the day is out of reach already.
 pub type Effect = saves_the_day | helps | strands | in_vain
 
+pub spec fn is_the_effect(effect: Effect, friends: [Friend], giver: Int, receiver: Int) -> Bool {
+  opaque
+
+  if none_in_debt(friends) and may_cover(friends, giver, receiver, later: false) {
+    after = after_cover(friends, giver, receiver)
+    (effect is :saves_the_day) == (every friend in after { not friend.has_missed })
+      and (effect is :saves_the_day | :helps) == has_plan(after, later: true)
+      and (effect is :in_vain) == not has_plan(friends, later: true)
+  }
+}
+
 // `giver` and `receiver` are positions in `friends`.
 pub fn effect_of_cover(friends: [Friend], giver: Int, receiver: Int) -> Effect {
-  claim if none_in_debt(friends) and may_cover(friends, giver, receiver, later: false) {
-    after = after_cover(friends, giver, receiver)
-    (result is :saves_the_day) == (every friend in after { not friend.has_missed })
-      and (result is :saves_the_day | :helps) == has_plan(after, later: true)
-      and (result is :in_vain) == not has_plan(friends, later: true)
-  }
+  claim is_the_effect(result, friends, giver, receiver)
 
   proof no_cover_brings_a_plan(friends, giver, receiver)
   if prospect(friends) is :out_of_reach { return :in_vain }

@@ -52,7 +52,7 @@ pub fn spent_days_were_earned(before: State, after: State) -> Bool {
 }
 
 // This counts for itself, so that it doesn't share a mistake with the balance that mutations go by.
-fn has_earned_gifts(db: State, circle_id: Str, person_id: Str) -> Bool {
+pub fn has_earned_gifts(db: State, circle_id: Str, person_id: Str) -> Bool {
   given = db.covers.count_by(it => it.giver, (circle_id, person_id))
   7 * given <= db.check_ins.count_under((circle_id, person_id))
 }
