@@ -5,6 +5,7 @@ import time { Date }
 import server/backend { Now, User }
 import ./access { Viewer }
 import ./ledger
+import ./meaning
 import ./rows { CheckIn, Note }
 import ./state { PersonDay, State }
 
@@ -17,6 +18,17 @@ export mutation add(
   day: Date,
   note: Note,
 ) -> Bool {
+  spec own = (circle_id, user.id, day)
+  spec is_valid = (old db).is_member(circle_id, user.id) and (old db).today(circle_id, now) == day
+  claim succeeds == (is_valid and (old db).check_ins.row(own) is none)
+  claim if fails { identical(db, old db) } else { db.check_ins.row(own)?.at == now }
+  claim identical(db, State { ..old db, check_ins: db.check_ins })
+  claim db.check_ins.differs_only_at((old db).check_ins, own)
+  claim if succeeds {
+    count = meaning.check_ins(db, circle_id, user.id)
+    count == meaning.check_ins(old db, circle_id, user.id) + 1 and result == (count % 7 == 0)
+  }
+
   key = todays_key(access.member(db, user, circle_id, now), day)
   if db.check_ins.has(key) { fail calls.invalid("You've already checked in today.") }
   db.check_ins.insert(key, CheckIn { at: now, note: access.seal(circle_id, note) })
@@ -24,6 +36,13 @@ export mutation add(
 }
 
 export mutation undo(user: User, edit db: State, now: Now, circle_id: Text, day: Date) {
+  spec own = (circle_id, user.id, day)
+  spec is_valid = (old db).is_member(circle_id, user.id) and (old db).today(circle_id, now) == day
+  claim succeeds == (is_valid and meaning.spare_days(db, circle_id, user.id) >= 0)
+  claim if is_valid { db.check_ins.row(own) is none }
+  claim identical(db, State { ..old db, check_ins: db.check_ins })
+  claim db.check_ins.differs_only_at((old db).check_ins, own)
+
   viewer = access.member(db, user, circle_id, now)
   if day != viewer.today { fail calls.invalid("Only today's check-in can be undone.") }
   db.check_ins.remove((circle_id, user.id, day))

@@ -37,6 +37,14 @@ export query mine(user: User, db: State, now: Now) -> List<Summary> {
     }
   }
 
+  claim if succeeds {
+    every id: Text {
+      if db.is_member(id, user.id) {
+        any summary in result { summary.id == id }
+      }
+    }
+  }
+
   access.circles_of(db, user, now).map(viewer => {
     history = Journal(db, viewer)
     everyone = history.entries(db, viewer.today)

@@ -167,9 +167,10 @@ pub fn State.is_member(self, circle_id: Str, person_id: Str) -> Bool {
 
 // A circle that everyone has left has no organizer.
 pub fn State.is_organizer(self, circle_id: Str, person_id: Str) -> Bool {
-  claim if result {
-    @circles.row(circle_id) is some(circle) and circle.organizer_id == person_id
-  }
+  claim result
+    == (@circles.row(circle_id) is some(circle)
+      and circle.organizer_id == person_id
+      and @members.row((circle_id, person_id)) is not none)
 
   @circles.get(circle_id)?.organizer_id == person_id and @is_member(circle_id, person_id)
 }
