@@ -29,6 +29,13 @@ pub data Listed {
 
 // Lists the pauses that aren't over, soonest first.
 export query list(user: User, db: State, now: Now, circle_id: Text) -> List<Listed> {
+  // Of other people's pauses, a member is sent only those that were granted, and no reasons.
+  claim if succeeds and not db.is_organizer(circle_id, user.id) {
+    every pause in result {
+      pause.person_id == user.id or (pause.status is :granted and pause.reason == "")
+    }
+  }
+
   viewer = access.member(db, user, circle_id, now)
   listed = viewer.pauses(db).map((((_, person_id, id), pause)) => Listed {
     id,

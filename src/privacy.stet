@@ -1,0 +1,110 @@
+// Proves that a circle's routes tell an outsider nothing. Nothing calls this code.
+import calls { CallError, Edit }
+import time { Date, YearMonth }
+import server/backend { Now, Tx, User }
+import ./board
+import ./calendar
+import ./check_ins
+import ./circles
+import ./covers
+import ./invitations
+import ./nudges
+import ./pauses { Plan }
+import ./roster
+import ./rows { CircleName, Habit, Note }
+import ./state { State }
+
+// Every route that takes a circle's id, apart from `invitations.withdraw`, which is for outsiders.
+// Add a case for each new one.
+pub type Route =
+  | about
+  | rename
+  | show_board
+  | month
+  | carried
+  | yesterday
+  | cover
+  | check_in
+  | undo
+  | nudge
+  | admit
+  | turn_away
+  | replace_link
+  | list_pauses
+  | ask_pause
+  | grant_pause
+  | approve_pause
+  | decline_pause
+  | end_pause
+  | list_members
+  | set_habit
+  | hand_over
+  | remove
+  | leave
+
+// Whatever else a caller may send.
+pub data Inputs {
+  person_id: Text,
+  pause_id: Text,
+  day: Date,
+  month: YearMonth?,
+  flag: Bool,
+  note: Note,
+  plan: Plan,
+  name: Edit<CircleName>,
+  habit: Edit<Habit>,
+}
+
+// Someone who isn't a member gets one fixed refusal, whatever their role, whatever the circle
+// holds, and whether or not it exists. Nothing is changed.
+pub fn an_outsider_learns_nothing(
+  user: User,
+  edit db: State,
+  edit tx: Tx,
+  now: Now,
+  route: Route,
+  id: Text,
+  inputs: Inputs,
+) -> ProofOnly<Bool> fails nothing {
+  claim result
+
+  if db.members.has((id, user.id)) { return proof_only(true) }
+  call(user, edit db, edit tx, now, route, id, inputs) catch refusal {
+    expected = calls.not_found("You aren't a member of this circle.")
+    return proof_only(
+      refusal is CallError(sent) and identical(sent, expected) and identical(db, old db)
+    )
+  }
+
+  proof_only(false)
+}
+
+fn call(user: User, edit db: State, edit tx: Tx, now: Now, route: Route, id: Text, inputs: Inputs) {
+  Inputs { person_id, pause_id, day, month, flag, note, plan, name, habit } = inputs
+  match route {
+    :about => _ = circles.about(user, db, now, id)
+    :rename => _ = circles.rename(user, edit db, now, id, name)
+    :show_board => _ = board.show(user, db, now, id)
+    :month => _ = calendar.month(user, db, now, id, month)
+    :carried => _ = calendar.carried(user, db, now, id)
+    :yesterday => _ = covers.yesterday(user, db, now, id)
+    :cover => covers.give(user, edit db, now, id, person_id, day, flag, note)
+    :check_in => _ = check_ins.add(user, edit db, now, id, day, note)
+    :undo => check_ins.undo(user, edit db, now, id, day)
+    :nudge => nudges.send(user, edit db, edit tx, id, person_id)
+    :admit => invitations.admit(user, edit db, edit tx, id, person_id, flag)
+    :turn_away => invitations.decline(user, edit db, now, id, person_id)
+    :replace_link => invitations.replace_link(user, edit db, edit tx, id)
+    :list_pauses => _ = pauses.list(user, db, now, id)
+    :ask_pause => pauses.ask(user, edit db, edit tx, id, plan)
+    :grant_pause => pauses.grant(user, edit db, edit tx, id, person_id, plan)
+    :approve_pause => pauses.approve(user, edit db, now, id, person_id, pause_id)
+    :decline_pause => pauses.decline(user, edit db, now, id, person_id, pause_id)
+    :end_pause => pauses.end(user, edit db, now, id, person_id, pause_id)
+    :list_members => _ = roster.list(user, db, now, id)
+    :set_habit => _ = roster.set_habit(user, edit db, now, id, habit)
+    :hand_over => roster.hand_over(user, edit db, now, id, person_id)
+    :remove => roster.remove(user, edit db, now, id, person_id)
+    :leave => roster.leave(user, edit db, now, id)
+  }
+}
