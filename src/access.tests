@@ -1,8 +1,9 @@
+import calls { Edit }
 import server/access_test { Customer }
-import server/scenarios { TestClient, anonymous, move_clock }
+import server/scenarios { TestClient, anonymous, checkpoint, move_clock }
 import server/two_worlds
-import ./account { joined, signed_in }
-import ./friends { Larks, plan }
+import ./account { joined, mailed_code, signed_in }
+import ./friends { Larks, after_a_week, plan }
 import ./main { play }
 import ./people { invited }
 import ./state { march }
@@ -15,6 +16,7 @@ import ./calendar
 import ./check_ins
 import ./nudges
 import ./invitations
+import ./reset
 
 // This fails if a user can see or change another circle's data, or use what's only for staff. It
 // finds each export by itself.
@@ -36,34 +38,86 @@ test "only staff can tell an invited person's email address" with scenarios {
   set_time_limit(5m)
   two_worlds.run(play, worlds => {
     (admin, (bo, _)) = (signed_in("admin"), invited("bo"))
+    bo.send(Server.invitations.ask(Larks().roster().invite_code, "Read"))
+    own = bo.send(Server.circles.start("Owls", "Read", "UTC"))
+    _ = bo.send(Server.calendar.month(own, march(1).year_month()))
     _ = worlds.secretly_either(
       owner: admin,
       outsiders: [bo, anonymous()],
-      () => admin.post_call(Server.people.invite("Ann", "ann@example.com", :member)),
-      () => admin.post_call(Server.people.invite("Ann", "amy@example.com", :member)),
+      () => admin.post_call(Server.people.invite("Amy", "ava@example.com", :member)),
+      () => admin.post_call(Server.people.invite("Amy", "amy@example.com", :member)),
     )
   })
 }
 
+// Shows two_worlds how to make the calls that it can't make up, by aiming each one at this circle
+// on March 9.
+fn try_hard_calls(outsider: TestClient, larks: Larks) {
+  _ = outsider.post_call(Server.calendar.month(larks.id, march(1).year_month()))
+  _ = outsider.post_call(Server.circles.rename(larks.id, Edit.of("Larks", "Owls")))
+  _ = outsider.post_call(Server.roster.set_habit(larks.id, Edit.of("Read", "Swim")))
+  _ = outsider.post_call(larks.cover("bo", 8))
+}
+
+// The same, for the call that needs a mailed code. It signs them out, so this signs them in again.
+fn after_a_reset(outsider: TestClient, name: Str) -> TestClient {
+  since = checkpoint()
+  outsider.send(Server.reset.send_link("{name}@example.com"))
+  outsider.send(Server.reset.set_password(mailed_code(name, since), "a-password"))
+  signed_in(name)
+}
+
 test "the rest of a circle can't tell why someone is paused, or what they've asked for"
     with scenarios {
-  set_time_limit(5m)
+  set_time_limit(10m)
   two_worlds.run(play, worlds => {
-    larks = Larks()
-    (bo, cy) = (larks.admitted("bo"), larks.admitted("cy"))
-    bo_id = larks.id_of("bo")
+    (larks, bo, cy) = after_a_week()
+    larks.pass_days(1, [larks.ann, cy])
+    (bo_id, outsider) = (larks.id_of("bo"), after_a_reset(cy, "cy"))
     _ = worlds.secretly_either(
       owner: larks.ann,
-      outsiders: [cy],
+      outsiders: [outsider],
       () => {
-        bo.send(Server.pauses.ask(larks.id, plan(10, 11, "Exams")))
-        larks.ann.post_call(Server.pauses.grant(larks.id, bo_id, plan(1, 2, "Surgery")))
+        larks.ann.send(Server.pauses.grant(larks.id, bo_id, plan(9, 10, "Surgery")))
+
+        // If this one counted, the calendar would run on to April.
+        long = pauses.Plan { ..plan(11, 11, "Moving"), last: Date.of(2027, 4, 20) else never }
+        bo.send(Server.pauses.ask(larks.id, long))
+        asked = bo.send(Server.pauses.list(larks.id))[1]
+        larks.ann.send(Server.pauses.decline(larks.id, bo_id, asked.id))
+        bo.post_call(Server.pauses.ask(larks.id, pauses.Plan { ..long, reason: "Exams" }))
       },
       () => {
-        bo.send(Server.pauses.ask(larks.id, plan(20, 25, "Wedding")))
-        larks.ann.post_call(Server.pauses.grant(larks.id, bo_id, plan(1, 2, "Holiday")))
+        larks.ann.send(Server.pauses.grant(larks.id, bo_id, plan(9, 10, "Holiday")))
+        bo.send(Server.pauses.ask(larks.id, plan(15, 15, "Dentist")))
+        bo.post_call(Server.pauses.ask(larks.id, plan(20, 25, "Wedding")))
       },
     )
+
+    try_hard_calls(outsider, larks)
+  })
+}
+
+test "nobody outside a circle can tell what goes on in it" with scenarios {
+  set_time_limit(10m)
+  two_worlds.run(play, worlds => {
+    (larks, bo, former) = after_a_week()
+    former.send(Server.roster.leave(larks.id))
+    larks.pass_days(1, [larks.ann])
+    outsiders = [after_a_reset(former, "cy"), larks.applicant("di"), signed_in("admin")]
+    _ = worlds.secretly(owner: larks.ann, outsiders: outsiders, () => {
+      larks.ann.send(larks.cover("bo", 8))
+      larks.grant_pause("bo", 10, 11)
+      bo.send(Server.pauses.ask(larks.id, plan(20, 25, "Wedding")))
+      _ = bo.send(Server.roster.set_habit(larks.id, Edit.of("Read", "Stay sober")))
+      bo.send(Server.nudges.send(larks.id, larks.id_of("ann")))
+      bo.post_call(Server.check_ins.add(larks.id, march(9), "A hard day"))
+    })
+
+    for outsider in outsiders {
+      _ = outsider.send(Server.invitations.open(larks.roster().invite_code))
+      try_hard_calls(outsider, larks)
+    }
   })
 }
 
