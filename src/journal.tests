@@ -1,109 +1,231 @@
-// The server works out each figure afresh from the whole history. This compares it with a tally
-// that is kept as the days go by, the way a circle would on paper.
+// The server works out each figure afresh from the whole history. This plays random weeks on it,
+// and compares each answer and figure with those of the tally in tally.tests.
+import calls { ExportCall }
 import random
-import server/scenarios { TestClient, move_clock }
-import ./friends { Larks }
+import server/scenarios { TestClient, kill, move_clock, start }
+import ./account { joined, signed_in }
+import ./board
+import ./calendar
+import ./check_ins
+import ./circles
+import ./covers
+import ./friends { plan }
+import ./invitations
 import ./main { play }
+import ./pauses
+import ./people
+import ./roster
+import ./state { march }
+import ./tally { Answer, Line, Slip, Tally }
 
-const names: List<Text> = ["ann", "bo", "cy"]
+const names: List<Text> = ["ann", "bo", "cy", "di", "ed"]
 
-data Line {
-  punches: Int = 0,
-  spare_days: Int = 0,
-  needs_cover: Bool = false,
-  is_missing: Bool = false,
+// How far ahead of UTC each place is in March 2027, and the last day that it begins that way.
+table Place  | zone: Str            | minutes_ahead: Int | springs_forward: Int {
+  utc        | "UTC"                | 0                  | 31
+  london     | "Europe/London"      | 0                  | 28
+  new_york   | "America/New_York"   | -300               | 14
+  honolulu   | "Pacific/Honolulu"   | -600               | 31
+  kathmandu  | "Asia/Kathmandu"     | 345                | 31
+  kiritimati | "Pacific/Kiritimati" | 840                | 31
 }
 
-// `run` is the streak up to the day before yesterday.
-data Tally {
-  lines: List<Line> = List.filled(3, Line {}),
-  run: Int = 0,
-  best: Int = 0,
-  was_active_yesterday: Bool = false,
-  is_active_today: Bool = false,
+fn Place.start_of(self, day: Int) -> Moment {
+  summer_time = if day > @springs_forward { 60 } else { 0 }
+  march(day).start_of_day() - 1m * (@minutes_ahead + summer_time)
 }
 
-fn Tally.punch(edit self, who: Int) {
-  edit line = @lines[who]
-  line.is_missing = false
-  line.punches += 1
-  if line.punches == 7 {
-    line.punches = 0
-    line.spare_days += 1
-  }
+fn set_clock(to: Moment) { move_clock(to - Clock.now()) }
 
-  @is_active_today = true
+data Game { id: Text, clients: List<TestClient>, ids: List<Text>, tally: Tally, dice: random.Rng }
+
+fn Game.organizer(self) -> TestClient { @clients[@tally.organizer] }
+
+fn Game.expect_answer<T: Owned>(self, who: Int, call: ExportCall<T>, answer: Answer) {
+  expect @clients[who].post_call(call).status() == answer.status
 }
 
-// Returns whether the cover is allowed.
-fn Tally.cover(edit self, giver: Int, receiver: Int) -> Bool {
-  if giver == receiver or @lines[giver].spare_days == 0 or not @lines[receiver].needs_cover {
-    return false
-  }
+// ## Moves
 
-  @lines[giver].spare_days -= 1
-  @lines[receiver].needs_cover = false
-  @was_active_yesterday = true
-  true
+fn Game.check_in(edit self, who: Int) {
+  answer = @tally.check_in(who)
+  @expect_answer(who, Server.check_ins.add(@id, march(@tally.day), ""), answer)
 }
 
-fn Tally.run_through_yesterday(self) -> Int {
-  if @lines.any(line => line.needs_cover) { return 0 }
-  if @was_active_yesterday { @run + 1 } else { @run }
+fn Game.undo(edit self, who: Int) {
+  answer = @tally.undo(who)
+  @expect_answer(who, Server.check_ins.undo(@id, march(@tally.day)), answer)
 }
 
-fn Tally.pass_midnight(edit self) {
-  @run = @run_through_yesterday()
-  @best = max(@best, @run)
-  @was_active_yesterday = replace(edit @is_active_today, false)
-  for edit line in @lines { line.needs_cover = line.is_missing }
+fn Game.cover(edit self, giver: Int, receiver: Int) {
+  is_warned = @dice.below(4) == 0
+  covering = Server.covers.give(@id, @ids[receiver], march(@tally.day - 1), is_warned, "")
+  answer = @tally.cover(giver, receiver, is_warned)
+  @expect_answer(giver, covering, answer)
 }
 
-fn Tally.compare(self, larks: Larks) {
-  expect larks.spare_days() == @lines.map(line => line.spare_days)
-
-  streak = larks.board().streak
-  todays = if @is_active_today and not @lines.any(line => line.is_missing) { 1 } else { 0 }
-  expect streak.best == max(@best, @run_through_yesterday() + todays)
-  if streak.if_rescued is some(days) {
-    expect @lines.any(line => line.needs_cover) and days == @run + 1 + todays
+fn Game.add_pause(edit self, who: Int, is_granted: Bool) {
+  first = @tally.day - 1 + @dice.below(4)
+  last = min(first + @dice.below(5), 31)
+  answer = @tally.add_slip(who, Slip { first, last, is_granted })
+  if is_granted {
+    @expect_answer(@tally.organizer, Server.pauses.grant(@id, @ids[who], plan(first, last)), answer)
   } else {
-    expect streak.days == @run_through_yesterday() + todays
+    @expect_answer(who, Server.pauses.ask(@id, plan(first, last)), answer)
   }
 }
 
-fn play_day(larks: Larks, members: [TestClient], day: Int, edit tally: Tally, seed: Int) {
-  var dice = random.new(seed)
-  for who, member in members {
-    is_paused = dice.below(5) == 0
-    if is_paused { larks.grant_pause(names[who], day, day) }
-    tally.lines[who].is_missing = not is_paused
-    if dice.below(10) < (if is_paused { 3 } else { 9 }) {
-      larks.check_in([member])
-      tally.punch(who)
+// Grants, declines or ends this person's oldest pause, which may be partly over by now.
+fn Game.settle_pause(edit self, who: Int) {
+  slip = copy (@tally.lines[who].slips.first() else return)
+  listed = @organizer().send(Server.pauses.list(@id))
+  pause = listed.first_where(
+    it => it.person_id == @ids[who] and it.last == march(slip.last) and it.status is not :declined
+  ) else panic("their pause isn't listed")
+  roll = @dice.below(6)
+  if not slip.is_granted and roll < 4 {
+    @organizer().send(Server.pauses.approve(@id, pause.person_id, pause.id))
+    @tally.lines[who].slips[0].is_granted = true
+    return
+  }
+
+  if not slip.is_granted and roll == 4 {
+    @organizer().send(Server.pauses.decline(@id, pause.person_id, pause.id))
+  } else {
+    actor = if roll < 2 { @tally.organizer } else { who }
+    @clients[actor].send(Server.pauses.end(@id, pause.person_id, pause.id))
+  }
+
+  @tally.lines[who].slips.remove(0)
+}
+
+fn Game.admit(edit self, who: Int) {
+  if @tally.lines[who].is_member { return }
+  code = @organizer().send(Server.roster.list(@id)).invite_code
+  starts_tomorrow = @dice.below(2) == 0
+  @clients[who].send(Server.invitations.ask(code, "Read"))
+  @organizer().send(Server.invitations.admit(@id, @ids[who], starts_tomorrow: starts_tomorrow))
+  @tally.admit(who, starts_tomorrow)
+}
+
+fn Game.remove(edit self, actor: Int, who: Int) {
+  if @tally.lines.count(line => line.is_member) == 1 { return }  // That would end the game.
+  call = if actor == who { Server.roster.leave(@id) } else { Server.roster.remove(@id, @ids[who]) }
+  answer = @tally.remove(actor, who)
+  @expect_answer(actor, call, answer)
+}
+
+fn Game.hand_over(edit self, who: Int) {
+  organizer = copy @tally.organizer
+  answer = @tally.hand_over(who)
+  @expect_answer(organizer, Server.roster.hand_over(@id, @ids[who]), answer)
+}
+
+fn Game.make_any_move(edit self) {
+  (who, other) = (@dice.below(names.size), @dice.below(names.size))
+  match @dice.below(20) {
+    0..=1 => @undo(who)
+    2..=4 => @add_pause(who, is_granted: false)
+    5..=6 => @add_pause(who, is_granted: true)
+    7..=12 => @settle_pause(who)
+    13..=15 => @admit(who)
+    16 => @remove(who, who)
+    17 => @remove(other, who)
+    18 => @hand_over(who)
+    else => @cover(other, who)
+  }
+}
+
+// ## Comparing
+
+fn Game.compare_board(self) {
+  board = @organizer().send(Server.board.show(@id))
+  expect board.today == march(@tally.day) and board.streak == @tally.streak()
+  expect board.members.size == @tally.lines.count(line => line.is_member)
+  for who, line in @tally.lines {
+    shown = board.members.first_where(it => it.entry.id == @ids[who])
+    expect shown?.entry.standing == @tally.today(line)
+    if shown is some(member) {
+      expect (member.savings.spare_days(), member.savings.progress())
+        == (line.spare_days, line.punches)
+    }
+  }
+}
+
+fn Game.compare_forecast(self, giver: Int) {
+  if not @tally.lines[giver].is_member { return }
+  var expected = List<(Text, rescue.Effect?)>()
+  for who, line in @tally.lines {
+    if line.yesterday() == :missing { expected.push((names[who], @tally.effect(giver, who))) }
+  }
+
+  shown = @clients[giver].send(Server.covers.yesterday(@id))
+  expect shown.prospect == @tally.prospect()
+  expect shown.misses.map(miss => (miss.name, miss.effect)) == expected
+}
+
+// Whatever has happened since, each day that's over still has the marks that it ended with.
+fn Game.compare_calendar(self) {
+  days = @organizer().send(Server.calendar.month(@id, none)).days
+  for who, line in @tally.lines {
+    marks = days.map(day => day.entries.first_where(entry => entry.id == @ids[who])?.standing)
+    expect marks[..line.past.size] == line.past
+  }
+}
+
+fn Game.play_a_round(edit self) {
+  for who in 0..names.size {
+    odds = if @tally.today(@tally.lines[who]) == :missing { 7 } else { 2 }
+    if @dice.below(10) < odds { @check_in(who) }
+  }
+
+  for who in 0..names.size {
+    if @tally.lines[who].yesterday() != :missing { continue }
+    for _ in 0..2 {
+      giver = @dice.below(names.size)
+      @compare_forecast(giver)
+      @cover(giver, who)
+      if @dice.below(4) == 0 { @undo(giver) }
     }
   }
 
-  if day == 1 { return }
-  for _ in 0..6 {
-    (giver, receiver) = (dice.below(3), dice.below(3))
-    reply = members[giver].post_call(larks.cover(names[receiver], day - 1, is_warned: true))
-    expect reply.status() == (if tally.cover(giver, receiver) { 200 } else { 400 })
+  for _ in 0..3 {
+    @make_any_move()
+    @compare_board()
   }
 }
 
-test "four random weeks give the same streak and spare days as a tally on paper" with scenarios {
-  set_time_limit(3m)
-  seed = each(0..6)
+// Each day has a round just after its midnight, and another just before the next.
+test "four random weeks give the same answers and figures as a tally on paper" with scenarios {
+  set_time_limit(5m)
+  seed = each(0..18)
+  place = Place.all[seed % Place.all.size]
   play(() => {
-    larks = Larks()
-    members = [larks.ann, larks.admitted("bo"), larks.admitted("cy")]
-    var tally = Tally {}
-    for day in 1..=28 {
-      play_day(larks, members, day, edit tally, seed * 100 + day)
-      tally.compare(larks)
-      move_clock(24h)
-      tally.pass_midnight()
+    clients = names.map(name => joined(name))
+    accounts = signed_in("admin").send(Server.people.list())
+    ids = names.filter_map(name => accounts.first_where(it => it.name == name)?.id)
+    set_clock(place.start_of(2) + 1m)
+    var game = Game {
+      id: clients[0].send(Server.circles.start("Larks", "Run", place.zone)),
+      clients,
+      ids,
+      tally: Tally { lines: List.filled_by(names.size, who => Line { is_member: who == 0 }) },
+      dice: random.new(seed),
     }
+
+    for who in 1..=3 { game.admit(who) }
+    for day in 2..=29 {
+      game.play_a_round()
+      set_clock(place.start_of(day + 1) - 1m)
+      game.play_a_round()
+      set_clock(place.start_of(day + 1) + 1s)
+      game.tally.pass_midnight()
+      game.compare_board()
+    }
+
+    kill()
+    start([])
+    game.compare_board()
+    game.compare_calendar()
   })
 }

@@ -1,0 +1,174 @@
+// The tally that a circle would keep on paper as the days go by, written from NOTES.md. It calls
+// none of the server's code. People are positions in `lines`, and days are days of March.
+import ./ledger { Standing }
+import ./rescue { Effect, Prospect }
+import ./streak { Streak }
+
+pub table Answer | status: Int {
+  done      | 200
+  invalid   | 400
+  forbidden | 403
+  not_found | 404
+}
+
+// A pause that isn't over, or a request for one.
+pub data Slip { first: Int, last: Int, is_granted: Bool }
+
+// `past` has a mark for each day that's over.
+pub data Line {
+  is_member: Bool = false,
+  is_in: Bool = false,
+  punches: Int = 0,
+  spare_days: Int = 0,
+  slips: List<Slip> = [],
+  past: List<Standing?> = [none],
+}
+
+pub fn Line.yesterday(self) -> Standing? { @past[@past.size - 1] }
+
+// It begins on March 2. `run` is the streak up to the day before yesterday.
+pub data Tally { lines: List<Line>, organizer: Int = 0, day: Int = 2, run: Int = 0, best: Int = 0 }
+
+pub fn Tally.today(self, line: Line) -> Standing? {
+  if not line.is_member { return none }
+  if line.is_in { return :checked_in }
+  if line.slips.any(slip => slip.is_granted and slip.first <= @day) { :paused } else { :missing }
+}
+
+// ## The streak
+
+fn run_after(run: Int, marks: [Standing?]) -> Int {
+  if marks.any(mark => mark == :missing) { return 0 }
+  if marks.any(mark => mark is some(:checked_in | :covered)) { run + 1 } else { run }
+}
+
+pub fn Tally.streak(self) -> Streak {
+  todays = run_after(0, @lines.map(line => @today(line)))
+  days = run_after(@run, @lines.map(line => line.yesterday())) + todays
+  best = max(@best, days)
+  if @first_miss() is none or @prospect() is :out_of_reach {
+    return Streak { days, best, if_rescued: none }
+  }
+
+  Streak { days: if @run > 0 { @run } else { todays }, best, if_rescued: @run + 1 + todays }
+}
+
+pub fn Tally.pass_midnight(edit self) {
+  @run = run_after(@run, @lines.map(line => line.yesterday()))
+  @best = max(@best, @run)
+  (marks, tomorrow) = (@lines.map(line => @today(line)), @day + 1)
+  @day = tomorrow
+  for who, mark in marks {
+    edit line = @lines[who]
+    line.past.push(mark)
+    line.is_in = false
+    line.slips.retain(slip => slip.last >= tomorrow)
+  }
+}
+
+// ## Check-ins and covers
+
+pub fn Tally.check_in(edit self, who: Int) -> Answer {
+  edit line = @lines[who]
+  if not line.is_member { return :not_found }
+  if line.is_in { return :invalid }
+  line.is_in = true
+  line.punches += 1
+  if line.punches == 7 {
+    line.punches = 0
+    line.spare_days += 1
+  }
+
+  :done
+}
+
+pub fn Tally.undo(edit self, who: Int) -> Answer {
+  edit line = @lines[who]
+  if not line.is_member { return :not_found }
+  if not line.is_in { return :done }
+  if line.punches == 0 {
+    if line.spare_days == 0 { return :invalid }
+    line.punches = 7
+    line.spare_days -= 1
+  }
+
+  line.is_in = false
+  line.punches -= 1
+  :done
+}
+
+fn Tally.first_miss(self) -> Int? { @lines.find_where(line => line.yesterday() == :missing) }
+
+// Returns none if the cover isn't allowed.
+fn Tally.after_cover(self, giver: Int, receiver: Int) -> Tally? {
+  can_give = giver != receiver and @lines[giver].is_member and @lines[giver].spare_days > 0
+  if not can_give or @lines[receiver].yesterday() != :missing { return none }
+  var after = copy self
+  after.lines[giver].spare_days -= 1
+  after.lines[receiver].past[@day - 2] = :covered
+  after
+}
+
+// Tries every giver for every miss.
+fn Tally.can_cover_all(self) -> Bool {
+  receiver = @first_miss() else return true
+  for giver in 0..@lines.size {
+    if @after_cover(giver, receiver)?.can_cover_all() == true { return true }
+  }
+
+  false
+}
+
+pub fn Tally.prospect(self) -> Prospect {
+  if @can_cover_all() { return :ready }
+  var tonight = copy self
+  for who in 0..@lines.size { _ = tonight.check_in(who) }
+  if tonight.can_cover_all() { :after_check_ins } else { :out_of_reach }
+}
+
+pub fn Tally.effect(self, giver: Int, receiver: Int) -> Effect? {
+  after = try @after_cover(giver, receiver)
+  if after.first_miss() is none { return :saves_the_day }
+  if after.prospect() is not :out_of_reach { return :helps }
+  if @prospect() is :out_of_reach { :in_vain } else { :strands }
+}
+
+pub fn Tally.cover(edit self, giver: Int, receiver: Int, is_warned: Bool) -> Answer {
+  if not @lines[giver].is_member { return :not_found }
+  after = @after_cover(giver, receiver) else return :invalid
+  if after.prospect() is :out_of_reach and not is_warned { return :invalid }
+  self = after
+  :done
+}
+
+// ## Pauses, arrivals and departures
+
+pub fn Tally.add_slip(edit self, who: Int, slip: Slip) -> Answer {
+  edit line = @lines[who]
+  if not line.is_member { return :not_found }
+  overlaps = line.slips.any(other => max(other.first, slip.first) <= min(other.last, slip.last))
+  if slip.first < @day or overlaps { return :invalid }
+  line.slips.push(slip)
+  :done
+}
+
+pub fn Tally.admit(edit self, who: Int, starts_tomorrow: Bool) {
+  @lines[who].is_member = true
+  if starts_tomorrow { @lines[who].slips = [Slip { first: @day, last: @day, is_granted: true }] }
+}
+
+pub fn Tally.remove(edit self, actor: Int, who: Int) -> Answer {
+  if not @lines[actor].is_member { return :not_found }
+  if actor != who and actor != @organizer { return :forbidden }
+  if not @lines[who].is_member { return :not_found }
+  if who == @organizer { return :invalid }
+  @lines[who].is_member = false
+  @lines[who].slips = []
+  :done
+}
+
+pub fn Tally.hand_over(edit self, who: Int) -> Answer {
+  if not @lines[who].is_member { return :not_found }
+  @organizer = who
+  :done
+}
