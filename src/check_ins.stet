@@ -21,7 +21,13 @@ export mutation add(
   spec own = (circle_id, user.id, day)
   spec is_valid = (old db).is_member(circle_id, user.id) and (old db).today(circle_id, now) == day
   claim succeeds == (is_valid and (old db).check_ins.row(own) is none)
-  claim if fails { identical(db, old db) } else { db.check_ins.row(own)?.at == now }
+  claim if fails { identical(db, old db) }
+  claim if succeeds {
+    db.check_ins.row(own) is some(saved)
+      and saved.at == now
+      and identical(saved.note, access.seal(circle_id, note))
+  }
+
   claim identical(db, State { ..old db, check_ins: db.check_ins })
   claim db.check_ins.differs_only_at((old db).check_ins, own)
   claim if succeeds {

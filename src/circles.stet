@@ -71,6 +71,10 @@ pub data About {
 }
 
 export query about(user: User, db: State, now: Now, circle_id: Text) -> About {
+  claim if succeeds and not db.is_organizer(circle_id, user.id) {
+    result.join_requests == 0 and result.pause_requests == 0
+  }
+
   viewer = access.member(db, user, circle_id, now)
   About {
     name: viewer.circle.name,

@@ -126,7 +126,9 @@ export mutation give(
   // It's saved, and nothing else changes.
   claim if succeeds {
     meaning.standing(db, circle_id, friend_id, day) == :covered
-      and db.covers.row((circle_id, friend_id, day))?.giver_id == user.id
+      and db.covers.row((circle_id, friend_id, day)) is some(saved)
+      and saved.giver_id == user.id
+      and identical(saved.note, access.seal(circle_id, note))
   }
 
   claim identical(db, State { ..old db, covers: db.covers })

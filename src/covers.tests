@@ -61,6 +61,20 @@ test "one spare day can't be spent on two friends at once" {
   })
 }
 
+test "a seventh check-in can't be undone and its spare day given at once" {
+  play(() => {
+    larks = Larks()
+    _ = larks.admitted("bo")
+    larks.pass_days(6, [larks.ann])
+    larks.check_in([larks.ann])
+    both = [larks.cover("bo", 6), Server.check_ins.undo(larks.id, march(7))]
+    replies = simulate(only: [], () => tasks.map_index(2, i => larks.ann.post_call(both[i])))
+    expect replies.map(reply => reply.status()).sorted() == [200, 400]
+    expect larks.spare_days() == [0, 0]
+    expect (larks.board().members[0].entry.standing is :checked_in) == (replies[0].status() == 200)
+  })
+}
+
 test "a cover is paid for once, even if the server crashes or its disk fails" {
   set_time_limit(2m)
   play(() => {

@@ -67,6 +67,11 @@ test "a person has room for twenty circles, counting those that they've asked to
     starting = Server.circles.start("Owls", "Read", "UTC")
     for _ in 0..19 { _ = bo.send(starting) }
     expect bo.send(starting) fails e and e.message.contains("up to 20 circles")
+
+    cy = joined("cy")
+    code = cy.send(Server.roster.list(cy.send(starting))).invite_code
+    expect bo.send(Server.invitations.ask(code, "Read")) fails e
+      and e.message.contains("up to 20 circles")
   })
 }
 

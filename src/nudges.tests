@@ -1,7 +1,10 @@
 import test_tabs
 import server/scenarios { checkpoint, last_as_reply, move_clock, set_peer, wait }
+import ./account { signed_in }
 import ./friends { Larks }
 import ./main { play }
+import ./people
+import ./roster
 
 with scenarios
 
@@ -37,17 +40,28 @@ test "nobody nudges themselves, or a friend who is paused or has checked in" {
   })
 }
 
-test "an email that's held up is sent later, unless the friend has checked in by then" {
+type Meanwhile = still_missing | checks_in | is_paused | leaves | is_disabled | day_ends
+
+test "an email that's held up is sent later, but only if the friend can still act on it" {
   play(() => {
     larks = Larks()
-    (bo, has_checked_in) = (larks.admitted("bo"), each(false, true))
+    (bo, meanwhile) = (larks.admitted("bo"), Meanwhile.all[each(0..Meanwhile.all.size)])
     set_peer("smtp", :down)
     larks.ann.send(Server.nudges.send(larks.id, larks.id_of("bo")))
     wait(2s)
-    if has_checked_in { larks.check_in([bo]) }
+    match meanwhile {
+      :still_missing => {}
+      :checks_in => larks.check_in([bo])
+      :is_paused => larks.grant_pause("bo", 1, 1)
+      :leaves => bo.send(Server.roster.leave(larks.id))
+      :is_disabled => signed_in("admin").send(Server.people.set_disabled(larks.id_of("bo"), true))
+      :day_ends => move_clock(15h)
+    }
+
     since = checkpoint()
     set_peer("smtp", :ok)
     wait(3m)
-    expect since.outgoing_calls("MAIL bo@example.com").is_empty() == has_checked_in
+    expect since.outgoing_calls("MAIL bo@example.com").size
+      == (if meanwhile is :still_missing { 1 } else { 0 })
   })
 }

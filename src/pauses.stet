@@ -90,6 +90,13 @@ pub fn add(
 }
 
 fn planned_days(plan: Plan, today: Date) -> Span {
+  spec wait = plan.first.day_number() - today.day_number()
+  spec length = plan.last.day_number() - plan.first.day_number() + 1
+  claim succeeds == (0 <= wait <= 365 and 1 <= length <= 60)
+  claim if succeeds {
+    every day: Date { result.has(day) == (plan.first <= day and day <= plan.last) }
+  }
+
   if plan.first < today {
     fail calls.invalid(
       "A pause can't begin in the past. Only a friend can cover a miss.",

@@ -5,10 +5,10 @@ import ./rescue { Effect, Prospect }
 import ./streak { Streak }
 
 pub table Answer | status: Int {
-  done      | 200
-  invalid   | 400
-  forbidden | 403
-  not_found | 404
+  done           | 200
+  invalid        | 400
+  forbidden      | 403
+  not_found      | 404
 }
 
 // A pause that isn't over, or a request for one.
@@ -154,7 +154,9 @@ pub fn Tally.add_slip(edit self, who: Int, slip: Slip) -> Answer {
 
 pub fn Tally.admit(edit self, who: Int, starts_tomorrow: Bool) {
   @lines[who].is_member = true
-  if starts_tomorrow { @lines[who].slips = [Slip { first: @day, last: @day, is_granted: true }] }
+  if starts_tomorrow {
+    @lines[who].slips = [Slip { first: @day, last: @day, is_granted: true }]
+  }
 }
 
 pub fn Tally.remove(edit self, actor: Int, who: Int) -> Answer {
