@@ -115,7 +115,6 @@ pub fn Journal.streak(self, db: State) -> Streak {
   spec first = epoch_day(yesterday) - earlier.size
   prove first == min(epoch_day(@viewer.circle.started_on), epoch_day(@viewer.today) - 1)
   proof days_add_up(db, @viewer.circle_id, first, earlier)
-  proof days_add_up(db, @viewer.circle_id, first, earlier + [yesterdays])
   proof days_add_up(db, @viewer.circle_id, first, earlier + [yesterdays, todays])
 
   can_rescue = rescue.prospect(@rescuers(db)) is not :out_of_reach

@@ -32,7 +32,6 @@ proof fn counting_decides(covers: Int, friends: [Friend], later: Bool) {
       }
     }
   } by {
-    one_cover(friends, giver, receiver, later)
     counting_decides(covers - 1, after_cover(friends, giver, receiver), later)
   }
 
@@ -64,14 +63,12 @@ proof fn some_cover_is_safe(friends: [Friend], later: Bool) {
     else (friends.find_where(it => it.has_missed) else 0)
   prove friends[receiver].has_missed
   others = friends.without(receiver)
-  sum_without(friends, receiver, friend => funds(friend, later))
   found = others.find_where(it => funds(it, later) > 0) else {
     sum_bounds(others, friend => funds(friend, later), 0, 0)
     return
   }
 
   giver = if found < receiver { found } else { found + 1 }
-  prove may_cover(friends, giver, receiver, later)
   one_cover(friends, giver, receiver, later)
   prove every third in 0..friends.size {
     if third != giver and third != receiver {
@@ -90,24 +87,10 @@ proof fn three_hold_no_more_than_all(friends: [Friend], a: Int, b: Int, c: Int, 
   require 0 <= a < friends.size and 0 <= b < friends.size and 0 <= c < friends.size
   claim funds(friends[a], later) + funds(friends[b], later) + funds(friends[c], later)
     <= total(friends, later)
-
-  nobody = Friend { has_missed: false, spare_days: 0 }
-  rest = friends.with_item_at(a, nobody).with_item_at(b, nobody).with_item_at(c, nobody)
-  prove total(rest, later) >= 0
 }
 
 proof fn checking_in_never_hurts(friends: [Friend]) {
   claim if is_enough(friends, false) { is_enough(friends, true) }
-
-  sum_le(friends, friend => funds(friend, false), friend => funds(friend, true))
-  prove every at in 0..friends.size {
-    total(friends, false) - funds(friends[at], false)
-      <= total(friends, true) - funds(friends[at], true)
-  } by {
-    sum_without(friends, at, friend => funds(friend, false))
-    sum_without(friends, at, friend => funds(friend, true))
-    sum_le(friends.without(at), friend => funds(friend, false), friend => funds(friend, true))
-  }
 }
 
 proof fn same_funds_same_answer(hopes: [Friend], friends: [Friend]) {
