@@ -44,6 +44,8 @@ export mutation add(
 export mutation undo(user: User, edit db: State, now: Now, circle_id: Text, day: Date) {
   spec own = (circle_id, user.id, day)
   spec is_valid = (old db).is_member(circle_id, user.id) and (old db).today(circle_id, now) == day
+
+  // This is the balance without the check-in. If that's a debt, the refusal puts the row back.
   claim succeeds == (is_valid and meaning.spare_days(db, circle_id, user.id) >= 0)
   claim if is_valid { db.check_ins.row(own) is none }
   claim identical(db, State { ..old db, check_ins: db.check_ins })

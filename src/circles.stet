@@ -45,6 +45,15 @@ export query mine(user: User, db: State, now: Now) -> List<Summary> {
     }
   }
 
+  // The claims of `Journal.streak` say when it's on the line.
+  claim if succeeds {
+    every summary in result {
+      if Journal(db, access.member(db, user, summary.id, now)) returns history {
+        summary.streak == history.streak(db)
+      }
+    }
+  }
+
   access.circles_of(db, user, now).map(viewer => {
     history = Journal(db, viewer)
     everyone = history.entries(db, viewer.today)

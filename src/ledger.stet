@@ -93,6 +93,8 @@ pub fn standing(db: State, circle_id: Str, person_id: Str, day: Date) -> Standin
   Attendance(db, circle_id, person_id).standing(db, day)
 }
 
+// The board's claims judge this. With a claim of its own, `covers.save` isn't proved, since the
+// prover then no longer sees that these counts were made.
 pub fn savings(db: State, circle_id: Str, person_id: Str) -> Savings {
   Savings {
     check_ins: db.check_ins.count_under((circle_id, person_id)),
