@@ -67,6 +67,39 @@ test "a check-in that arrives after midnight doesn't count for the new day" {
   })
 }
 
+test "a check-in that was begun before midnight only counts for the new day if it's sent again" {
+  play(() => {
+    larks = Larks()
+    move_clock(14h + 59m)
+    (tab, note) = (larks.open(larks.ann), "A note for your friends (optional)")
+    tab.type(note, "Just made it")
+    expect becomes_true(70s, () => tab.is_visible("Tuesday, March 2, 2027"))
+    tab.press_in(note, "enter")
+    expect larks.board().members[0].entry.standing is :missing
+    expect tab.has_text(css("form"), "now over") and tab.value(note) == "Just made it"
+    wait(1s)
+    tab.press_in(note, "enter")
+    expect tab.is_visible("Done for today")
+  })
+}
+
+test "a board that was left open overnight takes the morning's check-in at once" {
+  play(() => {
+    larks = Larks()
+    tab = larks.open(larks.ann)
+    if each(true, false) {
+      tab.type("A note for your friends (optional)", "In the rain")
+      tab.click("Check in")
+    }
+
+    move_clock(24h)
+    expect becomes_true(10s, () => tab.is_visible("Tuesday, March 2, 2027"))
+    wait(1s)
+    tab.click("Check in")
+    expect tab.is_visible("Done for today")
+  })
+}
+
 test "a friend rescues yesterday, and the one who missed sees it happen" {
   play(() => {
     (larks, bo, cy) = after_a_week()
@@ -111,6 +144,23 @@ test "a friend whose cover is overtaken is told that they've kept their day" {
       () => tab.is_visible("That miss is already covered, so this cost you nothing."),
     )
     expect tab.is_visible("ann covered cy") and tab.is_visible("1 spare day to give")
+  })
+}
+
+test "a warning that appears while the giver is writing their note stops their next press" {
+  play(() => {
+    (larks, bo, _) = after_a_week()
+    _ = larks.admitted("di")
+    larks.pass_days(1, [larks.ann])
+    tab = larks.open(bo)
+    tab.click("Cover di")
+    expect tab.has_text(css("dialog"), "This helps")
+
+    // Di has nothing to give, so after this only Bo can cover Cy.
+    larks.ann.send(larks.cover("bo", 8))
+    expect becomes_true(5s, () => tab.has_text(css("dialog"), "yesterday is lost"))
+    tab.press_in("A note to go with it (optional)", "enter")
+    expect larks.board().streak.days == 7 and larks.spare_days() == [0, 1, 1, 0]
   })
 }
 

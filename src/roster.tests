@@ -1,5 +1,5 @@
 import test_tabs { css }
-import server/scenarios
+import server/scenarios { wait }
 import ./board
 import ./circles
 import ./covers
@@ -111,5 +111,26 @@ test "a member changes their habit, but not to a blank, and later leaves" with t
     tab.click("Leave this circle")
     tab.click("Leave")
     expect tab.address() == "/" and larks.roster().members.size == 2
+  })
+}
+
+test "someone who becomes the last member while they're leaving is warned before the circle closes"
+    with test_tabs {
+  play(() => {
+    larks = Larks()
+    bo = larks.admitted("bo")
+    tab = larks.open(bo, "/members")
+    tab.click("Leave this circle")
+    larks.ann.send(Server.roster.hand_over(larks.id, larks.id_of("bo")))
+    larks.ann.send(Server.roster.leave(larks.id))
+    wait(5s)
+    tab.click("Leave")
+    expect bo.send(Server.circles.mine()).size == 1
+
+    wait(1s)
+    tab.click("Leave this circle")
+    expect tab.has_text(css("dialog"), "closes the circle for good")
+    tab.click("Leave")
+    expect bo.send(Server.circles.mine()).is_empty()
   })
 }
