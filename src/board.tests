@@ -1,7 +1,9 @@
 import test_tabs { css }
 import server/scenarios { becomes_true, move_clock, wait }
+import ./covers
 import ./friends { Larks, after_a_week }
 import ./main { play }
+import ./roster
 
 with scenarios, test_tabs
 
@@ -161,6 +163,47 @@ test "a warning that appears while the giver is writing their note stops their n
     expect becomes_true(5s, () => tab.has_text(css("dialog"), "yesterday is lost"))
     tab.press_in("A note to go with it (optional)", "enter")
     expect larks.board().streak.days == 7 and larks.spare_days() == [0, 1, 1, 0]
+  })
+}
+
+test "whatever happens while a giver decides, only a second press can waste their spare day" {
+  set_time_limit(2m)
+  (friend, meanwhile, has_page_heard) = (each("cy", "di"), each(0..6), each(true, false))
+  play(() => {
+    (larks, bo, cy) = after_a_week()
+    di = larks.admitted("di")
+    larks.pass_days(1, [larks.ann])
+    (tab, note) = (larks.open(bo), "A note to go with it (optional)")
+    tab.click("Cover {friend}")
+    tab.type(note, "For you")
+    expect tab.has_text(css("dialog"), "This helps")
+    if not has_page_heard {
+      tab.set_network(:late_request(2s))
+      tab.press_in(note, "enter")
+    }
+
+    other = if friend == "cy" { "di" } else { "cy" }
+    match meanwhile {
+      0 => larks.ann.send(larks.cover("bo", 8))
+      1 => larks.ann.send(larks.cover(other, 8))
+      2 => cy.send(larks.cover("bo", 8))
+      3 => cy.send(Server.roster.leave(larks.id))
+      4 => di.send(Server.roster.leave(larks.id))
+      else => larks.check_in([cy, di])
+    }
+
+    misses = bo.send(Server.covers.yesterday(larks.id)).misses
+    is_useful = misses.any(it => it.name == friend and it.effect is some(:helps | :saves_the_day))
+    tab.set_network(:ok)
+    wait(10s)
+    if has_page_heard { tab.press_in(note, "enter") }
+    expect tab.is_visible("bo covered {friend}") == is_useful
+    if not is_useful {
+      expect larks.spare_days()[1] == 1 and tab.is_visible(css("dialog .warning"))
+      tab.press_in(note, "enter")
+    }
+
+    expect larks.spare_days()[1] == 0 and tab.is_visible(css(".rescue q", text: "For you"))
   })
 }
 
