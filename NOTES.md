@@ -37,6 +37,7 @@ A *circle* is a group of friends with one streak.
 - The seven check-ins needn't be in a row. A covered day isn't a check-in, but a check-in during a pause is.
 - Spare days never expire, and stay in the circle where they were earned, even if their owner leaves and comes back. A paused member can give one.
 - Today's check-in can be undone until midnight, unless the spare day that it earned has been given.
+- A press is stopped once if its meaning changed while the person was deciding: a cover that can no longer save yesterday, a departure that would now close the circle, or a check-in whose note was begun before midnight.
 - Today joins the streak as soon as everyone is in, and can't end it before midnight.
 - Yesterday can be rescued if there's a way to cover every miss, counting spare days that today's check-ins would earn. While it can, the streak up to the day before is shown as "on the line". Once it can't, the streak starts again.
 - A newcomer is due on the day that they're admitted. Admitting them "from tomorrow" pauses that day.

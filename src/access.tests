@@ -1,4 +1,4 @@
-import calls { Edit }
+import calls { Edit, Seen }
 import server/access_test { Customer }
 import server/scenarios { TestClient, anonymous, checkpoint, move_clock }
 import server/two_worlds
@@ -179,7 +179,7 @@ fn set_up_circle(organizer: TestClient, name: Str) {
 
   yesterday = organizer.send(Server.covers.yesterday(id))
   organizer.send(
-    Server.covers.give(id, yesterday.misses[0].id, yesterday.date, false, "{name}'s gift")
+    Server.covers.give(id, yesterday.misses[0].id, yesterday.date, Seen.of(false), "{name}'s gift")
   )
   circle.check_in([organizer])
   organizer.send(Server.check_ins.undo(id, march(1)))

@@ -1,5 +1,5 @@
 // Rescuing yesterday, by spending spare days on the friends who missed it.
-import calls
+import calls { Seen }
 import time { Date }
 import server/backend { Now, User }
 import ./access { Viewer }
@@ -101,7 +101,8 @@ fn misses(db: State, history: Journal) -> List<Miss> {
 }
 
 // `is_warned` says that the giver was told that this won't save yesterday. Another friend's cover
-// can make that so while they're deciding.
+// can make that so while they're deciding. It's a Seen so that the page can't count a warning that
+// has only just appeared.
 export mutation give(
   user: User,
   edit db: State,
@@ -109,7 +110,7 @@ export mutation give(
   circle_id: Text,
   friend_id: Text,
   day: Date,
-  is_warned: Bool,
+  is_warned: Seen<Bool>,
   note: Note,
 ) {
   spec is_valid = (old db).is_member(circle_id, user.id)
@@ -120,7 +121,7 @@ export mutation give(
   claim if succeeds { is_valid } else { identical(db, old db) }
   claim if is_valid
       and Journal(old db, access.member(old db, user, circle_id, now)) returns history {
-    succeeds == (is_warned or not is_useless(old db, history, friend_id))
+    succeeds == (is_warned.value or not is_useless(old db, history, friend_id))
   }
 
   // It's saved, and nothing else changes.
@@ -146,8 +147,11 @@ export mutation give(
 
   viewer = access.member(db, user, circle_id, now)
   if obstacle(db, viewer, friend_id, day) is some(reason) { fail calls.invalid(reason) }
-  if not is_warned and is_useless(db, Journal(db, viewer), friend_id) {
-    fail calls.invalid("This cover would no longer save yesterday, so you've kept your spare day.")
+  if not is_warned.value {
+    is_warned.check_unchanged(
+      is_useless(db, Journal(db, viewer), friend_id),
+      message: "This cover would no longer save yesterday, so you've kept your spare day.",
+    )
   }
 
   save(edit db, (circle_id, friend_id, day), Cover {

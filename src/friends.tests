@@ -1,5 +1,5 @@
 // Helpers for scenes that are about one circle.
-import calls { ExportCall }
+import calls { ExportCall, Seen }
 import test_tabs { BrowserTab }
 import server/scenarios { TestClient, move_clock }
 import ./account { joined }
@@ -68,7 +68,7 @@ pub fn after_a_week() -> (Larks, TestClient, TestClient) {
 }
 
 pub fn Larks.cover(self, name: Str, day: Int, is_warned: Bool = false) -> ExportCall<()> {
-  Server.covers.give(@id, @id_of(name), march(day), is_warned, "")
+  Server.covers.give(@id, @id_of(name), march(day), Seen.of(is_warned), "")
 }
 
 pub fn plan(first: Int, last: Int, reason: Str = "") -> pauses.Plan {

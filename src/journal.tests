@@ -1,6 +1,6 @@
 // The server works out each figure afresh from the whole history. This plays random weeks on it,
 // and compares each answer and figure with those of the tally in tally.tests.
-import calls { ExportCall }
+import calls { ExportCall, Seen }
 import random
 import server/scenarios { TestClient, kill, move_clock, start }
 import ./account { joined, signed_in }
@@ -59,7 +59,7 @@ fn Game.undo(edit self, who: Int) {
 
 fn Game.cover(edit self, giver: Int, receiver: Int) {
   is_warned = @dice.below(4) == 0
-  covering = Server.covers.give(@id, @ids[receiver], march(@tally.day - 1), is_warned, "")
+  covering = Server.covers.give(@id, @ids[receiver], march(@tally.day - 1), Seen.of(is_warned), "")
   answer = @tally.cover(giver, receiver, is_warned)
   @expect_answer(giver, covering, answer)
 }

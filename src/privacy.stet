@@ -1,5 +1,5 @@
 // Proves that a circle's routes tell an outsider nothing. Nothing calls this code.
-import calls { CallError, Edit }
+import calls { CallError, Edit, Seen }
 import time { Date, YearMonth }
 import server/backend { Now, Tx, User }
 import ./board
@@ -88,7 +88,7 @@ fn call(user: User, edit db: State, edit tx: Tx, now: Now, route: Route, id: Tex
     :month => _ = calendar.month(user, db, now, id, month)
     :carried => _ = calendar.carried(user, db, now, id)
     :yesterday => _ = covers.yesterday(user, db, now, id)
-    :cover => covers.give(user, edit db, now, id, person_id, day, flag, note)
+    :cover => covers.give(user, edit db, now, id, person_id, day, Seen.of(flag), note)
     :check_in => _ = check_ins.add(user, edit db, now, id, day, note)
     :undo => check_ins.undo(user, edit db, now, id, day)
     :nudge => nudges.send(user, edit db, edit tx, id, person_id)
@@ -105,6 +105,6 @@ fn call(user: User, edit db: State, edit tx: Tx, now: Now, route: Route, id: Tex
     :set_habit => _ = roster.set_habit(user, edit db, now, id, habit)
     :hand_over => roster.hand_over(user, edit db, now, id, person_id)
     :remove => roster.remove(user, edit db, now, id, person_id)
-    :leave => roster.leave(user, edit db, now, id)
+    :leave => roster.leave(user, edit db, now, id, flag)
   }
 }

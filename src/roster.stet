@@ -69,28 +69,40 @@ export mutation hand_over(user: User, edit db: State, now: Now, circle_id: Text,
 }
 
 export mutation remove(user: User, edit db: State, now: Now, circle_id: Text, person_id: Text) {
-  end_stay(edit db, access.organizer(db, user, circle_id, now), person_id)
+  end_stay(edit db, access.organizer(db, user, circle_id, now), person_id, may_close: false)
 }
 
-export mutation leave(user: User, edit db: State, now: Now, circle_id: Text) {
-  end_stay(edit db, access.member(db, user, circle_id, now), user.id)
+// `may_close` says that they were told that they're the last member. The others can leave while
+// they're deciding.
+export mutation leave(
+  user: User,
+  edit db: State,
+  now: Now,
+  circle_id: Text,
+  may_close: Bool = false,
+) {
+  end_stay(edit db, access.member(db, user, circle_id, now), user.id, may_close)
 }
 
 // Their check-ins and covers stay, so the calendar doesn't change, and their spare days are still
 // there if they come back.
-fn end_stay(edit db: State, viewer: Viewer, person_id: Str) {
+fn end_stay(edit db: State, viewer: Viewer, person_id: Str, may_close: Bool) {
   (circle_id, today) = (viewer.circle_id, viewer.today)
   since = find_member(db, circle_id, person_id).since
-  if person_id == viewer.circle.organizer_id { close_circle(edit db, circle_id) }
+  if person_id == viewer.circle.organizer_id { close_circle(edit db, circle_id, may_close) }
   db.members.remove((circle_id, person_id))
   if since < today { db.past_stays.insert((circle_id, person_id, since), today) }
   pauses.end_all(edit db, circle_id, person_id, today)
 }
 
 // The organizer is the last to go, and nobody is left waiting on them.
-fn close_circle(edit db: State, circle_id: Str) {
+fn close_circle(edit db: State, circle_id: Str, may_close: Bool) {
   if db.members.count_under(circle_id) > 1 {
     fail calls.invalid("Make someone else the organizer before you leave.")
+  }
+
+  if not may_close {
+    fail calls.invalid("You're now the last member, so leaving would close this circle for good.")
   }
 
   for key in db.join_requests.keys_in(:under(circle_id)) { db.join_requests.remove(key) }

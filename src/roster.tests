@@ -70,7 +70,7 @@ test "a circle closes when its last member leaves" {
   play(() => {
     larks = Larks()
     (bo, code) = (larks.applicant("bo"), larks.roster().invite_code)
-    larks.ann.send(Server.roster.leave(larks.id))
+    larks.ann.send(Server.roster.leave(larks.id, may_close: true))
     expect bo.send(Server.invitations.awaited()).is_empty()
     expect bo.send(Server.invitations.open(code)) fails e and e.kind is :not_found
   })

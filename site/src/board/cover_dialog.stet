@@ -1,4 +1,5 @@
 // Asks before a spare day is spent, since it can't be taken back.
+import calls
 import time { Date }
 import widgets/dialog { Dialog }
 import ../../../src/covers { Miss }
@@ -7,9 +8,10 @@ import ../layout { Field }
 
 pub view CoverDialog(circle_id: Str, day: Date, miss: Miss, effect: Effect, on.close) {
   live is_warned = effect is :strands | :in_vain
+  live decision = calls.deciding_on(@is_warned)
 
   <Dialog aria-label="Give a spare day" on.close={on.close()}>
-    <form on.submit={await Server.covers.give(circle_id, miss.id, day, @is_warned, form)}>
+    <form on.submit={await Server.covers.give(circle_id, miss.id, day, @decision.seen, form)}>
       <h2>"Give {miss.name} a spare day?"</h2>
       <p class="alert" class.warning={@is_warned}>{advice(effect)}</p>
       <Field

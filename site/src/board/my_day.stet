@@ -1,4 +1,5 @@
 // The user's own check-in, and the spare days that they've earned.
+import calls
 import icons { Icon }
 import time { Date }
 import widgets/toasts
@@ -35,15 +36,29 @@ pub view MyDay(circle_id: Str, today: Date, me: MemberToday) {
 }
 
 view CheckInForm(circle_id: Str, today: Date) {
+  // The board turns over at midnight, which someone who is typing may not notice.
+  var begun_on: Date? = none
+
   <form
     on.submit={
+      if @begun_on.take() is some(day) and day != today {
+        fail calls.invalid(
+          "You began this on a day that's now over. Press again to count it for today."
+        )
+      }
+
       has_earned = await Server.check_ins.add(circle_id, today, form)
       if has_earned {
         toasts.show("That's seven. You've earned a spare day!", kind: :success)
       }
     }
   >
-    <Field label="A note for your friends (optional)" name="note" autocomplete="off"/>
+    <Field
+      label="A note for your friends (optional)"
+      name="note"
+      autocomplete="off"
+      on.input={@begun_on = @begun_on else today}
+    />
     <button class="primary check-in"><Icon name={icons.check}/>"Check in"</button>
   </form>
 }

@@ -9,14 +9,15 @@ import ../layout { Field }
 
 pub view SettingsCard(circle_id: Str, circle: About, me: Friend, is_alone: Bool) {
   fn leave() {
-    detail = if is_alone {
+    will_close = copy is_alone  // The others may leave while the question is open.
+    detail = if will_close {
       "You're its last member, so this closes the circle for good."
     } else {
       "Your earlier days stay on its calendar. To come back, you'll have to be admitted again."
     }
 
     if await dialog.confirm("Leave {circle.name}?", detail, accept: "Leave", is_destructive: true) {
-      await Server.roster.leave(circle_id)
+      await Server.roster.leave(circle_id, may_close: will_close)
       router.push("/")
     }
   }
