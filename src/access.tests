@@ -189,6 +189,7 @@ fn set_up_circle(organizer: TestClient, name: Str) {
   friend.send(Server.pauses.ask(id, plan(3, 4, "{name}'s reason")))
   circle.grant_pause(name, 6, 7)
   ask_to_join_twice(organizer, friend, name)
+  leave_both_ways(organizer, friend, name)
 }
 
 // The first request is withdrawn, which shows the test how that's done.
@@ -198,4 +199,14 @@ fn ask_to_join_twice(user: TestClient, organizer: TestClient, name: Str) {
   user.send(asking)
   user.send(Server.invitations.withdraw(id))
   user.send(asking)
+}
+
+// The user leaves a friend's circle, and then closes one of their own.
+fn leave_both_ways(user: TestClient, friend: TestClient, name: Str) {
+  starting = Server.circles.start("{name}'s old circle", "Run", "UTC")
+  theirs = Larks { id: friend.send(starting), ann: friend }
+  user.send(Server.invitations.ask(theirs.roster().invite_code, "Swim"))
+  friend.send(Server.invitations.admit(theirs.id, theirs.id_of(name)))
+  user.send(Server.roster.leave(theirs.id, may_close: false))
+  user.send(Server.roster.leave(user.send(starting), may_close: true))
 }
