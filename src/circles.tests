@@ -72,3 +72,12 @@ test "a circle needs a real time zone" {
       and e.message == "Choose a time zone from the list."
   })
 }
+
+test "a time zone is found by its official name, and with a stray space" {
+  play(() => {
+    ann = joined("ann")
+    for typed in ["America/New_York", "new york ", " New_York"] {
+      expect ann.send(Server.circles.zones_matching(typed)) == ["America/New_York"]
+    }
+  })
+}
