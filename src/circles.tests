@@ -81,3 +81,15 @@ test "a time zone is found by its official name, and with a stray space" {
     }
   })
 }
+
+test "every time zone is found by its name, with underscores or with spaces" {
+  set_time_limit(2m)
+  play(() => {
+    ann = joined("ann")
+    for name in tzdata.names() {
+      for typed in [Text(name), " {name.replace("_", " ").lower_ascii()} "] {
+        expect ann.send(Server.circles.zones_matching(typed)).has(name)
+      }
+    }
+  })
+}
