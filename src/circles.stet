@@ -96,7 +96,8 @@ export query about(user: User, db: State, now: Now, circle_id: Text) -> About {
 }
 
 export query zones_matching(_user: User, typed: Text) -> List<Text> {
-  var names = tzdata.names().filter(name => text_search.contains(name.replace("_", " "), typed))
+  wanted = typed.trim().replace(" ", "_")
+  var names = tzdata.names().filter(name => text_search.contains(name, wanted))
   names.truncate(50)
   names
 }
