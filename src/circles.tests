@@ -93,3 +93,11 @@ test "every time zone is found by its name, with underscores or with spaces" {
     }
   })
 }
+
+test "a search that's far longer than any time zone's name is refused" {
+  play(() => {
+    reply =
+      joined("ann").post("/_calls/circles/zones_matching", "\{\"typed\":\"{"é".repeat(2000)}\"\}")
+    expect reply.status() == 400
+  })
+}
