@@ -95,7 +95,10 @@ export query about(user: User, db: State, now: Now, circle_id: Text) -> About {
   }
 }
 
-export query zones_matching(_user: User, typed: Text) -> List<Text> {
+// It's compared with each of some 600 names, so a long one would hold up other people's calls.
+pub type ZoneSearch = Text where it.char_count() <= 100, "No time zone has so long a name."
+
+export query zones_matching(_user: User, typed: ZoneSearch) -> List<Text> {
   wanted = typed.trim().replace(" ", "_")
   var names = tzdata.names().filter(name => text_search.contains(name, wanted))
   names.truncate(50)

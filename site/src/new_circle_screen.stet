@@ -2,7 +2,7 @@
 import locale
 import router
 import widgets/combobox { Option, SearchableSelect }
-import ../../src/circles
+import ../../src/circles { ZoneSearch }
 import ./layout { Field, HomeLayout }
 import ./wording { zone_label }
 
@@ -29,7 +29,7 @@ view NewCircleScreen() at "/new" in HomeLayout {
 }
 
 view ZoneField() {
-  var typed = ""
+  var typed: ZoneSearch = ""
   live zones = Server.circles.zones_matching(@typed)
 
   <div>
@@ -41,7 +41,7 @@ view ZoneField() {
         required
         initial={locale.zone_name().map(name => zone_option(name))}
         options={@zones?.map(name => zone_option(name))}
-        on.search={@typed = value}
+        on.search={if ZoneSearch.of(value) is some(search) { @typed = search }}
       />
       <small>"Everyone's day ends at midnight there. It can't be changed later."</small>
     </label>
