@@ -97,6 +97,23 @@ test "dates that make no sense are refused" {
   })
 }
 
+test "a declined request is replaced by the next pause or request for any of its days" {
+  play(() => {
+    larks = Larks()
+    bo = larks.admitted("bo")
+    for first in [20, 10, 11, 12] {
+      bo.send(Server.pauses.ask(larks.id, plan(first, first + 2)))
+      asked =
+        bo.send(Server.pauses.list(larks.id)).first_where(it => it.status is :asked) else never
+      larks.ann.send(Server.pauses.decline(larks.id, asked.person_id, asked.id))
+    }
+
+    expect bo.send(Server.pauses.list(larks.id)).map(it => it.first.day) == [12, 20]
+    larks.grant_pause("bo", 14, 15)
+    expect bo.send(Server.pauses.list(larks.id)).map(it => it.status) == [:granted, :declined]
+  })
+}
+
 // ## Through the page
 
 test "a member asks for a pause, and sees the organizer's answer" with test_tabs {
