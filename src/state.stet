@@ -119,6 +119,12 @@ pub State is saved_state.Stored {
     )
     proved require kept_pauses
 
+    kept_apart = tx.keeps_rule(
+      "a member has one pause or request for a day",
+      pausing.pauses_never_overlap(before, after),
+    )
+    proved require kept_apart
+
     kept_check_ins = tx.keeps_rule(
       "a member checks in only for themselves, and only for today",
       earning.check_ins_are_own_and_todays(before, after, tx),

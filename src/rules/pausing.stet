@@ -20,6 +20,20 @@ pub fn past_pauses_are_fixed(before: State, after: State, tx: Tx) -> Bool {
   })
 }
 
+// This counts requests too, even declined ones, so a member has at most one row for each day.
+pub fn pauses_never_overlap(before: State, after: State) -> Bool {
+  after.pauses.all_changes(before.pauses, (key, was, becomes) => {
+    pause = becomes else return true
+    if is_within(pause.days, was?.days) { return true }
+    theirs = after.pauses.all().under((key.0, key.1)).to_list()
+    theirs.all(((other_key, other)) => {
+      other_key == key
+        or other.days.until <= pause.days.first
+        or pause.days.until <= other.days.first
+    })
+  })
+}
+
 fn granted_days(pause: Pause?) -> Span? {
   if pause is some(saved) and saved.status is :granted { saved.days } else { none }
 }

@@ -27,3 +27,10 @@ test "not even the organizer can pause or unpause a day that's over" {
   expect not allows(during_pause(), "ann", db => db.pauses.put(bos_pause, pause(8, 15, :declined)))
   expect not allows(during_pause(), "ann", db => db.pauses.remove(bos_pause))
 }
+
+test "a member has one pause or request for a day" {
+  (person, first) = (each("bo", "cy"), each(14, 15))
+  added = pause(first, 20, each(:asked, :granted, :declined))
+  expect allows(during_pause(), "ann", db => db.pauses.put(("larks", person, "2"), added))
+    == (person == "cy" or first == 15)
+}
