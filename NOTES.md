@@ -43,7 +43,7 @@ A *circle* is a group of friends with one streak.
 - A newcomer is due on the day that they're admitted. Admitting them "from tomorrow" pauses that day.
 - Someone who leaves or is removed isn't due from that day, and loses the rest of their pauses. Their earlier days and notes stay, and their miss from yesterday can still be covered.
 - The organizer can only leave last. That closes the circle, whose rows are kept but shown to nobody.
-- A pause lasts up to 60 days, begins within a year, and can't overlap another of that member's pauses or open requests. A request that's granted late counts only from the day that it's granted.
+- A pause lasts up to 60 days, begins within a year, and can't overlap another of that member's pauses or open requests. It replaces any declined request that it overlaps. A request that's granted late counts only from the day that it's granted.
 - A pause can be ended early by its member or the organizer. The member is then due that same day.
 - Every member can share the circle's link. It works until the organizer replaces it, even for someone who was removed, though they'd have to be admitted again.
 - A missing member can be nudged once a day in each circle. The email isn't sent if they're no longer missing by then, or the day is over.

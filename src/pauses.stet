@@ -5,7 +5,7 @@ import server/backend { Now, Tx, User }
 import ./access { Viewer }
 import ./account
 import ./rows { Note, Pause, PauseStatus }
-import ./rules/pausing { granted_before }
+import ./rules/pausing { granted_before, is_within }
 import ./span { Span, day_after }
 import ./state { PauseKey, State }
 
@@ -80,13 +80,41 @@ pub fn add(
   status: PauseStatus,
 ) {
   days = planned_days(plan, viewer.today)
-  others = db.pauses.all().under((viewer.circle_id, person_id)).values()
-  if others.any(other => other.status is not :declined and other.days.overlaps(days)) {
-    fail calls.invalid("Some of those days are already paused, or have been asked for.")
-  }
-
+  make_room(edit db, viewer.circle_id, person_id, days)
   pause = Pause { days, status, reason: access.seal(viewer.circle_id, plan.reason) }
   db.pauses.insert((viewer.circle_id, person_id, tx.new_id()), pause)
+}
+
+// Removes the member's declined requests for any of these days.
+fn make_room(edit db: State, circle_id: Str, person_id: Str, days: Span) {
+  claim every key: PauseKey {
+    if succeeds and (key.0, key.1) == (circle_id, person_id) and db.pauses.row(key) is some(left) {
+      not left.days.overlaps(days)
+    }
+  }
+
+  spec original = db.pauses
+  keys = db.pauses.keys_in(:under((circle_id, person_id)))
+  for done, key in keys {
+    invariant every it: PauseKey {
+      identical(db.pauses.row(it), original.row(it))
+        or ((it.0, it.1) == (circle_id, person_id)
+          and original.row(it)?.status == :declined
+          and db.pauses.row(it) is none)
+    }
+
+    invariant every i in 0..done {
+      if db.pauses.row(keys[i]) is some(left) { not left.days.overlaps(days) }
+    }
+
+    other = db.pauses.get(key) else continue
+    if not other.days.overlaps(days) { continue }
+    if other.status is not :declined {
+      fail calls.invalid("Some of those days are already paused, or have been asked for.")
+    }
+
+    db.pauses.remove(key)
+  }
 }
 
 fn planned_days(plan: Plan, today: Date) -> Span {
@@ -177,6 +205,10 @@ pub fn end_all(edit db: State, circle_id: Str, person_id: Str, today: Date) {
       } else {
         identical(db.pauses.row(other), original.row(other))
       }
+    }
+
+    invariant every other: PauseKey {
+      if db.pauses.row(other) is some(left) { is_within(left.days, original.row(other)?.days) }
     }
 
     cut_short(edit db, key, today)

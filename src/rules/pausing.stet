@@ -3,7 +3,7 @@ import time { Date }
 import server/saved_state { Tx }
 import ../rows { Pause }
 import ../span { Span }
-import ../state { State }
+import ../state { PauseKey, State }
 
 // A member can ask for a pause, or give up days of their own, but can't gain any.
 pub fn organizer_grants_pauses(before: State, after: State, tx: Tx) -> Bool {
@@ -24,14 +24,19 @@ pub fn past_pauses_are_fixed(before: State, after: State, tx: Tx) -> Bool {
 pub fn pauses_never_overlap(before: State, after: State) -> Bool {
   after.pauses.all_changes(before.pauses, (key, was, becomes) => {
     pause = becomes else return true
-    if is_within(pause.days, was?.days) { return true }
-    theirs = after.pauses.all().under((key.0, key.1)).to_list()
-    theirs.all(((other_key, other)) => {
-      other_key == key
-        or other.days.until <= pause.days.first
-        or pause.days.until <= other.days.first
-    })
+    is_within(pause.days, was?.days) or overlaps_no_other(after, key, pause.days)
   })
+}
+
+fn overlaps_no_other(db: State, own: PauseKey, days: Span) -> Bool {
+  claim result == every key: PauseKey {
+    if (key.0, key.1) == (own.0, own.1) and key != own and db.pauses.row(key) is some(other) {
+      other.days.until <= days.first or days.until <= other.days.first
+    }
+  }
+
+  db.pauses.keys_in(:under((own.0, own.1)))
+    .all(key => key == own or db.pauses.get(key)?.days.overlaps(days) != true)
 }
 
 fn granted_days(pause: Pause?) -> Span? {
@@ -42,7 +47,7 @@ pub fn granted_before(day: Date, pause: Pause?) -> Span? {
   (try granted_days(pause)).part_before(day)
 }
 
-fn is_within(inner: Span?, outer: Span?) -> Bool {
+pub fn is_within(inner: Span?, outer: Span?) -> Bool {
   part = inner else return true
   outer is some(whole) and whole.first <= part.first and part.until <= whole.until
 }
