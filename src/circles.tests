@@ -1,8 +1,9 @@
 import test_tabs { css, open_blank_tab, open_tab }
-import server/scenarios { becomes_true }
+import server/scenarios { becomes_true, move_clock }
 import ./account { join_by_form, joined, sign_in_by_form }
 import ./friends { Larks, after_a_week }
 import ./main { play }
+import ./roster
 
 with scenarios
 
@@ -99,5 +100,19 @@ test "a search that's far longer than any time zone's name is refused" {
     reply =
       joined("ann").post("/_calls/circles/zones_matching", "\{\"typed\":\"{"é".repeat(2000)}\"\}")
     expect reply.status() == 400
+  })
+}
+
+test "a person can start all their circles twice over in a day, but can't go on closing and starting" {
+  play(() => {
+    (ann, starting) = (joined("ann"), Server.circles.start("Larks", "Run", "UTC"))
+    for _ in 0..40 {
+      ann.send(Server.roster.leave(ann.send(starting), may_close: true))
+    }
+
+    expect ann.send(starting) fails e and e.message.contains("up to 40 circles a day")
+    _ = joined("bo").send(starting)
+    move_clock(24h)
+    _ = ann.send(starting)
   })
 }
