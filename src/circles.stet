@@ -119,7 +119,15 @@ export mutation start(
   id = tx.new_id()
   started_on = clock.to_local(tx.now).date
   invite_code = tx.new_id()
-  circle = Circle { name, zone_name: zone, started_on, organizer_id: tx.user_id, invite_code }
+  circle = Circle {
+    name,
+    zone_name: zone,
+    started_on,
+    organizer_id: tx.user_id,
+    invite_code,
+    founder_id: tx.user_id,
+  }
+
   db.circles.insert(id, circle)
   db.members.insert((id, tx.user_id), Member { habit: access.seal(id, habit), since: started_on })
   id

@@ -1,13 +1,15 @@
 // The other keys by which rows are found.
+import time { Date }
 import server/store
 import ./rows { Circle, Cover, JoinRequest, Member }
 import ./state { CircleId, PersonDay, PersonId }
 
-pub data ByInviteCode { invite_code: store.Index<Text> }
+pub data CircleKeys { invite_code: store.Index<Text>, founding: store.Index<(PersonId, Date)> }
 
-pub ByInviteCode is store.Indexes<CircleId, Circle> {
+pub CircleKeys is store.Indexes<CircleId, Circle> {
   fn add_keys(edit self, _id: CircleId, circle: Circle) {
     @invite_code.add_unique(circle.invite_code)
+    @founding.add((circle.founder_id, circle.started_on))
   }
 }
 

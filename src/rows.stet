@@ -24,6 +24,7 @@ pub data Circle {
   started_on: Date,
   organizer_id: Text,
   invite_code: Text,
+  founder_id: Text = "",  // This is empty in circles that were started before it was saved.
 }
 
 pub fn Circle.zone(self) -> Zone {

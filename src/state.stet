@@ -4,7 +4,7 @@ import time { Date }
 import server/members
 import server/saved_state
 import server/store
-import ./indexes { ByApplicant, ByGiver, ByInviteCode, ByMember }
+import ./indexes { ByApplicant, ByGiver, CircleKeys, ByMember }
 import ./roles { Role }
 import ./rows { CheckIn, Circle, Cover, JoinRequest, Member, Nudge, Pause }
 import ./rules/earning
@@ -24,7 +24,7 @@ pub type PersonDay = (CircleId, PersonId, Date)
 pub type State {
   // Show these to others, and not email addresses.
   pub names: store.Table<PersonId, UserName> = store.Table(),
-  pub circles: store.Table<CircleId, Circle, store.InMemory, ByInviteCode> = store.Table(),
+  pub circles: store.Table<CircleId, Circle, store.InMemory, CircleKeys> = store.Table(),
   pub join_requests: store.Table<(CircleId, PersonId), JoinRequest, store.InMemory, ByApplicant> =
     store.Table(),
   pub members: store.Table<(CircleId, PersonId), Member, store.InMemory, ByMember> = store.Table(),
@@ -88,6 +88,12 @@ pub State is saved_state.Stored {
       membership.circles_change_by_organizer(before, after, tx),
     )
     proved require kept_circles
+
+    kept_starts = tx.keeps_rule(
+      "nobody starts more than forty circles a day",
+      membership.few_circles_are_started(before, after, tx),
+    )
+    proved require kept_starts
 
     kept_requests = tx.keeps_rule(
       "nobody asks to join in someone else's name",

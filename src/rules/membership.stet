@@ -12,6 +12,16 @@ pub fn circles_change_by_organizer(before: State, after: State, tx: Tx) -> Bool 
   })
 }
 
+// A closed circle's rows are kept, so without this one person could fill the server.
+pub fn few_circles_are_started(before: State, after: State, tx: Tx) -> Bool {
+  after.circles.all_changes(before.circles, (_, was, becomes) => {
+    circle = becomes else return true
+    if was is some(previous) { return circle.founder_id == previous.founder_id }
+    circle.founder_id == tx.user_id
+      and after.circles.count_by(it => it.founding, (circle.founder_id, circle.started_on)) <= 40
+  })
+}
+
 pub fn requests_are_personal(before: State, after: State, tx: Tx) -> Bool {
   after.join_requests.all_changes(before.join_requests, ((circle_id, person_id), _, becomes) => {
     person_id == tx.user_id or (becomes is none and before.is_organizer(circle_id, tx.user_id))

@@ -1,6 +1,8 @@
 import ../roles { Role }
 import ../rows { Circle, Member }
-import ../state { is_allowed, join_request, larks, march, member_since, words }
+import ../state {
+  allows, is_allowed, join_request, larks, march, member_since, sample_state, words,
+}
 
 fn remove(edit db: State, id: Str, left_on: Int) {
   db.members.remove(("larks", id))
@@ -19,6 +21,20 @@ test "a circle's days can't be moved" {
     Circle { ..larks("ann"), started_on: march(2) },
   )
   expect not is_allowed("ann", db => db.circles.put("larks", moved))
+}
+
+fn start(edit db: State, founder_id: Str, id: Str) {
+  db.circles.put(id, Circle { ..larks("bo"), started_on: march(10), invite_code: id, founder_id })
+  db.members.put((id, "bo"), member_since(10))
+}
+
+test "nobody starts more than forty circles a day, or counts one as someone else's" {
+  (earlier, founder_id) = (each(39, 40), each("ann", "bo"))
+  var before = sample_state()
+  for number in 0..earlier { start(edit before, "bo", "owls {number}") }
+  expect allows(before, "bo", db => start(edit db, founder_id, "wrens"))
+    == (earlier == 39 and founder_id == "bo")
+  expect allows(before, "bo", db => start(edit db, founder_id, "owls 0")) == (founder_id == "bo")
 }
 
 test "people ask to join for themselves, and only the organizer turns them away" {
