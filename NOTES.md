@@ -47,5 +47,5 @@ A *circle* is a group of friends with one streak.
 - A pause can be ended early by its member or the organizer. The member is then due that same day.
 - Every member can share the circle's link. It works until the organizer replaces it, even for someone who was removed, though they'd have to be admitted again.
 - A missing member can be nudged once a day in each circle. The email isn't sent if they're no longer missing by then, or the day is over.
-- A circle has up to 12 members. A person is in up to 20 circles, counting those that they've asked to join.
+- A circle has up to 12 members. A person is in up to 20 circles, counting those that they've asked to join, and can start up to 40 a day.
 - Dates are the circle's, and the time of a check-in is shown by the reader's own clock.

@@ -115,9 +115,10 @@ export mutation start(
 ) -> Text {
   clock =
     tzdata.load(zone) else fail calls.invalid("Choose a time zone from the list.", field: "zone")
-  limits.check_person_has_room(db, tx.user_id)
-  id = tx.new_id()
   started_on = clock.to_local(tx.now).date
+  limits.check_person_has_room(db, tx.user_id)
+  limits.check_person_may_start(db, tx.user_id, started_on)
+  id = tx.new_id()
   invite_code = tx.new_id()
   circle = Circle {
     name,
