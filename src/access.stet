@@ -79,7 +79,15 @@ pub fn Viewer.pause_reason(self, person_id: Str, pause: Pause) -> Text {
 // ## What people write
 
 // Makes text that only this circle's members can read.
-pub fn seal(circle_id: Str, text: Str) -> Private<Text> { Private(circle_id, Text(text)) }
+pub fn seal(circle_id: Str, text: Str) -> Private<Text> {
+  // The claims that a note is saved call this too, so they wouldn't notice if it lost the text.
+  claim result.owner == circle_id
+  claim every reader: Reader {
+    if reader.owner == circle_id { result.read(reader) == text }
+  }
+
+  Private(circle_id, Text(text))
+}
 
 pub fn Viewer.open(self, sealed: Private<Text>) -> Text {
   sealed.read(@reader) else panic("that belongs to another circle")

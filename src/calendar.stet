@@ -16,6 +16,7 @@ pub data Month { first_day: Date, previous: YearMonth?, next: YearMonth?, days: 
 // The calendar runs from the circle's first day to its last planned pause. For any other month,
 // this gives the present one.
 export query month(user: User, db: State, now: Now, circle_id: Text, wanted: YearMonth?) -> Month {
+  claim succeeds == (db.is_member(circle_id, user.id) and db.circles.has(circle_id))
   claim if succeeds and db.circles.row(circle_id) is some(circle) {
     every day in result.days {
       if circle.started_on <= day.date and day.date <= circle.today(now) {

@@ -23,6 +23,10 @@ pub data Summary {
 }
 
 export query mine(user: User, db: State, now: Now) -> List<Summary> {
+  claim if fails {
+    any id: Text { db.is_member(id, user.id) and not db.circles.has(id) }
+  }
+
   claim if succeeds {
     every summary in result {
       db.is_member(summary.id, user.id)
@@ -80,6 +84,7 @@ pub data About {
 }
 
 export query about(user: User, db: State, now: Now, circle_id: Text) -> About {
+  claim succeeds == (db.is_member(circle_id, user.id) and db.circles.has(circle_id))
   claim if succeeds and not db.is_organizer(circle_id, user.id) {
     result.join_requests == 0 and result.pause_requests == 0
   }

@@ -19,6 +19,7 @@ pub data Miss { key id: Text, name: Text, is_me: Bool, effect: Effect? }
 pub data Yesterday { date: Date, prospect: Prospect, misses: List<Miss>, covered: List<Entry> }
 
 export query yesterday(user: User, db: State, now: Now, circle_id: Text) -> Yesterday {
+  claim succeeds == (db.is_member(circle_id, user.id) and db.circles.has(circle_id))
   claim if succeeds and Journal(db, access.member(db, user, circle_id, now)) returns history {
     result.date == meaning.yesterday(history.viewer.today)
       and result.prospect == rescue.prospect(history.rescuers(db))

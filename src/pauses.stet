@@ -29,6 +29,8 @@ pub data Listed {
 
 // Lists the pauses that aren't over, soonest first.
 export query list(user: User, db: State, now: Now, circle_id: Text) -> List<Listed> {
+  claim succeeds == (db.is_member(circle_id, user.id) and db.circles.has(circle_id))
+
   // Of other people's pauses, a member is sent only those that were granted, and no reasons.
   claim if succeeds and not db.is_organizer(circle_id, user.id) {
     every pause in result {

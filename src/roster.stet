@@ -21,6 +21,8 @@ pub data Applicant { key id: Text, name: Text, email: Text, habit: Text }
 pub data Roster { members: List<Friend>, applicants: List<Applicant>, invite_code: Text }
 
 export query list(user: User, db: State, now: Now, circle_id: Text) -> Roster {
+  claim succeeds == (db.is_member(circle_id, user.id) and db.circles.has(circle_id))
+
   // Only the organizer is sent who is waiting, and their email addresses.
   claim if succeeds and not db.is_organizer(circle_id, user.id) { result.applicants.is_empty() }
 
