@@ -151,6 +151,19 @@ pub spec fn is_their_part(friend: Friend, db: State, circle_id: Str, id: Str, to
 
 // ## The harm that must never happen
 
+// Whether a change leaves the same people due on each day that's over, in every circle.
+pub spec fn keeps_who_was_due(before: State, after: State, now: Moment) -> Bool {
+  every it: PersonDay {
+    (circle_id, id, day) = it
+    if before.circles.row(circle_id) is some(circle)
+        and circle.today(now) returns today
+        and day < today {
+      was_member(after, circle_id, id, day) == was_member(before, circle_id, id, day)
+        and was_paused(after, circle_id, id, day) == was_paused(before, circle_id, id, day)
+    }
+  }
+}
+
 // The brief's main rule, in its own words: a day joins the streak only when every unpaused member
 // checked in or was covered.
 pub proof fn a_day_needs_everyone(db: State, circle_id: Str, first: Int, id: Text, day: Date) {

@@ -5,6 +5,7 @@ import server/members
 import server/saved_state
 import server/store
 import ./indexes { ByApplicant, ByGiver, CircleKeys, ByMember }
+import ./meaning
 import ./roles { Role }
 import ./rows { CheckIn, Circle, Cover, JoinRequest, Member, Nudge, Pause }
 import ./rules/earning
@@ -166,6 +167,11 @@ pub State is saved_state.Stored {
       nudging.nudges_are_daily(before, after, tx),
     )
     proved require kept_nudges
+
+    // The rules above are each about one row. This says what they add up to, and never runs.
+    if not tx.skips_proof {
+      proved require meaning.keeps_who_was_due(before, after, tx.now)
+    }
   }
 }
 
