@@ -15,7 +15,7 @@ import ./rows { CircleName, Habit, Note }
 import ./state { State }
 
 // Every route that takes a circle's id, apart from `invitations.withdraw`, which is for outsiders.
-// Add a case for each new one.
+// Add a case for each new one, or test/outsider_routes.mjs fails.
 pub type Route =
   | about
   | rename
