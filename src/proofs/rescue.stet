@@ -79,6 +79,7 @@ proof fn some_cover_is_safe(friends: [Friend], later: Bool) {
     three_hold_no_more_than_all(friends, giver, receiver, third, later)
   }
 
+  // So this giver and receiver are the pair that the claim asks for.
   prove is_enough(after_cover(friends, giver, receiver), later)
 }
 
@@ -116,7 +117,7 @@ proof fn no_cover_brings_a_plan(friends: [Friend], giver: Int, receiver: Int) {
 
   if none_in_debt(friends) and may_cover(friends, giver, receiver, false) {
     one_cover(friends, giver, receiver, true)
-    counting_decides(friends.size, friends, true)
+    counting_decides(friends.size, friends, true)  // Counting decides before the cover, and after.
     counting_decides(friends.size, after_cover(friends, giver, receiver), true)
   }
 }
