@@ -1,13 +1,17 @@
 # Notes
 
 ## Open questions
-The brief is silent on these. Each says what the app does for now.
+The brief is silent on these. Each says what the app does for now. Settle the first three before a release, since each can wrongly keep or end a streak.
 
+- **May someone excuse their own miss at the last minute?** They can, though the brief says that nobody covers their own miss. A pause may begin today, for someone who wakes up ill, so the organizer can pause themselves at 23:58, every day. A missing member can leave or be removed then too, and come back with their spare days. The alternative is for pauses and departures to count from tomorrow, or for another member to grant the organizer's.
+- **May the organizer make someone due at the last minute?** They can, by ending a pause or admitting an applicant at 23:58. That person isn't told, and has missed the day. The alternative is for both to count from tomorrow.
+- **What if the organizer vanishes, or their account is disabled?** Nobody else can take over, pause them or remove them. They miss every day, so the streak ends when the spare days run out, and the others have to start a new circle. A circle can even be handed to a disabled member. The alternative is to let the longest-standing member take over.
 - **Whose midnight ends a day?** The circle's. Its time zone is chosen when it's started, and can't be changed, since that would move days that are over.
 - **Does a day on which everyone is paused join the streak?** It neither adds to the streak nor ends it. If someone checks in all the same, it adds.
-- **How far ahead is a "planned" pause?** It may begin today, for someone who wakes up ill, but never earlier. So an organizer can excuse today until midnight, their own too. Everyone sees it.
 - **Is a spare day given back if yesterday is lost anyway?** No. The giver is warned first if their cover can't save the day.
-- **What if the organizer vanishes?** Nobody else can take over. The others can go on checking in and covering, or start a new circle.
+- **Does a check-in count if its member leaves that day?** It counts toward their spare days, but not toward the day, and leaves the calendar. If everyone else is paused, the streak loses that day.
+- **May two members have the same name?** They may, and anyone can change theirs, so one friend can pass for another on the board and the calendar. The alternative is a name that's unique in each circle.
+- **What if the server's clock is set back past midnight?** That day opens again, so a member can check in for a miss that a friend has already paid for. The alternative is to save each circle's latest date, which a clock that ran ahead would then leave wrong.
 
 ## Rules that always hold
 A *circle* is a group of friends with one streak.
@@ -30,13 +34,13 @@ A *circle* is a group of friends with one streak.
 - Only a real miss from yesterday can be covered.
 - If two friends cover the same miss, only one is charged. A cover is never changed or taken back.
 - Only the organizer admits someone, and only someone who has asked.
-- Only the organizer grants a pause.
+- Only the organizer grants a pause. A member has at most one pause or request for a day.
 - No pause, arrival or departure changes who was due on a day that's over.
 
 ## Other rules
 - The seven check-ins needn't be in a row. A covered day isn't a check-in, but a check-in during a pause is.
 - Spare days never expire, and stay in the circle where they were earned, even if their owner leaves and comes back. A paused member can give one.
-- Today's check-in can be undone until midnight, unless the spare day that it earned has been given.
+- Today's check-in can be undone until midnight, unless the spare day that it earned has been given. Its note goes with it.
 - A press is stopped once if its meaning changed while the person was deciding: a cover that can no longer save yesterday, a departure that would now close the circle, or a check-in whose note was begun before midnight.
 - Today joins the streak as soon as everyone is in, and can't end it before midnight.
 - Yesterday can be rescued if there's a way to cover every miss, counting spare days that today's check-ins would earn. While it can, the streak up to the day before is shown as "on the line". Once it can't, the streak starts again.
