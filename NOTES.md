@@ -1,26 +1,20 @@
 # Notes
 
 ## Open questions
-The brief is silent on these. Each says what the app does for now. Settle the first three before a release, since each can wrongly keep or end a streak.
+The brief is silent on these. Each says what the app does for now. Each can wrongly keep or end a streak.
 
 - **May someone excuse their own miss at the last minute?** They can, though the brief says that nobody covers their own miss. A pause may begin today, for someone who wakes up ill, so the organizer can pause themselves at 23:58, every day. A missing member can leave or be removed then too, and come back with their spare days. The alternative is for pauses and departures to count from tomorrow, or for another member to grant the organizer's.
 - **May the organizer make someone due at the last minute?** They can, by ending a pause or admitting an applicant at 23:58. That person isn't told, and has missed the day. The alternative is for both to count from tomorrow.
-- **What if the organizer vanishes, or their account is disabled?** Nobody else can take over, pause them or remove them. They miss every day, so the streak ends when the spare days run out, and the others have to start a new circle. A circle can even be handed to a disabled member. The alternative is to let the longest-standing member take over.
-- **Whose midnight ends a day?** The circle's. Its time zone is chosen when it's started, and can't be changed, since that would move days that are over.
-- **Does a day on which everyone is paused join the streak?** It neither adds to the streak nor ends it. If someone checks in all the same, it adds.
-- **Is a spare day given back if yesterday is lost anyway?** No. The giver is warned first if their cover can't save the day.
-- **Does a check-in count if its member leaves that day?** It counts toward their spare days, but not toward the day, and leaves the calendar. If everyone else is paused, the streak loses that day.
-- **May two members have the same name?** They may, and anyone can change theirs, so one friend can pass for another on the board and the calendar. The alternative is a name that's unique in each circle.
-- **What if the server's clock is set back past midnight?** That day opens again, so a member can check in for a miss that a friend has already paid for. The alternative is to save each circle's latest date, which a clock that ran ahead would then leave wrong.
 
 ## Rules that always hold
-A *circle* is a group of friends with one streak.
+A *circle* is a group of friends with one streak. Someone is *due* on a day if they're a member then, and aren't paused.
 
 ### Who may see and do what
 - A **visitor** can only create an account or sign in.
 - **Anyone signed in** can start a circle, and is then its organizer. With a circle's invitation link, they see its name, its organizer's name, its size and its time zone, and can ask to join. They see nothing else of it until they're admitted.
-- A **member** sees the circle's board, calendar, members and granted pauses. They check in, cover friends, ask for pauses, change their own habit, and can leave.
+- A **member** sees the circle's board, calendar, members and granted pauses. They check in, cover friends, ask for pauses, change their own habit, and can leave. They can take over from an organizer who is away.
 - The **organizer** is a member who also admits and removes members, grants pauses, renames the circle, replaces its link and can hand the job on.
+- The organizer changes only when they hand the job on, or when they're away and a member who has checked in today takes it for themselves. It can't be handed to a disabled account.
 - The reason for a pause, and a pause that hasn't been granted, are seen only by its member and the organizer.
 - Someone who has left sees no more than a stranger.
 - The site's **staff and admins** look after accounts. That gives them nothing in any circle.
@@ -38,18 +32,25 @@ A *circle* is a group of friends with one streak.
 - No pause, arrival or departure changes who was due on a day that's over.
 
 ## Other rules
+- A circle has one time zone, which is chosen when it's started and never changes. Its midnight ends the day.
+- The server's clock is trusted. If it's set back past midnight, that day opens again.
+- A day on which everyone is paused neither adds to the streak nor ends it. If someone checks in all the same, it adds.
 - The seven check-ins needn't be in a row. A covered day isn't a check-in, but a check-in during a pause is.
 - Spare days never expire, and stay in the circle where they were earned, even if their owner leaves and comes back. A paused member can give one.
+- A spare day is never given back, even if yesterday is lost anyway. The giver is warned first if their cover can't save the day.
 - Today's check-in can be undone until midnight, unless the spare day that it earned has been given. Its note goes with it.
 - A press is stopped once if its meaning changed while the person was deciding: a cover that can no longer save yesterday, a departure that would now close the circle, or a check-in whose note was begun before midnight.
 - Today joins the streak as soon as everyone is in, and can't end it before midnight.
 - Yesterday can be rescued if there's a way to cover every miss, counting spare days that today's check-ins would earn. While it can, the streak up to the day before is shown as "on the line". Once it can't, the streak starts again.
 - A newcomer is due on the day that they're admitted. Admitting them "from tomorrow" pauses that day.
-- Someone who leaves or is removed isn't due from that day, and loses the rest of their pauses. Their earlier days and notes stay, and their miss from yesterday can still be covered.
+- Someone who leaves or is removed isn't due from that day, since coming back takes another person's consent. They lose the rest of their pauses, and their check-in that day counts only toward their spare days. Their earlier days and notes stay, and their miss from yesterday can still be covered.
+- The organizer is *away* if they were due on each of the three days before today, checked in on none of them, covered or not, and are still missing today. One whose account is disabled becomes away by the same rule.
+- While the organizer is away, the board says so, and any member who has checked in today can take over, after confirming. That works as being handed the job does: the old organizer stays a member, and no day, pause or spare day changes.
 - The organizer can only leave last. That closes the circle, whose rows are kept but shown to nobody.
 - A pause lasts up to 60 days, begins within a year, and can't overlap another of that member's pauses or open requests. It replaces any declined request that it overlaps. A request that's granted late counts only from the day that it's granted.
 - A pause can be ended early by its member or the organizer. The member is then due that same day.
 - Every member can share the circle's link. It works until the organizer replaces it, even for someone who was removed, though they'd have to be admitted again.
 - A missing member can be nudged once a day in each circle. The email isn't sent if they're no longer missing by then, or the day is over.
 - A circle has up to 12 members. A person is in up to 20 circles, counting those that they've asked to join, and can start up to 40 a day.
+- Two members may have the same name.
 - Dates are the circle's, and the time of a check-in is shown by the reader's own clock.
