@@ -8,6 +8,7 @@ import ./check_ins
 import ./circles
 import ./covers
 import ./invitations
+import ./ledger { Standing }
 import ./pauses
 import ./roster
 import ./state { march }
@@ -43,6 +44,10 @@ pub fn Larks.admitted(self, name: Str) -> TestClient {
 
 pub fn Larks.board(self) -> board.Board { @ann.send(Server.board.show(@id)) }
 
+pub fn Larks.standing(self, name: Str) -> Standing? {
+  @board().members.first_where(it => it.entry.name == name)?.entry.standing
+}
+
 // Each member's balance, in the order of their names.
 pub fn Larks.spare_days(self) -> List<Int> { @board().members.map(it => it.savings.spare_days()) }
 
@@ -66,6 +71,9 @@ pub fn after_a_week() -> (Larks, TestClient, TestClient) {
   larks.pass_days(7, [larks.ann, bo, cy])
   (larks, bo, cy)
 }
+
+// Moves the clock to 23:58 UTC on this day of March.
+pub fn last_minute_of(day: Int) { move_clock(march(day).start_of_day() + 23h + 58m - Clock.now()) }
 
 pub fn Larks.cover(self, name: Str, day: Int, is_warned: Bool = false) -> ExportCall<()> {
   Server.covers.give(@id, @id_of(name), march(day), Seen.of(is_warned), "")

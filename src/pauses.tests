@@ -1,8 +1,9 @@
 import test_tabs { css }
 import server/scenarios { move_clock, wait }
-import ./friends { Larks, after_a_week, plan }
+import ./friends { Larks, after_a_week, last_minute_of, plan }
 import ./invitations
 import ./main { play }
+import ./roster
 import ./state { march }
 
 with scenarios
@@ -50,6 +51,43 @@ test "a request that's granted late doesn't excuse the days that have passed" {
       move_clock(96h)
       expect larks.ann.send(approving) fails e and e.message == "Those days have already passed."
     }
+  })
+}
+
+test "the organizer can't pause their own today, and needs a friend to cover it" {
+  play(() => {
+    (larks, bo, cy) = after_a_week()
+    larks.check_in([bo, cy])
+    last_minute_of(8)
+    expect larks.ann.send(Server.pauses.grant(larks.id, larks.id_of("ann"), plan(8, 10))) fails e
+      and e.message.contains("tomorrow at the earliest")
+    larks.grant_pause("ann", 9, 10)
+    move_clock(1h)
+    expect larks.standing("ann") == :paused
+    expect larks.board().streak.days == 7 and larks.board().streak.if_rescued == 8
+    bo.send(larks.cover("ann", 8))
+    expect larks.board().streak.days == 8
+  })
+}
+
+test "an organizer who grants their own request gets only its days from tomorrow" {
+  play(() => {
+    (larks, bo, _) = after_a_week()
+    (first, last) = each((8, 10), (8, 9), (8, 8), (11, 12))
+    bo.send(Server.pauses.ask(larks.id, plan(first, last)))
+    larks.ann.send(Server.roster.hand_over(larks.id, larks.id_of("bo")))
+    asked = bo.send(Server.pauses.list(larks.id))[0]
+    approving = Server.pauses.approve(larks.id, asked.person_id, asked.id)
+    if last == 8 {
+      expect bo.send(approving) fails e and e.message.contains("tomorrow at the earliest")
+      expect bo.send(Server.pauses.list(larks.id)) == [asked]
+    } else {
+      bo.send(approving)
+      granted = first_pause(larks)
+      expect (granted.first.day, granted.last.day) == (max(first, 9), last)
+    }
+
+    expect larks.standing("bo") == :missing
   })
 }
 
