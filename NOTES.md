@@ -29,6 +29,7 @@ A *circle* is a group of friends with one streak. Someone is *due* on a day if t
 - If two friends cover the same miss, only one is charged. A cover is never changed or taken back.
 - Only the organizer admits someone, and only someone who has asked.
 - Only the organizer grants a pause. A member has at most one pause or request for a day.
+- Nobody can make today a paused day for themselves.
 - No pause, arrival or departure changes who was due on a day that's over.
 
 ## Other rules

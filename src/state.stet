@@ -120,6 +120,12 @@ pub State is saved_state.Stored {
     )
     proved require kept_grants
 
+    kept_own_days = tx.keeps_rule(
+      "nobody makes today a paused day for themselves",
+      pausing.nobody_pauses_their_own_today(before, after, tx),
+    )
+    proved require kept_own_days
+
     kept_pauses = tx.keeps_rule(
       "a pause doesn't change a day that's over",
       pausing.past_pauses_are_fixed(before, after, tx),

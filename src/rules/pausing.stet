@@ -13,6 +13,13 @@ pub fn organizer_grants_pauses(before: State, after: State, tx: Tx) -> Bool {
   })
 }
 
+pub fn nobody_pauses_their_own_today(before: State, after: State, tx: Tx) -> Bool {
+  after.pauses.all_changes(before.pauses, ((circle_id, person_id, _), was, becomes) => {
+    today = before.today(circle_id, tx.now) else return false
+    person_id != tx.user_id or excuses(was, today) or not excuses(becomes, today)
+  })
+}
+
 pub fn past_pauses_are_fixed(before: State, after: State, tx: Tx) -> Bool {
   after.pauses.all_changes(before.pauses, ((circle_id, _, _), was, becomes) => {
     today = before.today(circle_id, tx.now) else return false
@@ -38,6 +45,8 @@ fn overlaps_no_other(db: State, own: PauseKey, days: Span) -> Bool {
   db.pauses.keys_in(:under((own.0, own.1)))
     .all(key => key == own or db.pauses.get(key)?.days.overlaps(days) != true)
 }
+
+fn excuses(pause: Pause?, day: Date) -> Bool { pause is some(saved) and saved.excuses(day) }
 
 fn granted_days(pause: Pause?) -> Span? {
   if pause is some(saved) and saved.status is :granted { saved.days } else { none }

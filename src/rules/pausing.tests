@@ -21,6 +21,16 @@ test "a member can cut their pause short, but not lengthen it" {
   expect not allows(during_pause(), "bo", db => db.pauses.put(bos_pause, pause(8, 16, :granted)))
 }
 
+test "nobody makes today a paused day for themselves" {
+  key: PauseKey = ("larks", "ann", "1")
+  first = each(10, 11)
+  was = each(none, some(pause(10, 13, :asked)), some(pause(12, 13, :granted)))
+  var before = sample_state()
+  if was is some(saved) { before.pauses.insert(key, saved) }
+  expect allows(before, "ann", db => db.pauses.put(key, pause(first, 13, :granted)))
+    == (first == 11)
+}
+
 test "not even the organizer can pause or unpause a day that's over" {
   expect not is_allowed("ann", db => db.pauses.put(bos_pause, pause(9, 12, :granted)))
   expect not allows(during_pause(), "ann", db => db.pauses.put(bos_pause, pause(8, 9, :granted)))
