@@ -3,7 +3,6 @@
 ## Open questions
 The brief is silent on these. Each says what the app does for now. Each can wrongly keep or end a streak.
 
-- **May someone excuse their own miss at the last minute?** They can, though the brief says that nobody covers their own miss. A pause may begin today, for someone who wakes up ill, so the organizer can pause themselves at 23:58, every day. A missing member can leave or be removed then too, and come back with their spare days. The alternative is for pauses and departures to count from tomorrow, or for another member to grant the organizer's.
 - **May the organizer make someone due at the last minute?** They can, by ending a pause or admitting an applicant at 23:58. That person isn't told, and has missed the day. The alternative is for both to count from tomorrow.
 
 ## Rules that always hold
@@ -49,6 +48,7 @@ A *circle* is a group of friends with one streak. Someone is *due* on a day if t
 - While the organizer is away, the board says so, and any member who has checked in today can take over, after confirming. That works as being handed the job does: the old organizer stays a member, and no day, pause or spare day changes.
 - The organizer can only leave last. That closes the circle, whose rows are kept but shown to nobody.
 - A pause lasts up to 60 days, begins within a year, and can't overlap another of that member's pauses or open requests. It replaces any declined request that it overlaps. A request that's granted late counts only from the day that it's granted.
+- The organizer's pause for someone else may begin today, but their own begins tomorrow at the earliest. If they grant their own request, it counts from tomorrow at the earliest. If that leaves no days, it's refused, and the request stays open.
 - A pause can be ended early by its member or the organizer. The member is then due that same day.
 - Every member can share the circle's link. It works until the organizer replaces it, even for someone who was removed, though they'd have to be admitted again.
 - A missing member can be nudged once a day in each circle. The email isn't sent if they're no longer missing by then, or the day is over.

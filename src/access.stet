@@ -6,6 +6,7 @@ import server/backend { User }
 import server/private_rows { Private, Reader }
 import ./account
 import ./rows { Circle, JoinRequest, Pause }
+import ./span { day_after }
 import ./state { PauseKey, State }
 
 // A member, looking at their circle today. Only this module can make one.
@@ -71,6 +72,11 @@ pub fn Viewer.pauses(self, db: State) -> List<(PauseKey, Pause)> {
 }
 
 pub fn Viewer.may_answer(self, pause: Pause) -> Bool { pause.status is :asked and @is_organizer() }
+
+// Nobody can excuse their own miss, so a pause for yourself has to wait until tomorrow.
+pub fn Viewer.first_day_to_grant(self, person_id: Str) -> Date {
+  if @id == person_id { day_after(@today) } else { @today }
+}
 
 pub fn Viewer.pause_reason(self, person_id: Str, pause: Pause) -> Text {
   if @speaks_for(person_id) { @open(pause.reason) } else { "" }

@@ -84,8 +84,8 @@ fn Game.settle_pause(edit self, who: Int) {
   ) else panic("their pause isn't listed")
   roll = @dice.below(6)
   if not slip.is_granted and roll < 4 {
-    @organizer().send(Server.pauses.approve(@id, pause.person_id, pause.id))
-    @tally.lines[who].slips[0].is_granted = true
+    answer = @tally.approve(who)
+    @expect_answer(@tally.organizer, Server.pauses.approve(@id, pause.person_id, pause.id), answer)
     return
   }
 

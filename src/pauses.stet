@@ -12,6 +12,9 @@ import ./state { PauseKey, State }
 const max_length = 60
 const max_days_ahead = 365
 
+const own_is_too_soon =
+  "Your own pause can begin tomorrow at the earliest. Only a friend can cover a miss."
+
 pub data Plan { first: Date, last: Date, reason: Note }
 
 // `reason` is empty unless the user may see it.
@@ -19,6 +22,7 @@ pub data Listed {
   key id: Text,
   person_id: Text,
   name: Text,
+  is_mine: Bool,
   first: Date,
   last: Date,
   status: PauseStatus,
@@ -43,6 +47,7 @@ export query list(user: User, db: State, now: Now, circle_id: Text) -> List<List
     id,
     person_id,
     name: account.name_of(db, person_id),
+    is_mine: person_id == viewer.id,
     first: pause.days.first,
     last: pause.days.last(),
     status: pause.status,
@@ -82,6 +87,10 @@ pub fn add(
   status: PauseStatus,
 ) {
   days = planned_days(plan, viewer.today)
+  if status is :granted and days.first < viewer.first_day_to_grant(person_id) {
+    fail calls.invalid(own_is_too_soon, field: "first")
+  }
+
   make_room(edit db, viewer.circle_id, person_id, days)
   pause = Pause { days, status, reason: access.seal(viewer.circle_id, plan.reason) }
   db.pauses.insert((viewer.circle_id, person_id, tx.new_id()), pause)
@@ -158,10 +167,12 @@ export mutation approve(
   person_id: Text,
   id: Text,
 ) {
-  today = access.organizer(db, user, circle_id, now).today
+  viewer = access.organizer(db, user, circle_id, now)
   var pause = unanswered(db, (circle_id, person_id, id))
-  if pause.days.until <= today { fail calls.invalid("Those days have already passed.") }
-  if pause.days.first < today { pause.days.first = today }
+  if pause.days.until <= viewer.today { fail calls.invalid("Those days have already passed.") }
+  earliest = viewer.first_day_to_grant(person_id)
+  if pause.days.until <= earliest { fail calls.invalid(own_is_too_soon) }
+  if pause.days.first < earliest { pause.days.first = earliest }
   pause.status = :granted
   db.pauses.put((circle_id, person_id, id), pause)
 }

@@ -199,3 +199,40 @@ test "the organizer grants a pause unasked, and ends it" with test_tabs {
     expect tab.is_visible("Nobody has a pause planned.")
   })
 }
+
+test "the organizer's form starts on a day that works, and says why their own today doesn't"
+    with test_tabs {
+  play(() => {
+    (larks, _, _) = after_a_week()
+    tab = larks.open(larks.ann, "/pauses")
+    expect tab.value("First day") == "2027-03-09"
+    tab.type("Who", "bo")
+    expect tab.value("First day") == "2027-03-08"
+    tab.type("Who", "ann")
+    tab.type("Last day", "2027-03-10")
+    if each(false, true) { tab.reload() }
+    expect tab.value("First day") == "2027-03-09"
+    if each(false, true) {
+      tab.type("First day", "2027-03-08")
+      tab.click("Grant the pause")
+      expect tab.has_text(css(".field-error"), "Your own pause can begin tomorrow at the earliest.")
+      tab.type("First day", "2027-03-09")
+    }
+
+    tab.click("Grant the pause")
+    expect tab.texts(css(".granted :is(strong, small, .badge)"))
+      == ["ann", "Mar 9 to Mar 10 · 2 days"]
+  })
+}
+
+test "an organizer is told that their own request can only count from tomorrow" with test_tabs {
+  play(() => {
+    (larks, bo, _) = after_a_week()
+    bo.send(Server.pauses.ask(larks.id, plan(8, 10)))
+    larks.ann.send(Server.roster.hand_over(larks.id, larks.id_of("bo")))
+    tab = larks.open(bo, "/pauses")
+    expect tab.is_visible("You can only grant yourself the days from tomorrow on.")
+    tab.click("Grant")
+    expect tab.texts(css(".granted :is(small, .badge)")) == ["Mar 9 to Mar 10 · 2 days"]
+  })
+}

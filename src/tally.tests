@@ -144,11 +144,22 @@ pub fn Tally.cover(edit self, giver: Int, receiver: Int, is_warned: Bool) -> Ans
 // ## Pauses, arrivals and departures
 
 pub fn Tally.add_slip(edit self, who: Int, slip: Slip) -> Answer {
+  earliest = if slip.is_granted and who == @organizer { @day + 1 } else { @day }
   edit line = @lines[who]
   if not line.is_member { return :not_found }
   overlaps = line.slips.any(other => max(other.first, slip.first) <= min(other.last, slip.last))
-  if slip.first < @day or overlaps { return :invalid }
+  if slip.first < earliest or overlaps { return :invalid }
   line.slips.push(slip)
+  :done
+}
+
+// The organizer grants this person's oldest slip.
+pub fn Tally.approve(edit self, who: Int) -> Answer {
+  earliest = if who == @organizer { @day + 1 } else { @day }
+  edit slip = @lines[who].slips[0]
+  if slip.last < earliest { return :invalid }
+  slip.first = max(slip.first, earliest)
+  slip.is_granted = true
   :done
 }
 

@@ -7,25 +7,7 @@ import ../layout { Field }
 
 pub view PauseForm(circle_id: Str, circle: About, members: [Friend]) {
   if circle.is_organizer {
-    // allow(unchecked-edit): This adds a pause, and replaces nothing.
-    <form
-      class="card"
-      on.submit={
-        await Server.pauses.grant(circle_id, form)
-        form.reset()
-      }
-    >
-      <h2>"Grant a pause"</h2>
-      <label>
-        "Who"
-        <select name="person_id" required>
-          <option value="">"Choose a member"</option>
-          for member in members { <option value={member.id}>{member.name}</option> }
-        </select>
-      </label>
-      <PlanFields today={circle.today}/>
-      <button class="primary">"Grant the pause"</button>
-    </form>
+    <GrantForm circle_id={circle_id} today={circle.today} members={members}/>
   } else {
     // allow(unchecked-edit): This adds a pause, and replaces nothing.
     <form
@@ -42,8 +24,34 @@ pub view PauseForm(circle_id: Str, circle: About, members: [Friend]) {
   }
 }
 
-view PlanFields(today: Date) {
-  <Field label="First day" name="first" type="date" min={today} required/>
+view GrantForm(circle_id: Str, today: Date, members: [Friend]) {
+  var chosen_id = ""
+  live is_for_friend = members.any(member => member.id == @chosen_id and not member.is_me)
+
+  // allow(unchecked-edit): This adds a pause, and replaces nothing.
+  <form
+    class="card"
+    on.submit={
+      await Server.pauses.grant(circle_id, form)
+      form.reset()
+      @chosen_id = ""
+    }
+  >
+    <h2>"Grant a pause"</h2>
+    <label>
+      "Who"
+      <select name="person_id" required on.change={@chosen_id = value}>
+        <option value="">"Choose a member"</option>
+        for member in members { <option value={member.id}>{member.name}</option> }
+      </select>
+    </label>
+    <PlanFields today={today} suggested={if @is_for_friend { today } else { today.plus_days(1) }}/>
+    <button class="primary">"Grant the pause"</button>
+  </form>
+}
+
+view PlanFields(today: Date, suggested: Date? = none) {
+  <Field label="First day" name="first" type="date" min={today} value={suggested} required/>
   <Field label="Last day" name="last" type="date" min={today} required/>
   <div>
     <label>

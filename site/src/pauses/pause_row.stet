@@ -13,7 +13,9 @@ pub view PauseRow(circle_id: Str, today: Date, pause: Listed) {
       " "
       <StatusBadge pause={pause} today={today}/>
       <small>{describe_days(pause.first, pause.last, today)}</small>
-      if pause.status is :asked and pause.first < today {
+      if pause.may_answer and pause.is_mine and pause.first <= today {
+        <small>"You can only grant yourself the days from tomorrow on."</small>
+      } else if pause.status is :asked and pause.first < today {
         <small>"Only the days from today on can be granted."</small>
       }
       if not pause.reason.is_blank() { <q>{pause.reason}</q> }
