@@ -1,10 +1,11 @@
 import test_tabs { css, open_tab }
-import server/scenarios { becomes_true, wait }
+import server/scenarios { becomes_true, move_clock, wait }
 import ./account { join_by_form, joined }
 import ./circles
-import ./friends { Larks }
+import ./friends { Larks, after_a_week, last_minute_of }
 import ./ledger { Standing }
 import ./main { play }
+import ./pauses
 import ./roster
 
 with scenarios
@@ -24,6 +25,29 @@ test "someone who has asked sees nothing until the organizer, and nobody else, a
     larks.ann.send(admitting)
     expect cy.send(Server.roster.list(larks.id)).members.map(it => it.name) == ["ann", "bo", "cy"]
     expect larks.ann.send(admitting) fails e and e.message.contains("already been answered")
+  })
+}
+
+test "a newcomer isn't due until tomorrow, and the organizer can't change that" {
+  play(() => {
+    (larks, bo, cy) = after_a_week()
+    larks.check_in([larks.ann, bo, cy])
+    di = larks.applicant("di")
+    last_minute_of(8)
+    larks.ann.send(Server.invitations.admit(larks.id, larks.id_of("di")))
+    expect larks.standing("di") == :paused
+    pause = larks.ann.send(Server.pauses.list(larks.id))[0]
+    expect larks.ann.send(Server.pauses.end(larks.id, pause.person_id, pause.id)) fails e
+      and e.message.contains("no later days")
+    expect not pause.may_end and larks.board().streak.days == 8
+
+    larks.check_in([di])
+    expect larks.board().members[3].savings.progress() == 1
+    move_clock(1h)
+    larks.check_in([larks.ann, bo, cy])
+    expect larks.standing("di") == :missing and larks.board().streak.days == 8
+    larks.check_in([di])
+    expect larks.board().streak.days == 9
   })
 }
 

@@ -102,6 +102,23 @@ test "ending a pause makes its member due today, and leaves the days before" {
   })
 }
 
+test "a pause that the organizer ends for someone else keeps today, and loses the later days" {
+  play(() => {
+    (larks, _, cy) = after_a_week()
+    larks.grant_pause("bo", 8, each(9, 12))
+    larks.check_in([larks.ann, cy])
+    last_minute_of(8)
+    ending = Server.pauses.end(larks.id, larks.id_of("bo"), first_pause(larks).id)
+    larks.ann.send(ending)
+    expect larks.standing("bo") == :paused and larks.board().streak.days == 8
+    expect first_pause(larks).last == march(8) and not first_pause(larks).may_end
+    expect larks.ann.send(ending) fails e and e.message.contains("no later days")
+    move_clock(1h)
+    expect larks.standing("bo") == :missing
+    expect larks.board().streak.days == 8 and larks.board().streak.if_rescued is none
+  })
+}
+
 test "someone who is admitted to start tomorrow is paused for today" {
   play(() => {
     larks = Larks()
