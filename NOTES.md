@@ -29,6 +29,7 @@ A *circle* is a group of friends with one streak. Someone is *due* on a day if t
 - Only the organizer admits someone, and only someone who has asked.
 - Only the organizer grants a pause. A member has at most one pause or request for a day.
 - Nobody can make today a paused day for themselves.
+- If you aren't due today, nothing that someone else does makes you due today.
 - No pause, arrival or departure changes who was due on a day that's over.
 
 ## Other rules

@@ -73,7 +73,9 @@ pub fn after_a_week() -> (Larks, TestClient, TestClient) {
 }
 
 // Moves the clock to 23:58 UTC on this day of March.
-pub fn last_minute_of(day: Int) { move_clock(march(day).start_of_day() + 23h + 58m - Clock.now()) }
+pub fn last_minute_of(day: Int) {
+  move_clock(march(day).start_of_day() + 23h + 58m - Clock.now())
+}
 
 pub fn Larks.cover(self, name: Str, day: Int, is_warned: Bool = false) -> ExportCall<()> {
   Server.covers.give(@id, @id_of(name), march(day), Seen.of(is_warned), "")

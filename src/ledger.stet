@@ -93,6 +93,13 @@ pub fn standing(db: State, circle_id: Str, person_id: Str, day: Date) -> Standin
   Attendance(db, circle_id, person_id).standing(db, day)
 }
 
+pub fn was_due(db: State, circle_id: Str, person_id: Str, day: Date) -> Bool {
+  claim result == meaning.was_due(db, circle_id, person_id, day)
+
+  attendance = Attendance(db, circle_id, person_id)
+  attendance.was_member(day) and not attendance.was_paused(day)
+}
+
 // The board's claims judge this. With a claim of its own, `covers.save` isn't proved, since the
 // prover then no longer sees that these counts were made.
 pub fn savings(db: State, circle_id: Str, person_id: Str) -> Savings {

@@ -29,6 +29,10 @@ pub spec fn was_paused(db: State, circle_id: Str, person_id: Str, day: Date) -> 
   }
 }
 
+pub spec fn was_due(db: State, circle_id: Str, person_id: Str, day: Date) -> Bool {
+  was_member(db, circle_id, person_id, day) and not was_paused(db, circle_id, person_id, day)
+}
+
 pub spec fn standing(db: State, circle_id: Str, person_id: Str, day: Date) -> Standing? {
   if not was_member(db, circle_id, person_id, day) { return none }
   if db.check_ins.row((circle_id, person_id, day)) is not none { return :checked_in }

@@ -126,6 +126,12 @@ pub State is saved_state.Stored {
     )
     proved require kept_own_days
 
+    kept_days_off = tx.keeps_rule(
+      "nobody is made due today by someone else",
+      pausing.nobody_is_made_due_today(before, after, tx),
+    )
+    proved require kept_days_off
+
     kept_pauses = tx.keeps_rule(
       "a pause doesn't change a day that's over",
       pausing.past_pauses_are_fixed(before, after, tx),

@@ -1,7 +1,12 @@
 import ../roles { Role }
 import ../rows { Circle, Member }
 import ../state {
-  allows, is_allowed, join_request, larks, march, member_since, sample_state, words,
+  allows, is_allowed, join_request, larks, march, member_since, pause, sample_state, words,
+}
+
+fn admit(edit db: State, id: Str, since: Int = 10) {
+  db.members.put(("larks", id), member_since(since))
+  db.pauses.put(("larks", id, "1"), pause(10, 11, :granted))
 }
 
 fn remove(edit db: State, id: Str, left_on: Int) {
@@ -45,13 +50,21 @@ test "people ask to join for themselves, and only the organizer turns them away"
 }
 
 test "only the organizer admits someone, and only if they've asked" {
-  expect is_allowed("ann", db => db.members.put(("larks", "di"), member_since(10)))
-  expect not is_allowed("ann", db => db.members.put(("larks", "ed"), member_since(10)))
-  expect not is_allowed(
-    each("bo", "di"),
-    Role.admin.rank(),
-    db => db.members.put(("larks", "di"), member_since(10)),
-  )
+  expect is_allowed("ann", db => admit(edit db, "di"))
+  expect not is_allowed("ann", db => admit(edit db, "ed"))
+
+  // The pause is there already, or else the rule about granting one would refuse this too.
+  var before = sample_state()
+  before.pauses.put(("larks", "di", "1"), pause(10, 11, :granted))
+  expect not allows(before, each("bo", "di"), Role.admin.rank(), db => admit(edit db, "di"))
+}
+
+test "nobody is admitted without a pause for today" {
+  added = each(none, some(pause(10, 11, :asked)), some(pause(11, 12, :granted)))
+  expect not is_allowed("ann", db => {
+    db.members.put(("larks", "di"), member_since(10))
+    if added is some(other) { db.pauses.put(("larks", "di", "1"), other) }
+  })
 }
 
 test "a member changes their own habit, and goes by their own choice or the organizer's" {
@@ -62,7 +75,7 @@ test "a member changes their own habit, and goes by their own choice or the orga
 }
 
 test "joining or leaving doesn't change a day that's over" {
-  expect not is_allowed("ann", db => db.members.put(("larks", "di"), member_since(9)))
+  expect not is_allowed("ann", db => admit(edit db, "di", since: 9))
   expect not is_allowed("bo", db => db.members.put(("larks", "bo"), member_since(10)))
   expect not is_allowed("bo", db => db.members.remove(("larks", "bo")))
   expect not is_allowed("bo", db => remove(edit db, "bo", 9))

@@ -1,6 +1,7 @@
 // The rules about pauses. `State.rules` names each one.
 import time { Date }
 import server/saved_state { Tx }
+import ../ledger
 import ../rows { Pause }
 import ../span { Span }
 import ../state { PauseKey, State }
@@ -18,6 +19,29 @@ pub fn nobody_pauses_their_own_today(before: State, after: State, tx: Tx) -> Boo
     today = before.today(circle_id, tx.now) else return false
     person_id != tx.user_id or excuses(was, today) or not excuses(becomes, today)
   })
+}
+
+// There are two ways to become due: by losing today's pause, and by joining without one.
+pub fn nobody_is_made_due_today(before: State, after: State, tx: Tx) -> Bool {
+  pauses_keep_today = after.pauses.all_changes(
+    before.pauses,
+    ((circle_id, person_id, _), was, becomes) => {
+      if person_id == tx.user_id or not after.is_member(circle_id, person_id) { return true }
+      today = before.today(circle_id, tx.now) else return false
+      excuses(becomes, today) or not excuses(was, today)
+    },
+  )
+
+  newcomers_are_paused = after.members.all_changes(
+    before.members,
+    ((circle_id, person_id), was, _) => {
+      if person_id == tx.user_id or was is not none { return true }
+      today = before.today(circle_id, tx.now) else return false
+      not ledger.was_due(after, circle_id, person_id, today)
+    },
+  )
+
+  pauses_keep_today and newcomers_are_paused
 }
 
 pub fn past_pauses_are_fixed(before: State, after: State, tx: Tx) -> Bool {

@@ -31,11 +31,20 @@ test "nobody makes today a paused day for themselves" {
     == (first == 11)
 }
 
+test "only its member can take today out of a pause" {
+  (user, until) = (each("ann", "bo"), each(10, 11))
+  expect allows(during_pause(), user, db => db.pauses.put(bos_pause, pause(8, until, :granted)))
+    == (user == "bo" or until == 11)
+}
+
 test "not even the organizer can pause or unpause a day that's over" {
+  var over = sample_state()
+  over.pauses.insert(bos_pause, pause(8, 10, :granted))
+  before = each(over, during_pause())
   expect not is_allowed("ann", db => db.pauses.put(bos_pause, pause(9, 12, :granted)))
-  expect not allows(during_pause(), "ann", db => db.pauses.put(bos_pause, pause(8, 9, :granted)))
-  expect not allows(during_pause(), "ann", db => db.pauses.put(bos_pause, pause(8, 15, :declined)))
-  expect not allows(during_pause(), "ann", db => db.pauses.remove(bos_pause))
+  expect not allows(before, "ann", db => db.pauses.put(bos_pause, pause(8, 9, :granted)))
+  expect not allows(before, "ann", db => db.pauses.put(bos_pause, pause(8, 15, :declined)))
+  expect not allows(before, "ann", db => db.pauses.remove(bos_pause))
 }
 
 test "a member has one pause or request for a day" {
