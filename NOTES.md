@@ -1,9 +1,7 @@
 # Notes
 
 ## Open questions
-The brief is silent on these. Each says what the app does for now. Each can wrongly keep or end a streak.
-
-- **May the organizer make someone due at the last minute?** They can, by ending a pause or admitting an applicant at 23:58. That person isn't told, and has missed the day. The alternative is for both to count from tomorrow.
+There are none.
 
 ## Rules that always hold
 A *circle* is a group of friends with one streak. Someone is *due* on a day if they're a member then, and aren't paused.
@@ -43,14 +41,14 @@ A *circle* is a group of friends with one streak. Someone is *due* on a day if t
 - A press is stopped once if its meaning changed while the person was deciding: a cover that can no longer save yesterday, a departure that would now close the circle, or a check-in whose note was begun before midnight.
 - Today joins the streak as soon as everyone is in, and can't end it before midnight.
 - Yesterday can be rescued if there's a way to cover every miss, counting spare days that today's check-ins would earn. While it can, the streak up to the day before is shown as "on the line". Once it can't, the streak starts again.
-- A newcomer is due on the day that they're admitted. Admitting them "from tomorrow" pauses that day.
+- Whoever is admitted, even someone who comes back, is paused for that day and starts the next. A founder is due on the circle's first day.
 - Someone who leaves or is removed isn't due from that day, since coming back takes another person's consent. They lose the rest of their pauses, and their check-in that day counts only toward their spare days. Their earlier days and notes stay, and their miss from yesterday can still be covered.
 - The organizer is *away* if they were due on each of the three days before today, checked in on none of them, covered or not, and are still missing today. One whose account is disabled becomes away by the same rule.
 - While the organizer is away, the board says so, and any member who has checked in today can take over, after confirming. That works as being handed the job does: the old organizer stays a member, and no day, pause or spare day changes.
 - The organizer can only leave last. That closes the circle, whose rows are kept but shown to nobody.
 - A pause lasts up to 60 days, begins within a year, and can't overlap another of that member's pauses or open requests. It replaces any declined request that it overlaps. A request that's granted late counts only from the day that it's granted.
 - The organizer's pause for someone else may begin today, but their own begins tomorrow at the earliest. If they grant their own request, it counts from tomorrow at the earliest. If that leaves no days, it's refused, and the request stays open.
-- A pause can be ended early by its member or the organizer. The member is then due that same day.
+- Whoever ends their own pause is due that same day. When the organizer ends someone else's, only the days after today go. If it has none, that isn't offered, and is refused.
 - Every member can share the circle's link. It works until the organizer replaces it, even for someone who was removed, though they'd have to be admitted again.
 - A missing member can be nudged once a day in each circle. The email isn't sent if they're no longer missing by then, or the day is over.
 - A circle has up to 12 members. A person is in up to 20 circles, counting those that they've asked to join, and can start up to 40 a day.

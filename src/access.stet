@@ -78,6 +78,17 @@ pub fn Viewer.first_day_to_grant(self, person_id: Str) -> Date {
   if @id == person_id { day_after(@today) } else { @today }
 }
 
+// Nobody can give a friend a miss, so ending their pause has to leave them today.
+pub fn Viewer.first_day_to_end(self, person_id: Str) -> Date {
+  if @id == person_id { @today } else { day_after(@today) }
+}
+
+pub fn Viewer.may_end(self, person_id: Str, pause: Pause) -> Bool {
+  if @id == person_id { return true }
+  @is_organizer()
+    and (pause.status is not :granted or @first_day_to_end(person_id) < pause.days.until)
+}
+
 pub fn Viewer.pause_reason(self, person_id: Str, pause: Pause) -> Text {
   if @speaks_for(person_id) { @open(pause.reason) } else { "" }
 }

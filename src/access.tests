@@ -57,6 +57,7 @@ fn try_hard_calls(outsider: TestClient, larks: Larks) {
   _ = outsider.post_call(Server.circles.rename(larks.id, Edit.of("Larks", "Owls")))
   _ = outsider.post_call(Server.roster.set_habit(larks.id, Edit.of("Read", "Swim")))
   _ = outsider.post_call(larks.cover("bo", 8))
+  _ = outsider.post_call(Server.nudges.send(larks.id, larks.id_of("ann")))
 }
 
 // The same, for the call that needs a mailed code. It signs them out, so this signs them in again.

@@ -56,7 +56,7 @@ test "days follow the circle's clocks, even when those go forward" {
   })
 }
 
-test "the streak needs a newcomer from the day they're admitted, and outlasts a restart" {
+test "the streak needs a newcomer who gives up their first day's pause, and outlasts a restart" {
   play(() => {
     larks = Larks()
     larks.pass_days(3, [larks.ann])

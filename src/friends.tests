@@ -36,9 +36,13 @@ pub fn Larks.applicant(self, name: Str) -> TestClient {
   newcomer
 }
 
+// Has someone join and end their first day's pause, so that they're due today.
 pub fn Larks.admitted(self, name: Str) -> TestClient {
   newcomer = @applicant(name)
   @ann.send(Server.invitations.admit(@id, @id_of(name)))
+  first_day = newcomer.send(Server.pauses.list(@id)).first_where(it => it.is_mine)
+    else panic("a newcomer is paused")
+  newcomer.send(Server.pauses.end(@id, first_day.person_id, first_day.id))
   newcomer
 }
 

@@ -40,24 +40,14 @@ export mutation withdraw(user: User, edit db: State, circle_id: Text) {
   db.join_requests.remove((circle_id, user.id))
 }
 
-// A newcomer is due at once, which late in the day could end the streak. So the organizer can pause
-// their first day.
-export mutation admit(
-  user: User,
-  edit db: State,
-  edit tx: Tx,
-  circle_id: Text,
-  person_id: Text,
-  starts_tomorrow: Bool = false,
-) {
+// A newcomer's first day is paused, since they may not hear that they're in until it's over.
+export mutation admit(user: User, edit db: State, edit tx: Tx, circle_id: Text, person_id: Text) {
   viewer = access.organizer(db, user, circle_id, tx.now)
   request = take_request(edit db, circle_id, person_id)
   limits.check_circle_has_room(db, circle_id)
   db.members.insert((circle_id, person_id), Member { habit: request.habit, since: viewer.today })
-  if starts_tomorrow {
-    first_day = pauses.Plan { first: viewer.today, last: viewer.today, reason: "Just joined" }
-    pauses.add(edit db, edit tx, viewer, person_id, first_day, :granted)
-  }
+  first_day = pauses.Plan { first: viewer.today, last: viewer.today, reason: "Just joined" }
+  pauses.add(edit db, edit tx, viewer, person_id, first_day, :granted)
 }
 
 export mutation decline(user: User, edit db: State, now: Now, circle_id: Text, person_id: Text) {

@@ -3,7 +3,6 @@ import server/scenarios { becomes_true, move_clock, wait }
 import ./account { join_by_form, joined }
 import ./circles
 import ./friends { Larks, after_a_week, last_minute_of }
-import ./ledger { Standing }
 import ./main { play }
 import ./pauses
 import ./roster
@@ -118,11 +117,11 @@ test "a friend follows the link, creates an account, asks to join and is let in"
     wait(5s)
     expect organizer.texts(css("nav .waiting")) == ["1 waiting"]
     expect organizer.is_visible("bo@example.com") and organizer.is_visible("Swim")
-    (button, first_day) =
-      each(("Admit today", Standing.missing), ("From tomorrow", Standing.paused))
-    organizer.click(button)
+    expect organizer.is_visible("Whoever you admit starts tomorrow, and is paused for today.")
+    expect organizer.texts(css(".actions button")) == ["Admit", "Decline"]
+    organizer.click("Admit")
     expect becomes_true(5s, () => friend.is_visible("You're in. Go to the board"))
-    expect larks.board().members[1].entry.standing == first_day
+    expect larks.board().members[1].entry.standing is :paused
   })
 }
 

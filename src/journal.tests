@@ -91,21 +91,21 @@ fn Game.settle_pause(edit self, who: Int) {
 
   if not slip.is_granted and roll == 4 {
     @organizer().send(Server.pauses.decline(@id, pause.person_id, pause.id))
-  } else {
-    actor = if roll < 2 { @tally.organizer } else { who }
-    @clients[actor].send(Server.pauses.end(@id, pause.person_id, pause.id))
+    @tally.lines[who].slips.remove(0)
+    return
   }
 
-  @tally.lines[who].slips.remove(0)
+  actor = if roll < 2 { copy @tally.organizer } else { who }
+  answer = @tally.end_slip(actor, who)
+  @expect_answer(actor, Server.pauses.end(@id, pause.person_id, pause.id), answer)
 }
 
 fn Game.admit(edit self, who: Int) {
   if @tally.lines[who].is_member { return }
   code = @organizer().send(Server.roster.list(@id)).invite_code
-  starts_tomorrow = @dice.below(2) == 0
   @clients[who].send(Server.invitations.ask(code, "Read"))
-  @organizer().send(Server.invitations.admit(@id, @ids[who], starts_tomorrow: starts_tomorrow))
-  @tally.admit(who, starts_tomorrow)
+  @organizer().send(Server.invitations.admit(@id, @ids[who]))
+  @tally.admit(who)
 }
 
 fn Game.remove(edit self, actor: Int, who: Int) {

@@ -53,7 +53,7 @@ export query list(user: User, db: State, now: Now, circle_id: Text) -> List<List
     status: pause.status,
     reason: viewer.pause_reason(person_id, pause),
     may_answer: viewer.may_answer(pause),
-    may_end: viewer.speaks_for(person_id),
+    may_end: viewer.may_end(person_id, pause),
   })
 
   listed.sorted_by(pause => pause.first)
@@ -205,8 +205,12 @@ export mutation end(
 ) {
   viewer = access.speaker_for(db, user, circle_id, person_id, now)
   key: PauseKey = (circle_id, person_id, id)
-  if not db.pauses.has(key) { fail calls.not_found("That pause has already been removed.") }
-  cut_short(edit db, key, viewer.today)
+  pause = db.pauses.get(key) else fail calls.not_found("That pause has already been removed.")
+  if not viewer.may_end(person_id, pause) {
+    fail calls.invalid("That pause has no later days to end. Only its member can give up today.")
+  }
+
+  cut_short(edit db, key, viewer.first_day_to_end(person_id))
 }
 
 pub fn end_all(edit db: State, circle_id: Str, person_id: Str, today: Date) {
@@ -228,10 +232,10 @@ pub fn end_all(edit db: State, circle_id: Str, person_id: Str, today: Date) {
   }
 }
 
-// Keeps only the days of a pause that have already been taken.
-fn cut_short(edit db: State, key: PauseKey, today: Date) {
+// Keeps only the granted days before `due_back`.
+fn cut_short(edit db: State, key: PauseKey, due_back: Date) {
   pause = db.pauses.get(key) else return
-  if pause.status is :granted and pause.days.part_before(today) is some(days) {
+  if pause.status is :granted and pause.days.part_before(due_back) is some(days) {
     db.pauses.put(key, Pause { ..pause, days })
   } else {
     db.pauses.remove(key)

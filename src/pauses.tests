@@ -91,7 +91,7 @@ test "an organizer who grants their own request gets only its days from tomorrow
   })
 }
 
-test "ending a pause makes its member due today, and leaves the days before" {
+test "ending your own pause makes you due today, and leaves the days before" {
   play(() => {
     larks = Larks()
     bo = larks.admitted("bo")
@@ -119,11 +119,36 @@ test "a pause that the organizer ends for someone else keeps today, and loses th
   })
 }
 
-test "someone who is admitted to start tomorrow is paused for today" {
+test "whoever ends their own pause is missing at once, even if today had joined the streak" {
+  play(() => {
+    (larks, bo, cy) = after_a_week()
+    larks.grant_pause("bo", 8, each(8, 12))
+    larks.check_in([larks.ann, cy])
+    if each(false, true) {
+      larks.ann.send(Server.roster.hand_over(larks.id, larks.id_of("bo")))
+    }
+
+    bo.send(Server.pauses.end(larks.id, larks.id_of("bo"), first_pause(larks).id))
+    expect larks.standing("bo") == :missing and larks.board().streak.days == 7
+  })
+}
+
+test "a pause that the organizer ends before it has begun is removed" {
+  play(() => {
+    larks = Larks()
+    _ = larks.admitted("bo")
+    larks.grant_pause("bo", 2, each(2, 5))
+    larks.ann.send(Server.pauses.end(larks.id, larks.id_of("bo"), first_pause(larks).id))
+    expect larks.ann.send(Server.pauses.list(larks.id)).is_empty()
+    expect larks.standing("bo") == :missing
+  })
+}
+
+test "someone who is admitted is paused for today" {
   play(() => {
     larks = Larks()
     _ = larks.applicant("bo")
-    larks.ann.send(Server.invitations.admit(larks.id, larks.id_of("bo"), starts_tomorrow: true))
+    larks.ann.send(Server.invitations.admit(larks.id, larks.id_of("bo")))
     larks.pass_days(1, [larks.ann])
     expect larks.board().streak.days == 1 and larks.board().members[1].entry.standing is :missing
   })
@@ -201,19 +226,27 @@ test "a member asks for a pause, and sees the organizer's answer" with test_tabs
   })
 }
 
-test "the organizer grants a pause unasked, and ends it" with test_tabs {
+test "the organizer grants a pause and ends its later days, and its member ends today"
+    with test_tabs {
   play(() => {
-    (larks, _, _) = after_a_week()
+    (larks, _, cy) = after_a_week()
     tab = larks.open(larks.ann, "/pauses")
     tab.type("Who", "cy")
     tab.type("First day", "2027-03-08")
-    tab.type("Last day", "2027-03-08")
+    tab.type("Last day", "2027-03-12")
     tab.click("Grant the pause")
+    tab.click("End")
+    expect tab.has_text(css("dialog"), "Today doesn't change.")
+    tab.click("End the pause")
     expect tab.texts(css(".granted :is(strong, small, .badge)"))
       == ["cy", "Paused now", "Mar 8 · 1 day"]
-    tab.click("End")
-    tab.click("End the pause")
-    expect tab.is_visible("Nobody has a pause planned.")
+    expect not tab.is_visible("End")
+
+    own = larks.open(cy, "/pauses")
+    own.click("End")
+    expect own.has_text(css("dialog"), "including today")
+    own.click("End the pause")
+    expect own.is_visible("Nobody has a pause planned.")
   })
 }
 

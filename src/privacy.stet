@@ -92,7 +92,7 @@ fn call(user: User, edit db: State, edit tx: Tx, now: Now, route: Route, id: Tex
     :check_in => _ = check_ins.add(user, edit db, now, id, day, note)
     :undo => check_ins.undo(user, edit db, now, id, day)
     :nudge => nudges.send(user, edit db, edit tx, id, person_id)
-    :admit => invitations.admit(user, edit db, edit tx, id, person_id, flag)
+    :admit => invitations.admit(user, edit db, edit tx, id, person_id)
     :turn_away => invitations.decline(user, edit db, now, id, person_id)
     :replace_link => invitations.replace_link(user, edit db, edit tx, id)
     :list_pauses => _ = pauses.list(user, db, now, id)

@@ -45,7 +45,20 @@ test "someone who comes back has their spare days, but not their pause, and miss
     cy.send(Server.invitations.ask(larks.roster().invite_code, "Swim"))
     larks.ann.send(Server.invitations.admit(larks.id, larks.id_of("cy")))
     expect larks.board().streak.days == 9 and larks.spare_days() == [1, 1, 1]
-    expect larks.board().members[2].entry.standing is :missing
+    expect larks.standing("cy") == :paused
+    larks.pass_days(1, [larks.ann, bo])
+    expect larks.standing("cy") == :missing and larks.board().streak.days == 10
+  })
+}
+
+test "removing a paused member and admitting them again doesn't make them due" {
+  play(() => {
+    (larks, _, cy) = after_a_week()
+    larks.grant_pause("cy", 8, 20)
+    larks.ann.send(Server.roster.remove(larks.id, larks.id_of("cy")))
+    cy.send(Server.invitations.ask(larks.roster().invite_code, "Swim"))
+    larks.ann.send(Server.invitations.admit(larks.id, larks.id_of("cy")))
+    expect larks.standing("cy") == :paused
   })
 }
 

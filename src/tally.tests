@@ -163,11 +163,22 @@ pub fn Tally.approve(edit self, who: Int) -> Answer {
   :done
 }
 
-pub fn Tally.admit(edit self, who: Int, starts_tomorrow: Bool) {
-  @lines[who].is_member = true
-  if starts_tomorrow {
-    @lines[who].slips = [Slip { first: @day, last: @day, is_granted: true }]
+// This person or the organizer ends their oldest slip.
+pub fn Tally.end_slip(edit self, actor: Int, who: Int) -> Answer {
+  slip = copy @lines[who].slips[0]
+  if actor != who and slip.is_granted and slip.first <= @day {
+    if slip.last == @day { return :invalid }
+    @lines[who].slips[0].last = @day
+  } else {
+    @lines[who].slips.remove(0)
   }
+
+  :done
+}
+
+pub fn Tally.admit(edit self, who: Int) {
+  @lines[who].is_member = true
+  @lines[who].slips = [Slip { first: @day, last: @day, is_granted: true }]
 }
 
 pub fn Tally.remove(edit self, actor: Int, who: Int) -> Answer {

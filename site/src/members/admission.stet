@@ -48,7 +48,7 @@ pub view Applicants(circle_id: Str, applicants: [Applicant]) {
   <section class="card stack calls-for-answer">
     <hgroup>
       <h2>"Asking to join"</h2>
-      <p>"The streak needs them from the day that they start."</p>
+      <p>"Whoever you admit starts tomorrow, and is paused for today."</p>
     </hgroup>
     <ul class="list">
       for applicant in applicants {
@@ -59,10 +59,6 @@ pub view Applicants(circle_id: Str, applicants: [Applicant]) {
 }
 
 view ApplicantRow(circle_id: Str, applicant: Applicant) {
-  fn admit(starts_tomorrow: Bool) {
-    await Server.invitations.admit(circle_id, applicant.id, starts_tomorrow)
-  }
-
   <li>
     <Avatar name={applicant.name}/>
     <div>
@@ -71,10 +67,12 @@ view ApplicantRow(circle_id: Str, applicant: Applicant) {
       <small>{applicant.email}</small>
     </div>
     <span class="actions">
-      <button class="small primary" on.click={await admit(starts_tomorrow: false)}>
-        "Admit today"
+      <button
+        class="small primary"
+        on.click={await Server.invitations.admit(circle_id, applicant.id)}
+      >
+        "Admit"
       </button>
-      <button class="small" on.click={await admit(starts_tomorrow: true)}>"From tomorrow"</button>
       <button
         class="small ghost"
         on.click={await Server.invitations.decline(circle_id, applicant.id)}

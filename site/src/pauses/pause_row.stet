@@ -53,7 +53,12 @@ view StatusBadge(pause: Listed, today: Date) {
 view EndButton(circle_id: Str, pause: Listed) {
   fn end() {
     if pause.status is :granted {
-      detail: Text = "The streak will need {pause.name} on the days that are left of it, including today if it has begun."
+      detail: Text = if pause.is_mine {
+        "The streak will need you on the days that are left of it, including today if it has begun."
+      } else {
+        "Today doesn't change. The streak will need {pause.name} on the pause's later days."
+      }
+
       if not await dialog.confirm("End this pause?", detail, accept: "End the pause") { return }
     }
 
