@@ -249,3 +249,21 @@ test "a cover that's still being considered at midnight doesn't move to the next
     expect not tab.is_visible("Give my spare day")
   })
 }
+
+test "with no streak at stake, the banner only says what a rescue would make it" {
+  play(() => {
+    larks = Larks()
+    (bo, cy) = (larks.admitted("bo"), larks.admitted("cy"))
+    larks.pass_days(7, [larks.ann, cy])
+    for days in 0..=1 {
+      if days == 1 { larks.check_in([larks.ann, bo, cy]) }
+      tab = larks.open(cy)
+      expect tab.texts(css(".length, .caption")) == ["{days}", "A rescue makes it {days + 1}."]
+      expect tab.count(css(".on-the-line")) == 0
+      for screen in ["Today", "Pauses", "Members", "Calendar", "Spare Days"] {
+        tab.click(css("header a", text: screen))
+        expect not tab.screen().lower_ascii().contains("on the line")
+      }
+    }
+  })
+}
