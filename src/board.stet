@@ -29,7 +29,7 @@ export query show(user: User, db: State, now: Now, circle_id: Text) -> Board {
       and meaning.is_the_streak(result.streak, db, circle_id, circle.started_on, result.today)
   }
 
-  // The claims of `Journal.streak` say when it's on the line.
+  // The claims of `Journal.streak` say when yesterday can be rescued.
   claim if succeeds and Journal(db, access.member(db, user, circle_id, now)) returns history {
     result.streak == history.streak(db)
   }

@@ -49,7 +49,7 @@ export query mine(user: User, db: State, now: Now) -> List<Summary> {
     }
   }
 
-  // The claims of `Journal.streak` say when it's on the line.
+  // The claims of `Journal.streak` say when yesterday can be rescued.
   claim if succeeds {
     every summary in result {
       if Journal(db, access.member(db, user, summary.id, now)) returns history {

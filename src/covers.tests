@@ -12,7 +12,7 @@ test "a cover costs its giver one spare day, and puts yesterday in the streak" {
   play(() => {
     (larks, bo, _) = after_a_week()
     larks.pass_days(1, [larks.ann, bo])
-    expect larks.board().streak == Streak { days: 7, best: 7, if_rescued: 8 }
+    expect larks.board().streak == Streak { days: 7, best: 7, if_rescued: 8, is_on_the_line: true }
     bo.send(larks.cover("cy", 8))
     expect larks.board().streak == Streak { days: 8, best: 8, if_rescued: none }
     expect larks.spare_days() == [1, 0, 1]

@@ -97,11 +97,13 @@ pub spec fn is_the_streak(
   first = min(epoch_day(started_on), now - 1)  // Even a new circle has a yesterday.
   at_stake = streak_through(db, circle_id, first, now - 2)
   for_today = if outcome(db, circle_id, today) is :kept { 1 } else { 0 }
-  shown.best == best_through(db, circle_id, first, now) and match shown.if_rescued {
-    none => shown.days == streak_through(db, circle_id, first, now - 1) + for_today
-    some(promised) =>
-      shown.days == max(at_stake, for_today) and promised == at_stake + 1 + for_today
-  }
+  shown.best == best_through(db, circle_id, first, now)
+    and shown.is_on_the_line == (shown.if_rescued is not none and at_stake > 0)
+    and match shown.if_rescued {
+      none => shown.days == streak_through(db, circle_id, first, now - 1) + for_today
+      some(promised) =>
+        shown.days == max(at_stake, for_today) and promised == at_stake + 1 + for_today
+    }
 }
 
 // The store counts no further than 2^50.

@@ -45,9 +45,9 @@ fn runs(days: [Outcome]) -> (Int, Int) {
   (latest, longest)
 }
 
-// While yesterday can still be rescued, the streak is on the line. `days` is then what's at stake,
-// and `if_rescued` is what the rescue would make it.
-pub data Streak { days: Int, best: Int, if_rescued: Int? }
+// While yesterday can still be rescued, `if_rescued` is what that would make the streak. If there
+// was one before yesterday, it's on the line, and `days` is what's at stake.
+pub data Streak { days: Int, best: Int, if_rescued: Int?, is_on_the_line: Bool = false }
 
 // Today ends no streak, since it isn't over.
 pub fn Streak.new(
@@ -67,21 +67,22 @@ pub fn Streak.new(
   claim result.best == most_in_a_row(earlier + [yesterday, today])
   claim (result.if_rescued is not none) == (yesterday is :short and can_rescue)
   claim if result.if_rescued is some(promised) { promised == at_stake + 1 + for_today }
+  claim result.is_on_the_line == (result.if_rescued is not none and at_stake > 0)
 
   // A circle is never credited with a day that it didn't keep.
   claim result.days <= result.best <= (earlier + [yesterday, today]).count(day => day is :kept)
 
   (run, longest) = runs(earlier)
   todays = if today is :kept { 1 } else { 0 }
-  is_on_the_line = yesterday is :short and can_rescue
+  awaits_rescue = yesterday is :short and can_rescue
   var days = run + todays
   if yesterday is :kept { days += 1 }
   if yesterday is :short {
     days = if can_rescue { max(run, todays) } else { todays }
   }
 
-  if_rescued = if is_on_the_line { some(run + 1 + todays) } else { none }
-  Streak { days, best: max(longest, days), if_rescued }
+  if_rescued = if awaits_rescue { some(run + 1 + todays) } else { none }
+  Streak { days, best: max(longest, days), if_rescued, is_on_the_line: awaits_rescue }
 }
 
 // Nobody gives a spare day for a longer streak than they then get.

@@ -29,7 +29,15 @@ test "a miss ends a streak, and the best is remembered" {
 }
 
 test "a streak is on the line while yesterday can be rescued" {
-  expect streak("kkkss", can_rescue: true) == Streak { days: 3, best: 3, if_rescued: 4 }
-  expect streak("kkksk", can_rescue: true) == Streak { days: 3, best: 3, if_rescued: 5 }
+  expect streak("kkkss", can_rescue: true)
+    == Streak { days: 3, best: 3, if_rescued: 4, is_on_the_line: true }
+  expect streak("kkksk", can_rescue: true)
+    == Streak { days: 3, best: 3, if_rescued: 5, is_on_the_line: true }
+  expect streak("ksk", can_rescue: true)
+    == Streak { days: 1, best: 1, if_rescued: 3, is_on_the_line: true }
+}
+
+test "nothing is on the line if there was no streak before yesterday" {
+  expect streak("kksss", can_rescue: true) == Streak { days: 0, best: 2, if_rescued: 1 }
   expect streak("kkssk", can_rescue: true) == Streak { days: 1, best: 2, if_rescued: 2 }
 }

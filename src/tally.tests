@@ -50,7 +50,12 @@ pub fn Tally.streak(self) -> Streak {
     return Streak { days, best, if_rescued: none }
   }
 
-  Streak { days: if @run > 0 { @run } else { todays }, best, if_rescued: @run + 1 + todays }
+  Streak {
+    days: if @run > 0 { @run } else { todays },
+    best,
+    if_rescued: @run + 1 + todays,
+    is_on_the_line: @run > 0,
+  }
 }
 
 pub fn Tally.pass_midnight(edit self) {

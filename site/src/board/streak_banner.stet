@@ -9,7 +9,7 @@ import ../wording { day_verdict }
 pub view StreakBanner(board: Board) {
   live streak = board.streak
 
-  <div class="card banner" class.on-the-line={@streak.if_rescued is not none}>
+  <div class="card banner" class.on-the-line={@streak.is_on_the_line}>
     <div class="count">
       <Icon name={icons.flame} class="flame"/>
       <p class="length">"{@streak.days}"</p>
@@ -19,7 +19,8 @@ pub view StreakBanner(board: Board) {
         </p>
         <p class="caption">
           if @streak.if_rescued is some(days) {
-            "On the line. A rescue makes it {days}."
+            if @streak.is_on_the_line { "On the line. " }
+            "A rescue makes it {days}."
           } else if @streak.best == 0 {
             "It starts when everyone checks in."
           } else if @streak.best == @streak.days {
