@@ -82,7 +82,7 @@ pub fn Streak.new(
   }
 
   if_rescued = if awaits_rescue { some(run + 1 + todays) } else { none }
-  Streak { days, best: max(longest, days), if_rescued, is_on_the_line: awaits_rescue }
+  Streak { days, best: max(longest, days), if_rescued, is_on_the_line: awaits_rescue and run > 0 }
 }
 
 // Nobody gives a spare day for a longer streak than they then get.
