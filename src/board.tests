@@ -267,3 +267,14 @@ test "with no streak at stake, the banner only says what a rescue would make it"
     }
   })
 }
+
+test "the strip of recent days goes back two weeks, but not past the circle's first day" {
+  play(() => {
+    larks = Larks()
+    (today, first) = each((8, 1), (1, 1), (14, 1), (15, 2))
+    larks.pass_days(today - 1, [larks.ann])
+    recent = larks.open(larks.ann).texts(css(".recent .sr-only"))
+    expect recent.size == today - first + 1
+    expect recent[0].starts_with("Mar {first}:") and recent.last() == "Mar {today}: Still open"
+  })
+}
