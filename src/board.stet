@@ -38,6 +38,10 @@ export query show(user: User, db: State, now: Now, circle_id: Text) -> Board {
     shows_every_member(result.members, db, circle_id, result.today)
   }
 
+  claim if succeeds and db.circles.row(circle_id) is some(circle) {
+    are_the_recent_days(result.recent_days, circle.started_on, result.today)
+  }
+
   claim if succeeds {
     every day in result.recent_days { day.outcome == meaning.outcome(db, circle_id, day.date) }
   }
@@ -53,8 +57,17 @@ export query show(user: User, db: State, now: Now, circle_id: Text) -> Board {
   }
 }
 
+// Whether these are the circle's last fourteen days in order, or as many as it has had.
+spec fn are_the_recent_days(shown: [RecentDay], started_on: Date, today: Date) -> Bool {
+  age = today.day_number() - started_on.day_number() + 1
+  shown.size == max(0, min(age, 14)) and every at, day in shown {
+    day.date.day_number() == today.day_number() - shown.size + 1 + at
+  }
+}
+
 fn last_two_weeks(db: State, history: Journal) -> List<RecentDay> {
   proved require history.agrees_with(db)
+  claim are_the_recent_days(result, history.viewer.circle.started_on, history.viewer.today)
   claim every day in result {
     day.outcome == meaning.outcome(db, history.viewer.circle_id, day.date)
   }
