@@ -41,6 +41,7 @@ A *circle* is a group of friends with one streak. Someone is *due* on a day if t
 - A press is stopped once if its meaning changed while the person was deciding: a cover that can no longer save yesterday, a departure that would now close the circle, or a check-in whose note was begun before midnight.
 - Today joins the streak as soon as everyone is in, and can't end it before midnight.
 - Yesterday can be rescued if there's a way to cover every miss, counting spare days that today's check-ins would earn. While it can, the board says what a rescue would make the streak, and shows the streak up to the day before as "on the line", if there was one. Once it can't, the streak starts again.
+- The board's strip has the last fourteen days, or seven on a phone, and none from before the circle began.
 - Whoever is admitted, even someone who comes back, is paused for that day and starts the next. A founder is due on the circle's first day.
 - Someone who leaves or is removed isn't due from that day, since coming back takes another person's consent. They lose the rest of their pauses, and their check-in that day counts only toward their spare days. Their earlier days and notes stay, and their miss from yesterday can still be covered.
 - The organizer is *away* if they were due on each of the three days before today, checked in on none of them, covered or not, and are still missing today. One whose account is disabled becomes away by the same rule.

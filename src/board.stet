@@ -72,8 +72,9 @@ fn last_two_weeks(db: State, history: Journal) -> List<RecentDay> {
     day.outcome == meaning.outcome(db, history.viewer.circle_id, day.date)
   }
 
-  today = history.viewer.today
-  first = today.plus_days(-13) else panic("the calendar has no earlier day")
+  (started_on, today) = (history.viewer.circle.started_on, history.viewer.today)
+  var first = today.plus_days(-13) else panic("the calendar has no earlier day")
+  if first < started_on { first = started_on }
   first.through(today).map(date => RecentDay {
     date,
     outcome: history.outcome(db, date),

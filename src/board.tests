@@ -125,8 +125,8 @@ test "a friend rescues yesterday, and the one who missed sees it happen" {
     expect receiver.texts(css(".who :is(strong, .spares)"))
       == ["ann", "1 spare", "bo", "cy", "1 spare"]
     recent = receiver.texts(css(".recent .sr-only"))
-    expect recent[4..6] == ["Feb 28: Nobody due", "Mar 1: Kept"]
-    expect recent[11..] == ["Mar 7: Kept", "Mar 8: Rescued", "Mar 9: Still open"]
+    expect recent[0] == "Mar 1: Kept"
+    expect recent[6..] == ["Mar 7: Kept", "Mar 8: Rescued", "Mar 9: Still open"]
     expect receiver.count(css(".recent .kept")) == 7
       and receiver.count(css(".recent .covered")) == 1
   })

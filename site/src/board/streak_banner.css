@@ -15,11 +15,12 @@
 .on-the-line .flame { fill: none }
 .on-the-line .caption { color: var(--destructive); font-weight: 600 }
 
-.recent { display: flex; flex: 0 1 34rem; justify-content: space-between; margin: 0; padding: 0 }
-.recent li { display: grid; justify-items: center; gap: .25rem; margin: 0; color: var(--muted-foreground); font-size: .6875rem }
+.recent { display: flex; flex: 0 1 34rem; justify-content: flex-end; margin: 0; padding: 0 }
+.recent li { display: grid; width: calc(100% / 14); justify-items: center; gap: .25rem; margin: 0; color: var(--muted-foreground); font-size: .6875rem }
 .recent [aria-current] { color: var(--foreground); font-weight: 700 }
 
 /* A phone has room for one week. */
 @media (max-width: 40rem) {
-  .recent li:nth-child(-n + 7) { display: none }
+  .recent li { width: calc(100% / 7) }
+  .recent li:nth-last-child(n + 8) { display: none }
 }
