@@ -23,6 +23,10 @@ pub fn Larks.new(zone: Str = "UTC") -> Larks {
 
 pub fn Larks.roster(self) -> roster.Roster { @ann.send(Server.roster.list(@id)) }
 
+pub fn Larks.organizers(self) -> List<Text> {
+  @roster().members.filter(it => it.is_organizer).map(it => it.name)
+}
+
 pub fn Larks.id_of(self, name: Str) -> Text {
   everyone = @roster()
   if everyone.members.first_where(it => it.name == name) is some(member) { return member.id }

@@ -1,11 +1,13 @@
 import test_tabs { css }
 import server/scenarios { wait }
+import ./account { signed_in }
 import ./board
 import ./circles
 import ./covers
 import ./friends { Larks, after_a_week }
 import ./invitations
 import ./main { play }
+import ./people
 
 with scenarios
 
@@ -76,6 +78,20 @@ test "the organizer hands over before leaving, and loses their powers by it" {
       and e.kind is :forbidden
     ann.send(Server.roster.leave(larks.id))
     expect bo.send(Server.roster.list(larks.id)).members.map(it => it.name) == ["bo"]
+  })
+}
+
+test "the job can't be handed to a disabled account" {
+  play(() => {
+    (larks, _, _) = after_a_week()
+    (admin, bo_id) = (signed_in("admin"), larks.id_of("bo"))
+    admin.send(Server.people.set_disabled(bo_id, true))
+    handing = Server.roster.hand_over(larks.id, bo_id)
+    expect larks.ann.send(handing) fails e and e.message.contains("disabled")
+    expect larks.organizers() == ["ann"]
+    admin.send(Server.people.set_disabled(bo_id, false))
+    larks.ann.send(handing)
+    expect larks.organizers() == ["bo"]
   })
 }
 
