@@ -90,6 +90,12 @@ pub State is saved_state.Stored {
     )
     proved require kept_circles
 
+    kept_handovers = tx.keeps_rule(
+      "a circle isn't handed to a disabled account",
+      membership.new_organizers_are_enabled(before, after, tx),
+    )
+    proved require kept_handovers
+
     kept_starts = tx.keeps_rule(
       "nobody starts more than forty circles a day",
       membership.few_circles_are_started(before, after, tx),

@@ -12,6 +12,14 @@ pub fn circles_change_by_organizer(before: State, after: State, tx: Tx) -> Bool 
   })
 }
 
+// An organizer who is disabled later keeps the job.
+pub fn new_organizers_are_enabled(before: State, after: State, tx: Tx) -> Bool {
+  after.circles.all_changes(before.circles, (_, was, becomes) => {
+    id = becomes?.organizer_id else return true
+    id == was?.organizer_id or id == tx.user_id or tx.members.get(id)?.disabled != true
+  })
+}
+
 // A closed circle's rows are kept, so without this one person could fill the server.
 pub fn few_circles_are_started(before: State, after: State, tx: Tx) -> Bool {
   after.circles.all_changes(before.circles, (_, was, becomes) => {
