@@ -103,7 +103,7 @@ fn call(user: User, edit db: State, edit tx: Tx, now: Now, route: Route, id: Tex
     :end_pause => pauses.end(user, edit db, now, id, person_id, pause_id)
     :list_members => _ = roster.list(user, db, now, id)
     :set_habit => _ = roster.set_habit(user, edit db, now, id, habit)
-    :hand_over => roster.hand_over(user, edit db, now, id, person_id)
+    :hand_over => roster.hand_over(user, edit db, edit tx, id, person_id)
     :remove => roster.remove(user, edit db, now, id, person_id)
     :leave => roster.leave(user, edit db, now, id, flag)
   }

@@ -1,7 +1,7 @@
 // Who is in a circle, and who is waiting to be.
 import calls { Edit }
 import time { Date }
-import server/backend { Now, User }
+import server/backend { Now, Tx, User }
 import ./access { Viewer }
 import ./account
 import ./pauses
@@ -64,9 +64,19 @@ export mutation set_habit(
   habit
 }
 
-export mutation hand_over(user: User, edit db: State, now: Now, circle_id: Text, person_id: Text) {
-  viewer = access.organizer(db, user, circle_id, now)
+export mutation hand_over(
+  user: User,
+  edit db: State,
+  edit tx: Tx,
+  circle_id: Text,
+  person_id: Text,
+) {
+  viewer = access.organizer(db, user, circle_id, tx.now)
   _ = find_member(db, circle_id, person_id)
+  if tx.members.get(person_id)?.disabled == true {
+    fail calls.invalid("Their account is disabled, so they can't be the organizer.")
+  }
+
   db.circles.put(circle_id, Circle { ..viewer.circle, organizer_id: person_id })
 }
 
