@@ -5,6 +5,7 @@ import time { Date }
 import server/backend { User }
 import server/private_rows { Private, Reader }
 import ./account
+import ./ledger
 import ./rows { Circle, JoinRequest, Pause }
 import ./span { day_after }
 import ./state { PauseKey, State }
@@ -42,6 +43,25 @@ pub fn organizer(db: State, user: User, circle_id: Str, now: Moment) -> Viewer {
   viewer = member(db, user, circle_id, now)
   if not viewer.is_organizer() {
     fail calls.forbidden("Only the circle's organizer can do that.")
+  }
+
+  viewer
+}
+
+pub fn Viewer.is_organizer_away(self, db: State) -> Bool {
+  ledger.is_away(db, @circle_id, @circle.organizer_id, @today)
+}
+
+// A member who may take the organizer's job.
+pub fn successor(db: State, user: User, circle_id: Str, now: Moment) -> Viewer {
+  viewer = member(db, user, circle_id, now)
+  if not viewer.is_organizer_away(db) {
+    name = account.name_of(db, viewer.circle.organizer_id)
+    fail calls.forbidden("You can't take over, since {name} is the organizer and isn't away.")
+  }
+
+  if not db.check_ins.has((circle_id, viewer.id, viewer.today)) {
+    fail calls.forbidden("Check in today before you take over.")
   }
 
   viewer

@@ -176,7 +176,10 @@ fn set_up_circle(organizer: TestClient, name: Str) {
   id = organizer.send(Server.circles.start("{name}'s circle", "{name}'s habit", "UTC"))
   circle = Larks { id, ann: organizer }
   friend = circle.admitted("friend-{name}")
+  abandoned = join_new_circle(organizer, friend, name)
   circle.pass_days(7, [organizer])
+  abandoned.check_in([organizer])
+  organizer.send(Server.roster.take_over(abandoned.id))
 
   yesterday = organizer.send(Server.covers.yesterday(id))
   organizer.send(
@@ -204,10 +207,15 @@ fn ask_to_join_twice(user: TestClient, organizer: TestClient, name: Str) {
 
 // The user leaves a friend's circle, and then closes one of their own.
 fn leave_both_ways(user: TestClient, friend: TestClient, name: Str) {
-  starting = Server.circles.start("{name}'s old circle", "Run", "UTC")
-  theirs = Larks { id: friend.send(starting), ann: friend }
+  user.send(Server.roster.leave(join_new_circle(user, friend, name).id, may_close: false))
+  own = user.send(Server.circles.start("{name}'s old circle", "Run", "UTC"))
+  user.send(Server.roster.leave(own, may_close: true))
+}
+
+fn join_new_circle(user: TestClient, friend: TestClient, name: Str) -> Larks {
+  id = friend.send(Server.circles.start("{name}'s friend's circle", "Run", "UTC"))
+  theirs = Larks { id, ann: friend }
   user.send(Server.invitations.ask(theirs.roster().invite_code, "Swim"))
   friend.send(Server.invitations.admit(theirs.id, theirs.id_of(name)))
-  user.send(Server.roster.leave(theirs.id, may_close: false))
-  user.send(Server.roster.leave(user.send(starting), may_close: true))
+  theirs
 }

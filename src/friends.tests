@@ -80,6 +80,13 @@ pub fn after_a_week() -> (Larks, TestClient, TestClient) {
   (larks, bo, cy)
 }
 
+// Returns them on March 11, before anyone has checked in. Only Ann has missed the last three days.
+pub fn with_ann_away() -> (Larks, TestClient, TestClient) {
+  (larks, bo, cy) = after_a_week()
+  larks.pass_days(3, [bo, cy])
+  (larks, bo, cy)
+}
+
 // Moves the clock to 23:58 UTC on this day of March.
 pub fn last_minute_of(day: Int) {
   move_clock(march(day).start_of_day() + 23h + 58m - Clock.now())

@@ -4,7 +4,10 @@ import time { Date }
 import ../share/spare_days { Savings }
 import ./meaning
 import ./rows { Pause }
+import ./span { Span }
 import ./state { PersonDay, State }
+
+const days_until_away = 3
 
 pub type Standing = checked_in | covered | paused | missing
 
@@ -98,6 +101,17 @@ pub fn was_due(db: State, circle_id: Str, person_id: Str, day: Date) -> Bool {
 
   attendance = Attendance(db, circle_id, person_id)
   attendance.was_member(day) and not attendance.was_paused(day)
+}
+
+// A friend's cover doesn't show that someone is still around, so it makes no difference here.
+pub fn is_away(db: State, circle_id: Str, person_id: Str, today: Date) -> Bool {
+  claim result == meaning.is_away(db, circle_id, person_id, today)
+
+  if standing(db, circle_id, person_id, today) != :missing { return false }
+  first = today.plus_days(-days_until_away) else panic("the calendar has no earlier day")
+  Span { first, until: today }.days().all(day => {
+    not db.check_ins.has((circle_id, person_id, day)) and was_due(db, circle_id, person_id, day)
+  })
 }
 
 // The board's claims judge this. With a claim of its own, `covers.save` isn't proved, since the

@@ -155,6 +155,23 @@ pub spec fn is_their_part(friend: Friend, db: State, circle_id: Str, id: Str, to
     and friend.earns_one_today == (may_check_in and (check_ins(db, circle_id, id) + 1) % 7 == 0)
 }
 
+pub spec fn is_away(db: State, circle_id: Str, id: Str, today: Date) -> Bool {
+  opaque
+
+  standing(db, circle_id, id, today) == :missing and every day: Date {
+    if 1 <= epoch_day(today) - epoch_day(day) <= 3 {
+      was_due(db, circle_id, id, day) and db.check_ins.row((circle_id, id, day)) is none
+    }
+  }
+}
+
+pub spec fn may_take_over(db: State, circle_id: Str, id: Str, today: Date) -> Bool {
+  db.circles.row(circle_id) is some(circle)
+    and is_away(db, circle_id, circle.organizer_id, today)
+    and db.members.row((circle_id, id)) is not none
+    and db.check_ins.row((circle_id, id, today)) is not none
+}
+
 // ## The harm that must never happen
 
 // Whether a change leaves the same people due on each day that's over, in every circle.

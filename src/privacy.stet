@@ -39,6 +39,7 @@ pub type Route =
   | list_members
   | set_habit
   | hand_over
+  | take_over
   | remove
   | leave
 
@@ -104,6 +105,7 @@ fn call(user: User, edit db: State, edit tx: Tx, now: Now, route: Route, id: Tex
     :list_members => _ = roster.list(user, db, now, id)
     :set_habit => _ = roster.set_habit(user, edit db, now, id, habit)
     :hand_over => roster.hand_over(user, edit db, edit tx, id, person_id)
+    :take_over => roster.take_over(user, edit db, now, id)
     :remove => roster.remove(user, edit db, now, id, person_id)
     :leave => roster.leave(user, edit db, now, id, flag)
   }

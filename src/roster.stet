@@ -4,6 +4,7 @@ import time { Date }
 import server/backend { Now, Tx, User }
 import ./access { Viewer }
 import ./account
+import ./meaning
 import ./pauses
 import ./rows { Circle, Habit, Member }
 import ./state { State }
@@ -78,6 +79,24 @@ export mutation hand_over(
   }
 
   db.circles.put(circle_id, Circle { ..viewer.circle, organizer_id: person_id })
+}
+
+export mutation take_over(user: User, edit db: State, now: Now, circle_id: Text) {
+  claim succeeds
+    == ((old db).today(circle_id, now) is some(today)
+      and meaning.may_take_over(old db, circle_id, user.id, today))
+  claim if fails { identical(db, old db) }
+
+  // They become the organizer, and nothing else changes.
+  claim if succeeds and (old db).circles.row(circle_id) is some(circle) {
+    db.circles.row(circle_id) == Circle { ..circle, organizer_id: user.id }
+  }
+
+  claim identical(db, State { ..old db, circles: db.circles })
+  claim db.circles.differs_only_at((old db).circles, circle_id)
+
+  viewer = access.successor(db, user, circle_id, now)
+  db.circles.put(circle_id, Circle { ..viewer.circle, organizer_id: viewer.id })
 }
 
 export mutation remove(user: User, edit db: State, now: Now, circle_id: Text, person_id: Text) {

@@ -1,13 +1,16 @@
+import tasks
 import test_tabs { css }
-import server/scenarios { wait }
+import server/scenarios { move_clock, wait }
 import ./account { signed_in }
 import ./board
+import ./check_ins
 import ./circles
 import ./covers
-import ./friends { Larks, after_a_week }
+import ./friends { Larks, after_a_week, plan, with_ann_away }
 import ./invitations
 import ./main { play }
 import ./people
+import ./state { march }
 
 with scenarios
 
@@ -102,6 +105,74 @@ test "a circle closes when its last member leaves" {
     larks.ann.send(Server.roster.leave(larks.id, may_close: true))
     expect bo.send(Server.invitations.awaited()).is_empty()
     expect bo.send(Server.invitations.open(code)) fails e and e.kind is :not_found
+  })
+}
+
+// ## Taking over
+
+test "once the organizer is away, a member who has checked in takes the job and its powers" {
+  play(() => {
+    (larks, bo, cy) = after_a_week()
+    (ann, taking) = (larks.ann, Server.roster.take_over(larks.id))
+    ann.send(Server.pauses.grant(larks.id, larks.id_of("cy"), plan(20, 21, "Surgery")))
+    larks.pass_days(1, [bo, cy])
+    bo.send(larks.cover("ann", 8))
+    larks.pass_days(1, [bo, cy])
+    larks.check_in([bo, cy])
+    for member in [ann, bo, cy] {
+      expect member.send(taking) fails e and e.message.contains("isn't away")
+    }
+
+    move_clock(24h)
+    expect bo.send(taking) fails e and e.message == "Check in today before you take over."
+    expect larks.organizers() == ["ann"]
+    larks.check_in([bo])
+    bo.send(taking)
+    expect larks.organizers() == ["bo"] and larks.spare_days() == [1, 0, 1]
+    expect [ann, bo].map(it => it.send(Server.pauses.list(larks.id))[0].reason) == ["", "Surgery"]
+    pausing = Server.pauses.grant(larks.id, larks.id_of("ann"), plan(11, 15))
+    expect ann.send(pausing) fails e and e.kind is :forbidden
+    bo.send(pausing)
+    expect larks.standing("ann") == :paused
+  })
+}
+
+test "an organizer who was paused isn't away until they've missed three days since" {
+  play(() => {
+    (larks, bo, _) = after_a_week()
+    (paused_on, away_on) = each((9, 13), (11, 15))
+    larks.grant_pause("ann", paused_on, paused_on)
+    for day in 8..=away_on {
+      larks.check_in([bo])
+      reply = bo.post_call(Server.roster.take_over(larks.id))
+      expect reply.status() == (if day == away_on { 200 } else { 403 })
+      move_clock(24h)
+    }
+  })
+}
+
+test "an organizer who is disabled is away after three of the circle's days, like anyone" {
+  play(() => {
+    larks = Larks()
+    bo = larks.admitted("bo")
+    signed_in("admin").send(Server.people.set_disabled(larks.id_of("ann"), true))
+    for day in 1..=4 {
+      _ = bo.send(Server.check_ins.add(larks.id, march(day), ""))
+      reply = bo.post_call(Server.roster.take_over(larks.id))
+      expect reply.status() == (if day == 4 { 200 } else { 403 })
+      move_clock(24h)
+    }
+  })
+}
+
+test "if two members take over at once, one gets the job and the other is refused" {
+  play(() => {
+    (larks, bo, cy) = with_ann_away()
+    (takers, taking) = ([bo, cy], Server.roster.take_over(larks.id))
+    larks.check_in(takers)
+    replies = simulate(only: [], () => tasks.map_index(2, i => takers[i].post_call(taking)))
+    expect replies.map(reply => reply.status()).sorted() == [200, 403]
+    expect larks.organizers() == [if replies[0].status() == 200 { "bo" } else { "cy" }]
   })
 }
 

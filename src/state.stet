@@ -85,7 +85,7 @@ pub State is saved_state.Stored {
     )
 
     kept_circles = tx.keeps_rule(
-      "only its organizer changes a circle, and never its days",
+      "but for a takeover, only its organizer changes a circle, and never its days",
       membership.circles_change_by_organizer(before, after, tx),
     )
     proved require kept_circles

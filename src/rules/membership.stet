@@ -1,15 +1,25 @@
 // The rules about circles and who is in them. `State.rules` names each one.
 import server/saved_state { Tx }
+import ../ledger
+import ../rows { Circle }
 import ../state { State }
 
 pub fn circles_change_by_organizer(before: State, after: State, tx: Tx) -> Bool {
   after.circles.all_changes(before.circles, (id, was, becomes) => {
     circle = becomes else return false
     previous = was else return after.is_organizer(id, tx.user_id)
-    before.is_organizer(id, tx.user_id)
+    (before.is_organizer(id, tx.user_id) or is_takeover(before, tx, id, previous, circle))
       and after.is_member(id, circle.organizer_id)
       and (circle.zone_name, circle.started_on) == (previous.zone_name, previous.started_on)
   })
+}
+
+fn is_takeover(before: State, tx: Tx, id: Str, was: Circle, becomes: Circle) -> Bool {
+  today = was.today(tx.now)
+  becomes == Circle { ..was, organizer_id: tx.user_id }
+    and before.is_member(id, tx.user_id)
+    and before.check_ins.has((id, tx.user_id, today))
+    and ledger.is_away(before, id, was.organizer_id, today)
 }
 
 // An organizer who is disabled later keeps the job.

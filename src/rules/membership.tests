@@ -1,7 +1,8 @@
 import ../roles { Role }
 import ../rows { Circle, Member }
 import ../state {
-  allows, is_allowed, join_request, larks, march, member_since, pause, sample_state, words,
+  allows, check_in, is_allowed, join_request, larks, march, member_since, pause, sample_state,
+  words,
 }
 
 fn admit(edit db: State, id: Str, since: Int = 10) {
@@ -18,6 +19,23 @@ test "only its organizer changes a circle, and hands it only to a member" {
   expect is_allowed("ann", db => db.circles.put("larks", larks("bo")))
   expect not is_allowed("bo", db => db.circles.put("larks", larks("bo")))
   expect not is_allowed("ann", db => db.circles.put("larks", larks("di")))
+}
+
+test "a member who has checked in can take the job of an organizer who is away, and no more" {
+  (user, last_seen) = (each("bo", "cy", "di"), each(6, 7, 10))
+  var before = sample_state()
+  before.check_ins.insert(("larks", "ann", march(last_seen)), check_in())
+  for id in ["bo", "di"] {
+    before.check_ins.insert(("larks", id, march(10)), check_in())
+  }
+
+  expect allows(before, user, db => db.circles.put("larks", larks(user)))
+    == (user == "bo" and last_seen == 6)
+  expect not allows(before, "bo", db => db.circles.put("larks", larks("cy")))
+  expect not allows(before, "bo", db => db.circles.put("larks", Circle {
+    ..larks("bo"),
+    name: "Owls",
+  }))
 }
 
 test "a circle's days can't be moved" {
