@@ -17,7 +17,7 @@ p, hgroup { margin-block: 0 }
 h1 { font-size: 1.875rem }
 h2 { font-size: 1.25rem }
 .shell > main { display: flex; flex-direction: column; gap: 1.25rem }
-.shell > main > * { margin-block: 0 }
+.shell > main > :where(:not(dialog)) { margin-block: 0 }
 .list > li { align-items: center }
 .list small { white-space: normal }
 .card:has(> .list) { --gap: .5rem }

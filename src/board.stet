@@ -3,6 +3,7 @@ import time { Date }
 import server/backend { Now, User }
 import ../share/spare_days { Savings }
 import ./access
+import ./account
 import ./journal { Entry, Journal }
 import ./ledger
 import ./meaning
@@ -17,6 +18,7 @@ pub data Board {
   streak: Streak,
   recent_days: List<RecentDay>,
   members: List<MemberToday>,
+  away_organizer: Text?,  // Their name, while they're away.
 }
 
 pub data RecentDay { key date: Date, outcome: Outcome, has_cover: Bool }
@@ -46,6 +48,11 @@ export query show(user: User, db: State, now: Now, circle_id: Text) -> Board {
     every day in result.recent_days { day.outcome == meaning.outcome(db, circle_id, day.date) }
   }
 
+  claim if succeeds and db.circles.row(circle_id) is some(circle) {
+    (result.away_organizer is not none)
+      == meaning.is_away(db, circle_id, circle.organizer_id, result.today)
+  }
+
   viewer = access.member(db, user, circle_id, now)
   history = Journal(db, viewer)
   Board {
@@ -54,6 +61,11 @@ export query show(user: User, db: State, now: Now, circle_id: Text) -> Board {
     streak: history.streak(db),
     recent_days: last_two_weeks(db, history),
     members: members_today(db, history),
+    away_organizer: if viewer.is_organizer_away(db) {
+      account.name_of(db, viewer.circle.organizer_id)
+    } else {
+      none
+    },
   }
 }
 

@@ -1,7 +1,7 @@
 import test_tabs { css }
 import server/scenarios { becomes_true, move_clock, wait }
 import ./covers
-import ./friends { Larks, after_a_week }
+import ./friends { Larks, after_a_week, with_ann_away }
 import ./main { play }
 import ./roster
 
@@ -276,5 +276,44 @@ test "the strip of recent days goes back two weeks, but not past the circle's fi
     recent = larks.open(larks.ann).texts(css(".recent .sr-only"))
     expect recent.size == today - first + 1
     expect recent[0].starts_with("Mar {first}:") and recent.last() == "Mar {today}: Still open"
+  })
+}
+
+test "the board says that the organizer is away, and offers the job to whoever has checked in" {
+  play(() => {
+    (larks, bo, cy) = after_a_week()
+    larks.pass_days(2, [bo, cy])
+    tab = larks.open(bo)
+    expect tab.count(css(".away")) == 0
+    larks.pass_days(1, [bo, cy])
+    expect becomes_true(10s, () => tab.is_visible("The organizer is away"))
+    expect tab.has_text(css(".away"), "ann hasn't checked in") and not tab.is_visible("Take over")
+    expect larks.open(larks.ann).texts(css(".away :is(h2, button)")) == ["You've been away"]
+
+    for target in ["Check in", "Take over", "Cancel"] { tab.click(target) }
+    expect larks.organizers() == ["ann"]
+    for target in ["Take over", "Become the organizer"] { tab.click(target) }
+    expect larks.organizers() == ["bo"] and tab.count(css(".away, dialog")) == 0
+    expect tab.is_visible("You're now the organizer.")
+  })
+}
+
+test "a takeover is refused if the organizer checks in, or is replaced, while it's being confirmed" {
+  play(() => {
+    (larks, bo, cy) = with_ann_away()
+    larks.check_in([bo, cy])
+    tab = larks.open(bo)
+    tab.click("Take over")
+    organizer = each("ann", "cy")
+    if organizer == "ann" {
+      larks.check_in([larks.ann])
+    } else {
+      cy.send(Server.roster.take_over(larks.id))
+    }
+
+    wait(each(0s, 10s))
+    tab.click("Become the organizer")
+    expect tab.is_visible("You can't take over, since {organizer} is the organizer and isn't away.")
+    expect larks.organizers() == [organizer]
   })
 }

@@ -4,6 +4,7 @@ import ../../../src/board
 import ../../../src/circles
 import ../../../src/covers
 import ../circle_layout { CircleLayout }
+import ./away_notice { AwayNotice }
 import ./my_day { MyDay }
 import ./rescue_panel { RescuePanel }
 import ./streak_banner { StreakBanner }
@@ -25,6 +26,7 @@ view BoardScreen(circle_id: Text) at "/circles/{circle_id}" in CircleLayout {
 
   // The key closes an open dialog at midnight, when it would come to mean another day.
   <RescuePanel key={@yesterday.date} circle_id={circle_id} yesterday={@yesterday}/>
+  <AwayNotice circle_id={circle_id} board={@shown} is_organizer={@circle.is_organizer}/>
   if @shown.members.size == 1 {
     <p class="alert">
       <span>
