@@ -121,9 +121,14 @@ fn Game.hand_over(edit self, who: Int) {
   @expect_answer(organizer, Server.roster.hand_over(@id, @ids[who]), answer)
 }
 
+fn Game.take_over(edit self, who: Int) {
+  answer = @tally.take_over(who)
+  @expect_answer(who, Server.roster.take_over(@id), answer)
+}
+
 fn Game.make_any_move(edit self) {
   (who, other) = (@dice.below(names.size), @dice.below(names.size))
-  match @dice.below(20) {
+  match @dice.below(22) {
     0..=1 => @undo(who)
     2..=4 => @add_pause(who, is_granted: false)
     5..=6 => @add_pause(who, is_granted: true)
@@ -132,6 +137,7 @@ fn Game.make_any_move(edit self) {
     16 => @remove(who, who)
     17 => @remove(other, who)
     18 => @hand_over(who)
+    19..=20 => @take_over(who)
     else => @cover(other, who)
   }
 }
@@ -141,6 +147,8 @@ fn Game.make_any_move(edit self) {
 fn Game.compare_board(self) {
   board = @organizer().send(Server.board.show(@id))
   expect board.today == march(@tally.day) and board.streak == @tally.streak()
+  expect board.away_organizer
+    == (if @tally.is_organizer_away() { some(names[@tally.organizer]) } else { none })
   expect board.members.size == @tally.lines.count(line => line.is_member)
   for who, line in @tally.lines {
     shown = board.members.first_where(it => it.entry.id == @ids[who])
@@ -173,8 +181,9 @@ fn Game.compare_calendar(self) {
   }
 }
 
-fn Game.play_a_round(edit self) {
+fn Game.play_a_round(edit self, is_organizer_idle: Bool) {
   for who in 0..names.size {
+    if is_organizer_idle and who == @tally.organizer { continue }
     odds = if @tally.today(@tally.lines[who]) == :missing { 7 } else { 2 }
     if @dice.below(10) < odds { @check_in(who) }
   }
@@ -195,7 +204,8 @@ fn Game.play_a_round(edit self) {
   }
 }
 
-// Each day has a round just after its midnight, and another just before the next.
+// Each day has a round just after its midnight, and another just before the next. For up to a week,
+// the organizer doesn't check in.
 test "four random weeks give the same answers and figures as a tally on paper" with scenarios {
   set_time_limit(5m)
   seed = each(0..18)
@@ -215,9 +225,10 @@ test "four random weeks give the same answers and figures as a tally on paper" w
 
     for who in 1..=3 { game.admit(who) }
     for day in 2..=29 {
-      game.play_a_round()
+      is_organizer_idle = seed <= day < seed + 7
+      game.play_a_round(is_organizer_idle)
       set_clock(place.start_of(day + 1) - 1m)
-      game.play_a_round()
+      game.play_a_round(is_organizer_idle)
       set_clock(place.start_of(day + 1) + 1s)
       game.tally.pass_midnight()
       game.compare_board()

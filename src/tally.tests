@@ -201,3 +201,17 @@ pub fn Tally.hand_over(edit self, who: Int) -> Answer {
   @organizer = who
   :done
 }
+
+pub fn Tally.is_organizer_away(self) -> Bool {
+  line = @lines[@organizer]
+  @today(line) == :missing
+    and line.past.size >= 3
+    and line.past[line.past.size - 3..].all(mark => mark is some(:missing | :covered))
+}
+
+pub fn Tally.take_over(edit self, who: Int) -> Answer {
+  if not @lines[who].is_member { return :not_found }
+  if not @is_organizer_away() or not @lines[who].is_in { return :forbidden }
+  @organizer = who
+  :done
+}
