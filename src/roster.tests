@@ -67,6 +67,20 @@ test "removing a paused member and admitting them again doesn't make them due" {
   })
 }
 
+test "removing someone doesn't make them due on a day of an earlier stay that has opened again" {
+  play(() => {
+    (larks, bo, cy) = after_a_week()
+    larks.grant_pause("cy", 8, 8)
+    larks.pass_days(1, [larks.ann, bo])
+    cy.send(Server.roster.leave(larks.id))
+    cy.send(Server.invitations.ask(larks.roster().invite_code, "Swim"))
+    larks.ann.send(Server.invitations.admit(larks.id, larks.id_of("cy")))
+    move_clock(-12h)
+    larks.ann.send(Server.roster.remove(larks.id, larks.id_of("cy")))
+    expect larks.board().today == march(8) and larks.board().streak.days == 8
+  })
+}
+
 test "the organizer hands over before leaving, and loses their powers by it" {
   play(() => {
     larks = Larks()
