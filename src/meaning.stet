@@ -187,6 +187,42 @@ pub spec fn keeps_who_was_due(before: State, after: State, now: Moment) -> Bool 
   }
 }
 
+// Whether a change leaves the user no more paused today than they were, in every circle.
+pub spec fn excuses_no_own_miss(before: State, after: State, user_id: Str, now: Moment) -> Bool {
+  every circle_id: Text {
+    if before.circles.row(circle_id) is some(circle)
+        and circle.today(now) returns today
+        and was_paused(after, circle_id, user_id, today) {
+      was_paused(before, circle_id, user_id, today)
+    }
+  }
+}
+
+// Whether a change makes nobody due today but the user, in every circle.
+pub spec fn gives_nobody_a_miss(before: State, after: State, user_id: Str, now: Moment) -> Bool {
+  every it: (Text, Text) {
+    (circle_id, id) = it
+    if id != user_id
+        and before.circles.row(circle_id) is some(circle)
+        and circle.today(now) returns today
+        and was_due(after, circle_id, id, today) {
+      was_due(before, circle_id, id, today)
+    }
+  }
+}
+
+// Whether each circle that has a new organizer was handed on by the old one, or fairly taken over.
+pub spec fn deposes_nobody(before: State, after: State, user_id: Str, now: Moment) -> Bool {
+  every circle_id: Text {
+    if before.circles.row(circle_id) is some(was) and was.today(now) returns today {
+      after.circles.row(circle_id) is some(circle)
+        and (circle.organizer_id == was.organizer_id
+          or was.organizer_id == user_id
+          or (circle.organizer_id == user_id and may_take_over(before, circle_id, user_id, today)))
+    }
+  }
+}
+
 // The brief's main rule, in its own words: a day joins the streak only when every unpaused member
 // checked in or was covered.
 pub proof fn a_day_needs_everyone(db: State, circle_id: Str, first: Int, id: Text, day: Date) {

@@ -186,9 +186,12 @@ pub State is saved_state.Stored {
     )
     proved require kept_nudges
 
-    // The rules above are each about one row. This says what they add up to, and never runs.
+    // The rules above are each about one row. These say what they add up to, and never run.
     if not tx.skips_proof {
       proved require meaning.keeps_who_was_due(before, after, tx.now)
+      proved require meaning.excuses_no_own_miss(before, after, tx.user_id, tx.now)
+      proved require meaning.gives_nobody_a_miss(before, after, tx.user_id, tx.now)
+      proved require meaning.deposes_nobody(before, after, tx.user_id, tx.now)
     }
   }
 }
