@@ -5,7 +5,7 @@ import server/backend { Now, Tx, User }
 import ./access { Viewer }
 import ./account
 import ./rows { Note, Pause, PauseStatus }
-import ./rules/pausing { granted_before, is_within }
+import ./rules/pausing { granted_before, granted_days, is_within }
 import ./span { Span, day_after }
 import ./state { PauseKey, State }
 
@@ -213,12 +213,13 @@ export mutation end(
   cut_short(edit db, key, viewer.first_day_to_end(person_id))
 }
 
-pub fn end_all(edit db: State, circle_id: Str, person_id: Str, today: Date) {
+pub fn end_all(edit db: State, circle_id: Str, person_id: Str, until: Date) {
   spec original = db.pauses
   for key in db.pauses.keys_in(:under((circle_id, person_id))) {
     invariant every other: PauseKey {
-      if other.0 == circle_id {
-        granted_before(today, db.pauses.row(other)) == granted_before(today, original.row(other))
+      if (other.0, other.1) == (circle_id, person_id) {
+        granted_before(until, db.pauses.row(other)) == granted_before(until, original.row(other))
+          and is_within(granted_days(db.pauses.row(other)), granted_days(original.row(other)))
       } else {
         identical(db.pauses.row(other), original.row(other))
       }
@@ -228,14 +229,14 @@ pub fn end_all(edit db: State, circle_id: Str, person_id: Str, today: Date) {
       if db.pauses.row(other) is some(left) { is_within(left.days, original.row(other)?.days) }
     }
 
-    cut_short(edit db, key, today)
+    cut_short(edit db, key, until)
   }
 }
 
-// Keeps only the granted days before `due_back`.
-fn cut_short(edit db: State, key: PauseKey, due_back: Date) {
+// Keeps only the granted days before `until`.
+fn cut_short(edit db: State, key: PauseKey, until: Date) {
   pause = db.pauses.get(key) else return
-  if pause.status is :granted and pause.days.part_before(due_back) is some(days) {
+  if pause.status is :granted and pause.days.part_before(until) is some(days) {
     db.pauses.put(key, Pause { ..pause, days })
   } else {
     db.pauses.remove(key)

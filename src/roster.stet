@@ -4,9 +4,11 @@ import time { Date }
 import server/backend { Now, Tx, User }
 import ./access { Viewer }
 import ./account
+import ./ledger
 import ./meaning
 import ./pauses
 import ./rows { Circle, Habit, Member }
+import ./span { day_after }
 import ./state { State }
 
 pub data Friend {
@@ -123,7 +125,10 @@ fn end_stay(edit db: State, viewer: Viewer, person_id: Str, may_close: Bool) {
   if person_id == viewer.circle.organizer_id { close_circle(edit db, circle_id, may_close) }
   db.members.remove((circle_id, person_id))
   if since < today { db.past_stays.insert((circle_id, person_id, since), today) }
-  pauses.end_all(edit db, circle_id, person_id, today)
+
+  // If the clock was set back, today may be part of an earlier stay, and then it keeps its pause.
+  is_still_in = ledger.standing(db, circle_id, person_id, today) is not none
+  pauses.end_all(edit db, circle_id, person_id, if is_still_in { day_after(today) } else { today })
 }
 
 // The organizer is the last to go, and nobody is left waiting on them.

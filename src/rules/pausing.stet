@@ -72,7 +72,7 @@ fn overlaps_no_other(db: State, own: PauseKey, days: Span) -> Bool {
 
 fn excuses(pause: Pause?, day: Date) -> Bool { pause is some(saved) and saved.excuses(day) }
 
-fn granted_days(pause: Pause?) -> Span? {
+pub fn granted_days(pause: Pause?) -> Span? {
   if pause is some(saved) and saved.status is :granted { saved.days } else { none }
 }
 
