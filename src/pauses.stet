@@ -104,6 +104,14 @@ fn make_room(edit db: State, circle_id: Str, person_id: Str, days: Span) {
     }
   }
 
+  claim identical(db, State { ..old db, pauses: db.pauses })
+  claim every key: PauseKey {
+    identical(db.pauses.row(key), (old db).pauses.row(key))
+      or ((key.0, key.1) == (circle_id, person_id)
+        and (old db).pauses.row(key)?.status == :declined
+        and db.pauses.row(key) is none)
+  }
+
   spec original = db.pauses
   keys = db.pauses.keys_in(:under((circle_id, person_id)))
   for done, key in keys {
