@@ -1,7 +1,8 @@
 # Notes
 
 ## Open questions
-There are none.
+- May a check-in be undone after an offer has spent the day that it earned? For now it may, as after a cover by hand, unless that leaves a debt. So someone who keeps two back can be left with one, by their own undo.
+- Should "in order of name" ignore case? For now offers go by the order that the circle's lists already have, in which "Zoe" comes before "ann".
 
 ## Rules that always hold
 A *circle* is a group of friends with one streak. Someone is *due* on a day if they're a member then, and aren't paused.
@@ -9,10 +10,11 @@ A *circle* is a group of friends with one streak. Someone is *due* on a day if t
 ### Who may see and do what
 - A **visitor** can only create an account or sign in.
 - **Anyone signed in** can start a circle, and is then its organizer. With a circle's invitation link, they see its name, its organizer's name, its size and its time zone, and can ask to join. They see nothing else of it until they're admitted.
-- A **member** sees the circle's board, calendar, members and granted pauses. They check in, cover friends, ask for pauses, change their own habit, and can leave. They can take over from an organizer who is away.
+- A **member** sees the circle's board, calendar, members and granted pauses. They check in, cover friends, ask for pauses, change their own habit, make one standing offer, and can leave. They can take over from an organizer who is away.
 - The **organizer** is a member who also admits and removes members, grants pauses, renames the circle, replaces its link and can hand the job on.
 - The organizer changes only when they hand the job on, or when they're away and a member who has checked in today takes it for themselves. It can't be handed to a disabled account.
 - The reason for a pause, and a pause that hasn't been granted, are seen only by its member and the organizer.
+- Nobody else is shown what a member's offer says, or changes it, not even the organizer.
 - Someone who has left sees no more than a stranger.
 - The site's **staff and admins** look after accounts. That gives them nothing in any circle.
 
@@ -21,7 +23,9 @@ A *circle* is a group of friends with one streak. Someone is *due* on a day if t
 - You check in only for yourself, only for today, and only once.
 - Every seven of your check-ins earn you a spare day.
 - Nobody spends a day that they haven't earned.
-- Nobody covers their own miss, or spends someone else's spare day.
+- Nobody covers their own miss.
+- A spare day is spent only by its owner's press, or by their own offer as it stands at that moment: never on a friend whom it leaves out, and never from the days that it keeps back.
+- Offers spend nothing unless that rescues yesterday, and a streak with it.
 - Only a real miss from yesterday can be covered.
 - If two friends cover the same miss, only one is charged. A cover is never changed or taken back.
 - Only the organizer admits someone, and only someone who has asked.
@@ -55,3 +59,15 @@ A *circle* is a group of friends with one streak. Someone is *due* on a day if t
 - A circle has up to 12 members. A person is in up to 20 circles, counting those that they've asked to join, and can start up to 40 a day.
 - Two members may have the same name.
 - Dates are the circle's, and the time of a check-in is shown by the reader's own clock.
+
+### Standing offers
+- An offer keeps back 0 to 30 spare days, and can leave out anyone else who is or has been in the circle. Anything else is refused. Whoever is left out stays so if they leave and come back, even if the offer is edited meanwhile. It's good for every other friend.
+- An offer works while its owner is paused, but not while their account is disabled. It's gone once they leave or are removed.
+- From 18:00 until midnight in the circle's zone, offers are used within a minute of being able to rescue yesterday. A streak has to be on the line, and they have to cover every remaining miss with days already earned. Then all those covers are made at once. A server that was down catches up that evening, and never after midnight.
+- Offers never cover someone who was covered, in any way, on both of the two days before that miss.
+- The misses are taken in order of name. Each goes to whoever then has the most spare days above what they keep back, among those who may cover it and whose paying leaves a way to cover the rest. Ties go by name.
+- An offer's cover is an ordinary one with no note, and the board and the calendar say that it came from a standing offer. Covering by hand ignores the giver's offer.
+- While a streak is on the line, the board says whether offers will rescue yesterday at 18:00 or a friend has to step in, and tells each member only whom their own offer would cover.
+- Someone whose offer was used gets one email, with whom they covered, and the streak and their spare days as the rescue left them. If it's held up, it's still sent on a later day.
+- If at 18:00 a streak is on the line and offers can't rescue it, each member who then has a spare day for one of the misses gets one email that day, with the streak, who missed and the deadline. If the server was down then, that's decided when it starts. The email isn't sent if, by the time that it would go, the streak is no longer on the line, the day is over, or they no longer have a day for one of the misses.
+- Both emails link to the board, and neither goes to a disabled account or to someone who has left. A member can turn both off for a circle, which lasts even if they leave and come back, and doesn't stop nudges.
