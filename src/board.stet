@@ -2,7 +2,7 @@
 import time { Date }
 import server/backend { Now, User }
 import ../share/spare_days { Savings }
-import ./access
+import ./access { Viewer }
 import ./account
 import ./journal { Entry, Journal }
 import ./ledger
@@ -32,7 +32,8 @@ export query show(user: User, db: State, now: Now, circle_id: Text) -> Board {
   }
 
   // The claims of `Journal.streak` say when yesterday can be rescued.
-  claim if succeeds and Journal(db, access.member(db, user, circle_id, now)) returns history {
+  claim if succeeds
+      and Journal.for_viewer(db, access.member(db, user, circle_id, now)) returns history {
     result.streak == history.streak(db)
   }
 
@@ -54,13 +55,13 @@ export query show(user: User, db: State, now: Now, circle_id: Text) -> Board {
   }
 
   viewer = access.member(db, user, circle_id, now)
-  history = Journal(db, viewer)
+  history = Journal.for_viewer(db, viewer)
   Board {
     today: viewer.today,
     ends_at: viewer.circle.zone().start_of_day(day_after(viewer.today)),
     streak: history.streak(db),
     recent_days: last_two_weeks(db, history),
-    members: members_today(db, history),
+    members: members_today(db, viewer, history),
     away_organizer: if viewer.is_organizer_away(db) {
       account.name_of(db, viewer.circle.organizer_id)
     } else {
@@ -79,12 +80,12 @@ spec fn are_the_recent_days(shown: [RecentDay], started_on: Date, today: Date) -
 
 fn last_two_weeks(db: State, history: Journal) -> List<RecentDay> {
   proved require history.agrees_with(db)
-  claim are_the_recent_days(result, history.viewer.circle.started_on, history.viewer.today)
+  claim are_the_recent_days(result, history.started_on, history.today)
   claim every day in result {
-    day.outcome == meaning.outcome(db, history.viewer.circle_id, day.date)
+    day.outcome == meaning.outcome(db, history.circle_id, day.date)
   }
 
-  (started_on, today) = (history.viewer.circle.started_on, history.viewer.today)
+  (started_on, today) = (history.started_on, history.today)
   var first = today.plus_days(-13) else panic("the calendar has no earlier day")
   if first < started_on { first = started_on }
   first.through(today).map(date => RecentDay {
@@ -107,15 +108,14 @@ spec fn shows_every_member(shown: [MemberToday], db: State, circle_id: Str, toda
   }
 }
 
-fn members_today(db: State, history: Journal) -> List<MemberToday> {
+fn members_today(db: State, viewer: Viewer, history: Journal) -> List<MemberToday> {
   proved require history.agrees_with(db)
-  claim shows_every_member(result, db, history.viewer.circle_id, history.viewer.today)
+  claim shows_every_member(result, db, history.circle_id, history.today)
 
-  viewer = history.viewer
-  history.entries(db, viewer.today).filter_map(entry => MemberToday {
+  history.entries(db, viewer, history.today).filter_map(entry => MemberToday {
     entry,
-    habit: viewer.open(try db.members.get((viewer.circle_id, entry.id))?.habit),
-    savings: ledger.savings(db, viewer.circle_id, entry.id),
+    habit: viewer.open(try db.members.get((history.circle_id, entry.id))?.habit),
+    savings: ledger.savings(db, history.circle_id, entry.id),
     nudged_by: nudges.nudged_by(db, viewer, entry.id),
   })
 }

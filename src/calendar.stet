@@ -2,7 +2,7 @@
 import fields
 import time { Date, YearMonth }
 import server/backend { Now, User }
-import ./access
+import ./access { Viewer }
 import ./journal { Entry, Journal }
 import ./meaning
 import ./state { State }
@@ -35,12 +35,14 @@ export query month(user: User, db: State, now: Now, circle_id: Text, wanted: Yea
     viewer.today.year_month()
   }
 
-  history = Journal(db, viewer)
+  history = Journal.for_viewer(db, viewer)
   Month {
     first_day: shown.first_day(),
     previous: if first < shown { shown.plus_months(-1) } else { none },
     next: if shown < last { shown.plus_months(1) } else { none },
-    days: shown.first_day().through(shown.last_day()).map(date => describe(db, history, date)),
+    days: shown.first_day()
+      .through(shown.last_day())
+      .map(date => describe(db, viewer, history, date)),
   }
 }
 
@@ -49,11 +51,11 @@ spec fn is_as_saved(day: Day, db: State, circle_id: Str) -> Bool {
     and meaning.lists_everyone(day.entries, db, circle_id, day.date)
 }
 
-fn describe(db: State, history: Journal, date: Date) -> Day {
+fn describe(db: State, viewer: Viewer, history: Journal, date: Date) -> Day {
   proved require history.agrees_with(db)
 
-  entries = history.entries(db, date)
-  if date < history.viewer.circle.started_on or date > history.viewer.today {
+  entries = history.entries(db, viewer, date)
+  if date < history.started_on or date > history.today {
     return Day { date, outcome: none, entries: entries.filter(entry => entry.standing is :paused) }
   }
 

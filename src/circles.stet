@@ -52,15 +52,15 @@ export query mine(user: User, db: State, now: Now) -> List<Summary> {
   // The claims of `Journal.streak` say when yesterday can be rescued.
   claim if succeeds {
     every summary in result {
-      if Journal(db, access.member(db, user, summary.id, now)) returns history {
+      if Journal.for_viewer(db, access.member(db, user, summary.id, now)) returns history {
         summary.streak == history.streak(db)
       }
     }
   }
 
   access.circles_of(db, user, now).map(viewer => {
-    history = Journal(db, viewer)
-    everyone = history.entries(db, viewer.today)
+    history = Journal.for_viewer(db, viewer)
+    everyone = history.entries(db, viewer, viewer.today)
     missing = everyone.filter(entry => entry.standing is :missing)
     Summary {
       id: viewer.circle_id,

@@ -2,7 +2,7 @@
 import calls { Seen }
 import time { Date }
 import server/backend { Now, User }
-import ./access { Viewer }
+import ./access
 import ./account
 import ./journal { Entry, Journal }
 import ./ledger { Standing }
@@ -20,81 +20,95 @@ pub data Yesterday { date: Date, prospect: Prospect, misses: List<Miss>, covered
 
 export query yesterday(user: User, db: State, now: Now, circle_id: Text) -> Yesterday {
   claim succeeds == (db.is_member(circle_id, user.id) and db.circles.has(circle_id))
-  claim if succeeds and Journal(db, access.member(db, user, circle_id, now)) returns history {
-    result.date == meaning.yesterday(history.viewer.today)
+  claim if succeeds
+      and Journal.for_viewer(db, access.member(db, user, circle_id, now)) returns history {
+    result.date == meaning.yesterday(history.today)
       and result.prospect == rescue.prospect(history.rescuers(db))
-      and are_the_misses(result.misses, db, history, history.rescuers(db))
+      and are_the_misses(result.misses, db, user.id, history, history.rescuers(db))
   }
 
-  history = Journal(db, access.member(db, user, circle_id, now))
-  date = day_before(history.viewer.today)
+  viewer = access.member(db, user, circle_id, now)
+  history = Journal.for_viewer(db, viewer)
+  date = day_before(history.today)
   Yesterday {
     date,
     prospect: rescue.prospect(history.rescuers(db)),
-    misses: misses(db, history),
-    covered: history.entries(db, date).filter(entry => entry.standing is :covered),
+    misses: misses(db, history, viewer.id),
+    covered: history.entries(db, viewer, date).filter(entry => entry.standing is :covered),
   }
 }
 
 // Whether these are just the people who missed yesterday, each with what the viewer's cover would
 // do.
-spec fn are_the_misses(listed: [Miss], db: State, history: Journal, friends: [Friend]) -> Bool {
+spec fn are_the_misses(
+  listed: [Miss],
+  db: State,
+  viewer_id: Str,
+  history: Journal,
+  friends: [Friend],
+) -> Bool {
   are_right = every miss in listed {
-    any at in 0..friends.size { is_the_miss(miss, db, history, friends, at) }
+    any at in 0..friends.size { is_the_miss(miss, db, viewer_id, history, friends, at) }
   }
 
   are_right and every at, friend in friends {
     if friend.has_missed {
-      any miss in listed { is_the_miss(miss, db, history, friends, at) }
+      any miss in listed { is_the_miss(miss, db, viewer_id, history, friends, at) }
     }
   }
 }
 
-spec fn is_the_miss(miss: Miss, db: State, history: Journal, friends: [Friend], at: Int) -> Bool {
+spec fn is_the_miss(
+  miss: Miss,
+  db: State,
+  viewer_id: Str,
+  history: Journal,
+  friends: [Friend],
+  at: Int,
+) -> Bool {
   opaque
 
-  (viewer, people) = (history.viewer, history.people)
-  can_give = miss.id != viewer.id and meaning.spare_days(db, viewer.circle_id, viewer.id) >= 1
+  people = history.people
+  can_give = miss.id != viewer_id and meaning.spare_days(db, history.circle_id, viewer_id) >= 1
   0 <= at < people.size
     and at < friends.size
     and friends[at].has_missed
     and miss.id == people[at].person_id
     and (miss.effect is not none) == can_give
     and every me, person in people {
-      if person.person_id == viewer.id and miss.effect is some(effect) {
+      if person.person_id == viewer_id and miss.effect is some(effect) {
         rescue.is_the_effect(effect, friends, me, at)
       }
     }
 }
 
-fn misses(db: State, history: Journal) -> List<Miss> {
+fn misses(db: State, history: Journal, viewer_id: Str) -> List<Miss> {
   proved require history.agrees_with(db)
-  claim are_the_misses(result, db, history, history.rescuers(db))
+  claim are_the_misses(result, db, viewer_id, history, history.rescuers(db))
 
-  (viewer, friends) = (history.viewer, history.rescuers(db))
-  me = history.people.find_where(person => person.person_id == viewer.id)
+  (circle_id, today, friends) = (history.circle_id, history.today, history.rescuers(db))
+  me = history.people.find_where(person => person.person_id == viewer_id)
     else panic("a viewer is a member")
   var found = List<Miss>()
   for at, person in history.people {
     invariant every miss in found {
-      any i in 0..at { is_the_miss(miss, db, history, friends, i) }
+      any i in 0..at { is_the_miss(miss, db, viewer_id, history, friends, i) }
     }
 
     invariant every i in 0..at {
       if friends[i].has_missed {
-        any miss in found { is_the_miss(miss, db, history, friends, i) }
+        any miss in found { is_the_miss(miss, db, viewer_id, history, friends, i) }
       }
     }
 
     if not friends[at].has_missed { continue }
     id = person.person_id
-    prove meaning.is_their_part(friends[at], db, viewer.circle_id, id, viewer.today)
-    may_cover = obstacle(db, viewer, id, day_before(viewer.today)) is none
-    prove may_cover
-      == (id != viewer.id and meaning.spare_days(db, viewer.circle_id, viewer.id) >= 1)
+    prove meaning.is_their_part(friends[at], db, circle_id, id, today)
+    may_cover = obstacle(db, circle_id, viewer_id, id, day_before(today), today) is none
+    prove may_cover == (id != viewer_id and meaning.spare_days(db, circle_id, viewer_id) >= 1)
     effect = if may_cover { some(rescue.effect_of_cover(friends, me, at)) } else { none }
     miss = Miss { id, name: account.name_of(db, id), is_me: at == me, effect }
-    prove is_the_miss(miss, db, history, friends, at)
+    prove is_the_miss(miss, db, viewer_id, history, friends, at)
     found.push(miss)
   }
 
@@ -121,8 +135,8 @@ export mutation give(
   // A valid cover is accepted, and only needs a warning if it leaves no way to rescue yesterday.
   claim if succeeds { is_valid } else { identical(db, old db) }
   claim if is_valid
-      and Journal(old db, access.member(old db, user, circle_id, now)) returns history {
-    succeeds == (is_warned.value or not is_useless(old db, history, friend_id))
+      and Journal.for_viewer(old db, access.member(old db, user, circle_id, now)) returns history {
+    succeeds == (is_warned.value or not is_useless(old db, history, user.id, friend_id))
   }
 
   // It's saved, and nothing else changes.
@@ -147,10 +161,13 @@ export mutation give(
   claim if succeeds and has_earned_gifts(db, circle_id, user.id) returns is_earned { is_earned }
 
   viewer = access.member(db, user, circle_id, now)
-  if obstacle(db, viewer, friend_id, day) is some(reason) { fail calls.invalid(reason) }
+  if obstacle(db, circle_id, user.id, friend_id, day, viewer.today) is some(reason) {
+    fail calls.invalid(reason)
+  }
+
   if not is_warned.value {
     is_warned.check_unchanged(
-      is_useless(db, Journal(db, viewer), friend_id),
+      is_useless(db, Journal.for_viewer(db, viewer), user.id, friend_id),
       message: "This cover would no longer save yesterday, so you've kept your spare day.",
     )
   }
@@ -181,12 +198,12 @@ fn save(edit db: State, miss: PersonDay, cover: Cover) {
 }
 
 // Whether the viewer's cover for this friend would leave no way to rescue yesterday.
-fn is_useless(db: State, history: Journal, friend_id: Str) -> Bool {
+fn is_useless(db: State, history: Journal, viewer_id: Str, friend_id: Str) -> Bool {
   proved require history.agrees_with(db)
   claim if history.rescuers(db) returns friends and none_in_debt(friends) {
     every me, giver in history.people {
       every at, receiver in history.people {
-        if (giver.person_id, receiver.person_id) == (history.viewer.id, friend_id)
+        if (giver.person_id, receiver.person_id) == (viewer_id, friend_id)
             and rescue.may_cover(friends, me, at, later: false) {
           result == not has_plan(after_cover(friends, me, at), later: true)
         }
@@ -194,21 +211,28 @@ fn is_useless(db: State, history: Journal, friend_id: Str) -> Bool {
     }
   }
 
-  misses(db, history).any(it => it.id == friend_id and it.effect is some(:strands | :in_vain))
+  misses(db, history, viewer_id)
+    .any(it => it.id == friend_id and it.effect is some(:strands | :in_vain))
 }
 
-// Returns why the viewer can't cover this friend, or none if they can.
-fn obstacle(db: State, viewer: Viewer, friend_id: Str, day: Date) -> Literal? {
+// Returns why the giver can't cover this friend, or none if they can.
+fn obstacle(
+  db: State,
+  circle_id: Str,
+  giver_id: Str,
+  friend_id: Str,
+  day: Date,
+  today: Date,
+) -> Literal? {
   // The store's rules would all hold if every cover were refused, so this says exactly when one is
   // accepted.
-  claim (result is none)
-    == meaning.may_cover(db, viewer.circle_id, viewer.id, friend_id, day, viewer.today)
+  claim (result is none) == meaning.may_cover(db, circle_id, giver_id, friend_id, day, today)
 
   refusal(
-    is_own: friend_id == viewer.id,
-    is_yesterday: day == day_before(viewer.today),
-    standing: ledger.standing(db, viewer.circle_id, friend_id, day),
-    can_pay: ledger.savings(db, viewer.circle_id, viewer.id).spare_days() > 0,
+    is_own: friend_id == giver_id,
+    is_yesterday: day == day_before(today),
+    standing: ledger.standing(db, circle_id, friend_id, day),
+    can_pay: ledger.savings(db, circle_id, giver_id).spare_days() > 0,
   )
 }
 

@@ -13,19 +13,23 @@ import ./state { PersonDay, State }
 import ./streak { Outcome, Streak, kept_in_a_row, most_in_a_row, outcome_of }
 
 // `people` has everyone who has ever been a member, in the order of their names.
-pub type Journal { pub readonly viewer: Viewer, pub readonly people: List<Attendance> }
+pub type Journal {
+  pub readonly circle_id: Text,
+  pub readonly started_on: Date,
+  pub readonly today: Date,
+  pub readonly people: List<Attendance>,
+}
 
 // Whether it has everyone who was ever due, once each, with their own stays and pauses.
 pub spec fn Journal.agrees_with(self, db: State) -> Bool {
-  circle_id = @viewer.circle_id
-  are_right = every person in @people { person.circle_id == circle_id and person.agrees_with(db) }
+  are_right = every person in @people { person.circle_id == @circle_id and person.agrees_with(db) }
   are_distinct = every j in 0..@people.size {
     every i in 0..j { @people[i].person_id != @people[j].person_id }
   }
 
   are_all_there = every id: Text {
     every day: Date {
-      if meaning.was_member(db, circle_id, id, day) {
+      if meaning.was_member(db, @circle_id, id, day) {
         any person in @people { person.person_id == id }
       }
     }
@@ -34,13 +38,18 @@ pub spec fn Journal.agrees_with(self, db: State) -> Bool {
   are_right and are_distinct and are_all_there
 }
 
-pub fn Journal.new(db: State, take viewer: Viewer) -> Journal {
-  claim identical(result.viewer, old viewer) and result.agrees_with(db)
+pub fn Journal.new(db: State, circle_id: Str, started_on: Date, today: Date) -> Journal {
+  claim result.circle_id == circle_id and result.started_on == started_on and result.today == today
+  claim result.agrees_with(db)
 
-  var ids = members_past_and_present(db, viewer.circle_id)
+  var ids = members_past_and_present(db, circle_id)
   ids.sort_by(id => account.name_of(db, id))
-  people = ids.map(id => Attendance(db, viewer.circle_id, id))
-  Journal { viewer, people }
+  people = ids.map(id => Attendance(db, circle_id, id))
+  Journal { circle_id, started_on, today, people }
+}
+
+pub fn Journal.for_viewer(db: State, viewer: Viewer) -> Journal {
+  Journal(db, viewer.circle_id, viewer.circle.started_on, viewer.today)
 }
 
 fn members_past_and_present(db: State, circle_id: Str) -> List<Text> {
@@ -74,23 +83,21 @@ fn members_past_and_present(db: State, circle_id: Str) -> List<Text> {
 
 pub fn Journal.outcome(self, db: State, day: Date) -> Outcome {
   proved require @agrees_with(db)
-  claim result == meaning.outcome(db, @viewer.circle_id, day)
+  claim result == meaning.outcome(db, @circle_id, day)
 
   standings = @people.filter_map(person => person.standing(db, day))
   prove every person in @people {
-    if meaning.standing(db, @viewer.circle_id, person.person_id, day) is some(it) {
-      standings.has(it)
-    }
+    if meaning.standing(db, @circle_id, person.person_id, day) is some(it) { standings.has(it) }
   }
 
   prove every it in standings {
     any person in @people {
-      meaning.standing(db, @viewer.circle_id, person.person_id, day) == it
+      meaning.standing(db, @circle_id, person.person_id, day) == it
     }
   }
 
   prove every id: Text {
-    if meaning.standing(db, @viewer.circle_id, id, day) is some(it) { standings.has(it) }
+    if meaning.standing(db, @circle_id, id, day) is some(it) { standings.has(it) }
   }
 
   outcome_of(standings)
@@ -98,24 +105,21 @@ pub fn Journal.outcome(self, db: State, day: Date) -> Outcome {
 
 pub fn Journal.streak(self, db: State) -> Streak {
   proved require @agrees_with(db)
-  claim meaning.is_the_streak(
-    result, db, @viewer.circle_id, @viewer.circle.started_on, @viewer.today,
-  )
+  claim meaning.is_the_streak(result, db, @circle_id, @started_on, @today)
 
   claim if @rescuers(db) returns friends and none_in_debt(friends) {
-    is_short = meaning.outcome(db, @viewer.circle_id, meaning.yesterday(@viewer.today)) is :short
+    is_short = meaning.outcome(db, @circle_id, meaning.yesterday(@today)) is :short
     (result.if_rescued is not none) == (is_short and has_plan(friends, later: true))
   }
 
-  yesterday = day_before(@viewer.today)
-  earlier =
-    Span { first: @viewer.circle.started_on, until: yesterday }.days().map(day => @outcome(db, day))
-  (yesterdays, todays) = (@outcome(db, yesterday), @outcome(db, @viewer.today))
+  yesterday = day_before(@today)
+  earlier = Span { first: @started_on, until: yesterday }.days().map(day => @outcome(db, day))
+  (yesterdays, todays) = (@outcome(db, yesterday), @outcome(db, @today))
 
   spec first = epoch_day(yesterday) - earlier.size
-  prove first == min(epoch_day(@viewer.circle.started_on), epoch_day(@viewer.today) - 1)
-  proof days_add_up(db, @viewer.circle_id, first, earlier)
-  proof days_add_up(db, @viewer.circle_id, first, earlier + [yesterdays, todays])
+  prove first == min(epoch_day(@started_on), epoch_day(@today) - 1)
+  proof days_add_up(db, @circle_id, first, earlier)
+  proof days_add_up(db, @circle_id, first, earlier + [yesterdays, todays])
 
   can_rescue = rescue.prospect(@rescuers(db)) is not :out_of_reach
   Streak(earlier, yesterdays, todays, can_rescue)
@@ -127,10 +131,10 @@ pub fn Journal.rescuers(self, db: State) -> List<Friend> {
   proved require @agrees_with(db)
   claim result.size == @people.size
   claim every at, person in @people {
-    meaning.is_their_part(result[at], db, @viewer.circle_id, person.person_id, @viewer.today)
+    meaning.is_their_part(result[at], db, @circle_id, person.person_id, @today)
   }
 
-  @people.map(person => part_in_rescue(db, person, @viewer.today))
+  @people.map(person => part_in_rescue(db, person, @today))
 }
 
 fn part_in_rescue(db: State, person: Attendance, today: Date) -> Friend {
@@ -155,13 +159,13 @@ pub data Entry {
   note: Text,
 }
 
-pub fn Journal.entries(self, db: State, day: Date) -> List<Entry> {
+pub fn Journal.entries(self, db: State, viewer: Viewer, day: Date) -> List<Entry> {
   proved require @agrees_with(db)
-  claim meaning.lists_everyone(result, db, @viewer.circle_id, day)
+  claim meaning.lists_everyone(result, db, @circle_id, day)
 
-  entries = @people.filter_map(person => @entry(db, person, day))
+  entries = @people.filter_map(person => @entry(db, viewer, person, day))
   prove every person in @people {
-    if meaning.was_member(db, @viewer.circle_id, person.person_id, day) {
+    if meaning.was_member(db, @circle_id, person.person_id, day) {
       any entry in entries { entry.id == person.person_id }
     }
   }
@@ -169,22 +173,22 @@ pub fn Journal.entries(self, db: State, day: Date) -> List<Entry> {
   entries
 }
 
-fn Journal.entry(self, db: State, person: Attendance, day: Date) -> Entry? {
+fn Journal.entry(self, db: State, viewer: Viewer, person: Attendance, day: Date) -> Entry? {
   proved require person.agrees_with(db)
   claim result?.standing == meaning.standing(db, person.circle_id, person.person_id, day)
   claim if result is some(entry) { entry.id == person.person_id }
 
   id = person.person_id
-  key: PersonDay = (@viewer.circle_id, id, day)
+  key: PersonDay = (@circle_id, id, day)
   (check_in, cover) = (db.check_ins.get(key), db.covers.get(key))
   note = check_in?.note else cover?.note
   Entry {
     id,
     name: account.name_of(db, id),
-    is_me: id == @viewer.id,
+    is_me: id == viewer.id,
     standing: try person.standing(db, day),
     checked_in_at: check_in?.at,
     covered_by: cover.map(it => account.name_of(db, it.giver_id)),
-    note: note.map(sealed => @viewer.open(sealed)) else "",
+    note: note.map(sealed => viewer.open(sealed)) else "",
   }
 }
