@@ -6,7 +6,7 @@ import server/backend { User }
 import server/private_rows { Private, Reader }
 import ./account
 import ./ledger
-import ./rows { Circle, JoinRequest, Pause }
+import ./rows { Circle, JoinRequest, Offer, Pause }
 import ./span { day_after }
 import ./state { PauseKey, State }
 
@@ -72,6 +72,9 @@ pub fn Viewer.join_requests(self, db: State) -> List<(Text, JoinRequest)> {
   if not @is_organizer() { return [] }
   db.join_requests.all().under(@circle_id).map(row => (row.key().1, row.value()))
 }
+
+// Nobody sees anyone else's, not even the organizer.
+pub fn Viewer.offer(self, db: State) -> Offer? { db.offers.get((@circle_id, @id)) }
 
 // ## Pauses
 

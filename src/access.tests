@@ -1,4 +1,4 @@
-import calls { Edit, Seen }
+import calls { Edit, ExportCall, Seen }
 import server/access_test { Customer }
 import server/scenarios { TestClient, anonymous, checkpoint, move_clock }
 import server/two_worlds
@@ -6,6 +6,7 @@ import ./account { joined, mailed_code, signed_in }
 import ./friends { Larks, after_a_week, plan }
 import ./main { play }
 import ./people { invited }
+import ./rows { KeepBack }
 import ./state { march }
 import ./pauses
 import ./roster
@@ -15,6 +16,7 @@ import ./covers
 import ./calendar
 import ./check_ins
 import ./nudges
+import ./offers { Terms }
 import ./invitations
 import ./reset
 
@@ -41,6 +43,7 @@ test "only staff can tell an invited person's email address" with scenarios {
     bo.send(Server.invitations.ask(Larks().roster().invite_code, "Read"))
     own = bo.send(Server.circles.start("Owls", "Read", "UTC"))
     _ = bo.send(Server.calendar.month(own, march(1).year_month()))
+    _ = bo.send(new_offer(own))
     _ = worlds.secretly_either(
       owner: admin,
       outsiders: [bo, anonymous()],
@@ -57,10 +60,15 @@ fn try_hard_calls(outsider: TestClient, larks: Larks) {
   _ = outsider.post_call(Server.circles.rename(larks.id, Edit.of("Larks", "Owls")))
   _ = outsider.post_call(Server.roster.set_habit(larks.id, Edit.of("Read", "Swim")))
   _ = outsider.post_call(larks.cover("bo", 8))
+  _ = outsider.post_call(new_offer(larks.id))
   _ = outsider.post_call(Server.nudges.send(larks.id, larks.id_of("ann")))
 }
 
-// The same, for the call that needs a mailed code. It signs them out, so this signs them in again.
+fn new_offer(circle_id: Str, keep_back: KeepBack = 0, left_out: [Text] = []) -> ExportCall<Terms?> {
+  Server.offers.save(circle_id, Edit<Terms?>.of(none, Terms { keep_back, left_out }))
+}
+
+// Shows it the call that needs a mailed code. That signs them out, so this signs them in again.
 fn after_a_reset(outsider: TestClient, name: Str) -> TestClient {
   since = checkpoint()
   outsider.send(Server.reset.send_link("{name}@example.com"))
@@ -99,6 +107,25 @@ test "the rest of a circle can't tell why someone is paused, or what they've ask
   })
 }
 
+// Neither offer can cover Bo, but for different reasons.
+test "not even the organizer can tell what an offer keeps back, or whom it leaves out"
+    with scenarios {
+  set_time_limit(10m)
+  two_worlds.run(play, worlds => {
+    (week, _, cy) = after_a_week()
+    week.pass_days(1, [week.ann, cy])
+    larks = Larks { ..week, ann: after_a_reset(week.ann, "ann") }
+    _ = worlds.secretly_either(
+      owner: cy,
+      outsiders: [larks.ann],
+      () => cy.post_call(new_offer(larks.id, keep_back: 1, left_out: [larks.id_of("ann")])),
+      () => cy.post_call(new_offer(larks.id, keep_back: 0, left_out: [larks.id_of("bo")])),
+    )
+
+    try_hard_calls(larks.ann, larks)
+  })
+}
+
 test "nobody outside a circle can tell what goes on in it" with scenarios {
   set_time_limit(10m)
   two_worlds.run(play, worlds => {
@@ -109,6 +136,7 @@ test "nobody outside a circle can tell what goes on in it" with scenarios {
     _ = worlds.secretly(owner: larks.ann, outsiders: outsiders, () => {
       larks.ann.send(larks.cover("bo", 8))
       larks.grant_pause("bo", 10, 11)
+      larks.offer(bo, keep_back: 3)
       bo.send(Server.pauses.ask(larks.id, plan(20, 25, "Wedding")))
       _ = bo.send(Server.roster.set_habit(larks.id, Edit.of("Read", "Stay sober")))
       bo.send(Server.nudges.send(larks.id, larks.id_of("ann")))
@@ -135,6 +163,7 @@ test "nobody outside a circle can read it or act in it, not even the site's admi
         outsider.post_call(Server.calendar.month(id, none)),
         outsider.post_call(Server.calendar.carried(id)),
         outsider.post_call(Server.pauses.list(id)),
+        outsider.post_call(Server.offers.mine(id)),
         outsider.post_call(Server.roster.list(id)),
         outsider.post_call(Server.check_ins.add(id, march(1), "")),
         outsider.post_call(Server.pauses.ask(id, plan(1, 2))),
@@ -192,6 +221,7 @@ fn set_up_circle(organizer: TestClient, name: Str) {
   _ = circle.applicant("waiting-{name}")
   friend.send(Server.pauses.ask(id, plan(3, 4, "{name}'s reason")))
   circle.grant_pause(name, 6, 7)
+  circle.offer(organizer, keep_back: 3, left_out: ["friend-{name}"])
   ask_to_join_twice(organizer, friend, name)
   leave_both_ways(organizer, friend, name)
 }

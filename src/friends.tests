@@ -1,5 +1,5 @@
 // Helpers for scenes that are about one circle.
-import calls { ExportCall, Seen }
+import calls { Edit, ExportCall, Seen }
 import test_tabs { BrowserTab }
 import server/scenarios { TestClient, move_clock }
 import ./account { joined }
@@ -9,8 +9,10 @@ import ./circles
 import ./covers
 import ./invitations
 import ./ledger { Standing }
+import ./offers { Terms }
 import ./pauses
 import ./roster
+import ./rows { KeepBack }
 import ./state { march }
 
 // A circle that Ann organizes.
@@ -48,6 +50,11 @@ pub fn Larks.admitted(self, name: Str) -> TestClient {
     else panic("a newcomer is paused")
   newcomer.send(Server.pauses.end(@id, first_day.person_id, first_day.id))
   newcomer
+}
+
+pub fn Larks.readmit(self, former: TestClient, name: Str) {
+  former.send(Server.invitations.ask(@roster().invite_code, "Read"))
+  @ann.send(Server.invitations.admit(@id, @id_of(name)))
 }
 
 pub fn Larks.board(self) -> board.Board { @ann.send(Server.board.show(@id)) }
@@ -94,6 +101,16 @@ pub fn last_minute_of(day: Int) {
 
 pub fn Larks.cover(self, name: Str, day: Int, is_warned: Bool = false) -> ExportCall<()> {
   Server.covers.give(@id, @id_of(name), march(day), Seen.of(is_warned), "")
+}
+
+pub fn Larks.terms(self, member: TestClient) -> Terms? { member.send(Server.offers.mine(@id)).terms }
+
+// Makes or changes this member's offer. `left_out` has names.
+pub fn Larks.offer(self, member: TestClient, keep_back: KeepBack = 0, left_out: [Str] = []) {
+  shown = member.send(Server.offers.mine(@id))
+  ids = shown.friends.filter(it => left_out.has(it.name)).map(it => it.id)
+  expect ids.size == left_out.size
+  _ = member.send(Server.offers.save(@id, Edit<Terms?>.of(shown.terms, Terms { keep_back, left_out: ids })))
 }
 
 pub fn plan(first: Int, last: Int, reason: Str = "") -> pauses.Plan {

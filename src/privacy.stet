@@ -9,6 +9,7 @@ import ./circles
 import ./covers
 import ./invitations
 import ./nudges
+import ./offers { Terms }
 import ./pauses { Plan }
 import ./roster
 import ./rows { CircleName, Habit, Note }
@@ -27,6 +28,9 @@ pub type Route =
   | check_in
   | undo
   | nudge
+  | my_offer
+  | save_offer
+  | withdraw_offer
   | admit
   | turn_away
   | replace_link
@@ -54,6 +58,7 @@ pub data Inputs {
   plan: Plan,
   name: Edit<CircleName>,
   habit: Edit<Habit>,
+  terms: Edit<Terms?>,
 }
 
 // Someone who isn't a member gets one fixed refusal, whatever their role, whatever the circle
@@ -81,7 +86,7 @@ pub fn an_outsider_learns_nothing(
 }
 
 fn call(user: User, edit db: State, edit tx: Tx, now: Now, route: Route, id: Text, inputs: Inputs) {
-  Inputs { person_id, pause_id, day, month, flag, note, plan, name, habit } = inputs
+  Inputs { person_id, pause_id, day, month, flag, note, plan, name, habit, terms } = inputs
   match route {
     :about => _ = circles.about(user, db, now, id)
     :rename => _ = circles.rename(user, edit db, now, id, name)
@@ -93,6 +98,9 @@ fn call(user: User, edit db: State, edit tx: Tx, now: Now, route: Route, id: Tex
     :check_in => _ = check_ins.add(user, edit db, now, id, day, note)
     :undo => check_ins.undo(user, edit db, now, id, day)
     :nudge => nudges.send(user, edit db, edit tx, id, person_id)
+    :my_offer => _ = offers.mine(user, db, now, id)
+    :save_offer => _ = offers.save(user, edit db, now, id, terms)
+    :withdraw_offer => offers.withdraw(user, edit db, now, id)
     :admit => invitations.admit(user, edit db, edit tx, id, person_id)
     :turn_away => invitations.decline(user, edit db, now, id, person_id)
     :replace_link => invitations.replace_link(user, edit db, edit tx, id)

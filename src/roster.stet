@@ -124,6 +124,7 @@ fn end_stay(edit db: State, viewer: Viewer, person_id: Str, may_close: Bool) {
   since = find_member(db, circle_id, person_id).since
   if person_id == viewer.circle.organizer_id { close_circle(edit db, circle_id, may_close) }
   db.members.remove((circle_id, person_id))
+  db.offers.remove((circle_id, person_id))
   if since < today { db.past_stays.insert((circle_id, person_id, since), today) }
 
   // If the clock was set back, today may be part of an earlier stay, and then it keeps its pause.

@@ -11,6 +11,7 @@ import ./covers
 import ./invitations
 import ./nudge_mail
 import ./nudges
+import ./offers
 import ./pauses
 import ./people
 import ./reset
@@ -34,6 +35,7 @@ pub fn add(edit router: backend.Router) {
   covers.add_routes(edit router)
   invitations.add_routes(edit router)
   nudges.add_routes(edit router)
+  offers.add_routes(edit router)
   pauses.add_routes(edit router)
   people.add_routes(edit router)
   reset.add_routes(edit router)

@@ -17,6 +17,8 @@ pub type Habit = Text
 
 pub type Note = Text where it.char_count() <= 140, "Keep it to 140 characters."
 
+pub type KeepBack = Int where 0 <= it <= 30, "Keep back from 0 to 30 spare days."
+
 // A group of friends with one streak. Its days begin at midnight in its time zone.
 pub data Circle {
   name: CircleName,
@@ -48,5 +50,8 @@ pub data CheckIn { at: Moment, note: Private<Text> }
 
 // A spare day that was spent on a friend's miss.
 pub data Cover { giver_id: Text, note: Private<Text> }
+
+// A promise to cover any friend whose id isn't in `left_out`, from the spare days above `keep_back`.
+pub data Offer { keep_back: KeepBack, left_out: List<Text> }
 
 pub data Nudge { sender_id: Text, day: Date }

@@ -7,10 +7,11 @@ import server/store
 import ./indexes { ByApplicant, ByGiver, CircleKeys, ByMember }
 import ./meaning
 import ./roles { Role }
-import ./rows { CheckIn, Circle, Cover, JoinRequest, Member, Nudge, Pause }
+import ./rows { CheckIn, Circle, Cover, JoinRequest, Member, Nudge, Offer, Pause }
 import ./rules/earning
 import ./rules/membership
 import ./rules/nudging
+import ./rules/offering
 import ./rules/pausing
 
 // A form shows the message that follows each `where`.
@@ -40,6 +41,7 @@ pub type State {
 
   // The latest that each member has been sent.
   pub nudges: store.Table<(CircleId, PersonId), Nudge> = store.Table(),
+  pub offers: store.Table<(CircleId, PersonId), Offer> = store.Table(),
 }
 
 pub State is store.Tables
@@ -76,6 +78,7 @@ pub State is saved_state.Stored {
       check_ins: _,
       covers: _,
       nudges: _,
+      offers: _,
     } = after
 
     only_own_name = names.all_changes(before.names, (member_id, _, _) => member_id == tx.user_id)
@@ -185,6 +188,18 @@ pub State is saved_state.Stored {
       nudging.nudges_are_daily(before, after, tx),
     )
     proved require kept_nudges
+
+    kept_offers = tx.keeps_rule(
+      "nobody makes or changes someone else's offer",
+      offering.offers_are_personal(before, after, tx),
+    )
+    proved require kept_offers
+
+    kept_farewells = tx.keeps_rule(
+      "an offer is gone once its owner has left",
+      offering.offers_end_with_the_stay(before, after),
+    )
+    proved require kept_farewells
 
     // The rules above are each about one row. These say what they add up to, and never run.
     if not tx.skips_proof {

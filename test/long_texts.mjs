@@ -39,6 +39,7 @@ function sample(type, text, today) {
   if (type === "Date") return today;
   if (type === "YearMonth?") return null;
   if (type === "Plan") return { first: today, last: today, reason: text };
+  if (type === "Edit<Terms?>") return { was: null, now: { keep_back: 0, left_out: [text] } };
   if (type.startsWith("Edit<")) return { was: "Run", now: text };
   return text;
 }

@@ -1,0 +1,88 @@
+// A member's standing offer, which promises their spare days ahead of a miss.
+import calls { Edit }
+import server/backend { Now, User }
+import ./access { Viewer }
+import ./account
+import ./journal { Journal }
+import ./rows { KeepBack, Offer }
+import ./state { State }
+
+// `left_out` has ids.
+pub data Terms { keep_back: KeepBack, left_out: List<Text> }
+
+// Someone whom the user can leave out. They have no habit if they've left the circle.
+pub data Candidate { key id: Text, name: Text, habit: Text? }
+
+pub data MyOffer { terms: Terms?, friends: List<Candidate> }
+
+export query mine(user: User, db: State, now: Now, circle_id: Text) -> MyOffer {
+  claim succeeds == (db.is_member(circle_id, user.id) and db.circles.has(circle_id))
+  claim if succeeds { are_as_saved(result.terms, db, circle_id, user.id) }
+
+  viewer = access.member(db, user, circle_id, now)
+  MyOffer { terms: own_terms(db, viewer), friends: candidates(db, viewer) }
+}
+
+spec fn are_as_saved(terms: Terms?, db: State, circle_id: Str, person_id: Str) -> Bool {
+  saved = db.offers.row((circle_id, person_id))
+  terms?.keep_back == saved?.keep_back and terms?.left_out == saved?.left_out
+}
+
+// Makes the user's offer, or changes it.
+export mutation save(
+  user: User,
+  edit db: State,
+  now: Now,
+  circle_id: Text,
+  change: Edit<Terms?>,
+) -> Terms? {
+  claim if fails { identical(db, old db) }
+  claim if succeeds
+      and change.over(
+        own_terms(old db, access.member(old db, user, circle_id, now))
+      ) returns wanted {
+    are_as_saved(wanted, db, circle_id, user.id)
+  }
+
+  viewer = access.member(db, user, circle_id, now)
+  terms = change.over(own_terms(db, viewer)) else fail calls.invalid("Say what to keep back.")
+  friends = candidates(db, viewer)
+  if friends.count(friend => terms.left_out.has(friend.id)) != terms.left_out.size {
+    fail calls.invalid("You can only leave out friends from this circle, once each.")
+  }
+
+  db.offers.put((circle_id, user.id), Offer {
+    keep_back: terms.keep_back,
+    left_out: terms.left_out,
+  })
+
+  terms
+}
+
+export mutation withdraw(user: User, edit db: State, now: Now, circle_id: Text) {
+  claim succeeds == ((old db).is_member(circle_id, user.id) and (old db).circles.has(circle_id))
+  claim if succeeds { db.offers.row((circle_id, user.id)) is none }
+
+  _ = access.member(db, user, circle_id, now)
+  db.offers.remove((circle_id, user.id))
+}
+
+fn own_terms(db: State, viewer: Viewer) -> Terms? {
+  viewer.offer(db).map(offer => Terms { keep_back: offer.keep_back, left_out: offer.left_out })
+}
+
+// Those who have left are listed too, since they may still need covering, or come back.
+fn candidates(db: State, viewer: Viewer) -> List<Candidate> {
+  var ids = Journal.for_viewer(db, viewer).people.map(person => person.person_id)
+
+  // The journal forgets someone who left on the day that they joined.
+  for id in viewer.offer(db)?.left_out else [] {
+    if not ids.has(id) { ids.push(id) }
+  }
+
+  ids.filter(id => id != viewer.id).map(id => Candidate {
+    id,
+    name: account.name_of(db, id),
+    habit: db.members.get((viewer.circle_id, id)).map(member => viewer.open(member.habit)),
+  })
+}

@@ -1,0 +1,91 @@
+import server/scenarios { move_clock }
+import ./friends { Larks }
+import ./main { play }
+import ./roster
+
+with scenarios
+
+test "nobody starts with an offer, and each member makes, changes and withdraws their own" {
+  play(() => {
+    larks = Larks()
+    (bo, _) = (larks.admitted("bo"), larks.admitted("cy"))
+    expect larks.terms(bo) is none
+    larks.offer(bo, keep_back: 30, left_out: ["cy"])
+    expect larks.terms(bo) == Terms { keep_back: 30, left_out: [larks.id_of("cy")] }
+    expect larks.terms(larks.ann) is none
+
+    larks.offer(bo)
+    larks.ann.send(Server.offers.withdraw(larks.id))
+    expect larks.terms(bo) == Terms { keep_back: 0, left_out: [] }
+    bo.send(Server.offers.withdraw(larks.id))
+    expect larks.terms(bo) is none
+  })
+}
+
+test "an offer that says anything else is refused, and leaves the old one as it was" {
+  play(() => {
+    larks = Larks()
+    (_, _) = (larks.admitted("bo"), larks.applicant("cy"))
+    larks.offer(larks.ann, keep_back: 2)
+    saved = Terms { keep_back: 2, left_out: [] }
+    (ann_id, bo_id, cy_id) = (larks.id_of("ann"), larks.id_of("bo"), larks.id_of("cy"))
+    wrong_lists: List<List<Text>> = [[ann_id], [cy_id], [bo_id, "nobody"], [bo_id, bo_id]]
+    for left_out in wrong_lists {
+      change = Edit<Terms?>.of(saved, Terms { keep_back: 0, left_out })
+      expect larks.ann.send(Server.offers.save(larks.id, change)) fails e and e.kind is :invalid
+    }
+
+    for days in ["31", "-1", "1.5", "null"] { expect post_keep_back(larks, days) == 400 }
+    expect larks.terms(larks.ann) == saved
+    expect post_keep_back(larks, "30") == 200
+  })
+}
+
+// Changes Ann's offer from 2 to what a page's types wouldn't let it send, and returns the status.
+fn post_keep_back(larks: Larks, days: Str) -> Int {
+  change = `{"was":{"keep_back":2,"left_out":[]},"now":{"keep_back":` + days + `,"left_out":[]}}`
+  body: Text = "\{\"circle_id\":\"{larks.id}\",\"change\":{change}}"
+  larks.ann.post("/_calls/offers/save", body).status()
+}
+
+test "a form that was left open doesn't bring back an offer that has been withdrawn" {
+  play(() => {
+    larks = Larks()
+    larks.offer(larks.ann)
+    stale = Edit<Terms?>.of(larks.terms(larks.ann), Terms { keep_back: 1, left_out: [] })
+    larks.ann.send(Server.offers.withdraw(larks.id))
+    expect larks.ann.send(Server.offers.save(larks.id, stale)) fails _
+    expect larks.terms(larks.ann) is none
+  })
+}
+
+test "an offer is gone once its owner has left or been removed" {
+  play(() => {
+    larks = Larks()
+    bo = larks.admitted("bo")
+    larks.offer(bo)
+    if each(true, false) {
+      bo.send(Server.roster.leave(larks.id))
+    } else {
+      larks.ann.send(Server.roster.remove(larks.id, larks.id_of("bo")))
+    }
+
+    larks.readmit(bo, "bo")
+    expect larks.terms(bo) is none
+  })
+}
+
+test "someone stays left out if they leave and come back, though the offer is edited meanwhile" {
+  play(() => {
+    larks = Larks()
+    (bo, bo_id) = (larks.admitted("bo"), larks.id_of("bo"))
+    larks.offer(larks.ann, left_out: ["bo"])
+    move_clock(each(0h, 24h))
+    bo.send(Server.roster.leave(larks.id))
+    expect larks.ann.send(Server.offers.mine(larks.id)).friends
+      == [Candidate { id: bo_id, name: "bo", habit: none }]
+    larks.offer(larks.ann, keep_back: 1, left_out: ["bo"])
+    larks.readmit(bo, "bo")
+    expect larks.terms(larks.ann) == Terms { keep_back: 1, left_out: [bo_id] }
+  })
+}
