@@ -103,14 +103,19 @@ pub fn Larks.cover(self, name: Str, day: Int, is_warned: Bool = false) -> Export
   Server.covers.give(@id, @id_of(name), march(day), Seen.of(is_warned), "")
 }
 
-pub fn Larks.terms(self, member: TestClient) -> Terms? { member.send(Server.offers.mine(@id)).terms }
+pub fn Larks.terms(self, member: TestClient) -> Terms? {
+  member.send(Server.offers.mine(@id)).terms
+}
 
 // Makes or changes this member's offer. `left_out` has names.
 pub fn Larks.offer(self, member: TestClient, keep_back: KeepBack = 0, left_out: [Str] = []) {
   shown = member.send(Server.offers.mine(@id))
   ids = shown.friends.filter(it => left_out.has(it.name)).map(it => it.id)
   expect ids.size == left_out.size
-  _ = member.send(Server.offers.save(@id, Edit<Terms?>.of(shown.terms, Terms { keep_back, left_out: ids })))
+  _ = member.send(Server.offers.save(@id, Edit<Terms?>.of(shown.terms, Terms {
+    keep_back,
+    left_out: ids,
+  })))
 }
 
 pub fn plan(first: Int, last: Int, reason: Str = "") -> pauses.Plan {

@@ -1,4 +1,5 @@
-import server/scenarios { move_clock }
+import test_tabs { css }
+import server/scenarios { move_clock, wait }
 import ./friends { Larks }
 import ./main { play }
 import ./roster
@@ -87,5 +88,52 @@ test "someone stays left out if they leave and come back, though the offer is ed
     larks.offer(larks.ann, keep_back: 1, left_out: ["bo"])
     larks.readmit(bo, "bo")
     expect larks.terms(larks.ann) == Terms { keep_back: 1, left_out: [bo_id] }
+  })
+}
+
+test "an offer is made, changed and withdrawn beside the spare days" with test_tabs {
+  play(() => {
+    larks = Larks("America/New_York")
+    (_, _) = (larks.admitted("bo"), larks.admitted("cy"))
+    tab = larks.open(larks.ann)
+    tab.click("Make an offer")
+    expect tab.has_text(css("dialog"), "From 18:00 until midnight in America/New York")
+    expect tab.has_text(css("dialog"), "within a minute")
+      and tab.has_text(css("dialog"), "no page open")
+    tab.click("Save your offer")
+    expect tab.is_visible("It's good for any friend, and keeps nothing back.")
+
+    wait(1s)
+    tab.click("Change your offer")
+    tab.type("Spare days to keep back", each("31", "-1"))
+    tab.click("Save your offer")
+    expect tab.is_visible("Keep back from 0 to 30 spare days.")
+    tab.type("Spare days to keep back", "2")
+    tab.type("Friends to leave out", "c")
+    tab.click(css("[role=option]", text: "cy"))
+    tab.click("Save your offer")
+    expect tab.is_visible("It's good for any friend but cy, and keeps 2 spare days back.")
+    expect larks.terms(larks.ann) == Terms { keep_back: 2, left_out: [larks.id_of("cy")] }
+
+    tab.click("Withdraw it")
+    expect tab.is_visible("Make an offer") and larks.terms(larks.ann) is none
+  })
+}
+
+test "the form keeps someone left out who has gone, and tells namesakes apart" with test_tabs {
+  play(() => {
+    larks = Larks()
+    (bo, cy, di) = (larks.admitted("bo"), larks.admitted("cy"), larks.admitted("di"))
+    larks.offer(larks.ann, left_out: ["bo", "cy"])
+    bo.send(Server.roster.leave(larks.id))
+    _ = di.send(Server.account.rename(Edit.of("di", "cy")))
+    _ = cy.send(Server.roster.set_habit(larks.id, Edit.of("Read", "Swim")))
+    tab = larks.open(larks.ann)
+    tab.click("Change your offer")
+    tab.type("Spare days to keep back", "1")
+    tab.click("Save your offer")
+    expect tab.is_visible(
+      "It's good for any friend but cy (Swim) and bo (has left), and keeps 1 spare day back."
+    )
   })
 }

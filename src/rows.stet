@@ -51,7 +51,8 @@ pub data CheckIn { at: Moment, note: Private<Text> }
 // A spare day that was spent on a friend's miss.
 pub data Cover { giver_id: Text, note: Private<Text> }
 
-// A promise to cover any friend whose id isn't in `left_out`, from the spare days above `keep_back`.
+// A promise to cover any friend whose id isn't in `left_out`, from the spare days above
+// `keep_back`.
 pub data Offer { keep_back: KeepBack, left_out: List<Text> }
 
 pub data Nudge { sender_id: Text, day: Date }

@@ -9,7 +9,8 @@ import ../../../src/check_ins
 import ../layout { Field }
 import ../marks { StandingMark }
 
-pub view MyDay(circle_id: Str, today: Date, me: MemberToday) {
+// Its children go under the spare days.
+pub view MyDay(circle_id: Str, today: Date, me: MemberToday, children: view()) {
   <div class="card stack">
     <hgroup>
       <p class="eyebrow">"Your habit"</p>
@@ -32,6 +33,7 @@ pub view MyDay(circle_id: Str, today: Date, me: MemberToday) {
       <CheckInForm circle_id={circle_id} today={today}/>
     }
     <PunchCard savings={me.savings}/>
+    children()
   </div>
 }
 

@@ -3,9 +3,11 @@ import locale
 import ../../../src/board
 import ../../../src/circles
 import ../../../src/covers
+import ../../../src/offers
 import ../circle_layout { CircleLayout }
 import ./away_notice { AwayNotice }
 import ./my_day { MyDay }
+import ./my_offer { OfferSection }
 import ./rescue_panel { RescuePanel }
 import ./streak_banner { StreakBanner }
 import ./today_list { TodayList }
@@ -14,6 +16,7 @@ view BoardScreen(circle_id: Text) at "/circles/{circle_id}" in CircleLayout {
   live circle = await Server.circles.about(circle_id)
   live shown = await Server.board.show(circle_id)
   live yesterday = await Server.covers.yesterday(circle_id)
+  live offer = await Server.offers.mine(circle_id)
 
   <title>"{@circle.name} · Today"</title>
   <header>
@@ -37,7 +40,9 @@ view BoardScreen(circle_id: Text) at "/circles/{circle_id}" in CircleLayout {
   }
   <div class="board">
     if @shown.members.first_where(member => member.entry.is_me) is some(me) {
-      <MyDay circle_id={circle_id} today={@shown.today} me={me}/>
+      <MyDay circle_id={circle_id} today={@shown.today} me={me}>
+        <OfferSection circle_id={circle_id} zone_name={@circle.zone_name} offer={@offer}/>
+      </MyDay>
     }
     <TodayList circle_id={circle_id} board={@shown} zone_name={@circle.zone_name}/>
   </div>
