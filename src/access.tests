@@ -164,6 +164,7 @@ test "nobody outside a circle can read it or act in it, not even the site's admi
         outsider.post_call(Server.calendar.carried(id)),
         outsider.post_call(Server.pauses.list(id)),
         outsider.post_call(Server.offers.mine(id)),
+        outsider.post_call(Server.offers.forecast(id)),
         outsider.post_call(Server.roster.list(id)),
         outsider.post_call(Server.check_ins.add(id, march(1), "")),
         outsider.post_call(Server.pauses.ask(id, plan(1, 2))),

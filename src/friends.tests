@@ -2,7 +2,7 @@
 import calls { Edit, ExportCall, Seen }
 import test_tabs { BrowserTab }
 import server/scenarios { TestClient, move_clock }
-import ./account { joined }
+import ./account { joined, signed_in }
 import ./board
 import ./check_ins
 import ./circles
@@ -11,6 +11,7 @@ import ./invitations
 import ./ledger { Standing }
 import ./offers { Terms }
 import ./pauses
+import ./people
 import ./roster
 import ./rows { KeepBack }
 import ./state { march }
@@ -87,6 +88,14 @@ pub fn after_a_week() -> (Larks, TestClient, TestClient) {
   (larks, bo, cy)
 }
 
+// Returns the circle, Bo, Cy and Di on March 15. The streak is 14, and each has two spare days.
+pub fn after_a_fortnight(zone: Str = "UTC") -> (Larks, TestClient, TestClient, TestClient) {
+  larks = Larks(zone)
+  (bo, cy, di) = (larks.admitted("bo"), larks.admitted("cy"), larks.admitted("di"))
+  larks.pass_days(14, [larks.ann, bo, cy, di])
+  (larks, bo, cy, di)
+}
+
 // Returns them on March 11, before anyone has checked in. Only Ann has missed the last three days.
 pub fn with_ann_away() -> (Larks, TestClient, TestClient) {
   (larks, bo, cy) = after_a_week()
@@ -116,6 +125,10 @@ pub fn Larks.offer(self, member: TestClient, keep_back: KeepBack = 0, left_out: 
     keep_back,
     left_out: ids,
   })))
+}
+
+pub fn Larks.set_disabled(self, name: Str, is_disabled: Bool) {
+  signed_in("admin").send(Server.people.set_disabled(@id_of(name), is_disabled))
 }
 
 pub fn plan(first: Int, last: Int, reason: Str = "") -> pauses.Plan {

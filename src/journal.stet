@@ -125,6 +125,14 @@ pub fn Journal.streak(self, db: State) -> Streak {
   Streak(earlier, yesterdays, todays, can_rescue)
 }
 
+// The ids of those who missed yesterday and haven't been covered, in the order of their names.
+pub fn Journal.misses(self, db: State) -> List<Text> {
+  proved require @agrees_with(db)
+
+  missed = @people.filter(person => person.standing(db, day_before(@today)) == :missing)
+  missed.map(person => person.person_id)
+}
+
 // What each of `people` needs from yesterday's rescue, and can bring to it. Someone who has just
 // left may still need covering, but can't give.
 pub fn Journal.rescuers(self, db: State) -> List<Friend> {

@@ -1,11 +1,13 @@
 // A member's standing offer, which promises their spare days ahead of a miss.
 import calls { Edit }
-import server/backend { Now, User }
+import server/backend { Now, Request, User }
+import server/members { Members }
 import ./access { Viewer }
 import ./account
 import ./journal { Journal }
+import ./offer_plan
 import ./rows { KeepBack, Offer }
-import ./state { State }
+import ./state { State, database }
 
 // `left_out` has ids.
 pub data Terms { keep_back: KeepBack, left_out: List<Text> }
@@ -65,6 +67,29 @@ export mutation withdraw(user: User, edit db: State, now: Now, circle_id: Text) 
 
   _ = access.member(db, user, circle_id, now)
   db.offers.remove((circle_id, user.id))
+}
+
+// `will_rescue` has the names of those whom the user's own offer would cover.
+pub type Forecast = nothing_at_stake | needs_a_friend | will_rescue(List<Text>)
+
+// A query that takes `db` can't see whose account is disabled.
+export query forecast(user: User, request: Request, now: Now, circle_id: Text) -> Forecast {
+  accounts = database.members()
+  database.read(request, db => forecast_from(user, db, accounts, now, circle_id))
+}
+
+pub fn forecast_from(
+  user: User,
+  db: State,
+  accounts: Members,
+  now: Now,
+  circle_id: Str,
+) -> Forecast {
+  history = Journal.for_viewer(db, access.member(db, user, circle_id, now))
+  if not history.streak(db).is_on_the_line { return :nothing_at_stake }
+  gifts = offer_plan.gifts(db, accounts, history) else return :needs_a_friend
+  own = gifts.filter(gift => gift.giver_id == user.id)
+  :will_rescue(own.map(gift => account.name_of(db, gift.friend_id)))
 }
 
 fn own_terms(db: State, viewer: Viewer) -> Terms? {

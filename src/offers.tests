@@ -1,6 +1,6 @@
 import test_tabs { css }
 import server/scenarios { move_clock, wait }
-import ./friends { Larks }
+import ./friends { Larks, after_a_fortnight }
 import ./main { play }
 import ./roster
 
@@ -135,5 +135,55 @@ test "the form keeps someone left out who has gone, and tells namesakes apart" w
     expect tab.is_visible(
       "It's good for any friend but cy (Swim) and bo (has left), and keeps 1 spare day back."
     )
+  })
+}
+
+const will_rescue = "As things stand, standing offers will rescue yesterday at 18:00."
+const step_in = "Standing offers can't rescue yesterday, so a friend has to step in."
+
+test "every board says that offers will rescue yesterday, and only the payer's says who"
+    with test_tabs {
+  play(() => {
+    (larks, bo, cy, di) = after_a_fortnight()
+    larks.offer(larks.ann)
+    larks.pass_days(1, [larks.ann, bo, di])
+    expect larks.open(larks.ann).texts(css(".forecast")) == ["{will_rescue} Yours would cover cy."]
+    for member in [bo, cy, di] {
+      expect larks.open(member).texts(css(".forecast")) == [will_rescue]
+    }
+  })
+}
+
+test "the forecast follows the offers and the covers, and goes with the danger" with test_tabs {
+  play(() => {
+    (larks, bo, _, _) = after_a_fortnight()
+    larks.offer(larks.ann, keep_back: 1)
+    larks.pass_days(1, [larks.ann, bo])
+    tab = larks.open(larks.ann)
+    expect tab.texts(css(".forecast")) == [step_in]
+    larks.offer(larks.ann)
+    wait(5s)
+    expect tab.texts(css(".forecast")) == ["{will_rescue} Yours would cover cy and di."]
+    bo.send(larks.cover("cy", 15))
+    wait(5s)
+    expect tab.texts(css(".forecast")) == ["{will_rescue} Yours would cover di."]
+    bo.send(larks.cover("di", 15))
+    wait(5s)
+    expect tab.count(css(".forecast")) == 0
+  })
+}
+
+test "the forecast doesn't count on a disabled account, or on a streak that's already lost" {
+  play(() => {
+    (larks, bo, _, di) = after_a_fortnight()
+    asking = Server.offers.forecast(larks.id)
+    larks.offer(bo)
+    larks.pass_days(1, [larks.ann, bo, di])
+    larks.set_disabled("bo", true)
+    expect di.send(asking) == :needs_a_friend
+    larks.set_disabled("bo", false)
+    expect di.send(asking) == :will_rescue([])
+    move_clock(24h)
+    expect di.send(asking) == :nothing_at_stake
   })
 }

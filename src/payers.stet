@@ -85,6 +85,8 @@ fn set_aside(
     if is_tried[at] or not payers[days[at].payer].is_good_for(misses[miss]) { continue }
     is_tried[at] = true
     holder = copy days[at].miss
+
+    // allow(may-not-terminate): Each call first marks a day that hadn't been tried.
     if holder is some(other) and not set_aside(payers, misses, other, edit days, edit is_tried) {
       continue
     }

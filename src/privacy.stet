@@ -16,7 +16,8 @@ import ./rows { CircleName, Habit, Note }
 import ./state { State }
 
 // Every route that takes a circle's id, apart from `invitations.withdraw`, which is for outsiders.
-// Add a case for each new one, or test/outsider_routes.mjs fails.
+// Add a case for each new one, or test/outsider_routes.mjs fails. `offers.forecast` fetches its own
+// rows, so the proof calls `forecast_from`, which it hands them to.
 pub type Route =
   | about
   | rename
@@ -31,6 +32,7 @@ pub type Route =
   | my_offer
   | save_offer
   | withdraw_offer
+  | forecast
   | admit
   | turn_away
   | replace_link
@@ -101,6 +103,7 @@ fn call(user: User, edit db: State, edit tx: Tx, now: Now, route: Route, id: Tex
     :my_offer => _ = offers.mine(user, db, now, id)
     :save_offer => _ = offers.save(user, edit db, now, id, terms)
     :withdraw_offer => offers.withdraw(user, edit db, now, id)
+    :forecast => _ = offers.forecast_from(user, db, tx.members, now, id)
     :admit => invitations.admit(user, edit db, edit tx, id, person_id)
     :turn_away => invitations.decline(user, edit db, now, id, person_id)
     :replace_link => invitations.replace_link(user, edit db, edit tx, id)

@@ -3,7 +3,7 @@ import assert from "node:assert/strict";
 import { readdirSync, readFileSync } from "node:fs";
 
 const source = new URL("../../src/", import.meta.url);
-const suppliedByServer = ["User", "Staff", "Session", "State", "Now", "Tx"];
+const suppliedByServer = ["User", "Staff", "Session", "State", "Now", "Tx", "Request"];
 
 export function readSource(path) {
   return readFileSync(new URL(path, source), "utf8");

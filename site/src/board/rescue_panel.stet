@@ -6,8 +6,9 @@ import ../../../src/covers { Miss, Yesterday }
 import ../../../src/rescue { Prospect }
 import ../marks { StandingMark }
 import ./cover_dialog { CoverDialog }
+import ./offer_forecast { OfferForecast }
 
-pub view RescuePanel(circle_id: Str, yesterday: Yesterday) {
+pub view RescuePanel(circle_id: Str, yesterday: Yesterday, is_on_the_line: Bool) {
   live is_rescued = yesterday.misses.is_empty()
 
   if @is_rescued and yesterday.covered.is_empty() { return }
@@ -19,6 +20,7 @@ pub view RescuePanel(circle_id: Str, yesterday: Yesterday) {
       } else {
         <h2>{headline(yesterday.prospect)}</h2>
         <p>{explanation(yesterday.prospect)}</p>
+        if is_on_the_line { <OfferForecast circle_id={circle_id}/> }
       }
     </hgroup>
     <ul>

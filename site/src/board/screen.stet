@@ -28,7 +28,12 @@ view BoardScreen(circle_id: Text) at "/circles/{circle_id}" in CircleLayout {
   <StreakBanner board={@shown}/>
 
   // The key closes an open dialog at midnight, when it would come to mean another day.
-  <RescuePanel key={@yesterday.date} circle_id={circle_id} yesterday={@yesterday}/>
+  <RescuePanel
+    key={@yesterday.date}
+    circle_id={circle_id}
+    yesterday={@yesterday}
+    is_on_the_line={@shown.streak.is_on_the_line}
+  />
   <AwayNotice circle_id={circle_id} board={@shown} is_organizer={@circle.is_organizer}/>
   if @shown.members.size == 1 {
     <p class="alert">
