@@ -2,9 +2,9 @@
 //
 // Whatever people write about themselves is `Private` to their circle, so that only access.stet can
 // read it.
-import time { Date }
+import time { Date, TimeOfDay }
 import tzdata
-import zone { Zone }
+import zone { LocalTime, Zone }
 import server/private_rows { Private }
 import ./span { Span }
 
@@ -35,6 +35,17 @@ pub fn Circle.zone(self) -> Zone {
 
 pub fn Circle.today(self, now: Moment) -> Date { @zone().to_local(now).date }
 
+// Standing offers are used from this time until midnight.
+const evening_begins = TimeOfDay { hour: 18, minute: 0, second: 0, ms: 0 }
+
+pub fn Circle.is_evening(self, now: Moment) -> Bool { @zone().to_local(now).time >= evening_begins }
+
+pub fn Circle.evening_of(self, day: Date) -> Moment {
+  match @zone().to_moment(LocalTime { date: day, time: evening_begins }) {
+    :unique(moment) | :ambiguous(moment, _) | :skipped(_, moment) => moment
+  }
+}
+
 // Anyone can pick any name, so the organizer is also shown the address, which has been confirmed.
 pub data JoinRequest { habit: Private<Text>, email: Private<Text> }
 
@@ -49,7 +60,7 @@ pub fn Pause.excuses(self, day: Date) -> Bool { @status is :granted and @days.ha
 pub data CheckIn { at: Moment, note: Private<Text> }
 
 // A spare day that was spent on a friend's miss.
-pub data Cover { giver_id: Text, note: Private<Text> }
+pub data Cover { giver_id: Text, note: Private<Text>, is_from_offer: Bool = false }
 
 // A promise to cover any friend whose id isn't in `left_out`, from the spare days above
 // `keep_back`.

@@ -201,6 +201,24 @@ pub State is saved_state.Stored {
     )
     proved require kept_farewells
 
+    kept_terms = tx.keeps_rule(
+      "an offer pays only as it stands, and not while its owner is disabled",
+      offering.covers_were_offered(before, after, tx),
+    )
+    proved require kept_terms
+
+    kept_third_days = tx.keeps_rule(
+      "offers don't cover anyone for a third day running",
+      offering.offers_carry_nobody_for_long(before, after),
+    )
+    proved require kept_third_days
+
+    kept_rescues = tx.keeps_rule(
+      "offers are used only in the evening, to rescue yesterday and a streak with it",
+      offering.offers_only_save_streaks(before, after, tx),
+    )
+    proved require kept_rescues
+
     // The rules above are each about one row. These say what they add up to, and never run.
     if not tx.skips_proof {
       proved require meaning.keeps_who_was_due(before, after, tx.now)

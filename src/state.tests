@@ -33,16 +33,22 @@ pub fn sample_state() -> State {
   db
 }
 
-// Returns whether the rules let `user_id` make this edit on March 10.
-pub fn allows(before: State, user_id: Str, role: Int = 0, make_edit: fn(edit State)) -> Bool {
-  var after = copy before, tx = saved_state.fake_tx(user_id, march(10).start_of_day(), role)
+// Returns whether the rules let `user_id` make this edit at this time on March 10.
+pub fn allows(
+  before: State,
+  user_id: Str,
+  role: Int = 0,
+  at: Duration = 0h,
+  make_edit: fn(edit State),
+) -> Bool {
+  var after = copy before, tx = saved_state.fake_tx(user_id, march(10).start_of_day() + at, role)
   make_edit(edit after)
   saved_state.run_rules(before, after, edit tx)
   tx.broken_rule is none
 }
 
 pub fn is_allowed(user_id: Str, role: Int = 0, make_edit: fn(edit State)) -> Bool {
-  allows(sample_state(), user_id, role, make_edit)
+  allows(sample_state(), user_id, role, 0h, make_edit)
 }
 
 test "only staff can set someone else's name" {

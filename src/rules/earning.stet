@@ -15,7 +15,9 @@ pub fn check_ins_are_own_and_todays(before: State, after: State, tx: Tx) -> Bool
 pub fn covers_are_gifts(before: State, after: State, tx: Tx) -> Bool {
   after.covers.all_changes(before.covers, ((circle_id, friend_id, _), _, becomes) => {
     cover = becomes else return true
-    cover.giver_id == tx.user_id
+
+    // offering.stet has the rules for a cover that its giver promised ahead.
+    (cover.giver_id == tx.user_id or cover.is_from_offer)
       and cover.giver_id != friend_id
       and before.is_member(circle_id, cover.giver_id)
   })

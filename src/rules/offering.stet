@@ -1,5 +1,7 @@
 // The rules about standing offers. `State.rules` names each one.
 import server/saved_state { Tx }
+import ../journal { Journal }
+import ../span { day_before }
 import ../state { State }
 
 pub fn offers_are_personal(before: State, after: State, tx: Tx) -> Bool {
@@ -11,5 +13,38 @@ pub fn offers_are_personal(before: State, after: State, tx: Tx) -> Bool {
 pub fn offers_end_with_the_stay(before: State, after: State) -> Bool {
   after.members.all_changes(before.members, (key, _, becomes) => {
     becomes is not none or not after.offers.has(key)
+  })
+}
+
+// This counts for itself, so that it doesn't share a mistake with the plan.
+pub fn covers_were_offered(before: State, after: State, tx: Tx) -> Bool {
+  after.covers.all_changes(before.covers, ((circle_id, friend_id, _), _, becomes) => {
+    cover = becomes else return true
+    if not cover.is_from_offer { return true }
+    giver = (circle_id, cover.giver_id)
+    offer = before.offers.get(giver) else return false
+    spoken_for = after.covers.count_by(it => it.giver, giver) + offer.keep_back
+    not offer.left_out.has(friend_id)
+      and 7 * spoken_for <= after.check_ins.count_under(giver)
+      and tx.members.get(cover.giver_id)?.disabled != true
+  })
+}
+
+pub fn offers_carry_nobody_for_long(before: State, after: State) -> Bool {
+  after.covers.all_changes(before.covers, ((circle_id, friend_id, day), _, becomes) => {
+    becomes?.is_from_offer != true
+      or not before.covers.has((circle_id, friend_id, day_before(day)))
+      or not before.covers.has((circle_id, friend_id, day_before(day_before(day))))
+  })
+}
+
+pub fn offers_only_save_streaks(before: State, after: State, tx: Tx) -> Bool {
+  after.covers.all_changes(before.covers, ((circle_id, _, _), _, becomes) => {
+    if becomes?.is_from_offer != true { return true }
+    circle = before.circles.get(circle_id) else return false
+    (started_on, today) = (circle.started_on, circle.today(tx.now))
+    circle.is_evening(tx.now)
+      and Journal(before, circle_id, started_on, today).streak(before).is_on_the_line
+      and Journal(after, circle_id, started_on, today).misses(after).is_empty()
   })
 }
