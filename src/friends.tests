@@ -103,6 +103,11 @@ pub fn with_ann_away() -> (Larks, TestClient, TestClient) {
   (larks, bo, cy)
 }
 
+// Moves the clock to this time in UTC, on this day of March.
+pub fn set_time(day: Int, hour: Int, minute: Int = 0) {
+  move_clock(march(day).start_of_day() + 1h * hour + 1m * minute - Clock.now())
+}
+
 // Moves the clock to 23:58 UTC on this day of March.
 pub fn last_minute_of(day: Int) {
   move_clock(march(day).start_of_day() + 23h + 58m - Clock.now())

@@ -1,7 +1,7 @@
 // The other keys by which rows are found.
 import time { Date }
 import server/store
-import ./rows { Circle, Cover, JoinRequest, Member }
+import ./rows { Circle, Cover, Evening, JoinRequest, Member }
 import ./state { CircleId, PersonDay, PersonId }
 
 pub data CircleKeys { invite_code: store.Index<Text>, founding: store.Index<(PersonId, Date)> }
@@ -29,4 +29,10 @@ pub data ByGiver { giver: store.Index<(CircleId, PersonId)> }
 
 pub ByGiver is store.Indexes<PersonDay, Cover> {
   fn add_keys(edit self, key: PersonDay, cover: Cover) { @giver.add((key.0, cover.giver_id)) }
+}
+
+pub data ByNextLook { next_look: store.Due }
+
+pub ByNextLook is store.Indexes<CircleId, Evening> {
+  fn add_keys(edit self, _id: CircleId, evening: Evening) { @next_look.add(evening.next_look) }
 }

@@ -8,6 +8,7 @@ import ./calendar
 import ./check_ins
 import ./circles
 import ./covers
+import ./evenings
 import ./invitations
 import ./nudge_mail
 import ./nudges
@@ -44,6 +45,7 @@ pub fn add(edit router: backend.Router) {
   router.background(() => account_mail.send_codes(database))
   router.background(() => account_mail.send_links(database))
   router.background(() => nudge_mail.send_queued())
+  router.background(() => evenings.look_when_due())
 }
 
 // Says who sent each request.

@@ -4,10 +4,11 @@ import time { Date }
 import server/members
 import server/saved_state
 import server/store
-import ./indexes { ByApplicant, ByGiver, CircleKeys, ByMember }
+import ./evenings
+import ./indexes { ByApplicant, ByGiver, ByNextLook, CircleKeys, ByMember }
 import ./meaning
 import ./roles { Role }
-import ./rows { CheckIn, Circle, Cover, JoinRequest, Member, Nudge, Offer, Pause }
+import ./rows { CheckIn, Circle, Cover, Evening, JoinRequest, Member, Nudge, Offer, Pause }
 import ./rules/earning
 import ./rules/membership
 import ./rules/nudging
@@ -42,6 +43,7 @@ pub type State {
   // The latest that each member has been sent.
   pub nudges: store.Table<(CircleId, PersonId), Nudge> = store.Table(),
   pub offers: store.Table<(CircleId, PersonId), Offer> = store.Table(),
+  pub evenings: store.Table<CircleId, Evening, store.InMemory, ByNextLook> = store.Table(),
 }
 
 pub State is store.Tables
@@ -64,6 +66,10 @@ pub State is saved_state.Stored {
   keeps_jobs = true
   staff_role = Role.staff.rank()  // The lowest rank for an export that takes `Staff`.
 
+  fn add_to_change(before: State, edit after: State, edit tx: saved_state.Tx) {
+    evenings.follow_change(before, edit after, tx)
+  }
+
   // This runs after every change, whichever mutation, job or sign-up made it. If a rule is broken,
   // nothing is saved. Each `proved require` also has `stet prove` show that no mutation breaks it.
   fn rules(before: State, after: State, edit tx: saved_state.Tx) {
@@ -79,6 +85,7 @@ pub State is saved_state.Stored {
       covers: _,
       nudges: _,
       offers: _,
+      evenings: _,
     } = after
 
     only_own_name = names.all_changes(before.names, (member_id, _, _) => member_id == tx.user_id)
@@ -218,6 +225,12 @@ pub State is saved_state.Stored {
       offering.offers_only_save_streaks(before, after, tx),
     )
     proved require kept_rescues
+
+    kept_evenings = tx.keeps_rule(
+      "the server goes on looking at a circle until it's closed",
+      offering.evenings_go_on(before, after),
+    )
+    proved require kept_evenings
 
     // The rules above are each about one row. These say what they add up to, and never run.
     if not tx.skips_proof {

@@ -48,3 +48,9 @@ pub fn offers_only_save_streaks(before: State, after: State, tx: Tx) -> Bool {
       and Journal(after, circle_id, started_on, today).misses(after).is_empty()
   })
 }
+
+pub fn evenings_go_on(before: State, after: State) -> Bool {
+  after.evenings.all_changes(before.evenings, (circle_id, _, becomes) => {
+    becomes is not none or after.members.count_under(circle_id) == 0
+  })
+}

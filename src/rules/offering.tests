@@ -1,4 +1,4 @@
-import ../rows { Cover, Offer }
+import ../rows { Cover, Evening, Offer }
 import ../state { allows, check_in, cover_by, is_allowed, march, sample_state }
 
 const open_offer = Offer { keep_back: 0, left_out: [] }
@@ -94,4 +94,14 @@ test "offers don't cover anyone for a third day running" {
   }
 
   expect may_use(db) == (first == 8)
+}
+
+test "only a closed circle's evenings stop" {
+  var db = sample_state()
+  for id in ["larks", "closed"] {
+    db.evenings.insert(id, Evening { next_look: Moment.epoch() })
+  }
+
+  expect allows(db, "", it => it.evenings.remove("closed"))
+  expect not allows(db, "", it => it.evenings.remove("larks"))
 }

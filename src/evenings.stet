@@ -1,0 +1,95 @@
+// Uses standing offers, with no page open. The server looks at each circle at 18:00, and again that
+// evening after each change that could let its offers act.
+import server/jobs
+import server/rules
+import server/saved_state { Tx }
+import ./access
+import ./journal { Journal }
+import ./offer_plan
+import ./rows { Circle, Cover, Evening }
+import ./span { day_after, day_before }
+import ./state { State, database }
+
+// This runs until the server stops.
+pub fn look_when_due() {
+  jobs.when_due(database, db => db.evenings.times(it => it.next_look), look)
+}
+
+// A look can come late, so it goes by the time that it is now.
+fn look(edit db: State, edit tx: Tx, circle_id: Str) {
+  circle = db.circles.get(circle_id) else panic("a circle is never removed")
+  if db.members.count_under(circle_id) == 0 {
+    db.evenings.remove(circle_id)
+    return
+  }
+
+  (today, is_evening) = (circle.today(tx.now), circle.is_evening(tx.now))
+  if is_evening {
+    use_offers(edit db, tx, Journal(db, circle_id, circle.started_on, today))
+  }
+
+  next_look = circle.evening_of(if is_evening { day_after(today) } else { today })
+  db.evenings.put(circle_id, Evening { next_look })
+}
+
+fn use_offers(edit db: State, tx: Tx, history: Journal) {
+  proved require history.agrees_with(db)
+
+  // Most evenings have no miss, and then the whole history needn't be read.
+  if history.misses(db).is_empty() or not history.streak(db).is_on_the_line { return }
+  gifts = offer_plan.gifts(db, tx.members, history) else return
+  for gift in gifts {
+    cover = Cover {
+      giver_id: gift.giver_id,
+      note: access.seal(history.circle_id, ""),
+      is_from_offer: true,
+    }
+
+    db.covers.insert((history.circle_id, gift.friend_id, day_before(history.today)), cover)
+  }
+}
+
+// ## Asking for a look
+
+// Has the circle looked at by 18:00 today, or at once if it's later than that.
+fn ask_for_look(edit db: State, circle_id: Str, now: Moment) {
+  circle = db.circles.get(circle_id) else panic("a circle is never removed")
+  next_look = circle.evening_of(circle.today(now))
+  if db.evenings.get(circle_id) is some(evening) and evening.next_look <= next_look { return }
+  db.evenings.put(circle_id, Evening { next_look })
+}
+
+// This is added to every change. A check-in can earn a spare day, a cover leaves fewer misses, and
+// an offer can give more. A circle needs no look before its first check-in, since it has no streak.
+pub fn follow_change(before: State, edit after: State, tx: Tx) {
+  if tx.user_id == "" { return }  // A look's own covers call for no other.
+  var changed = Set<Text>()
+  _ = after.check_ins.all_changes(before.check_ins, (key, _, _) => note(edit changed, key.0))
+  _ = after.covers.all_changes(before.covers, (key, _, _) => note(edit changed, key.0))
+  _ = after.offers.all_changes(before.offers, (key, _, _) => note(edit changed, key.0))
+  for circle_id in changed { ask_for_look(edit after, circle_id, tx.now) }
+}
+
+// Returns true, so that `all_changes` goes on.
+fn note(edit changed: Set<Text>, circle_id: Str) -> Bool {
+  _ = changed.add(circle_id)
+  true
+}
+
+// The offers of someone whose account is enabled again may now be able to act.
+pub fn follow_enabling(edit db: State, person_id: Str, now: Moment) {
+  for (circle_id, _) in db.members.all_with_key(it => it.person, person_id).keys() {
+    ask_for_look(edit db, circle_id, now)
+  }
+}
+
+// Circles that were saved before there were offers have no look yet.
+pub fn include_older_circles() {
+  database.change(rules.no_caller(), (db, tx) => {
+    for id in db.circles.keys_in(:all) {
+      if not db.evenings.has(id) and db.members.count_under(id) > 0 {
+        ask_for_look(edit db, id, tx.now)
+      }
+    }
+  })
+}
