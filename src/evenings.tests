@@ -1,5 +1,6 @@
 // The cases are those of the ticket that brought offers. Each begins with `after_a_fortnight`.
 import tasks
+import test_tabs { css }
 import server/scenarios { kill, move_clock, start, wait }
 import ./calendar
 import ./friends { Larks, after_a_fortnight, set_time }
@@ -275,5 +276,24 @@ test "a clock that was far ahead doesn't put off the evenings once it's right ag
     set_time(16, 18)
     wait(1m)
     expect covers_on(larks, 15) == ["ann covered cy"]
+  })
+}
+
+test "the board and the calendar say which covers came from an offer" with test_tabs {
+  play(() => {
+    (larks, bo, cy, _) = after_a_fortnight()
+    larks.offer(larks.ann)
+    larks.pass_days(1, [larks.ann, bo])
+    bo.send(larks.cover("di", 15))
+    set_time(16, 17, 59)
+    board = larks.open(cy)
+    wait(2m)
+    expect board.texts(css(".rescue :is(h2, strong, small, q, .forecast)"))
+      == ["Yesterday was rescued", "ann covered cy", "From a standing offer", "bo covered di"]
+
+    month = larks.open(cy, "/calendar")
+    month.click("Mar 15: Rescued, ann covered cy, from a standing offer, bo covered di")
+    expect month.texts(css(".details small"))[2..]
+      == ["Covered by ann, from a standing offer", "Covered by bo"]
   })
 }

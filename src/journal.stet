@@ -164,6 +164,7 @@ pub data Entry {
   standing: Standing,
   checked_in_at: Moment?,
   covered_by: Text?,
+  is_from_offer: Bool,
   note: Text,
 }
 
@@ -197,6 +198,7 @@ fn Journal.entry(self, db: State, viewer: Viewer, person: Attendance, day: Date)
     standing: try person.standing(db, day),
     checked_in_at: check_in?.at,
     covered_by: cover.map(it => account.name_of(db, it.giver_id)),
+    is_from_offer: cover?.is_from_offer == true,
     note: note.map(sealed => viewer.open(sealed)) else "",
   }
 }

@@ -33,6 +33,7 @@ pub view RescuePanel(circle_id: Str, yesterday: Yesterday, is_on_the_line: Bool)
           <StandingMark standing={:covered}/>
           <div>
             <strong>"{giver} covered {entry.name}"</strong>
+            if entry.is_from_offer { <small>"From a standing offer"</small> }
             if not entry.note.is_blank() { <q>{entry.note}</q> }
           </div>
         </li>

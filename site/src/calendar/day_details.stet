@@ -4,6 +4,7 @@ import time { Date }
 import ../../../src/calendar { Day }
 import ../../../src/journal { Entry }
 import ../marks { StandingMark }
+import ../wording { offer_remark }
 
 pub view DayDetails(day: Day, today: Date) {
   <section class="card stack details" aria-live="polite">
@@ -35,7 +36,7 @@ pub view DayDetails(day: Day, today: Date) {
 
 fn describe(entry: Entry, is_today: Bool) -> Text {
   if entry.checked_in_at is some(at) { return "Checked in at {locale.moment_time(at)}" }
-  if entry.covered_by is some(giver) { return "Covered by {giver}" }
+  if entry.covered_by is some(giver) { return "Covered by {giver}{offer_remark(entry)}" }
   if entry.standing is :paused { return "Paused" }
   if is_today { "Not yet" } else { "Missed" }
 }

@@ -4,7 +4,7 @@ import time { Date }
 import ../../../src/calendar { Day, Month }
 import ../../../src/ledger { Standing }
 import ../marks { DayMark }
-import ../wording { day_verdict }
+import ../wording { day_verdict, offer_remark }
 
 pub view MonthGrid(month: Month, today: Date, selected: Date, on.pick: Date) {
   live week_start = locale.first_weekday()
@@ -80,7 +80,9 @@ fn spoken_label(day: Day, is_today: Bool) -> Text {
   }
 
   for entry in day.entries {
-    if entry.covered_by is some(giver) { label += ", {giver} covered {entry.name}" }
+    if entry.covered_by is some(giver) {
+      label += ", {giver} covered {entry.name}{offer_remark(entry)}"
+    }
   }
 
   label
