@@ -1,11 +1,15 @@
 // Uses standing offers, with no page open. The server looks at each circle at 18:00, and again that
 // evening after each change that could let its offers act.
+import time { Date }
 import server/jobs
 import server/rules
 import server/saved_state { Tx }
 import ./access
 import ./journal { Journal }
+import ./ledger
 import ./offer_plan
+import ./payers { Gift }
+import ./rescue_mail { Letter, News, Receipt }
 import ./rows { Circle, Cover, Evening }
 import ./span { day_after, day_before }
 import ./state { State, database }
@@ -25,27 +29,39 @@ fn look(edit db: State, edit tx: Tx, circle_id: Str) {
 
   (today, is_evening) = (circle.today(tx.now), circle.is_evening(tx.now))
   if is_evening {
-    use_offers(edit db, tx, Journal(db, circle_id, circle.started_on, today))
+    use_offers(edit db, edit tx, Journal(db, circle_id, circle.started_on, today))
   }
 
   next_look = circle.evening_of(if is_evening { day_after(today) } else { today })
   db.evenings.put(circle_id, Evening { next_look })
 }
 
-fn use_offers(edit db: State, tx: Tx, history: Journal) {
+fn use_offers(edit db: State, edit tx: Tx, history: Journal) {
   proved require history.agrees_with(db)
 
   // Most evenings have no miss, and then the whole history needn't be read.
-  if history.misses(db).is_empty() or not history.streak(db).is_on_the_line { return }
+  if history.misses(db).is_empty() { return }
+  streak = history.streak(db)
+  if not streak.is_on_the_line { return }
   gifts = offer_plan.gifts(db, tx.members, history) else return
-  for gift in gifts {
-    cover = Cover {
-      giver_id: gift.giver_id,
-      note: access.seal(history.circle_id, ""),
-      is_from_offer: true,
-    }
+  give(edit db, history.circle_id, day_before(history.today), gifts)
+  send_receipts(db, edit tx, history, gifts, streak.if_rescued else panic("it's on the line"))
+}
 
-    db.covers.insert((history.circle_id, gift.friend_id, day_before(history.today)), cover)
+fn give(edit db: State, circle_id: Str, day: Date, gifts: [Gift]) {
+  for gift in gifts {
+    cover = Cover { giver_id: gift.giver_id, note: access.seal(circle_id, ""), is_from_offer: true }
+    db.covers.insert((circle_id, gift.friend_id, day), cover)
+  }
+}
+
+fn send_receipts(db: State, edit tx: Tx, history: Journal, gifts: [Gift], streak: Int) {
+  (circle_id, day) = (history.circle_id, day_before(history.today))
+  for person_id in Set.of(gifts.map(gift => gift.giver_id)) {
+    friend_ids = gifts.filter(gift => gift.giver_id == person_id).map(gift => gift.friend_id)
+    spare_days = ledger.savings(db, circle_id, person_id).spare_days()
+    news = News.offer_used(Receipt { friend_ids, streak, spare_days })
+    rescue_mail.queue(edit tx, Letter { circle_id, person_id, day, news })
   }
 }
 

@@ -1,13 +1,11 @@
 // The email that follows a nudge.
 import json { Json }
-import smtp
 import time { Date }
 import server/jobs
-import server/mail
 import server/saved_state { Tx }
 import ./account
+import ./circle_mail
 import ./ledger
-import ./mail_settings
 import ./state { database, State }
 
 data Reminder { circle_id: Text, friend_id: Text, day: Date }
@@ -32,19 +30,8 @@ pub fn send_queued() {
 // If this fails, it's called again later.
 fn send(reminder: Reminder) {
   words = message(database.state(), reminder, Clock.now()) else return
-  friend = database.members().get(reminder.friend_id) else return
-  if friend.disabled { return }
-  address = smtp.Address.parse_international(friend.name) else return
-  mailer = mail_settings.mailer()
-  link: Href = "{mail_settings.site_url()}/circles/{reminder.circle_id}"
-  email = smtp.Mail {
-    sender: smtp.Mailbox { name: "Spare Days", address: mailer.sender },
-    to: [smtp.Mailbox { name: "", address }],
-    subject: "Your friends are waiting for your check-in",
-    text: "{words}\n\n{link}\n",
-  }
-
-  with mail.Transport = mailer.relay { jobs.require_sent(mail.try_send("", email)) }
+  subject = "Your friends are waiting for your check-in"
+  circle_mail.send(reminder.circle_id, reminder.friend_id, subject, words)
 }
 
 // Returns none if the email would come too late, because they've checked in or the day is over.

@@ -15,14 +15,18 @@ pub data Terms { keep_back: KeepBack, left_out: List<Text> }
 // Someone whom the user can leave out. They have no habit if they've left the circle.
 pub data Candidate { key id: Text, name: Text, habit: Text? }
 
-pub data MyOffer { terms: Terms?, friends: List<Candidate> }
+pub data MyOffer { terms: Terms?, friends: List<Candidate>, wants_email: Bool }
 
 export query mine(user: User, db: State, now: Now, circle_id: Text) -> MyOffer {
   claim succeeds == (db.is_member(circle_id, user.id) and db.circles.has(circle_id))
   claim if succeeds { are_as_saved(result.terms, db, circle_id, user.id) }
 
   viewer = access.member(db, user, circle_id, now)
-  MyOffer { terms: own_terms(db, viewer), friends: candidates(db, viewer) }
+  MyOffer {
+    terms: own_terms(db, viewer),
+    friends: candidates(db, viewer),
+    wants_email: db.wants_email(circle_id, user.id),
+  }
 }
 
 spec fn are_as_saved(terms: Terms?, db: State, circle_id: Str, person_id: Str) -> Bool {
@@ -67,6 +71,12 @@ export mutation withdraw(user: User, edit db: State, now: Now, circle_id: Text) 
 
   _ = access.member(db, user, circle_id, now)
   db.offers.remove((circle_id, user.id))
+}
+
+// Turns both of the emails about rescues on or off, whether or not the user has an offer.
+export mutation set_email(user: User, edit db: State, now: Now, circle_id: Text, is_on: Bool) {
+  _ = access.member(db, user, circle_id, now)
+  db.email_choices.put((circle_id, user.id), is_on)
 }
 
 // `will_rescue` has the names of those whom the user's own offer would cover.

@@ -32,6 +32,7 @@ pub type Route =
   | my_offer
   | save_offer
   | withdraw_offer
+  | set_email
   | forecast
   | admit
   | turn_away
@@ -103,6 +104,7 @@ fn call(user: User, edit db: State, edit tx: Tx, now: Now, route: Route, id: Tex
     :my_offer => _ = offers.mine(user, db, now, id)
     :save_offer => _ = offers.save(user, edit db, now, id, terms)
     :withdraw_offer => offers.withdraw(user, edit db, now, id)
+    :set_email => offers.set_email(user, edit db, now, id, flag)
     :forecast => _ = offers.forecast_from(user, db, tx.members, now, id)
     :admit => invitations.admit(user, edit db, edit tx, id, person_id)
     :turn_away => invitations.decline(user, edit db, now, id, person_id)

@@ -15,6 +15,7 @@ import ./nudges
 import ./offers
 import ./pauses
 import ./people
+import ./rescue_mail
 import ./reset
 import ./roster
 import ./state { database }
@@ -45,6 +46,7 @@ pub fn add(edit router: backend.Router) {
   router.background(() => account_mail.send_codes(database))
   router.background(() => account_mail.send_links(database))
   router.background(() => nudge_mail.send_queued())
+  router.background(() => rescue_mail.send_queued())
   router.background(() => evenings.look_when_due())
 }
 

@@ -44,6 +44,9 @@ pub type State {
   pub nudges: store.Table<(CircleId, PersonId), Nudge> = store.Table(),
   pub offers: store.Table<(CircleId, PersonId), Offer> = store.Table(),
   pub evenings: store.Table<CircleId, Evening, store.InMemory, ByNextLook> = store.Table(),
+
+  // Whether someone wants the emails about rescues, if they've said.
+  pub email_choices: store.Table<(CircleId, PersonId), Bool> = store.Table(),
 }
 
 pub State is store.Tables
@@ -86,6 +89,7 @@ pub State is saved_state.Stored {
       nudges: _,
       offers: _,
       evenings: _,
+      email_choices: _,
     } = after
 
     only_own_name = names.all_changes(before.names, (member_id, _, _) => member_id == tx.user_id)
@@ -232,6 +236,12 @@ pub State is saved_state.Stored {
     )
     proved require kept_evenings
 
+    kept_choices = tx.keeps_rule(
+      "nobody turns someone else's emails on or off",
+      offering.email_choices_are_personal(before, after, tx),
+    )
+    proved require kept_choices
+
     // The rules above are each about one row. These say what they add up to, and never run.
     if not tx.skips_proof {
       proved require meaning.keeps_who_was_due(before, after, tx.now)
@@ -262,4 +272,8 @@ pub fn State.is_organizer(self, circle_id: Str, person_id: Str) -> Bool {
 
 pub fn State.today(self, circle_id: Str, now: Moment) -> Date? {
   @circles.get(circle_id)?.today(now)
+}
+
+pub fn State.wants_email(self, circle_id: Str, person_id: Str) -> Bool {
+  @email_choices.get((circle_id, person_id)) != false
 }

@@ -10,6 +10,7 @@ import ../wording { zone_label }
 
 pub view OfferSection(circle_id: Str, zone_name: Str, offer: MyOffer) {
   var is_editing = false
+  live wants_email = Server.offers.set_email.pending_for(circle_id)?.is_on else offer.wants_email
 
   <section class="stack offer">
     <hgroup>
@@ -32,6 +33,15 @@ pub view OfferSection(circle_id: Str, zone_name: Str, offer: MyOffer) {
         </button>
       }
     </div>
+    <label>
+      <input
+        type="checkbox"
+        role="switch"
+        checked={@wants_email}
+        on.change={Server.offers.set_email(circle_id, checked)}
+      />
+      "Email me when my offer is used or a rescue is needed"
+    </label>
     if @is_editing {
       <Dialog aria-label="Your standing offer" on.close={@is_editing = false}>
         <OfferForm
