@@ -6,10 +6,9 @@ import server/rules
 import server/saved_state { Tx }
 import ./access
 import ./journal { Journal }
-import ./ledger
 import ./offer_plan
 import ./payers { Gift }
-import ./rescue_mail { Letter, News, Receipt }
+import ./rescue_mail
 import ./rows { Circle, Cover, Evening }
 import ./span { day_after, day_before }
 import ./state { State, database }
@@ -27,25 +26,36 @@ fn look(edit db: State, edit tx: Tx, circle_id: Str) {
     return
   }
 
-  (today, is_evening) = (circle.today(tx.now), circle.is_evening(tx.now))
-  if is_evening {
-    use_offers(edit db, edit tx, Journal(db, circle_id, circle.started_on, today))
+  (today, last_day) = (circle.today(tx.now), db.evenings.get(circle_id)?.last_day)
+  if not circle.is_evening(tx.now) {
+    db.evenings.put(circle_id, Evening { next_look: circle.evening_of(today), last_day })
+    return
   }
 
-  next_look = circle.evening_of(if is_evening { day_after(today) } else { today })
-  db.evenings.put(circle_id, Evening { next_look })
+  history = Journal(db, circle_id, circle.started_on, today)
+  try_rescue(edit db, edit tx, history, is_first_look: last_day != today)
+  db.evenings.put(circle_id, Evening {
+    next_look: circle.evening_of(day_after(today)),
+    last_day: today,
+  })
 }
 
-fn use_offers(edit db: State, edit tx: Tx, history: Journal) {
+fn try_rescue(edit db: State, edit tx: Tx, history: Journal, is_first_look: Bool) {
   proved require history.agrees_with(db)
 
   // Most evenings have no miss, and then the whole history needn't be read.
-  if history.misses(db).is_empty() { return }
+  misses = history.misses(db)
+  if misses.is_empty() { return }
   streak = history.streak(db)
   if not streak.is_on_the_line { return }
-  gifts = offer_plan.gifts(db, tx.members, history) else return
-  give(edit db, history.circle_id, day_before(history.today), gifts)
-  send_receipts(db, edit tx, history, gifts, streak.if_rescued else panic("it's on the line"))
+  (circle_id, day) = (history.circle_id, day_before(history.today))
+  if offer_plan.gifts(db, tx.members, history) is some(gifts) {
+    give(edit db, circle_id, day, gifts)
+    saved = streak.if_rescued else panic("a streak that's on the line can be rescued")
+    rescue_mail.queue_receipts(db, edit tx, circle_id, day, gifts, saved)
+  } else if is_first_look {
+    rescue_mail.queue_appeals(db, edit tx, circle_id, day, misses)
+  }
 }
 
 fn give(edit db: State, circle_id: Str, day: Date, gifts: [Gift]) {
@@ -55,24 +65,15 @@ fn give(edit db: State, circle_id: Str, day: Date, gifts: [Gift]) {
   }
 }
 
-fn send_receipts(db: State, edit tx: Tx, history: Journal, gifts: [Gift], streak: Int) {
-  (circle_id, day) = (history.circle_id, day_before(history.today))
-  for person_id in Set.of(gifts.map(gift => gift.giver_id)) {
-    friend_ids = gifts.filter(gift => gift.giver_id == person_id).map(gift => gift.friend_id)
-    spare_days = ledger.savings(db, circle_id, person_id).spare_days()
-    news = News.offer_used(Receipt { friend_ids, streak, spare_days })
-    rescue_mail.queue(edit tx, Letter { circle_id, person_id, day, news })
-  }
-}
-
 // ## Asking for a look
 
 // Has the circle looked at by 18:00 today, or at once if it's later than that.
 fn ask_for_look(edit db: State, circle_id: Str, now: Moment) {
   circle = db.circles.get(circle_id) else panic("a circle is never removed")
   next_look = circle.evening_of(circle.today(now))
-  if db.evenings.get(circle_id) is some(evening) and evening.next_look <= next_look { return }
-  db.evenings.put(circle_id, Evening { next_look })
+  planned = db.evenings.get(circle_id)
+  if planned is some(evening) and evening.next_look <= next_look { return }
+  db.evenings.put(circle_id, Evening { next_look, last_day: planned?.last_day })
 }
 
 // This is added to every change. A check-in can earn a spare day, a cover leaves fewer misses, and

@@ -1,7 +1,7 @@
 import test_tabs
-import server/scenarios { Checkpoint, checkpoint, set_peer, wait }
+import server/scenarios { Checkpoint, checkpoint, kill, set_peer, start, wait }
 import ./circles
-import ./friends { after_a_fortnight, set_time }
+import ./friends { Larks, after_a_fortnight, set_time }
 import ./main { play }
 import ./nudges
 import ./offers
@@ -86,5 +86,126 @@ test "the switch turns the emails off in one circle with no offer, and leaves nu
     expect counts(since) == [0, 1, 0, 0]
     tab.click(switch)
     expect bo.send(Server.offers.mine(larks.id)).wants_email
+  })
+}
+
+test "if offers can't rescue yesterday, those who could are told once" {
+  play(() => {
+    (larks, bo, _, di) = after_a_fortnight()
+    larks.offer(larks.ann, keep_back: 1)
+    di.send(Server.offers.set_email(larks.id, false))
+    larks.pass_days(1, [larks.ann, bo])
+    since = checkpoint()
+    set_time(16, 17, 58)
+    wait(1m)
+    expect counts(since) == [0, 0, 0, 0]
+    wait(2m)
+    expect counts(since) == [1, 1, 1, 0]
+    for name in ["ann", "bo", "cy"] {
+      expect mails_to(name, since)[0].trim().lines() == [
+        "The streak of 14 days in Larks is on the line.",
+        "cy and di missed March 15, and standing offers can't rescue it.",
+        "You have a spare day to give. The deadline is midnight at the end of March 16, in UTC.",
+        "",
+        "https://app.example/circles/{larks.id}",
+      ]
+    }
+
+    larks.check_in([bo])
+    wait(1m)
+    start([])
+    set_time(16, 21)
+    bo.send(larks.cover("cy", 15))
+    wait(1m)
+    expect counts(since) == [2, 1, 1, 0] and mails_to("ann", since)[1].contains("covered di")
+  })
+}
+
+test "nobody is asked to cover their own miss, or to give a day that they don't have" {
+  play(() => {
+    (larks, bo, cy, di) = after_a_fortnight()
+    if each(true, false) { larks.offer(cy) }
+    ed = larks.admitted("ed")
+    larks.pass_days(1, [larks.ann, bo, di, ed])
+    since = checkpoint()
+    set_time(16, 18)
+    wait(1m)
+    expect counts(since) == [1, 1, 0, 1] and mails_to("ed", since).is_empty()
+  })
+}
+
+test "friends are asked about a third miss running, but not when no streak is on the line" {
+  play(() => {
+    (larks, bo, cy, di) = after_a_fortnight()
+    for member in [larks.ann, bo] { larks.offer(member) }
+    expected: List<List<Int>> = [[1, 0, 0, 0], [0, 1, 0, 0], [1, 1, 0, 1], [0, 0, 0, 0]]
+    for day in 16..=19 {
+      larks.check_in([larks.ann, bo, if day == 19 { cy } else { di }])
+      since = checkpoint()
+      set_time(day, 18)
+      wait(1m)
+      expect counts(since) == expected[day - 16]
+    }
+  })
+}
+
+test "a server that was down sends the evening's emails, but none after midnight" {
+  play(() => {
+    (larks, bo, _, di) = after_a_fortnight()
+    has_offer = each(true, false)
+    if has_offer { larks.offer(larks.ann) }
+    larks.pass_days(1, [larks.ann, bo, di])
+    set_time(16, 17)
+    kill()
+    (since, is_in_time) = (checkpoint(), each(true, false))
+    if is_in_time { set_time(16, 23) } else { set_time(17, 0, 5) }
+    for _ in 0..2 {
+      start([])
+      wait(1m)
+    }
+
+    expected = if has_offer { [1, 0, 0, 0] } else { [1, 1, 0, 1] }
+    expect counts(since) == if is_in_time { expected } else { [0, 0, 0, 0] }
+  })
+}
+
+// How many emails Ann, Bo and Cy then get.
+table Delay      | ann: Int | bo: Int | cy: Int {
+  nothing        | 1        | 1       | 1
+  bo_covers_cy   | 1        | 0       | 1
+  bo_leaves      | 1        | 0       | 1
+  bo_is_disabled | 1        | 0       | 1
+  is_rescued     | 0        | 0       | 0
+  is_lost        | 0        | 0       | 0
+  day_ends       | 0        | 0       | 0
+}
+
+test "a call for help that's held up is only sent to those who can still act on it" {
+  play(() => {
+    larks = Larks()
+    (bo, cy, di) = (larks.admitted("bo"), larks.admitted("cy"), larks.admitted("di"))
+    larks.pass_days(7, [larks.ann, bo, cy, di])
+    larks.pass_days(1, [larks.ann, bo])
+    set_peer("smtp", :down)
+    set_time(9, 18)
+    wait(5s)
+    delay = Delay.all[each(0..Delay.all.size)]
+    match delay {
+      :nothing => {}
+      :bo_covers_cy => bo.send(larks.cover("cy", 8))
+      :bo_leaves => bo.send(Server.roster.leave(larks.id))
+      :bo_is_disabled => larks.set_disabled("bo", true)
+      :is_rescued => {
+        cy.send(larks.cover("di", 8))
+        di.send(larks.cover("cy", 8))
+      }
+      :is_lost => for member in [bo, cy, di] { member.send(Server.roster.leave(larks.id)) }
+      :day_ends => set_time(10, 0, 5)
+    }
+
+    since = checkpoint()
+    set_peer("smtp", :ok)
+    wait(3m)
+    expect counts(since)[..3] == [delay.ann, delay.bo, delay.cy]
   })
 }

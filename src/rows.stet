@@ -66,7 +66,7 @@ pub data Cover { giver_id: Text, note: Private<Text>, is_from_offer: Bool = fals
 // `keep_back`.
 pub data Offer { keep_back: KeepBack, left_out: List<Text> }
 
-// When the server next sees whether a circle's offers can act.
-pub data Evening { next_look: Moment }
+// When the server next sees whether a circle's offers can act, and the last day on which it did.
+pub data Evening { next_look: Moment, last_day: Date? = none }
 
 pub data Nudge { sender_id: Text, day: Date }
