@@ -1,8 +1,8 @@
 // The server works out each figure afresh from the whole history. This plays random weeks on it,
 // and compares each answer and figure with those of the tally in tally.tests.
-import calls { ExportCall, Seen }
+import calls { Edit, ExportCall, Seen }
 import random
-import server/scenarios { TestClient, kill, move_clock, start }
+import server/scenarios { TestClient, checkpoint, kill, move_clock, start, wait }
 import ./account { joined, signed_in }
 import ./board
 import ./calendar
@@ -12,11 +12,13 @@ import ./covers
 import ./friends { plan }
 import ./invitations
 import ./main { play }
+import ./offers { Forecast, Terms }
 import ./pauses
 import ./people
 import ./roster
+import ./rows { KeepBack }
 import ./state { march }
-import ./tally { Answer, Line, Slip, Tally }
+import ./tally { Answer, Line, Promise, Slip, Tally }
 
 const names: List<Text> = ["ann", "bo", "cy", "di", "ed"]
 
@@ -38,6 +40,24 @@ fn Place.start_of(self, day: Int) -> Moment {
 fn set_clock(to: Moment) { move_clock(to - Clock.now()) }
 
 data Game { id: Text, clients: List<TestClient>, ids: List<Text>, tally: Tally, dice: random.Rng }
+
+// Returns it just after midnight on March 2, with everyone but Ed admitted.
+fn Game.new(place: Place, seed: Int) -> Game {
+  clients = names.map(name => joined(name))
+  accounts = signed_in("admin").send(Server.people.list())
+  ids = names.filter_map(name => accounts.first_where(it => it.name == name)?.id)
+  set_clock(place.start_of(2) + 1m)
+  var game = Game {
+    id: clients[0].send(Server.circles.start("Larks", "Run", place.zone)),
+    clients,
+    ids,
+    tally: Tally { lines: List.filled_by(names.size, who => Line { is_member: who == 0 }) },
+    dice: random.new(seed),
+  }
+
+  for who in 1..=3 { game.admit(who) }
+  game
+}
 
 fn Game.organizer(self) -> TestClient { @clients[@tally.organizer] }
 
@@ -211,19 +231,7 @@ test "four random weeks give the same answers and figures as a tally on paper" w
   seed = each(0..18)
   place = Place.all[seed % Place.all.size]
   play(() => {
-    clients = names.map(name => joined(name))
-    accounts = signed_in("admin").send(Server.people.list())
-    ids = names.filter_map(name => accounts.first_where(it => it.name == name)?.id)
-    set_clock(place.start_of(2) + 1m)
-    var game = Game {
-      id: clients[0].send(Server.circles.start("Larks", "Run", place.zone)),
-      clients,
-      ids,
-      tally: Tally { lines: List.filled_by(names.size, who => Line { is_member: who == 0 }) },
-      dice: random.new(seed),
-    }
-
-    for who in 1..=3 { game.admit(who) }
+    var game = Game(place, seed)
     for day in 2..=29 {
       is_organizer_idle = seed <= day < seed + 7
       game.play_a_round(is_organizer_idle)
@@ -239,4 +247,93 @@ test "four random weeks give the same answers and figures as a tally on paper" w
     game.compare_board()
     game.compare_calendar()
   })
+}
+
+// ## The same, with standing offers
+
+fn Game.change_offer(edit self, who: Int) {
+  if not @tally.lines[who].is_member { return }
+  if @dice.below(6) == 0 {
+    @clients[who].send(Server.offers.withdraw(@id))
+    @tally.lines[who].offer = none
+    return
+  }
+
+  shown = @clients[who].send(Server.offers.mine(@id))
+  expect shown.terms?.keep_back == @tally.lines[who].offer?.keep_back
+  var left_out = List<Int>()
+  for other in 0..names.size {
+    is_listed = shown.friends.any(it => it.id == @ids[other])
+    if is_listed and @dice.below(4) == 0 { left_out.push(other) }
+  }
+
+  keep_back = KeepBack.of(@dice.below(3) / 2) else never
+  terms = Terms { keep_back, left_out: left_out.map(other => @ids[other]) }
+  _ = @clients[who].send(Server.offers.save(@id, Edit<Terms?>.of(shown.terms, terms)))
+  @tally.lines[who].offer = Promise { keep_back, left_out }
+}
+
+fn Game.compare_offers_forecast(self) {
+  for who, line in @tally.lines {
+    if not line.is_member { continue }
+    expected: Forecast = match @tally.offered_covers() {
+      _ if not @tally.streak().is_on_the_line => :nothing_at_stake
+      none => :needs_a_friend
+      some(all) => :will_rescue(all.filter(it => it.0 == who).map(it => names[it.1]))
+    }
+
+    expect @clients[who].send(Server.offers.forecast(@id)) == expected
+  }
+}
+
+// Gives the server a moment to act, and returns how many rescues that should bring.
+fn Game.settle(edit self) -> Int {
+  wait(3s)
+  was_rescued = @tally.use_offers()
+  @compare_board()
+  if was_rescued { 1 } else { 0 }
+}
+
+// Everyone saves up for a fortnight, and then misses are common. Each evening has its check-ins and
+// moves, after any of which offers may be able to act.
+test "offers are used, and emails sent, just as on the tally" with scenarios {
+  set_time_limit(5m)
+  var rescues = 0
+  for place in Place.all {
+    play(() => {
+      var game = Game(place, Int(place))
+      since = checkpoint()
+      for day in 2..=29 {
+        for _ in 0..2 { game.change_offer(game.dice.below(names.size)) }
+        game.compare_offers_forecast()
+        set_clock(place.start_of(day + 1) - 6h)
+        game.tally.ask_for_help()
+        rescues += game.settle()
+        for who in 0..names.size {
+          if day < 16 or game.dice.below(4) > 0 { game.check_in(who) }
+          rescues += game.settle()
+        }
+
+        for _ in 0..3 {
+          (who, other) = (game.dice.below(names.size), game.dice.below(names.size))
+          match game.dice.below(4) {
+            0 => if day >= 16 { game.make_any_move() }
+            1 => game.cover(other, who)
+            else => game.change_offer(who)
+          }
+
+          rescues += game.settle()
+        }
+
+        set_clock(place.start_of(day + 1) + 1s)
+        game.tally.pass_midnight()
+      }
+
+      game.compare_calendar()
+      expect names.map(name => since.outgoing_calls("MAIL {name}@example.com").size)
+        == game.tally.lines.map(line => line.mails)
+    })
+  }
+
+  expect rescues >= 15  // Otherwise this would hardly test offers.
 }

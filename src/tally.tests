@@ -14,6 +14,8 @@ pub table Answer | status: Int {
 // A pause that isn't over, or a request for one.
 pub data Slip { first: Int, last: Int, is_granted: Bool }
 
+pub data Promise { keep_back: Int, left_out: List<Int> }
+
 // `past` has a mark for each day that's over.
 pub data Line {
   is_member: Bool = false,
@@ -22,6 +24,8 @@ pub data Line {
   spare_days: Int = 0,
   slips: List<Slip> = [],
   past: List<Standing?> = [none],
+  offer: Promise? = none,
+  mails: Int = 0,
 }
 
 pub fn Line.yesterday(self) -> Standing? { @past[@past.size - 1] }
@@ -146,6 +150,56 @@ pub fn Tally.cover(edit self, giver: Int, receiver: Int, is_warned: Bool) -> Ans
   :done
 }
 
+// ## Standing offers
+
+// Returns each cover's giver and receiver, or none if offers can't make them all. It tries every
+// giver for every miss, beginning with whoever has the most to spare.
+pub fn Tally.offered_covers(self) -> List<(Int, Int)>? {
+  receiver = @first_miss() else return []
+  past = @lines[receiver].past
+  if past.size >= 3 and past[past.size - 3] == :covered and past[past.size - 2] == :covered {
+    return none
+  }
+
+  var willing = List<(Int, Int)>()
+  for giver, line in @lines {
+    offer = line.offer else continue
+    if line.spare_days > offer.keep_back and not offer.left_out.has(receiver) {
+      willing.push((offer.keep_back - line.spare_days, giver))
+    }
+  }
+
+  for (_, giver) in willing.sorted() {
+    after = @after_cover(giver, receiver) else continue
+    if after.offered_covers() is some(rest) { return [(giver, receiver)] + rest }
+  }
+
+  none
+}
+
+// Returns whether any were used.
+pub fn Tally.use_offers(edit self) -> Bool {
+  if not @streak().is_on_the_line { return false }
+  covers = @offered_covers() else return false
+  for (giver, receiver) in covers { self = @after_cover(giver, receiver) else never }
+  for who in 0..@lines.size {
+    if covers.any(cover => cover.0 == who) { @lines[who].mails += 1 }
+  }
+
+  true
+}
+
+pub fn Tally.ask_for_help(edit self) {
+  if not @streak().is_on_the_line or @offered_covers() is not none { return }
+  for who in 0..@lines.size {
+    for receiver in 0..@lines.size {
+      if @after_cover(who, receiver) is none { continue }
+      @lines[who].mails += 1
+      break
+    }
+  }
+}
+
 // ## Pauses, arrivals and departures
 
 pub fn Tally.add_slip(edit self, who: Int, slip: Slip) -> Answer {
@@ -193,6 +247,7 @@ pub fn Tally.remove(edit self, actor: Int, who: Int) -> Answer {
   if who == @organizer { return :invalid }
   @lines[who].is_member = false
   @lines[who].slips = []
+  @lines[who].offer = none
   :done
 }
 
