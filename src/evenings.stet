@@ -1,17 +1,21 @@
 // Uses standing offers, with no page open. The server looks at each circle at 18:00, and again that
 // evening after each change that could let its offers act.
+part proofs/evenings
+
 import time { Date }
 import server/jobs
-import server/rules
+import server/members { Members }
 import server/saved_state { Tx }
 import ./access
 import ./journal { Journal }
+import ./meaning
 import ./offer_plan
 import ./payers { Gift }
 import ./rescue_mail
 import ./rows { Circle, Cover, Evening }
+import ./rules/offering { has_kept_back }
 import ./span { day_after, day_before }
-import ./state { State, database }
+import ./state { PersonDay, State, database }
 
 // This runs until the server stops.
 pub fn look_when_due() {
@@ -20,6 +24,17 @@ pub fn look_when_due() {
 
 // A look can come late, so it goes by the time that it is now.
 fn look(edit db: State, edit tx: Tx, circle_id: Str) {
+  claim identical(db, State { ..old db, covers: db.covers, evenings: db.evenings })
+  claim identical(tx.members, (old tx).members)
+    and tx.now == (old tx).now
+    and tx.user_id == (old tx).user_id
+  claim db.evenings.differs_only_at((old db).evenings, circle_id)
+  claim db.evenings.row(circle_id) is not none or db.members.count_in(:under(circle_id)) == 0
+  claim every miss: PersonDay {
+    identical(db.covers.row(miss), (old db).covers.row(miss))
+      or (was_rescued(miss, old db, db, tx.members) and is_tonights(miss, old db, tx.now))
+  }
+
   circle = db.circles.get(circle_id) else panic("a circle is never removed")
   if db.members.count_under(circle_id) == 0 {
     db.evenings.remove(circle_id)
@@ -42,6 +57,17 @@ fn look(edit db: State, edit tx: Tx, circle_id: Str) {
 
 fn try_rescue(edit db: State, edit tx: Tx, history: Journal, is_first_look: Bool) {
   proved require history.agrees_with(db)
+  claim identical(db, State { ..old db, covers: db.covers })
+  claim identical(tx.members, (old tx).members)
+    and tx.now == (old tx).now
+    and tx.user_id == (old tx).user_id
+  claim every miss: PersonDay {
+    identical(db.covers.row(miss), (old db).covers.row(miss))
+      or (was_rescued(miss, old db, db, tx.members)
+        and (miss.0, miss.2) == (history.circle_id, meaning.yesterday(history.today))
+        and meaning.follows_a_streak(old db, miss.0, history.started_on, miss.2)
+        and history.streak(old db).is_on_the_line)
+  }
 
   // Most evenings have no miss, and then the whole history needn't be read.
   misses = history.misses(db)
@@ -59,9 +85,25 @@ fn try_rescue(edit db: State, edit tx: Tx, history: Journal, is_first_look: Bool
 }
 
 fn give(edit db: State, circle_id: Str, day: Date, gifts: [Gift]) {
+  claim identical(db, State { ..old db, covers: db.covers })
+  claim every gift in gifts { db.covers.row((circle_id, gift.friend_id, day)) is not none }
+  claim every miss: PersonDay {
+    identical(db.covers.row(miss), (old db).covers.row(miss))
+      or (db.covers.row(miss) is some(cover) and cover.is_from_offer and any gift in gifts {
+        miss == (circle_id, gift.friend_id, day) and cover.giver_id == gift.giver_id
+      })
+  }
+
+  claim every gift in gifts { has_kept_back(db, circle_id, gift.giver_id) }
+
   for gift in gifts {
     cover = Cover { giver_id: gift.giver_id, note: access.seal(circle_id, ""), is_from_offer: true }
     db.covers.insert((circle_id, gift.friend_id, day), cover)
+  }
+
+  // The plan is proved to fit, but a proof can't follow the store's counts through that loop.
+  if not gifts.all(gift => has_kept_back(db, circle_id, gift.giver_id)) {
+    panic("a plan leaves each giver what they keep back")
   }
 }
 
@@ -69,6 +111,8 @@ fn give(edit db: State, circle_id: Str, day: Date, gifts: [Gift]) {
 
 // Has the circle looked at by 18:00 today, or at once if it's later than that.
 fn ask_for_look(edit db: State, circle_id: Str, now: Moment) {
+  claim only_adds_looks(old db, db)
+
   circle = db.circles.get(circle_id) else panic("a circle is never removed")
   next_look = circle.evening_of(circle.today(now))
   planned = db.evenings.get(circle_id)
@@ -79,6 +123,8 @@ fn ask_for_look(edit db: State, circle_id: Str, now: Moment) {
 // This is added to every change. A check-in can earn a spare day, a cover leaves fewer misses, and
 // an offer can give more. A circle needs no look before its first check-in, since it has no streak.
 pub fn follow_change(before: State, edit after: State, tx: Tx) {
+  claim only_adds_looks(old after, after)
+
   if tx.user_id == "" { return }  // A look's own covers call for no other.
   var changed = Set<Text>()
   _ = after.check_ins.all_changes(before.check_ins, (key, _, _) => note(edit changed, key.0))
@@ -95,18 +141,18 @@ fn note(edit changed: Set<Text>, circle_id: Str) -> Bool {
 
 // The offers of someone whose account is enabled again may now be able to act.
 pub fn follow_enabling(edit db: State, person_id: Str, now: Moment) {
+  claim only_adds_looks(old db, db)
+
   for (circle_id, _) in db.members.all_with_key(it => it.person, person_id).keys() {
     ask_for_look(edit db, circle_id, now)
   }
 }
 
 // Circles that were saved before there were offers have no look yet.
-pub fn include_older_circles() {
-  database.change(rules.no_caller(), (db, tx) => {
-    for id in db.circles.keys_in(:all) {
-      if not db.evenings.has(id) and db.members.count_under(id) > 0 {
-        ask_for_look(edit db, id, tx.now)
-      }
-    }
-  })
+pub fn include_older_circles(edit db: State, now: Moment) {
+  claim only_adds_looks(old db, db)
+
+  for id in db.circles.keys_in(:all) {
+    if not db.evenings.has(id) and db.members.count_under(id) > 0 { ask_for_look(edit db, id, now) }
+  }
 }

@@ -128,8 +128,22 @@ pub fn Journal.streak(self, db: State) -> Streak {
 // The ids of those who missed yesterday and haven't been covered, in the order of their names.
 pub fn Journal.misses(self, db: State) -> List<Text> {
   proved require @agrees_with(db)
+  claim every id: Text {
+    result.has(id) == (meaning.standing(db, @circle_id, id, meaning.yesterday(@today)) == :missing)
+  }
 
-  missed = @people.filter(person => person.standing(db, day_before(@today)) == :missing)
+  yesterday = day_before(@today)
+  missed = @people.filter(person => person.standing(db, yesterday) == :missing)
+  prove every person in missed {
+    meaning.standing(db, @circle_id, person.person_id, yesterday) == :missing
+  }
+
+  prove every person in @people {
+    if meaning.standing(db, @circle_id, person.person_id, yesterday) == :missing {
+      any it in missed { it.person_id == person.person_id }
+    }
+  }
+
   missed.map(person => person.person_id)
 }
 

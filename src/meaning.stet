@@ -1,9 +1,11 @@
 // What the brief's words mean, in terms of the saved rows alone. Claims are stated with these, and
 // they never run. They call none of the code that they judge, so that one slip can't change both.
 import time { Date, date_of_epoch_day, epoch_day }
+import server/members { Members }
 import ../share/spare_days { Savings }
 import ./journal { Entry }
 import ./ledger { Standing }
+import ./payers { Gift }
 import ./rescue { Friend }
 import ./state { PauseKey, PersonDay, State }
 import ./streak { Outcome, Streak }
@@ -155,6 +157,56 @@ pub spec fn is_their_part(friend: Friend, db: State, circle_id: Str, id: Str, to
     and friend.earns_one_today == (may_check_in and (check_ins(db, circle_id, id) + 1) % 7 == 0)
 }
 
+// Whether offers, as they stand, may make these gifts, and they'd leave no miss on this day.
+pub spec fn is_an_offered_rescue(
+  gifts: [Gift],
+  db: State,
+  accounts: Members,
+  circle_id: Str,
+  day: Date,
+) -> Bool {
+  are_allowed = every gift in gifts {
+    cost = gifts.count(it => it.giver_id == gift.giver_id)
+    is_offered(db, accounts, circle_id, gift.giver_id, gift.friend_id, day)
+      and db.offers.row((circle_id, gift.giver_id)) is some(offer)
+      and spare_days(db, circle_id, gift.giver_id) - cost >= offer.keep_back
+  }
+
+  are_allowed and every id: Text {
+    if standing(db, circle_id, id, day) == :missing {
+      any gift in gifts { gift.friend_id == id }
+    }
+  }
+}
+
+// Whether the giver's offer is good for this miss, if they can afford it.
+pub spec fn is_offered(
+  db: State,
+  accounts: Members,
+  circle_id: Str,
+  giver_id: Str,
+  friend_id: Str,
+  day: Date,
+) -> Bool {
+  was_carried_twice = db.covers.row((circle_id, friend_id, yesterday(day))) is not none
+    and db.covers.row((circle_id, friend_id, yesterday(yesterday(day)))) is not none
+  giver_id != friend_id
+    and standing(db, circle_id, friend_id, day) == :missing
+    and not was_carried_twice
+    and db.members.row((circle_id, giver_id)) is not none
+    and accounts.get(giver_id)?.disabled != true
+    and db.offers.row((circle_id, giver_id)) is some(offer)
+    and not offer.left_out.has(friend_id)
+}
+
+pub spec fn has_no_miss(db: State, circle_id: Str, day: Date) -> Bool {
+  every id: Text { standing(db, circle_id, id, day) != :missing }
+}
+
+pub spec fn follows_a_streak(db: State, circle_id: Str, started_on: Date, day: Date) -> Bool {
+  streak_through(db, circle_id, epoch_day(started_on), epoch_day(day) - 1) > 0
+}
+
 pub spec fn is_away(db: State, circle_id: Str, id: Str, today: Date) -> Bool {
   opaque
 
@@ -219,6 +271,38 @@ pub spec fn deposes_nobody(before: State, after: State, user_id: Str, now: Momen
         and (circle.organizer_id == was.organizer_id
           or was.organizer_id == user_id
           or (circle.organizer_id == user_id and may_take_over(before, circle_id, user_id, today)))
+    }
+  }
+}
+
+// Whether each spare day that a change spends is the user's own, or was offered for that friend and
+// leaves its giver all that they keep back.
+pub spec fn spends_only_by_consent(before: State, after: State, user_id: Str) -> Bool {
+  every miss: PersonDay {
+    (circle_id, friend_id, _) = miss
+    if before.covers.row(miss) is none
+        and after.covers.row(miss) is some(cover)
+        and cover.giver_id != user_id {
+      before.offers.row((circle_id, cover.giver_id)) is some(offer)
+        and not offer.left_out.has(friend_id)
+        and spare_days(after, circle_id, cover.giver_id) >= offer.keep_back
+    }
+  }
+}
+
+// Whether each day that a change spends for someone else leaves yesterday with no miss, and had a
+// streak before it.
+pub spec fn wastes_no_offer(before: State, after: State, user_id: Str, now: Moment) -> Bool {
+  every miss: PersonDay {
+    (circle_id, _, day) = miss
+    if before.covers.row(miss) is none
+        and after.covers.row(miss) is some(cover)
+        and cover.giver_id != user_id
+        and before.circles.row(circle_id) is some(circle)
+        and circle.today(now) returns today {
+      day == yesterday(today)
+        and follows_a_streak(before, circle_id, circle.started_on, day)
+        and has_no_miss(after, circle_id, day)
     }
   }
 }

@@ -4,6 +4,7 @@ import time { Date }
 import server/members { Members }
 import ./journal { Journal }
 import ./ledger
+import ./meaning
 import ./payers { Gift, Payer }
 import ./span { day_before }
 import ./state { State }
@@ -11,6 +12,15 @@ import ./state { State }
 // Returns none unless they can cover every miss. It doesn't ask whether a streak is on the line.
 pub fn gifts(db: State, accounts: Members, history: Journal) -> List<Gift>? {
   proved require history.agrees_with(db)
+  claim if result is some(planned) {
+    meaning.is_an_offered_rescue(
+      planned,
+      db,
+      accounts,
+      history.circle_id,
+      meaning.yesterday(history.today),
+    )
+  }
 
   (circle_id, yesterday) = (history.circle_id, day_before(history.today))
   misses = history.misses(db)

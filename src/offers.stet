@@ -95,6 +95,12 @@ pub fn forecast_from(
   now: Now,
   circle_id: Str,
 ) -> Forecast {
+  claim succeeds == (db.is_member(circle_id, user.id) and db.circles.has(circle_id))
+  claim if succeeds
+      and Journal.for_viewer(db, access.member(db, user, circle_id, now)) returns history {
+    (result is :nothing_at_stake) == not history.streak(db).is_on_the_line
+  }
+
   history = Journal.for_viewer(db, access.member(db, user, circle_id, now))
   if not history.streak(db).is_on_the_line { return :nothing_at_stake }
   gifts = offer_plan.gifts(db, accounts, history) else return :needs_a_friend

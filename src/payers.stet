@@ -6,9 +6,7 @@ pub data Payer { id: Text, days: Int, left_out: List<Text> }
 
 pub data Gift { giver_id: Text, friend_id: Text }
 
-pub fn count_from(gifts: [Gift], giver_id: Str) -> Int {
-  gifts.count(it => it.giver_id == giver_id)
-}
+fn count_from(gifts: [Gift], giver_id: Str) -> Int { gifts.count(it => it.giver_id == giver_id) }
 
 fn Payer.days_left(self, gifts: [Gift]) -> Int { @days - count_from(gifts, @id) }
 

@@ -248,6 +248,8 @@ pub State is saved_state.Stored {
       proved require meaning.excuses_no_own_miss(before, after, tx.user_id, tx.now)
       proved require meaning.gives_nobody_a_miss(before, after, tx.user_id, tx.now)
       proved require meaning.deposes_nobody(before, after, tx.user_id, tx.now)
+      proved require meaning.spends_only_by_consent(before, after, tx.user_id)
+      proved require meaning.wastes_no_offer(before, after, tx.user_id, tx.now)
     }
   }
 }
