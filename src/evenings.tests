@@ -1,12 +1,14 @@
 // The cases are those of the ticket that brought offers. Each begins with `after_a_fortnight`.
 import tasks
 import test_tabs { css }
+import server/saved_state
 import server/scenarios { kill, move_clock, start, wait }
 import ./calendar
 import ./friends { Larks, after_a_fortnight, set_time }
 import ./main { play }
 import ./offers
 import ./roster
+import ./state { march, sample_state }
 import ./streak { Streak }
 
 with scenarios
@@ -295,5 +297,35 @@ test "the board and the calendar say which covers came from an offer" with test_
     month.click("Mar 15: Rescued, ann covered cy, from a standing offer, bo covered di")
     expect month.texts(css(".details small"))[2..]
       == ["Covered by ann, from a standing offer", "Covered by bo"]
+  })
+}
+
+test "a circle that was saved before there were offers gets its evenings, until it's closed" {
+  var db = sample_state()
+  db.circles.insert("closed", Circle { ..state.larks("ann"), invite_code: "b" })
+  noon = march(10).start_of_day() + 12h
+  include_older_circles(edit db, noon)
+  expect db.evenings.all().to_list() == [("larks", Evening { next_look: noon + 6h })]
+
+  for id in ["ann", "bo", "cy"] { db.members.remove(("larks", id)) }
+  var tx = saved_state.fake_tx("", noon + 6h)
+  look(edit db, edit tx, "larks")
+  expect db.evenings.size() == 0
+}
+
+test "the evening begins at 18:00 by the circle's clocks on the day that they change" {
+  play(() => {
+    larks = Larks("America/New_York")
+    bo = larks.admitted("bo")
+    larks.offer(larks.ann)
+    larks.pass_days(12, [larks.ann, bo])
+    larks.check_in([larks.ann])
+    set_time(13, 23)
+    wait(1m)
+    set_time(14, 21, 58)
+    wait(1m)
+    expect covers_on(larks, 13).is_empty()
+    wait(2m)
+    expect covers_on(larks, 13) == ["ann covered bo"]
   })
 }
