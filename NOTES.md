@@ -61,7 +61,7 @@ A *circle* is a group of friends with one streak. Someone is *due* on a day if t
 - Dates are the circle's, and the time of a check-in is shown by the reader's own clock.
 
 ### Standing offers
-- An offer keeps back 0 to 30 spare days, and can leave out anyone else who is or has been in the circle. Anything else is refused. Whoever is left out stays so if they leave and come back, even if the offer is edited meanwhile. It's good for every other friend.
+- An offer keeps back 0 to 30 spare days, and can leave out anyone else who is in the circle, or was at the end of some day. Anything else is refused. Whoever is left out stays so if they leave and come back, even if the offer is edited meanwhile. It's good for every other friend.
 - An offer works while its owner is paused, but not while their account is disabled. It's gone once they leave or are removed.
 - From 18:00 until midnight in the circle's zone, offers are used within a minute of being able to rescue yesterday. A streak has to be on the line, and they have to cover every remaining miss with days already earned. Then all those covers are made at once. A server that was down catches up that evening, and never after midnight.
 - Offers never cover someone who was covered, in any way, on both of the two days before that miss.
