@@ -49,6 +49,10 @@ pub fn Journal.new(db: State, circle_id: Str, started_on: Date, today: Date) -> 
 }
 
 pub fn Journal.for_viewer(db: State, viewer: Viewer) -> Journal {
+  // The claims about rescues call this too, so they wouldn't notice if it took the wrong days.
+  claim result.circle_id == viewer.circle_id and result.agrees_with(db)
+  claim result.started_on == viewer.circle.started_on and result.today == viewer.today
+
   Journal(db, viewer.circle_id, viewer.circle.started_on, viewer.today)
 }
 
