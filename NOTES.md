@@ -1,8 +1,8 @@
 # Notes
 
 ## Open questions
-- May a check-in be undone after an offer has spent the day that it earned? For now it may, as after a cover by hand, unless that leaves a debt. So someone who keeps two back can be left with one, by their own undo.
-- Should "in order of name" ignore case? For now offers go by the order that the circle's lists already have, in which "Zoe" comes before "ann".
+- May the other members be told who asked for a pause, and for which days, while the organizer is away? For now they aren't, since only its member and the organizer see a request. Their email says only that one is waiting, though in a circle of three that gives away who asked.
+- If the organizer changes while the email about a request is held up, should the new one get it? For now it goes only to those whom it was first for, and the old organizer is told only that a request is waiting.
 
 ## Rules that always hold
 A *circle* is a group of friends with one streak. Someone is *due* on a day if they're a member then, and aren't paused.
@@ -13,7 +13,7 @@ A *circle* is a group of friends with one streak. Someone is *due* on a day if t
 - A **member** sees the circle's board, calendar, members and granted pauses. They check in, cover friends, ask for pauses, change their own habit, make one standing offer, and can leave. They can take over from an organizer who is away.
 - The **organizer** is a member who also admits and removes members, grants pauses, renames the circle, replaces its link and can hand the job on.
 - The organizer changes only when they hand the job on, or when they're away and a member who has checked in today takes it for themselves. It can't be handed to a disabled account.
-- The reason for a pause, and a pause that hasn't been granted, are seen only by its member and the organizer.
+- The reason for a pause, and a pause that hasn't been granted, are seen only by its member and the organizer, on the site or in an email.
 - Nobody else is shown what a member's offer says, or changes it, not even the organizer.
 - Someone who has left sees no more than a stranger.
 - The site's **staff and admins** look after accounts. That gives them nothing in any circle.
@@ -34,6 +34,11 @@ A *circle* is a group of friends with one streak. Someone is *due* on a day if t
 - If you aren't due today, nothing that someone else does makes you due today.
 - No pause, arrival or departure changes who was due on a day that's over.
 
+### Emails about pauses
+- A request or an answer that's refused sends no email.
+- Each request or answer sends a person one email at most, unless the server stops just as it's sent.
+- Trouble with mail never stops or delays asking or answering.
+
 ## Other rules
 - A circle has one time zone, which is chosen when it's started and never changes. Its midnight ends the day.
 - The server's clock is trusted. If it's set back past midnight, that day opens again.
@@ -41,7 +46,7 @@ A *circle* is a group of friends with one streak. Someone is *due* on a day if t
 - The seven check-ins needn't be in a row. A covered day isn't a check-in, but a check-in during a pause is.
 - Spare days never expire, and stay in the circle where they were earned, even if their owner leaves and comes back. A paused member can give one.
 - A spare day is never given back, even if yesterday is lost anyway. The giver is warned first if their cover can't save the day.
-- Today's check-in can be undone until midnight, unless the spare day that it earned has been given. Its note goes with it.
+- Today's check-in can be undone until midnight, unless the spare day that it earned has been given. Its note goes with it. An undo may leave someone with less than their offer keeps back.
 - A press is stopped once if its meaning changed while the person was deciding: a cover that can no longer save yesterday, a departure that would now close the circle, or a check-in whose note was begun before midnight.
 - Today joins the streak as soon as everyone is in, and can't end it before midnight.
 - Yesterday can be rescued if there's a way to cover every miss, counting spare days that today's check-ins would earn. While it can, the board says what a rescue would make the streak, and shows the streak up to the day before as "on the line", if there was one. Once it can't, the streak starts again.
@@ -56,6 +61,7 @@ A *circle* is a group of friends with one streak. Someone is *due* on a day if t
 - Whoever ends their own pause is due that same day. When the organizer ends someone else's, only the days after today go. If it has none, that isn't offered, and is refused.
 - Every member can share the circle's link. It works until the organizer replaces it, even for someone who was removed, though they'd have to be admitted again.
 - A missing member can be nudged once a day in each circle. The email isn't sent if they're no longer missing by then, or the day is over.
+- A member can turn off a circle's emails about rescues and pauses, with one switch. That lasts even if they leave and come back, and doesn't stop nudges.
 - A circle has up to 12 members. A person is in up to 20 circles, counting those that they've asked to join, and can start up to 40 a day.
 - Two members may have the same name.
 - Dates are the circle's, and the time of a check-in is shown by the reader's own clock.
@@ -65,9 +71,19 @@ A *circle* is a group of friends with one streak. Someone is *due* on a day if t
 - An offer works while its owner is paused, but not while their account is disabled. It's gone once they leave or are removed.
 - From 18:00 until midnight in the circle's zone, offers are used within a minute of being able to rescue yesterday. A streak has to be on the line, and they have to cover every remaining miss with days already earned. Then all those covers are made at once. A server that was down catches up that evening, and never after midnight.
 - Offers never cover someone who was covered, in any way, on both of the two days before that miss.
-- The misses are taken in order of name. Each goes to whoever then has the most spare days above what they keep back, among those who may cover it and whose paying leaves a way to cover the rest. Ties go by name.
+- The misses are taken in order of name. Each goes to whoever then has the most spare days above what they keep back, among those who may cover it and whose paying leaves a way to cover the rest. Ties go by name. In that order, "Zoe" comes before "ann".
 - An offer's cover is an ordinary one with no note, and the board and the calendar say that it came from a standing offer. Covering by hand ignores the giver's offer.
 - While a streak is on the line, the board says whether offers will rescue yesterday at 18:00 or a friend has to step in, and tells each member only whom their own offer would cover.
 - Someone whose offer was used gets one email, with whom they covered, and the streak and their spare days as the rescue left them. If it's held up, it's still sent on a later day.
 - If at 18:00 a streak is on the line and offers can't rescue it, each member who then has a spare day for one of the misses gets one email that day, with the streak, who missed and the deadline. If the server was down then, that's decided when it starts. The email isn't sent if, by the time that it would go, the streak is no longer on the line, the day is over, or they no longer have a day for one of the misses.
-- Both emails link to the board, and neither goes to a disabled account or to someone who has left. A member can turn both off for a circle, which lasts even if they leave and come back, and doesn't stop nudges.
+- Both emails link to the board, and neither goes to a disabled account or to someone who has left.
+
+### Asking for a pause, and answering
+- Within a minute of a request, the organizer gets an email with the circle, who asked, the first and last days, and the reason if there is one.
+- If the organizer is away when it's made, the other members get an email too, which says that a request is waiting and how to take over.
+- Within a minute of a request being granted or declined, whoever asked gets an email with the circle, the answer and who gave it. It has the days that were really granted, or else those that were asked for.
+- A pause that's granted without a request, ended or withdrawn sends nothing. Nor does a request that was open before there were these emails, until it's answered.
+- These emails link to the circle's pauses, and give the year if a day isn't in this one. Nobody is emailed about what they did themselves, and nothing goes to a disabled account or to someone who has left.
+- One that's held up is sent once mail works again, however long that takes, and even after a restart. One about a request is dropped if that has been answered or withdrawn by then, or its days are over. One about an answer is sent even if the pause has since ended.
+- The email about a request has its details just if its reader is the organizer when it's sent, and speaks of taking over only if the organizer is still away.
+- If the mail relay takes a whole email and never confirms it, it isn't sent again, so it may be lost.
