@@ -32,6 +32,18 @@ pub fn member(db: State, user: User, circle_id: Str, now: Moment) -> Viewer {
   Viewer { id: user.id, circle_id, circle, today, reader: private_rows.read_as(circle_id) }
 }
 
+// An email shows no more than its reader could see on the site as it's sent. Returns none if they
+// aren't a member.
+pub fn addressee(db: State, circle_id: Str, person_id: Str, now: Moment) -> Viewer? {
+  claim (result is not none) == (db.members.has((circle_id, person_id)) and db.circles.has(circle_id))
+  claim if result is some(viewer) { viewer.id == person_id and viewer.reader.owner == circle_id }
+
+  if not db.is_member(circle_id, person_id) { return none }
+  circle = try db.circles.get(circle_id)
+  today = circle.today(now)
+  Viewer { id: person_id, circle_id, circle, today, reader: private_rows.read_as(circle_id) }
+}
+
 pub fn circles_of(db: State, user: User, now: Moment) -> List<Viewer> {
   keys = db.members.all_with_key(it => it.person, user.id).keys()
   keys.map(((circle_id, _)) => member(db, user, circle_id, now))

@@ -1,18 +1,26 @@
 // Sending an email about a circle.
 import smtp
+import time { Date }
+import zone
 import server/jobs
 import server/mail
 import ./mail_settings
 import ./state { database }
 
-// Call this in a job. It adds a link to the board, and sends nothing to a disabled account. Many
+pub type Screen = board | pauses
+
+// Call this in a job. It adds a link to `screen`, and sends nothing to a disabled account. Many
 // mailboxes hide a second email with the same `key`.
-pub fn send(circle_id: Str, person_id: Str, subject: Str, words: Str, key: Str = "") {
+pub fn send(circle_id: Str, person_id: Str, subject: Str, words: Str, key: Str = "", screen: Screen = :board) {
   person = database.members().get(person_id) else return
   if person.disabled { return }
   address = smtp.Address.parse_international(person.name) else return
   mailer = mail_settings.mailer()
-  link: Href = "{mail_settings.site_url()}/circles/{circle_id}"
+  link: Href = match screen {
+    :board => "{mail_settings.site_url()}/circles/{circle_id}"
+    :pauses => "{mail_settings.site_url()}/circles/{circle_id}/pauses"
+  }
+
   email = smtp.Mail {
     sender: smtp.Mailbox { name: "Spare Days", address: mailer.sender },
     to: [smtp.Mailbox { name: "", address }],
@@ -22,3 +30,5 @@ pub fn send(circle_id: Str, person_id: Str, subject: Str, words: Str, key: Str =
 
   with mail.Transport = mailer.relay { jobs.require_sent(mail.try_send(key, email)) }
 }
+
+pub fn spoken(day: Date) -> Text { zone.format("%B %-d", day.start_of_day()) }

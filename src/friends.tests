@@ -1,7 +1,7 @@
 // Helpers for scenes that are about one circle.
 import calls { Edit, ExportCall, Seen }
 import test_tabs { BrowserTab }
-import server/scenarios { TestClient, move_clock }
+import server/scenarios { Checkpoint, TestClient, move_clock }
 import ./account { joined, signed_in }
 import ./board
 import ./check_ins
@@ -146,4 +146,8 @@ pub fn Larks.grant_pause(self, name: Str, first: Int, last: Int) {
 
 pub fn Larks.open(self, member: TestClient, screen: Str = "") -> BrowserTab {
   member.open_tab("/circles/{@id}{screen}")
+}
+
+pub fn mails_to(name: Str, since: Checkpoint) -> List<Text> {
+  since.outgoing_calls("MAIL {name}@example.com").map(mail => mail.body.replace("\r\n", "\n"))
 }

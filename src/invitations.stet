@@ -47,7 +47,7 @@ export mutation admit(user: User, edit db: State, edit tx: Tx, circle_id: Text, 
   limits.check_circle_has_room(db, circle_id)
   db.members.insert((circle_id, person_id), Member { habit: request.habit, since: viewer.today })
   first_day = pauses.Plan { first: viewer.today, last: viewer.today, reason: "Just joined" }
-  pauses.add(edit db, edit tx, viewer, person_id, first_day, :granted)
+  _ = pauses.add(edit db, edit tx, viewer, person_id, first_day, :granted)
 }
 
 export mutation decline(user: User, edit db: State, now: Now, circle_id: Text, person_id: Text) {

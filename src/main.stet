@@ -15,13 +15,17 @@ import server/rules
 import server/saved_state
 import ./access
 import ./evenings
+import ./pause_mail
 import ./people
 import ./privacy  // so that it's proved
 import ./routes
 import ./state { database }
 
 // What people write in a circle can only be read through a Viewer, which only a member gets.
-claim never uses private_rows.read_as except [access.member]
+claim never uses private_rows.read_as except [access.member, access.addressee]
+
+// No route can get a Viewer for anyone but its caller.
+claim never uses access.addressee except [pause_mail.send_queued]
 
 fn main() {
   system.private_file_modes()  // so that this machine's other users can't read what it saves

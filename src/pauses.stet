@@ -4,6 +4,7 @@ import time { Date }
 import server/backend { Now, Tx, User }
 import ./access { Viewer }
 import ./account
+import ./pause_mail
 import ./rows { Note, Pause, PauseStatus }
 import ./rules/pausing { granted_before, granted_days, is_within }
 import ./span { Span, day_after }
@@ -61,7 +62,8 @@ export query list(user: User, db: State, now: Now, circle_id: Text) -> List<List
 
 export mutation ask(user: User, edit db: State, edit tx: Tx, circle_id: Text, plan: Plan) {
   viewer = access.member(db, user, circle_id, tx.now)
-  add(edit db, edit tx, viewer, user.id, plan, :asked)
+  id = add(edit db, edit tx, viewer, user.id, plan, :asked)
+  pause_mail.queue_request(edit tx, viewer, id)
 }
 
 // The organizer needn't wait to be asked.
@@ -75,9 +77,10 @@ export mutation grant(
 ) {
   viewer = access.organizer(db, user, circle_id, tx.now)
   if not db.is_member(circle_id, person_id) { fail calls.not_found("They aren't in this circle.") }
-  add(edit db, edit tx, viewer, person_id, plan, :granted)
+  _ = add(edit db, edit tx, viewer, person_id, plan, :granted)
 }
 
+// Returns the pause's id.
 pub fn add(
   edit db: State,
   edit tx: Tx,
@@ -85,7 +88,7 @@ pub fn add(
   person_id: Str,
   plan: Plan,
   status: PauseStatus,
-) {
+) -> Text {
   days = planned_days(plan, viewer.today)
   if status is :granted and days.first < viewer.first_day_to_grant(person_id) {
     fail calls.invalid(own_is_too_soon, field: "first")
@@ -93,7 +96,9 @@ pub fn add(
 
   make_room(edit db, viewer.circle_id, person_id, days)
   pause = Pause { days, status, reason: access.seal(viewer.circle_id, plan.reason) }
-  db.pauses.insert((viewer.circle_id, person_id, tx.new_id()), pause)
+  id = tx.new_id()
+  db.pauses.insert((viewer.circle_id, person_id, id), pause)
+  id
 }
 
 // Removes the member's declined requests for any of these days.

@@ -1,11 +1,10 @@
 // The emails about rescuing yesterday.
 import json { Json }
 import time { Date }
-import zone
 import server/jobs
 import server/saved_state { Tx }
 import ./account
-import ./circle_mail
+import ./circle_mail { spoken }
 import ./journal { Journal }
 import ./ledger
 import ./payers { Gift }
@@ -118,5 +117,3 @@ fn names(db: State, ids: [Text]) -> Text {
   if all.size <= 2 { return all.join(" and ") }
   "{all[..all.size - 1].join(", ")} and {all[all.size - 1]}"
 }
-
-fn spoken(day: Date) -> Text { zone.format("%B %-d", day.start_of_day()) }

@@ -1,17 +1,13 @@
 import test_tabs
 import server/scenarios { Checkpoint, checkpoint, kill, set_peer, start, wait }
 import ./circles
-import ./friends { Larks, after_a_fortnight, set_time }
+import ./friends { Larks, after_a_fortnight, mails_to, set_time }
 import ./main { play }
 import ./nudges
 import ./offers
 import ./roster
 
 with scenarios
-
-fn mails_to(name: Str, since: Checkpoint) -> List<Text> {
-  since.outgoing_calls("MAIL {name}@example.com").map(mail => mail.body.replace("\r\n", "\n"))
-}
 
 // How many emails Ann, Bo, Cy and Di have each been sent.
 fn counts(since: Checkpoint) -> List<Int> {

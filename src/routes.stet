@@ -13,6 +13,7 @@ import ./invitations
 import ./nudge_mail
 import ./nudges
 import ./offers
+import ./pause_mail
 import ./pauses
 import ./people
 import ./rescue_mail
@@ -46,6 +47,7 @@ pub fn add(edit router: backend.Router) {
   router.background(() => account_mail.send_codes(database))
   router.background(() => account_mail.send_links(database))
   router.background(() => nudge_mail.send_queued())
+  router.background(() => pause_mail.send_queued())
   router.background(() => rescue_mail.send_queued())
   router.background(() => evenings.look_when_due())
 }

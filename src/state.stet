@@ -45,7 +45,7 @@ pub type State {
   pub offers: store.Table<(CircleId, PersonId), Offer> = store.Table(),
   pub evenings: store.Table<CircleId, Evening, store.InMemory, ByNextLook> = store.Table(),
 
-  // Whether someone wants the emails about rescues, if they've said.
+  // Whether someone wants the emails about rescues and pauses, if they've said.
   pub email_choices: store.Table<(CircleId, PersonId), Bool> = store.Table(),
 }
 

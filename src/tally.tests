@@ -209,6 +209,7 @@ pub fn Tally.add_slip(edit self, who: Int, slip: Slip) -> Answer {
   overlaps = line.slips.any(other => max(other.first, slip.first) <= min(other.last, slip.last))
   if slip.first < earliest or overlaps { return :invalid }
   line.slips.push(slip)
+  if not slip.is_granted and who != @organizer { @lines[@organizer].mails += 1 }
   :done
 }
 

@@ -1,0 +1,99 @@
+// The emails about a request for a pause.
+import json { Json }
+import time { Date }
+import server/jobs
+import server/saved_state { Tx }
+import ./access { Viewer }
+import ./account
+import ./circle_mail { spoken }
+import ./span { Span }
+import ./state { database, State }
+
+// A request is read again at each try, since it may have been answered meanwhile.
+type News = asked(asker_id: Text, pause_id: Text)
+News is Json
+
+data Letter { circle_id: Text, person_id: Text, news: News }
+Letter is Json { is_saved = true }
+
+data Letters {}
+
+Letters is jobs.Queue {
+  name = "pauses"
+  Value = Letter
+}
+
+pub fn queue_request(edit tx: Tx, asker: Viewer, pause_id: Str) {
+  queue(edit tx, asker, asker.circle.organizer_id, :asked(asker_id: asker.id, pause_id: pause_id))
+}
+
+// Nobody is emailed about what they did themselves.
+fn queue(edit tx: Tx, actor: Viewer, person_id: Str, take news: News) {
+  if person_id == actor.id { return }
+  Letters {}.add(edit tx, actor.circle_id, Letter { circle_id: actor.circle_id, person_id, news })
+}
+
+// This runs until the server stops.
+pub fn send_queued() {
+  Letters {}.run_calls(database, :one_peer, job => send(job.value, job.idempotency_key))
+}
+
+// If this fails, it's called again later.
+fn send(letter: Letter, key: Str) {
+  (subject, words) = message(database.state(), letter, Clock.now())?.written() else return
+  circle_mail.send(letter.circle_id, letter.person_id, subject, words, key, screen: :pauses)
+}
+
+// ## What the reader is told
+
+// An email is written from this alone.
+data Message { circle_name: Text, today: Date, content: Content }
+
+type Content = request(asker: Text, days: Span, reason: Text)
+
+// Returns none if the email is no longer to be sent.
+fn message(db: State, letter: Letter, now: Moment) -> Message? {
+  reader = try access.addressee(db, letter.circle_id, letter.person_id, now)
+  if not db.wants_email(reader.circle_id, reader.id) { return none }
+  content = match letter.news {
+    :asked(asker_id, pause_id) => try about_request(db, reader, asker_id, pause_id)
+  }
+
+  Message { circle_name: reader.circle.name, today: reader.today, content }
+}
+
+fn about_request(db: State, reader: Viewer, asker_id: Str, pause_id: Str) -> Content? {
+  pause = try db.pauses.get((reader.circle_id, asker_id, pause_id))
+  if pause.status is not :asked or pause.days.until <= reader.today { return none }
+  if not reader.speaks_for(asker_id) { return none }
+  :request(
+    asker: account.name_of(db, asker_id),
+    days: pause.days,
+    reason: reader.pause_reason(asker_id, pause),
+  )
+}
+
+// ## Its words
+
+// Returns the subject and the text.
+fn Message.written(self) -> (Text, Text) {
+  match @content {
+    :request(asker, days, reason) => {
+      var words = "{asker} asked for a pause in {@circle_name}, for {in_full(days, @today)}."
+      if not reason.is_blank() { words.add("\nReason: \"{reason}\"") }
+      ("A friend has asked for a pause", words)
+    }
+  }
+}
+
+// A pause can be a year away, so a day alone could be taken for the wrong one.
+fn in_full(days: Span, today: Date) -> Text {
+  ends: List<Date> = if days.first == days.last() {
+    [days.first]
+  } else {
+    [days.first, days.last()]
+  }
+
+  is_this_year = ends.all(day => day.year == today.year)
+  ends.map(day => if is_this_year { spoken(day) } else { "{spoken(day)}, {day.year}" }).join(" to ")
+}
