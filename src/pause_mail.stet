@@ -23,8 +23,13 @@ Letters is jobs.Queue {
   Value = Letter
 }
 
-pub fn queue_request(edit tx: Tx, asker: Viewer, pause_id: Str) {
-  queue(edit tx, asker, asker.circle.organizer_id, :asked(asker_id: asker.id, pause_id: pause_id))
+pub fn queue_request(db: State, edit tx: Tx, asker: Viewer, pause_id: Str) {
+  is_for_everyone = asker.is_organizer_away(db)
+  for (_, person_id) in db.members.keys_in(:under(asker.circle_id)) {
+    if is_for_everyone or person_id == asker.circle.organizer_id {
+      queue(edit tx, asker, person_id, :asked(asker_id: asker.id, pause_id: pause_id))
+    }
+  }
 }
 
 // Nobody is emailed about what they did themselves.
@@ -49,7 +54,10 @@ fn send(letter: Letter, key: Str) {
 // An email is written from this alone.
 data Message { circle_name: Text, today: Date, content: Content }
 
-type Content = request(asker: Text, days: Span, reason: Text)
+// `unseen_request` is for a reader who may not see who asked, for which days or why.
+type Content =
+  | request(asker: Text, days: Span, reason: Text)
+  | unseen_request(organizer: Text, is_away: Bool)
 
 // Returns none if the email is no longer to be sent.
 fn message(db: State, letter: Letter, now: Moment) -> Message? {
@@ -65,7 +73,11 @@ fn message(db: State, letter: Letter, now: Moment) -> Message? {
 fn about_request(db: State, reader: Viewer, asker_id: Str, pause_id: Str) -> Content? {
   pause = try db.pauses.get((reader.circle_id, asker_id, pause_id))
   if pause.status is not :asked or pause.days.until <= reader.today { return none }
-  if not reader.speaks_for(asker_id) { return none }
+  if not reader.speaks_for(asker_id) {
+    organizer = account.name_of(db, reader.circle.organizer_id)
+    return :unseen_request(organizer: organizer, is_away: reader.is_organizer_away(db))
+  }
+
   :request(
     asker: account.name_of(db, asker_id),
     days: pause.days,
@@ -82,6 +94,17 @@ fn Message.written(self) -> (Text, Text) {
       var words = "{asker} asked for a pause in {@circle_name}, for {in_full(days, @today)}."
       if not reason.is_blank() { words.add("\nReason: \"{reason}\"") }
       ("A friend has asked for a pause", words)
+    }
+    :unseen_request(organizer, is_away) => {
+      var words =
+        "A request for a pause in {@circle_name} is waiting for its organizer, {organizer}."
+      if is_away {
+        words.add(
+          "\n{organizer} is away. Once you've checked in, you can take over on the board, and answer it."
+        )
+      }
+
+      ("A request for a pause is waiting", words)
     }
   }
 }

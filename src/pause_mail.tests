@@ -1,9 +1,10 @@
 import test_tabs { css }
 import server/scenarios { Checkpoint, TestClient, checkpoint, wait }
-import ./friends { Larks, after_a_week, mails_to, plan }
+import ./friends { Larks, after_a_week, mails_to, plan, with_ann_away }
 import ./main { play }
 import ./offers
 import ./pauses { Listed, Plan }
+import ./roster
 import ./state { march }
 
 with scenarios
@@ -91,6 +92,58 @@ test "an organizer isn't emailed their own request, and a withdrawal sends nothi
     expect counts_soon(since) == [1, 0, 0]
     bo.send(Server.pauses.end(larks.id, asked.person_id, asked.id))
     expect counts_soon(since) == [1, 0, 0]
+  })
+}
+
+// ## While the organizer is away
+
+const is_waiting = "A request for a pause in Larks is waiting for its organizer, ann."
+
+const take_over =
+  "ann is away. Once you've checked in, you can take over on the board, and answer it."
+
+test "the other members hear that a request is waiting, but not whose it is, its days or why" {
+  play(() => {
+    (larks, bo, _) = with_ann_away()
+    since = checkpoint()
+    _ = ask(larks, bo, plan(13, 15, "Dentist"))
+    expect counts_soon(since) == [1, 0, 1]
+    expect words_to("ann", larks, since)
+      == ["bo asked for a pause in Larks, for March 13 to March 15.", "Reason: \"Dentist\""]
+    expect words_to("cy", larks, since) == [is_waiting, take_over]
+    expect since.places_reached("Dentist") == [:mail("ann@example.com")]
+    expect since.outgoing_calls("MAIL cy@example.com")[0].header("subject")
+      == "A request for a pause is waiting"
+  })
+}
+
+test "the other members hear nothing if the organizer wasn't away when the request was made" {
+  play(() => {
+    (larks, bo, cy) = after_a_week()
+    is_back = each(true, false)
+    larks.pass_days(if is_back { 3 } else { 2 }, [bo, cy])
+    if is_back { larks.check_in([larks.ann]) }
+    since = checkpoint()
+    _ = ask(larks, bo, plan(20, 22))
+    expect counts_soon(since) == [1, 0, 0]
+    larks.pass_days(1, [])
+    expect counts_soon(since) == [1, 0, 0]
+  })
+}
+
+test "the other members hear of a request though the organizer's own email isn't sent" {
+  play(() => {
+    (larks, bo, _) = with_ann_away()
+    _ = larks.applicant("di")
+    if each(true, false) {
+      larks.ann.send(Server.offers.set_email(larks.id, false))
+    } else {
+      larks.set_disabled("ann", true)
+    }
+
+    since = checkpoint()
+    _ = ask(larks, bo, plan(13, 15))
+    expect counts_soon(since) == [0, 0, 1] and mails_to("di", since).is_empty()
   })
 }
 

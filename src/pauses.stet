@@ -63,7 +63,7 @@ export query list(user: User, db: State, now: Now, circle_id: Text) -> List<List
 export mutation ask(user: User, edit db: State, edit tx: Tx, circle_id: Text, plan: Plan) {
   viewer = access.member(db, user, circle_id, tx.now)
   id = add(edit db, edit tx, viewer, user.id, plan, :asked)
-  pause_mail.queue_request(edit tx, viewer, id)
+  pause_mail.queue_request(db, edit tx, viewer, id)
 }
 
 // The organizer needn't wait to be asked.

@@ -209,8 +209,16 @@ pub fn Tally.add_slip(edit self, who: Int, slip: Slip) -> Answer {
   overlaps = line.slips.any(other => max(other.first, slip.first) <= min(other.last, slip.last))
   if slip.first < earliest or overlaps { return :invalid }
   line.slips.push(slip)
-  if not slip.is_granted and who != @organizer { @lines[@organizer].mails += 1 }
+  if not slip.is_granted { @mail_request(who) }
   :done
+}
+
+fn Tally.mail_request(edit self, asker: Int) {
+  is_away = @is_organizer_away()
+  for who in 0..@lines.size {
+    if who == asker or not @lines[who].is_member { continue }
+    if who == @organizer or is_away { @lines[who].mails += 1 }
+  }
 }
 
 // The organizer grants this person's oldest slip.
