@@ -111,7 +111,7 @@ fn Game.settle_pause(edit self, who: Int) {
 
   if not slip.is_granted and roll == 4 {
     @organizer().send(Server.pauses.decline(@id, pause.person_id, pause.id))
-    @tally.lines[who].slips.remove(0)
+    @tally.decline(who)
     return
   }
 

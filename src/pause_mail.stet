@@ -1,4 +1,4 @@
-// The emails about a request for a pause.
+// The emails about a request for a pause, and about its answer.
 import json { Json }
 import time { Date }
 import server/jobs
@@ -6,11 +6,16 @@ import server/saved_state { Tx }
 import ./access { Viewer }
 import ./account
 import ./circle_mail { spoken }
+import ./rows { Pause }
 import ./span { Span }
 import ./state { database, State }
 
+// An answer is kept as it was given, since its pause can be ended or replaced before it's sent.
+data Answer { organizer_id: Text, is_granted: Bool, first: Date, last: Date }
+Answer is Json
+
 // A request is read again at each try, since it may have been answered meanwhile.
-type News = asked(asker_id: Text, pause_id: Text)
+type News = asked(asker_id: Text, pause_id: Text) | answered(Answer)
 News is Json
 
 data Letter { circle_id: Text, person_id: Text, news: News }
@@ -30,6 +35,18 @@ pub fn queue_request(db: State, edit tx: Tx, asker: Viewer, pause_id: Str) {
       queue(edit tx, asker, person_id, :asked(asker_id: asker.id, pause_id: pause_id))
     }
   }
+}
+
+// `pause` is the request as the answer left it.
+pub fn queue_answer(edit tx: Tx, organizer: Viewer, asker_id: Str, pause: Pause) {
+  answer = Answer {
+    organizer_id: organizer.id,
+    is_granted: pause.status is :granted,
+    first: pause.days.first,
+    last: pause.days.last(),
+  }
+
+  queue(edit tx, organizer, asker_id, :answered(answer))
 }
 
 // Nobody is emailed about what they did themselves.
@@ -58,6 +75,7 @@ data Message { circle_name: Text, today: Date, content: Content }
 type Content =
   | request(asker: Text, days: Span, reason: Text)
   | unseen_request(organizer: Text, is_away: Bool)
+  | answer(organizer: Text, given: Answer)
 
 // Returns none if the email is no longer to be sent.
 fn message(db: State, letter: Letter, now: Moment) -> Message? {
@@ -65,6 +83,8 @@ fn message(db: State, letter: Letter, now: Moment) -> Message? {
   if not db.wants_email(reader.circle_id, reader.id) { return none }
   content = match letter.news {
     :asked(asker_id, pause_id) => try about_request(db, reader, asker_id, pause_id)
+    :answered(given) =>
+      Content.answer(organizer: account.name_of(db, given.organizer_id), given: given)
   }
 
   Message { circle_name: reader.circle.name, today: reader.today, content }
@@ -91,7 +111,7 @@ fn about_request(db: State, reader: Viewer, asker_id: Str, pause_id: Str) -> Con
 fn Message.written(self) -> (Text, Text) {
   match @content {
     :request(asker, days, reason) => {
-      var words = "{asker} asked for a pause in {@circle_name}, for {in_full(days, @today)}."
+      var words = "{asker} asked for a pause in {@circle_name}, for {in_full(days.first, days.last(), @today)}."
       if not reason.is_blank() { words.add("\nReason: \"{reason}\"") }
       ("A friend has asked for a pause", words)
     }
@@ -106,17 +126,29 @@ fn Message.written(self) -> (Text, Text) {
 
       ("A request for a pause is waiting", words)
     }
+    :answer(organizer, given) => {
+      verb = if given.is_granted { "granted" } else { "declined" }
+      days = in_short(given.first, given.last, @today)
+      (
+        "Your pause was {verb}",
+        "You asked for a pause, and {organizer} {verb} {days} in {@circle_name}.",
+      )
+    }
   }
 }
 
 // A pause can be a year away, so a day alone could be taken for the wrong one.
-fn in_full(days: Span, today: Date) -> Text {
-  ends: List<Date> = if days.first == days.last() {
-    [days.first]
-  } else {
-    [days.first, days.last()]
-  }
-
+fn in_full(first: Date, last: Date, today: Date) -> Text {
+  ends: List<Date> = if first == last { [first] } else { [first, last] }
   is_this_year = ends.all(day => day.year == today.year)
   ends.map(day => if is_this_year { spoken(day) } else { "{spoken(day)}, {day.year}" }).join(" to ")
+}
+
+// Names the month only once, where that's clear.
+fn in_short(first: Date, last: Date, today: Date) -> Text {
+  if first < last and first.year_month() == last.year_month() and last.year == today.year {
+    return "{spoken(first)} to {last.day}"
+  }
+
+  in_full(first, last, today)
 }

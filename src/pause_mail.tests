@@ -1,6 +1,8 @@
+import calls { ExportCall }
+import tasks
 import test_tabs { css }
 import server/scenarios { Checkpoint, TestClient, checkpoint, wait }
-import ./friends { Larks, after_a_week, mails_to, plan, with_ann_away }
+import ./friends { Larks, after_a_week, mails_to, plan, set_time, with_ann_away }
 import ./main { play }
 import ./offers
 import ./pauses { Listed, Plan }
@@ -147,13 +149,114 @@ test "the other members hear of a request though the organizer's own email isn't
   })
 }
 
-// ## Dates
+// ## Answers
 
-fn span(first: Str, last: Str) -> Span {
-  Span { first: Date.parse(first) else never, until: Date.parse(last)?.plus_days(1) else never }
+fn answering(larks: Larks, asked: Listed, is_granted: Bool) -> ExportCall<()> {
+  if is_granted {
+    return Server.pauses.approve(larks.id, asked.person_id, asked.id)
+  }
+
+  Server.pauses.decline(larks.id, asked.person_id, asked.id)
 }
 
-expect in_full(span("2027-03-10", "2027-03-10"), march(8)) == "March 10"
-expect in_full(span("2027-03-30", "2027-04-02"), march(8)) == "March 30 to April 2"
-expect in_full(span("2028-03-07", "2028-03-07"), march(8)) == "March 7, 2028"
-expect in_full(span("2027-12-30", "2028-01-02"), march(8)) == "December 30, 2027 to January 2, 2028"
+test "whoever asked is emailed the answer, and a second answer is refused and sends nothing" {
+  play(() => {
+    (larks, bo, _) = after_a_week()
+    (since, asked) = (checkpoint(), ask(larks, bo, plan(10, 12, "Dentist")))
+    expect counts_soon(since) == [1, 0, 0]
+    (is_granted, verb) = each((true, "granted"), (false, "declined"))
+    larks.ann.send(answering(larks, asked, is_granted))
+    expect counts_soon(since) == [1, 1, 0]
+    expect words_to("bo", larks, since)
+      == ["You asked for a pause, and ann {verb} March 10 to 12 in Larks."]
+    expect since.outgoing_calls("MAIL bo@example.com")[0].header("subject")
+      == "Your pause was {verb}"
+
+    expect larks.ann.send(answering(larks, asked, each(true, false))) fails e
+      and e.kind is :not_found
+    expect counts_soon(since) == [1, 1, 0]
+  })
+}
+
+test "a late answer gives the days that were granted, or else those that were asked for" {
+  play(() => {
+    (larks, bo, cy) = after_a_week()
+    asked = ask(larks, bo, plan(9, 12))
+    larks.pass_days(3, [larks.ann, bo, cy])
+    (is_granted, said) = each((true, "granted March 11 to 12"), (false, "declined March 9 to 12"))
+    since = checkpoint()
+    larks.ann.send(answering(larks, asked, is_granted))
+    wait(1m)
+    expect words_to("bo", larks, since) == ["You asked for a pause, and ann {said} in Larks."]
+  })
+}
+
+test "an answer that's refused sends nothing" {
+  play(() => {
+    (larks, bo, cy) = after_a_week()
+    asked = ask(larks, bo, plan(9, 9))
+    wait(1m)
+    since = checkpoint()
+    expect cy.send(answering(larks, asked, each(true, false))) fails e and e.kind is :forbidden
+    larks.pass_days(2, [larks.ann, bo, cy])
+    expect larks.ann.send(answering(larks, asked, true)) fails e and e.kind is :invalid
+    expect counts_soon(since) == [0, 0, 0]
+  })
+}
+
+test "an organizer who answers their own request isn't emailed" {
+  play(() => {
+    (larks, bo, _) = after_a_week()
+    (since, asked) = (checkpoint(), ask(larks, bo, plan(10, 12)))
+    expect counts_soon(since) == [1, 0, 0]
+    set_time(8, 10)
+    larks.ann.send(Server.roster.hand_over(larks.id, larks.id_of("bo")))
+    bo.send(answering(larks, asked, each(true, false)))
+    expect counts_soon(since) == [1, 0, 0]
+  })
+}
+
+test "an answer names the member who took over to give it" {
+  play(() => {
+    (larks, bo, cy) = with_ann_away()
+    (since, asked) = (checkpoint(), ask(larks, bo, plan(13, 15)))
+    expect counts_soon(since) == [1, 0, 1]
+    larks.check_in([cy])
+    cy.send(Server.roster.take_over(larks.id))
+    cy.send(answering(larks, asked, true))
+    expect counts_soon(since) == [1, 1, 1]
+    expect words_to("bo", larks, since)
+      == ["You asked for a pause, and cy granted March 13 to 15 in Larks."]
+  })
+}
+
+test "of two answers at once, only the one that's accepted is emailed" {
+  play(() => {
+    (larks, bo, _) = after_a_week()
+    (since, asked) = (checkpoint(), ask(larks, bo, plan(10, 12)))
+    wait(1m)
+    both = [answering(larks, asked, true), answering(larks, asked, false)]
+    replies = simulate(only: [], () => tasks.map_index(2, i => larks.ann.post_call(both[i])))
+    expect replies.map(reply => reply.status()).sorted() == [200, 404]
+    expect counts_soon(since) == [1, 1, 0]
+    expect mails_to("bo", since)[0].contains("granted") == (replies[0].status() == 200)
+  })
+}
+
+// ## Dates
+
+// In full and in short, as they're written in March 2027.
+fn both_ways(first: Str, last: Str) -> (Text, Text) {
+  (from, to) = (Date.parse(first) else never, Date.parse(last) else never)
+  (in_full(from, to, march(8)), in_short(from, to, march(8)))
+}
+
+expect both_ways("2027-04-10", "2027-04-12") == ("April 10 to April 12", "April 10 to 12")
+expect both_ways("2027-03-10", "2027-03-10") == ("March 10", "March 10")
+expect both_ways("2027-03-30", "2027-04-02") == ("March 30 to April 2", "March 30 to April 2")
+
+expect both_ways("2028-03-07", "2028-03-09")
+  == ("March 7, 2028 to March 9, 2028", "March 7, 2028 to March 9, 2028")
+
+expect both_ways("2027-12-30", "2028-01-02")
+  == ("December 30, 2027 to January 2, 2028", "December 30, 2027 to January 2, 2028")

@@ -175,12 +175,12 @@ fn planned_days(plan: Plan, today: Date) -> Span {
 export mutation approve(
   user: User,
   edit db: State,
-  now: Now,
+  edit tx: Tx,
   circle_id: Text,
   person_id: Text,
   id: Text,
 ) {
-  viewer = access.organizer(db, user, circle_id, now)
+  viewer = access.organizer(db, user, circle_id, tx.now)
   var pause = unanswered(db, (circle_id, person_id, id))
   if pause.days.until <= viewer.today { fail calls.invalid("Those days have already passed.") }
   earliest = viewer.first_day_to_grant(person_id)
@@ -188,19 +188,22 @@ export mutation approve(
   if pause.days.first < earliest { pause.days.first = earliest }
   pause.status = :granted
   db.pauses.put((circle_id, person_id, id), pause)
+  pause_mail.queue_answer(edit tx, viewer, person_id, pause)
 }
 
 export mutation decline(
   user: User,
   edit db: State,
-  now: Now,
+  edit tx: Tx,
   circle_id: Text,
   person_id: Text,
   id: Text,
 ) {
-  _ = access.organizer(db, user, circle_id, now)
+  viewer = access.organizer(db, user, circle_id, tx.now)
   key: PauseKey = (circle_id, person_id, id)
-  db.pauses.put(key, Pause { ..unanswered(db, key), status: :declined })
+  pause = Pause { ..unanswered(db, key), status: :declined }
+  db.pauses.put(key, pause)
+  pause_mail.queue_answer(edit tx, viewer, person_id, pause)
 }
 
 fn unanswered(db: State, key: PauseKey) -> Pause {

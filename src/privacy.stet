@@ -112,8 +112,8 @@ fn call(user: User, edit db: State, edit tx: Tx, now: Now, route: Route, id: Tex
     :list_pauses => _ = pauses.list(user, db, now, id)
     :ask_pause => pauses.ask(user, edit db, edit tx, id, plan)
     :grant_pause => pauses.grant(user, edit db, edit tx, id, person_id, plan)
-    :approve_pause => pauses.approve(user, edit db, now, id, person_id, pause_id)
-    :decline_pause => pauses.decline(user, edit db, now, id, person_id, pause_id)
+    :approve_pause => pauses.approve(user, edit db, edit tx, id, person_id, pause_id)
+    :decline_pause => pauses.decline(user, edit db, edit tx, id, person_id, pause_id)
     :end_pause => pauses.end(user, edit db, now, id, person_id, pause_id)
     :list_members => _ = roster.list(user, db, now, id)
     :set_habit => _ = roster.set_habit(user, edit db, now, id, habit)

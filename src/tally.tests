@@ -228,7 +228,17 @@ pub fn Tally.approve(edit self, who: Int) -> Answer {
   if slip.last < earliest { return :invalid }
   slip.first = max(slip.first, earliest)
   slip.is_granted = true
+  @mail_answer(who)
   :done
+}
+
+pub fn Tally.decline(edit self, who: Int) {
+  @lines[who].slips.remove(0)
+  @mail_answer(who)
+}
+
+fn Tally.mail_answer(edit self, asker: Int) {
+  if asker != @organizer { @lines[asker].mails += 1 }
 }
 
 // This person or the organizer ends their oldest slip.
