@@ -243,6 +243,39 @@ test "of two answers at once, only the one that's accepted is emailed" {
   })
 }
 
+// ## The switch
+
+test "the switch says that it covers pauses, and a request still shows with it off" with test_tabs {
+  play(() => {
+    (larks, bo, _) = after_a_week()
+    larks.open(larks.ann).click(
+      "Email me when my offer is used, a rescue is needed, or a pause is asked for or answered"
+    )
+    (since, _) = (checkpoint(), ask(larks, bo, plan(10, 12, "Dentist")))
+    expect counts_soon(since) == [0, 0, 0]
+    tab = larks.open(larks.ann, "/pauses")
+    expect tab.is_visible("Dentist")
+    tab.click("Grant")
+    expect counts_soon(since) == [0, 1, 0]
+  })
+}
+
+test "no answer goes to someone who has turned the emails off, or is disabled" {
+  play(() => {
+    (larks, bo, _) = after_a_week()
+    (since, asked) = (checkpoint(), ask(larks, bo, plan(10, 12)))
+    expect counts_soon(since) == [1, 0, 0]
+    if each(true, false) {
+      bo.send(Server.offers.set_email(larks.id, false))
+    } else {
+      larks.set_disabled("bo", true)
+    }
+
+    larks.ann.send(answering(larks, asked, true))
+    expect counts_soon(since) == [1, 0, 0]
+  })
+}
+
 // ## Dates
 
 // In full and in short, as they're written in March 2027.

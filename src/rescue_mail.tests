@@ -66,7 +66,10 @@ test "the switch turns the emails off in one circle with no offer, and leaves nu
     with test_tabs {
   play(() => {
     (larks, bo, _, _) = after_a_fortnight()
-    (tab, switch) = (larks.open(bo), "Email me when my offer is used or a rescue is needed")
+    (tab, switch) = (
+      larks.open(bo),
+      "Email me when my offer is used, a rescue is needed, or a pause is asked for or answered",
+    )
     expect tab.is_checked(switch)
     tab.click(switch)
     tab.reload()

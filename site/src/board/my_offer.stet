@@ -40,7 +40,7 @@ pub view OfferSection(circle_id: Str, zone_name: Str, offer: MyOffer) {
         checked={@wants_email}
         on.change={Server.offers.set_email(circle_id, checked)}
       />
-      "Email me when my offer is used or a rescue is needed"
+      "Email me when my offer is used, a rescue is needed, or a pause is asked for or answered"
     </label>
     if @is_editing {
       <Dialog aria-label="Your standing offer" on.close={@is_editing = false}>
