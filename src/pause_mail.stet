@@ -57,7 +57,8 @@ fn queue(edit tx: Tx, actor: Viewer, person_id: Str, take news: News) {
 
 // This runs until the server stops.
 pub fn send_queued() {
-  Letters {}.run_calls(database, :one_peer, job => send(job.value, job.idempotency_key))
+  options = jobs.Options { give_up: :not_ever }
+  Letters {}.run_calls(database, :one_peer, job => send(job.value, job.idempotency_key), options)
 }
 
 // If this fails, it's called again later.

@@ -1,7 +1,7 @@
 import calls { ExportCall }
 import tasks
 import test_tabs { css }
-import server/scenarios { Checkpoint, TestClient, checkpoint, wait }
+import server/scenarios { Checkpoint, TestClient, checkpoint, kill, set_peer, start, wait }
 import ./friends { Larks, after_a_week, mails_to, plan, set_time, with_ann_away }
 import ./main { play }
 import ./offers
@@ -273,6 +273,119 @@ test "no answer goes to someone who has turned the emails off, or is disabled" {
 
     larks.ann.send(answering(larks, asked, true))
     expect counts_soon(since) == [1, 0, 0]
+  })
+}
+
+// ## Trouble with mail
+
+// How many emails each is sent once mail works again. The tries are up to ten minutes apart.
+fn counts_once_mended(since: Checkpoint) -> List<Int> {
+  set_peer("smtp", :ok)
+  wait(10m)
+  counts_soon(since)
+}
+
+test "a request that's held up is sent after a restart, unless it's withdrawn or its days are over" {
+  play(() => {
+    (larks, bo, cy) = after_a_week()
+    set_peer("smtp", :down)
+    (since, bos, _) = (checkpoint(), ask(larks, bo, plan(10, 12)), ask(larks, cy, plan(10, 12)))
+    expect larks.ann.send(Server.pauses.list(larks.id)).size == 2
+    bo.send(Server.pauses.end(larks.id, bos.person_id, bos.id))
+    kill()
+    start([])
+    (day, hour) = each((8, 12), (12, 23), (13, 0))
+    wait(march(day).start_of_day() + 1h * hour - Clock.now())
+    expect counts_once_mended(since) == [if day < 13 { 1 } else { 0 }, 0, 0]
+    if day < 13 {
+      expect words_to("ann", larks, since)
+        == ["cy asked for a pause in Larks, for March 10 to March 12."]
+    }
+  })
+}
+
+test "a request that's answered while it's held up is dropped, and only its answer is sent" {
+  play(() => {
+    (larks, bo, _) = after_a_week()
+    set_peer("smtp", :down)
+    (since, asked) = (checkpoint(), ask(larks, bo, plan(10, 12)))
+    larks.ann.send(answering(larks, asked, each(true, false)))
+    wait(1m)
+    expect counts_once_mended(since) == [0, 1, 0]
+  })
+}
+
+test "an organizer who has handed the job on is no longer told whose request it is, or why" {
+  play(() => {
+    (larks, bo, _) = after_a_week()
+    set_peer("smtp", :down)
+    (since, _) = (checkpoint(), ask(larks, bo, plan(10, 12, "Dentist")))
+    wait(1m)
+    larks.ann.send(Server.roster.hand_over(larks.id, larks.id_of("cy")))
+    has_left = each(false, true)
+    if has_left { larks.ann.send(Server.roster.leave(larks.id)) }
+    expect counts_once_mended(since) == [if has_left { 0 } else { 1 }, 0, 0]
+    expect since.places_reached("Dentist").is_empty()
+    if not has_left {
+      expect words_to("ann", larks, since)
+        == ["A request for a pause in Larks is waiting for its organizer, cy."]
+    }
+  })
+}
+
+test "a member's email that's held up goes by who the organizer is when it's sent" {
+  play(() => {
+    (larks, bo, cy) = with_ann_away()
+    set_peer("smtp", :down)
+    (since, _) = (checkpoint(), ask(larks, bo, plan(13, 15)))
+    wait(1m)
+    is_ann_back = each(true, false)
+    larks.check_in([if is_ann_back { larks.ann } else { cy }])
+    if not is_ann_back { cy.send(Server.roster.take_over(larks.id)) }
+    expect counts_once_mended(since) == [1, 0, 1]
+    expect words_to("cy", larks, since) == [
+      if is_ann_back {
+        is_waiting
+      } else {
+        "bo asked for a pause in Larks, for March 13 to March 15."
+      },
+    ]
+  })
+}
+
+type Meanwhile =
+  | pause_is_ended
+  | job_is_handed_on
+  | a_week_passes
+  | turns_them_off
+  | leaves
+  | is_disabled
+
+test "an answer that's held up is sent as it was given, unless it's no longer wanted" {
+  play(() => {
+    (larks, bo, _) = after_a_week()
+    asked = ask(larks, bo, plan(10, 12))
+    wait(1m)
+    set_peer("smtp", :down)
+    since = checkpoint()
+    larks.ann.send(answering(larks, asked, true))
+    wait(1m)
+    meanwhile = Meanwhile.all[each(0..Meanwhile.all.size)]
+    match meanwhile {
+      :pause_is_ended => bo.send(Server.pauses.end(larks.id, asked.person_id, asked.id))
+      :job_is_handed_on => larks.ann.send(Server.roster.hand_over(larks.id, larks.id_of("cy")))
+      :a_week_passes => wait(24h * 7)
+      :turns_them_off => bo.send(Server.offers.set_email(larks.id, false))
+      :leaves => bo.send(Server.roster.leave(larks.id))
+      :is_disabled => larks.set_disabled("bo", true)
+    }
+
+    is_wanted = meanwhile is :pause_is_ended | :job_is_handed_on | :a_week_passes
+    expect counts_once_mended(since) == [0, if is_wanted { 1 } else { 0 }, 0]
+    if is_wanted {
+      expect words_to("bo", larks, since)
+        == ["You asked for a pause, and ann granted March 10 to 12 in Larks."]
+    }
   })
 }
 
