@@ -1,4 +1,5 @@
 // Sending an email about a circle.
+import logging
 import smtp
 import time { Date }
 import zone
@@ -10,8 +11,9 @@ import ./state { database }
 pub type Screen = board | pauses
 
 // Call this in a job. It adds a link to `screen`, and sends nothing to a disabled account. Many
-// mailboxes hide a second email with the same `key`.
-pub fn send(circle_id: Str, person_id: Str, subject: Str, words: Str, key: Str = "", screen: Screen = :board) {
+// mailboxes hide a second email with the same `key`. If the relay takes the email and never confirms
+// it, `may_repeat` says whether to try again.
+pub fn send(circle_id: Str, person_id: Str, subject: Str, words: Str, key: Str = "", screen: Screen = :board, may_repeat: Bool = true) {
   person = database.members().get(person_id) else return
   if person.disabled { return }
   address = smtp.Address.parse_international(person.name) else return
@@ -28,7 +30,15 @@ pub fn send(circle_id: Str, person_id: Str, subject: Str, words: Str, key: Str =
     text: "{words}\n\n{link}\n",
   }
 
-  with mail.Transport = mailer.relay { jobs.require_sent(mail.try_send(key, email)) }
+  with mail.Transport = mailer.relay {
+    verdict = mail.try_send(key, email)
+    if verdict is :outcome_unknown(_) and not may_repeat {
+      logging.warn("the relay didn't confirm an email, which won't be sent again")
+      return
+    }
+
+    jobs.require_sent(verdict)
+  }
 }
 
 pub fn spoken(day: Date) -> Text { zone.format("%B %-d", day.start_of_day()) }

@@ -389,6 +389,52 @@ test "an answer that's held up is sent as it was given, unless it's no longer wa
   })
 }
 
+test "a relay that's slow, or never confirms an email, delays nobody and gets it only once" {
+  play(() => {
+    (larks, bo, _) = after_a_week()
+    set_peer("smtp", each(:slow(5m), :stall, :drop))
+    (since, began) = (checkpoint(), Clock.now())
+    asked = ask(larks, bo, plan(10, 12))
+    expect Clock.now() - began < 1s
+    expect counts_soon(since) == [1, 0, 0]
+    resumed = Clock.now()
+    larks.ann.send(answering(larks, asked, true))
+    expect Clock.now() - resumed < 1s
+    wait(30m)
+    expect counts_once_mended(since) == [1, 1, 0]
+  })
+}
+
+test "a request is emailed just if it was saved, even if the server crashes or its disk fails" {
+  set_time_limit(2m)
+  play(() => {
+    (larks, bo, _) = after_a_week()
+    since = checkpoint()
+    _ = simulate(
+      except: [:lost_request],
+      () => bo.post_call(Server.pauses.ask(larks.id, plan(10, 12))),
+    )
+    wait(11m)
+    was_saved = not larks.ann.send(Server.pauses.list(larks.id)).is_empty()
+
+    // After a crash it may be sent again, with the same id, so that a mailbox can hide the copy.
+    ids = Set.of(since.outgoing_calls("MAIL").map(mail => mail.header("message-id")))
+    expect ids.size == if was_saved { 1 } else { 0 }
+  })
+}
+
+// If an email's last line is lost, the server can't tell that from a lost confirmation.
+test "an email that's cut off on its way arrives once, or else is logged as unconfirmed" {
+  play(() => {
+    (larks, bo, _) = after_a_week()
+    since = checkpoint()
+    simulate(only: [:lost_request], () => bo.send(Server.pauses.ask(larks.id, plan(10, 12))))
+    wait(11m)
+    is_unconfirmed = since.was_logged("the relay didn't confirm an email")
+    expect counts_soon(since) == [if is_unconfirmed { 0 } else { 1 }, 0, 0]
+  })
+}
+
 // ## Dates
 
 // In full and in short, as they're written in March 2027.
