@@ -35,7 +35,8 @@ pub fn member(db: State, user: User, circle_id: Str, now: Moment) -> Viewer {
 // An email shows no more than its reader could see on the site as it's sent. Returns none if they
 // aren't a member.
 pub fn addressee(db: State, circle_id: Str, person_id: Str, now: Moment) -> Viewer? {
-  claim (result is not none) == (db.members.has((circle_id, person_id)) and db.circles.has(circle_id))
+  claim (result is not none)
+    == (db.members.has((circle_id, person_id)) and db.circles.has(circle_id))
   claim if result is some(viewer) { viewer.id == person_id and viewer.reader.owner == circle_id }
 
   if not db.is_member(circle_id, person_id) { return none }

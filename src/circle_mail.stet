@@ -11,9 +11,17 @@ import ./state { database }
 pub type Screen = board | pauses
 
 // Call this in a job. It adds a link to `screen`, and sends nothing to a disabled account. Many
-// mailboxes hide a second email with the same `key`. If the relay takes the email and never confirms
-// it, `may_repeat` says whether to try again.
-pub fn send(circle_id: Str, person_id: Str, subject: Str, words: Str, key: Str = "", screen: Screen = :board, may_repeat: Bool = true) {
+// mailboxes hide a second email with the same `key`. If the relay takes the email and never
+// confirms it, `may_repeat` says whether to try again.
+pub fn send(
+  circle_id: Str,
+  person_id: Str,
+  subject: Str,
+  words: Str,
+  key: Str = "",
+  screen: Screen = :board,
+  may_repeat: Bool = true,
+) {
   person = database.members().get(person_id) else return
   if person.disabled { return }
   address = smtp.Address.parse_international(person.name) else return

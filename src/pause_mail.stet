@@ -88,6 +88,24 @@ type Content =
 
 // Returns none if the email is no longer to be sent.
 fn message(db: State, letter: Letter, now: Moment) -> Message? {
+  spec is_wanted = db.is_member(letter.circle_id, letter.person_id)
+    and db.email_choices.row((letter.circle_id, letter.person_id)) != false
+  claim (result is not none)
+    == (is_wanted
+      and db.today(letter.circle_id, now) is some(today)
+      and is_still_news(db, letter, today))
+
+  // Whoever it was queued for, only the organizer is told of someone else's request.
+  claim if letter.news is :asked(asker_id, _)
+      and asker_id != letter.person_id
+      and result is some(told) {
+    if db.is_organizer(letter.circle_id, letter.person_id) {
+      told.content is :request(_, _, _)
+    } else {
+      told.content is :unseen_request(_, _)
+    }
+  }
+
   reader = try access.addressee(db, letter.circle_id, letter.person_id, now)
   if not db.wants_email(reader.circle_id, reader.id) { return none }
   content = match letter.news {
@@ -97,6 +115,13 @@ fn message(db: State, letter: Letter, now: Moment) -> Message? {
   }
 
   Message { circle_name: reader.circle.name, today: reader.today, content }
+}
+
+spec fn is_still_news(db: State, letter: Letter, today: Date) -> Bool {
+  :asked(asker_id, pause_id) = letter.news else return true
+  db.pauses.row((letter.circle_id, asker_id, pause_id)) is some(pause)
+    and pause.status is :asked
+    and today < pause.days.until
 }
 
 fn about_request(db: State, reader: Viewer, asker_id: Str, pause_id: Str) -> Content? {
@@ -120,7 +145,8 @@ fn about_request(db: State, reader: Viewer, asker_id: Str, pause_id: Str) -> Con
 fn Message.written(self) -> (Text, Text) {
   match @content {
     :request(asker, days, reason) => {
-      var words = "{asker} asked for a pause in {@circle_name}, for {in_full(days.first, days.last(), @today)}."
+      dates = in_full(days.first, days.last(), @today)
+      var words = "{asker} asked for a pause in {@circle_name}, for {dates}."
       if not reason.is_blank() { words.add("\nReason: \"{reason}\"") }
       ("A friend has asked for a pause", words)
     }
@@ -137,10 +163,10 @@ fn Message.written(self) -> (Text, Text) {
     }
     :answer(organizer, given) => {
       verb = if given.is_granted { "granted" } else { "declined" }
-      days = in_short(given.first, given.last, @today)
+      dates = in_short(given.first, given.last, @today)
       (
         "Your pause was {verb}",
-        "You asked for a pause, and {organizer} {verb} {days} in {@circle_name}.",
+        "You asked for a pause, and {organizer} {verb} {dates} in {@circle_name}.",
       )
     }
   }
