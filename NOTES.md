@@ -84,6 +84,6 @@ A *circle* is a group of friends with one streak. Someone is *due* on a day if t
 - Within a minute of a request being granted or declined, whoever asked gets an email with the circle, the answer and who gave it. It has the days that were really granted, or else those that were asked for.
 - A pause that's granted without a request, ended or withdrawn sends nothing. Nor does a request that was open before there were these emails, until it's answered.
 - These emails link to the circle's pauses, and give the year if a day isn't in this one. Nobody is emailed about what they did themselves, and nothing goes to a disabled account or to someone who has left.
-- One that's held up is sent once mail works again, however long that takes, and even after a restart. One about a request is dropped if that has been answered or withdrawn by then, or its days are over. One about an answer is sent even if the pause has since ended.
+- One that's held up is sent within about ten minutes of mail working again, however long that takes, and even after a restart. One about a request is dropped if that has been answered or withdrawn by then, or its days are over. One about an answer is sent even if the pause has since ended.
 - The email about a request has its details just if its reader is the organizer when it's sent, and speaks of taking over only if the organizer is still away.
-- If the mail relay takes a whole email and never confirms it, it isn't sent again, so it may be lost.
+- If the mail relay is sent the whole of one and never confirms it, it isn't sent again, so it may be lost.
