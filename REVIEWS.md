@@ -27,3 +27,29 @@ I saw each of these. All but the first are in NOTES.md.
 - **In a circle of three, the email that a request is waiting gives away who asked,** while the organizer is away.
 - **A member can escape a miss by leaving.** Bo left at 23:58 without checking in, and Ann admitted him again next morning. The day counted, and no spare day was spent. She can do the same by removing him.
 - **Setting the clock back past midnight can waste a cover.** Cy checked in for the reopened day, which Bo had already covered, and Bo stayed charged.
+
+## 2027-01-08, a second review, at a277c28
+
+The code hasn't changed since the review above, so its findings still stand. This one looked elsewhere, and goes on with its numbers.
+
+**Tried.** On the built server: upgrading data that was saved before each of the last three tickets, going back again, two servers on one folder, and a journal that's cut short, damaged or missing. In scenes: a year of midnights in five zones with odd changes of clocks; browsers in other languages and zones; invitations that meet sign-ups; being removed, disabled or replaced as organizer with a page open; a failed press and then a second; random presses; odd and distant months in the calendar; twelve members with long names on a phone; namesakes; and what the forecast gives away. I also measured the streak of twelve members over five years, which is cheap. I found no lost data, panic, overspending or miscounted streak. **Backups and the Dockerfile are untried,** since `stet deploy docker` doesn't run in this copy of Stet.
+
+### Bugs, worst first
+4. **The organizer can't tell two members with the same name apart when granting a pause.**
+   - Input: Ann's circle has two members called Sam, one who reads and one who swims. She opens Pauses to pause the swimmer.
+   - Right answer: she can see which is which, as she can on the form for an offer. NOTES.md: "Two members may have the same name." A wrong guess leaves the swimmer due, and if the pause begins today she can't take that day back from the reader.
+   - What it did: "Who" offered "Sam" and "Sam". Once granted, the pause was listed as just "Sam", so a mistake wouldn't show there either. When both had missed a day, the board had two identical rows of "Sam missed it", each with Cover.
+5. **A check-in that was begun before midnight counts for the new day, with no warning, if the first press failed.**
+   - Input: at 23:58 on March 8, Bo types the note "Ran 5k on Monday" and presses Check in while he's offline. He's told "The server can't be reached. Please try again." At 00:02 he's back online, and presses again.
+   - Right answer: that press is stopped, with "You began this on a day that's now over", as it is when there was no first press. NOTES.md says that "a check-in whose note was begun before midnight" is stopped once.
+   - What it did: it checked him in for Tuesday, March 9, with Monday's note, and said "Done for today". The same happened when the first press was refused for a note of 141 characters, and he shortened it after midnight.
+6. **One person can start more than 40 circles in a day, by choosing time zones.**
+   - Input: at 09:00 UTC on March 1, Ann starts and closes 40 circles in Pacific/Kiritimati, and then goes on in Pacific/Pago_Pago.
+   - Right answer: the 41st is refused. NOTES.md allows "up to 40 a day", and README.md lists "Nobody starts more than forty circles a day" as proved.
+   - What it did: she started 80 in one sitting. The harm is small.
+
+### For the owner to decide
+I saw each of these. Each follows from rules that the tickets asked for.
+- **A member can work out exactly what a friend's offer keeps back,** though nobody else is to be shown what it says. Everyone had four spare days, Cy had missed, and Bo had an offer. Ann set her own to keep back 0, 1, 2 and 3, and watched the forecast. The highest number at which it said that hers would cover Cy was Bo's number, for each of 0 to 3. It cost her nothing, and Bo couldn't tell. Is that acceptable, or should the board stop saying whom your offer would cover?
+- **A circle is stuck while its organizer is both disabled and paused.** Ann paused herself for March 16 to 31, and was disabled on the 16th. On the 26th Bo's request for a pause was emailed to nobody, and Cy's takeover was refused, since Ann "isn't away". So nobody can grant, admit or remove until three days after her pause, which can last 60. Should a disabled organizer be away at once?
+- **A disabled member goes on being due, and the circle isn't told why they never come.** Cy was disabled on March 15. Bo's offer spent both his spare days on Cy, and the streak of 16 then ended. The board offered to nudge Cy, and said "Nudged by bo", though no email was sent. Ann could also admit a disabled applicant with no warning, which put the streak on the line two days later. Should the board say that an account is disabled?
