@@ -1,7 +1,8 @@
 import test_tabs { css }
-import server/scenarios { becomes_true, move_clock, wait }
+import server/scenarios { becomes_true, checkpoint, move_clock, wait }
+import ./account { signed_in }
 import ./covers
-import ./friends { Larks, after_a_week, with_ann_away }
+import ./friends { Larks, after_a_week, set_time, with_ann_away }
 import ./main { play }
 import ./roster
 
@@ -234,6 +235,55 @@ test "the board says when today's check-in would earn the spare day for a rescue
     expect tab.count(css(".recent .missed")) == 1 and tab.count(css(".recent .missing")) == 1
     tab.click("Check in")
     expect tab.is_visible("Yesterday can be rescued") and tab.is_visible("Cover bo")
+  })
+}
+
+test "a disabled account's spare day doesn't count toward a rescue until it's enabled again" {
+  play(() => {
+    (larks, bo, cy) = after_a_week()
+    larks.pass_days(1, [larks.ann, bo])
+    larks.set_disabled("bo", true)
+    larks.ann.send(larks.cover("cy", 8))
+    larks.pass_days(1, [cy])
+    (tab, home) = (larks.open(cy), cy.open_tab("/"))
+    expect tab.is_visible("Yesterday can't be rescued") and tab.count(css(".on-the-line")) == 0
+    expect tab.texts(css(".length, .caption")) == ["0", "Your record is 8 days."]
+    expect home.texts(css(".days")) == ["0 days"]
+      and not home.is_visible("Yesterday needs a rescue")
+    for name in ["ann", "bo"] {
+      tab.click("Cover {name}")
+      expect tab.has_text(css("dialog .warning"), "won't save the streak")
+      tab.click("Cancel")
+      expect cy.send(larks.cover(name, 9)) fails e and e.message.contains("kept your spare day")
+    }
+
+    since = checkpoint()
+    set_time(10, 18)
+    wait(1m)
+    expect since.outgoing_calls("MAIL").is_empty() and larks.spare_days() == [0, 1, 1]
+
+    set_time(10, 19)
+    larks.set_disabled("bo", false)
+    expect becomes_true(5s, () => tab.is_visible("Yesterday can be rescued"))
+    expect tab.texts(css(".length, .caption")) == ["8", "On the line. A rescue makes it 9."]
+    cy.send(larks.cover("bo", 9))
+    signed_in("bo").send(larks.cover("ann", 9))
+    expect larks.board().streak == Streak { days: 9, best: 9, if_rescued: none }
+  })
+}
+
+test "nor does the spare day that a disabled account's check-in would earn" {
+  play(() => {
+    larks = Larks()
+    bo = larks.admitted("bo")
+    larks.pass_days(5, [larks.ann, bo])
+    larks.pass_days(1, [bo])
+    tab = larks.open(larks.ann)
+    expect tab.is_visible("Yesterday isn't lost yet")
+    expect tab.texts(css(".length, .caption")) == ["5", "On the line. A rescue makes it 6."]
+    larks.set_disabled("bo", true)
+    expect becomes_true(5s, () => tab.is_visible("Yesterday can't be rescued"))
+    expect tab.texts(css(".length, .caption")) == ["0", "Your record is 5 days."]
   })
 }
 
