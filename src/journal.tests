@@ -167,6 +167,7 @@ fn Game.make_any_move(edit self) {
 fn Game.compare_board(self) {
   board = @organizer().send(Server.board.show(@id))
   expect board.today == march(@tally.day) and board.streak == @tally.streak()
+  expect @organizer().send(Server.circles.mine()).map(it => it.streak) == [@tally.streak()]
   expect board.away_organizer
     == (if @tally.is_organizer_away() { some(names[@tally.organizer]) } else { none })
   expect board.members.size == @tally.lines.count(line => line.is_member)
@@ -181,7 +182,7 @@ fn Game.compare_board(self) {
 }
 
 fn Game.compare_forecast(self, giver: Int) {
-  if not @tally.lines[giver].is_member { return }
+  if not @tally.lines[giver].can_act() { return }
   var expected = List<(Text, rescue.Effect?)>()
   for who, line in @tally.lines {
     if line.yesterday() == :missing { expected.push((names[who], @tally.effect(giver, who))) }
@@ -252,7 +253,7 @@ test "four random weeks give the same answers and figures as a tally on paper" w
 // ## The same, with standing offers
 
 fn Game.change_offer(edit self, who: Int) {
-  if not @tally.lines[who].is_member { return }
+  if not @tally.lines[who].can_act() { return }
   if @dice.below(6) == 0 {
     @clients[who].send(Server.offers.withdraw(@id))
     @tally.lines[who].offer = none
@@ -275,7 +276,7 @@ fn Game.change_offer(edit self, who: Int) {
 
 fn Game.compare_offers_forecast(self) {
   for who, line in @tally.lines {
-    if not line.is_member { continue }
+    if not line.can_act() { continue }
     expected: Forecast = match @tally.offered_covers() {
       _ if not @tally.streak().is_on_the_line => :nothing_at_stake
       none => :needs_a_friend
@@ -336,4 +337,59 @@ test "offers are used, and emails sent, just as on the tally" with scenarios {
   }
 
   expect rescues >= 15  // Otherwise this would hardly test offers.
+}
+
+// ## The same, with disabled accounts
+
+fn Game.set_disabled(edit self, admin: TestClient, who: Int, is_disabled: Bool) {
+  if @tally.lines[who].is_disabled == is_disabled { return }
+  admin.send(Server.people.set_disabled(@ids[who], is_disabled))
+  @tally.lines[who].is_disabled = is_disabled
+  if not is_disabled { @clients[who] = signed_in(names[who]) }
+}
+
+// Returns whether enabling everyone would change the prospect of a rescue.
+fn Game.hangs_on_an_account(self) -> Bool {
+  var enabled = copy @tally
+  for edit line in enabled.lines { line.is_disabled = false }
+  enabled.prospect() != @tally.prospect()
+}
+
+// The tally only counts on covers and check-ins that it would accept. Everyone saves up for a week,
+// and then misses are common, and anyone but the organizer may be disabled on any morning.
+test "a rescue is only promised if those who can sign in could make it" with scenarios {
+  set_time_limit(5m)
+  var close_calls = 0
+  for place in Place.all {
+    play(() => {
+      var game = Game(place, Int(place))
+      (admin, since) = (signed_in("admin"), checkpoint())
+      for day in 2..=29 {
+        for who in 1..=3 {
+          game.set_disabled(admin, who, day > 8 and game.dice.below(5) == 0)
+        }
+
+        game.change_offer(game.dice.below(names.size))
+        for who in 0..=3 {
+          if game.hangs_on_an_account() { close_calls += 1 }
+          game.compare_board()
+          game.compare_forecast(who)
+          if game.dice.below(3) == 0 { game.cover(who, game.dice.below(4)) }
+          if day <= 8 or game.dice.below(6) > 0 { game.check_in(who) }
+        }
+
+        game.compare_offers_forecast()
+        set_clock(place.start_of(day + 1) - 6h)
+        game.tally.ask_for_help()
+        _ = game.settle()
+        set_clock(place.start_of(day + 1) + 1s)
+        game.tally.pass_midnight()
+      }
+
+      expect names.map(name => since.outgoing_calls("MAIL {name}@example.com").size)
+        == game.tally.lines.map(line => line.mails)
+    })
+  }
+
+  expect close_calls >= 20  // Otherwise this would hardly test disabled accounts.
 }

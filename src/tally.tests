@@ -7,6 +7,7 @@ import ./streak { Streak }
 pub table Answer | status: Int {
   done           | 200
   invalid        | 400
+  signed_out     | 401
   forbidden      | 403
   not_found      | 404
 }
@@ -19,6 +20,7 @@ pub data Promise { keep_back: Int, left_out: List<Int> }
 // `past` has a mark for each day that's over.
 pub data Line {
   is_member: Bool = false,
+  is_disabled: Bool = false,
   is_in: Bool = false,
   punches: Int = 0,
   spare_days: Int = 0,
@@ -29,6 +31,8 @@ pub data Line {
 }
 
 pub fn Line.yesterday(self) -> Standing? { @past[@past.size - 1] }
+
+pub fn Line.can_act(self) -> Bool { @is_member and not @is_disabled }
 
 // It begins on March 2. `run` is the streak up to the day before yesterday.
 pub data Tally { lines: List<Line>, organizer: Int = 0, day: Int = 2, run: Int = 0, best: Int = 0 }
@@ -79,6 +83,7 @@ pub fn Tally.pass_midnight(edit self) {
 
 pub fn Tally.check_in(edit self, who: Int) -> Answer {
   edit line = @lines[who]
+  if line.is_disabled { return :signed_out }
   if not line.is_member { return :not_found }
   if line.is_in { return :invalid }
   line.is_in = true
@@ -110,7 +115,7 @@ fn Tally.first_miss(self) -> Int? { @lines.find_where(line => line.yesterday() =
 
 // Returns none if the cover isn't allowed.
 fn Tally.after_cover(self, giver: Int, receiver: Int) -> Tally? {
-  can_give = giver != receiver and @lines[giver].is_member and @lines[giver].spare_days > 0
+  can_give = giver != receiver and @lines[giver].can_act() and @lines[giver].spare_days > 0
   if not can_give or @lines[receiver].yesterday() != :missing { return none }
   var after = copy self
   after.lines[giver].spare_days -= 1
@@ -143,6 +148,7 @@ pub fn Tally.effect(self, giver: Int, receiver: Int) -> Effect? {
 }
 
 pub fn Tally.cover(edit self, giver: Int, receiver: Int, is_warned: Bool) -> Answer {
+  if @lines[giver].is_disabled { return :signed_out }
   if not @lines[giver].is_member { return :not_found }
   after = @after_cover(giver, receiver) else return :invalid
   if after.prospect() is :out_of_reach and not is_warned { return :invalid }
