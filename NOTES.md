@@ -26,6 +26,7 @@ A *circle* is a group of friends with one streak. Someone is *due* on a day if t
 - Nobody covers their own miss.
 - A spare day is spent only by its owner's press, or by their own offer as it stands at that moment: never on a friend whom it leaves out, and never from the days that it keeps back.
 - Offers spend nothing unless that rescues yesterday, and a streak with it.
+- The board never promises a rescue that needs a disabled account, and a giver is warned before a cover that can't save the day.
 - Only a real miss from yesterday can be covered.
 - If two friends cover the same miss, only one is charged. A cover is never changed or taken back.
 - Only the organizer admits someone, and only someone who has asked.
@@ -45,11 +46,12 @@ A *circle* is a group of friends with one streak. Someone is *due* on a day if t
 - A day on which everyone is paused neither adds to the streak nor ends it. If someone checks in all the same, it adds.
 - The seven check-ins needn't be in a row. A covered day isn't a check-in, but a check-in during a pause is.
 - Spare days never expire, and stay in the circle where they were earned, even if their owner leaves and comes back. A paused member can give one.
-- A spare day is never given back, even if yesterday is lost anyway. The giver is warned first if their cover can't save the day.
+- A spare day is never given back, even if yesterday is lost anyway.
 - Today's check-in can be undone until midnight, unless the spare day that it earned has been given. Its note goes with it. An undo may leave someone with less than their offer keeps back.
 - A press is stopped once if its meaning changed while the person was deciding: a cover that can no longer save yesterday, a departure that would now close the circle, or a check-in whose note was begun before midnight.
 - Today joins the streak as soon as everyone is in, and can't end it before midnight.
 - Yesterday can be rescued if there's a way to cover every miss, counting spare days that today's check-ins would earn. While it can, the board says what a rescue would make the streak, and shows the streak up to the day before as "on the line", if there was one. Once it can't, the streak starts again.
+- While an account is disabled, neither its spare days nor one that its check-in would earn count toward a rescue. The member keeps those days, which count again once they're enabled, and their miss still needs covering.
 - The board's strip has the last fourteen days, or seven on a phone, and none from before the circle began.
 - Whoever is admitted, even someone who comes back, is paused for that day and starts the next. A founder is due on the circle's first day.
 - Someone who leaves or is removed isn't due from that day, since coming back takes another person's consent. They lose the rest of their pauses, and their check-in that day counts only toward their spare days. Their earlier days and notes stay, and their miss from yesterday can still be covered.

@@ -1,6 +1,7 @@
 // A circle's board: its streak, and who is still missing today.
 import time { Date }
-import server/backend { Now, User }
+import server/backend { Now, Request, User }
+import server/members { Members }
 import ../share/spare_days { Savings }
 import ./access { Viewer }
 import ./account
@@ -9,7 +10,7 @@ import ./ledger
 import ./meaning
 import ./nudges
 import ./span { day_after }
-import ./state { State }
+import ./state { State, database }
 import ./streak { Outcome, Streak }
 
 pub data Board {
@@ -24,7 +25,13 @@ pub data Board {
 pub data RecentDay { key date: Date, outcome: Outcome, has_cover: Bool }
 pub data MemberToday { entry: Entry, habit: Text, savings: Savings, nudged_by: Text? }
 
-export query show(user: User, db: State, now: Now, circle_id: Text) -> Board {
+// A query that takes `db` can't see whose account is disabled.
+export query show(user: User, request: Request, now: Now, circle_id: Text) -> Board {
+  accounts = database.members()
+  database.read(request, db => show_from(user, db, accounts, now, circle_id))
+}
+
+pub fn show_from(user: User, db: State, accounts: Members, now: Now, circle_id: Str) -> Board {
   claim succeeds == (db.is_member(circle_id, user.id) and db.circles.has(circle_id))
   claim if succeeds and db.circles.row(circle_id) is some(circle) {
     result.today == circle.today(now)
@@ -34,7 +41,7 @@ export query show(user: User, db: State, now: Now, circle_id: Text) -> Board {
   // The claims of `Journal.streak` say when yesterday can be rescued.
   claim if succeeds
       and Journal.for_viewer(db, access.member(db, user, circle_id, now)) returns history {
-    result.streak == history.streak(db)
+    result.streak == history.streak(db, accounts)
   }
 
   claim if succeeds {
@@ -59,7 +66,7 @@ export query show(user: User, db: State, now: Now, circle_id: Text) -> Board {
   Board {
     today: viewer.today,
     ends_at: viewer.circle.zone().start_of_day(day_after(viewer.today)),
-    streak: history.streak(db),
+    streak: history.streak(db, accounts),
     recent_days: last_two_weeks(db, history),
     members: members_today(db, viewer, history),
     away_organizer: if viewer.is_organizer_away(db) {

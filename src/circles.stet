@@ -3,13 +3,14 @@ import calls { Edit }
 import text_search
 import time { Date }
 import tzdata
-import server/backend { Now, Tx, User }
+import server/backend { Now, Request, Tx, User }
+import server/members { Members }
 import ./access
 import ./journal { Journal }
 import ./limits
 import ./meaning
 import ./rows { Circle, CircleName, Habit, Member }
-import ./state { State }
+import ./state { State, database }
 import ./streak { Streak }
 
 // `missing` is how many members are still to check in today.
@@ -22,7 +23,13 @@ pub data Summary {
   is_my_turn: Bool,
 }
 
-export query mine(user: User, db: State, now: Now) -> List<Summary> {
+// A query that takes `db` can't see whose account is disabled.
+export query mine(user: User, request: Request, now: Now) -> List<Summary> {
+  accounts = database.members()
+  database.read(request, db => mine_from(user, db, accounts, now))
+}
+
+fn mine_from(user: User, db: State, accounts: Members, now: Now) -> List<Summary> {
   claim if fails {
     any id: Text { db.is_member(id, user.id) and not db.circles.has(id) }
   }
@@ -53,7 +60,7 @@ export query mine(user: User, db: State, now: Now) -> List<Summary> {
   claim if succeeds {
     every summary in result {
       if Journal.for_viewer(db, access.member(db, user, summary.id, now)) returns history {
-        summary.streak == history.streak(db)
+        summary.streak == history.streak(db, accounts)
       }
     }
   }
@@ -66,7 +73,7 @@ export query mine(user: User, db: State, now: Now) -> List<Summary> {
       id: viewer.circle_id,
       name: viewer.circle.name,
       member_names: everyone.map(entry => entry.name),
-      streak: history.streak(db),
+      streak: history.streak(db, accounts),
       missing: missing.size,
       is_my_turn: missing.any(entry => entry.is_me),
     }

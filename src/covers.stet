@@ -1,7 +1,8 @@
 // Rescuing yesterday, by spending spare days on the friends who missed it.
 import calls { Seen }
 import time { Date }
-import server/backend { Now, User }
+import server/backend { Now, Request, Tx, User }
+import server/members { Members }
 import ./access
 import ./account
 import ./journal { Entry, Journal }
@@ -11,20 +12,32 @@ import ./rescue { Effect, Friend, Prospect, after_cover, has_plan, none_in_debt 
 import ./rows { Cover, Note }
 import ./rules/earning { has_earned_gifts }
 import ./span { day_before }
-import ./state { PersonDay, State }
+import ./state { PersonDay, State, database }
 
 // `effect` is what the user's cover would do, or none if they can't give one.
 pub data Miss { key id: Text, name: Text, is_me: Bool, effect: Effect? }
 
 pub data Yesterday { date: Date, prospect: Prospect, misses: List<Miss>, covered: List<Entry> }
 
-export query yesterday(user: User, db: State, now: Now, circle_id: Text) -> Yesterday {
+// A query that takes `db` can't see whose account is disabled.
+export query yesterday(user: User, request: Request, now: Now, circle_id: Text) -> Yesterday {
+  accounts = database.members()
+  database.read(request, db => yesterday_from(user, db, accounts, now, circle_id))
+}
+
+pub fn yesterday_from(
+  user: User,
+  db: State,
+  accounts: Members,
+  now: Now,
+  circle_id: Str,
+) -> Yesterday {
   claim succeeds == (db.is_member(circle_id, user.id) and db.circles.has(circle_id))
   claim if succeeds
       and Journal.for_viewer(db, access.member(db, user, circle_id, now)) returns history {
     result.date == meaning.yesterday(history.today)
-      and result.prospect == rescue.prospect(history.rescuers(db))
-      and are_the_misses(result.misses, db, user.id, history, history.rescuers(db))
+      and result.prospect == rescue.prospect(history.rescuers(db, accounts))
+      and are_the_misses(result.misses, db, user.id, history, history.rescuers(db, accounts))
   }
 
   viewer = access.member(db, user, circle_id, now)
@@ -32,8 +45,8 @@ export query yesterday(user: User, db: State, now: Now, circle_id: Text) -> Yest
   date = day_before(history.today)
   Yesterday {
     date,
-    prospect: rescue.prospect(history.rescuers(db)),
-    misses: misses(db, history, viewer.id),
+    prospect: rescue.prospect(history.rescuers(db, accounts)),
+    misses: misses(db, accounts, history, viewer.id),
     covered: history.entries(db, viewer, date).filter(entry => entry.standing is :covered),
   }
 }
@@ -82,11 +95,11 @@ spec fn is_the_miss(
     }
 }
 
-fn misses(db: State, history: Journal, viewer_id: Str) -> List<Miss> {
+fn misses(db: State, accounts: Members, history: Journal, viewer_id: Str) -> List<Miss> {
   proved require history.agrees_with(db)
-  claim are_the_misses(result, db, viewer_id, history, history.rescuers(db))
+  claim are_the_misses(result, db, viewer_id, history, history.rescuers(db, accounts))
 
-  (circle_id, today, friends) = (history.circle_id, history.today, history.rescuers(db))
+  (circle_id, today, friends) = (history.circle_id, history.today, history.rescuers(db, accounts))
   me = history.people.find_where(person => person.person_id == viewer_id)
     else panic("a viewer is a member")
   var found = List<Miss>()
@@ -103,7 +116,7 @@ fn misses(db: State, history: Journal, viewer_id: Str) -> List<Miss> {
 
     if not friends[at].has_missed { continue }
     id = person.person_id
-    prove meaning.is_their_part(friends[at], db, circle_id, id, today)
+    prove meaning.is_their_part(friends[at], db, accounts, circle_id, id, today)
     may_cover = obstacle(db, circle_id, viewer_id, id, day_before(today), today) is none
     prove may_cover == (id != viewer_id and meaning.spare_days(db, circle_id, viewer_id) >= 1)
     effect = if may_cover { some(rescue.effect_of_cover(friends, me, at)) } else { none }
@@ -121,6 +134,7 @@ fn misses(db: State, history: Journal, viewer_id: Str) -> List<Miss> {
 export mutation give(
   user: User,
   edit db: State,
+  edit tx: Tx,
   now: Now,
   circle_id: Text,
   friend_id: Text,
@@ -136,7 +150,8 @@ export mutation give(
   claim if succeeds { is_valid } else { identical(db, old db) }
   claim if is_valid
       and Journal.for_viewer(old db, access.member(old db, user, circle_id, now)) returns history {
-    succeeds == (is_warned.value or not is_useless(old db, history, user.id, friend_id))
+    succeeds
+      == (is_warned.value or not is_useless(old db, (old tx).members, history, user.id, friend_id))
   }
 
   // It's saved, and nothing else changes.
@@ -167,7 +182,7 @@ export mutation give(
 
   if not is_warned.value {
     is_warned.check_unchanged(
-      is_useless(db, Journal.for_viewer(db, viewer), user.id, friend_id),
+      is_useless(db, tx.members, Journal.for_viewer(db, viewer), user.id, friend_id),
       message: "This cover would no longer save yesterday, so you've kept your spare day.",
     )
   }
@@ -198,9 +213,15 @@ fn save(edit db: State, miss: PersonDay, cover: Cover) {
 }
 
 // Whether the viewer's cover for this friend would leave no way to rescue yesterday.
-fn is_useless(db: State, history: Journal, viewer_id: Str, friend_id: Str) -> Bool {
+fn is_useless(
+  db: State,
+  accounts: Members,
+  history: Journal,
+  viewer_id: Str,
+  friend_id: Str,
+) -> Bool {
   proved require history.agrees_with(db)
-  claim if history.rescuers(db) returns friends and none_in_debt(friends) {
+  claim if history.rescuers(db, accounts) returns friends and none_in_debt(friends) {
     every me, giver in history.people {
       every at, receiver in history.people {
         if (giver.person_id, receiver.person_id) == (viewer_id, friend_id)
@@ -211,7 +232,7 @@ fn is_useless(db: State, history: Journal, viewer_id: Str, friend_id: Str) -> Bo
     }
   }
 
-  misses(db, history, viewer_id)
+  misses(db, accounts, history, viewer_id)
     .any(it => it.id == friend_id and it.effect is some(:strands | :in_vain))
 }
 

@@ -32,7 +32,8 @@ fn look(edit db: State, edit tx: Tx, circle_id: Str) {
   claim db.evenings.row(circle_id) is not none or db.members.count_in(:under(circle_id)) == 0
   claim every miss: PersonDay {
     identical(db.covers.row(miss), (old db).covers.row(miss))
-      or (was_rescued(miss, old db, db, tx.members) and is_tonights(miss, old db, tx.now))
+      or (was_rescued(miss, old db, db, tx.members)
+        and is_tonights(miss, old db, tx.members, tx.now))
   }
 
   circle = db.circles.get(circle_id) else panic("a circle is never removed")
@@ -66,13 +67,13 @@ fn try_rescue(edit db: State, edit tx: Tx, history: Journal, is_first_look: Bool
       or (was_rescued(miss, old db, db, tx.members)
         and (miss.0, miss.2) == (history.circle_id, meaning.yesterday(history.today))
         and meaning.follows_a_streak(old db, miss.0, history.started_on, miss.2)
-        and history.streak(old db).is_on_the_line)
+        and history.streak(old db, tx.members).is_on_the_line)
   }
 
   // Most evenings have no miss, and then the whole history needn't be read.
   misses = history.misses(db)
   if misses.is_empty() { return }
-  streak = history.streak(db)
+  streak = history.streak(db, tx.members)
   if not streak.is_on_the_line { return }
   (circle_id, day) = (history.circle_id, day_before(history.today))
   if offer_plan.gifts(db, tx.members, history) is some(gifts) {

@@ -3,6 +3,7 @@
 part proofs/journal
 
 import time { Date, date_of_epoch_day, epoch_day }
+import server/members { Members }
 import ./access { Viewer }
 import ./account
 import ./ledger { Attendance, Standing }
@@ -107,11 +108,11 @@ pub fn Journal.outcome(self, db: State, day: Date) -> Outcome {
   outcome_of(standings)
 }
 
-pub fn Journal.streak(self, db: State) -> Streak {
+pub fn Journal.streak(self, db: State, accounts: Members) -> Streak {
   proved require @agrees_with(db)
   claim meaning.is_the_streak(result, db, @circle_id, @started_on, @today)
 
-  claim if @rescuers(db) returns friends and none_in_debt(friends) {
+  claim if @rescuers(db, accounts) returns friends and none_in_debt(friends) {
     is_short = meaning.outcome(db, @circle_id, meaning.yesterday(@today)) is :short
     (result.if_rescued is not none) == (is_short and has_plan(friends, later: true))
   }
@@ -125,7 +126,7 @@ pub fn Journal.streak(self, db: State) -> Streak {
   proof days_add_up(db, @circle_id, first, earlier)
   proof days_add_up(db, @circle_id, first, earlier + [yesterdays, todays])
 
-  can_rescue = rescue.prospect(@rescuers(db)) is not :out_of_reach
+  can_rescue = rescue.prospect(@rescuers(db, accounts)) is not :out_of_reach
   Streak(earlier, yesterdays, todays, can_rescue)
 }
 
@@ -152,25 +153,29 @@ pub fn Journal.misses(self, db: State) -> List<Text> {
 }
 
 // What each of `people` needs from yesterday's rescue, and can bring to it. Someone who has just
-// left may still need covering, but can't give.
-pub fn Journal.rescuers(self, db: State) -> List<Friend> {
+// left, or whose account is disabled, may still need covering, but can't give.
+pub fn Journal.rescuers(self, db: State, accounts: Members) -> List<Friend> {
   proved require @agrees_with(db)
   claim result.size == @people.size
   claim every at, person in @people {
-    meaning.is_their_part(result[at], db, @circle_id, person.person_id, @today)
+    meaning.is_their_part(result[at], db, accounts, @circle_id, person.person_id, @today)
   }
 
-  @people.map(person => part_in_rescue(db, person, @today))
+  @people.map(person => part_in_rescue(db, accounts, person, @today))
 }
 
-fn part_in_rescue(db: State, person: Attendance, today: Date) -> Friend {
+fn part_in_rescue(db: State, accounts: Members, person: Attendance, today: Date) -> Friend {
   proved require person.agrees_with(db)
-  claim meaning.is_their_part(result, db, person.circle_id, person.person_id, today)
+  claim meaning.is_their_part(result, db, accounts, person.circle_id, person.person_id, today)
 
   has_missed = person.standing(db, day_before(today)) == :missing
-  standing = person.standing(db, today) else return Friend { has_missed, spare_days: 0 }
+  standing = person.standing(db, today)
+  if standing is none or accounts.get(person.person_id)?.disabled == true {
+    return Friend { has_missed, spare_days: 0 }
+  }
+
   savings = ledger.savings(db, person.circle_id, person.person_id)
-  earns_one_today = standing is not :checked_in and savings.check_ins_to_go() == 1
+  earns_one_today = standing != :checked_in and savings.check_ins_to_go() == 1
   Friend { has_missed, spare_days: savings.spare_days(), earns_one_today }
 }
 

@@ -147,13 +147,13 @@ pub spec fn may_cover(
 }
 
 // Whether this is what someone needs from yesterday's rescue, and can bring to it.
-pub spec fn is_their_part(friend: Friend, db: State, circle_id: Str, id: Str, today: Date) -> Bool {
+pub spec fn is_their_part(friend: Friend, db: State, accounts: Members, circle_id: Str, id: Str, today: Date) -> Bool {
   opaque
 
-  is_here = was_member(db, circle_id, id, today)
-  may_check_in = is_here and db.check_ins.row((circle_id, id, today)) is none
+  can_act = was_member(db, circle_id, id, today) and accounts.get(id)?.disabled != true
+  may_check_in = can_act and db.check_ins.row((circle_id, id, today)) is none
   friend.has_missed == (standing(db, circle_id, id, yesterday(today)) == :missing)
-    and friend.spare_days == (if is_here { spare_days(db, circle_id, id) } else { 0 })
+    and friend.spare_days == (if can_act { spare_days(db, circle_id, id) } else { 0 })
     and friend.earns_one_today == (may_check_in and (check_ins(db, circle_id, id) + 1) % 7 == 0)
 }
 

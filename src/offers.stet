@@ -98,11 +98,11 @@ pub fn forecast_from(
   claim succeeds == (db.is_member(circle_id, user.id) and db.circles.has(circle_id))
   claim if succeeds
       and Journal.for_viewer(db, access.member(db, user, circle_id, now)) returns history {
-    (result is :nothing_at_stake) == not history.streak(db).is_on_the_line
+    (result is :nothing_at_stake) == not history.streak(db, accounts).is_on_the_line
   }
 
   history = Journal.for_viewer(db, access.member(db, user, circle_id, now))
-  if not history.streak(db).is_on_the_line { return :nothing_at_stake }
+  if not history.streak(db, accounts).is_on_the_line { return :nothing_at_stake }
   gifts = offer_plan.gifts(db, accounts, history) else return :needs_a_friend
   own = gifts.filter(gift => gift.giver_id == user.id)
   :will_rescue(own.map(gift => account.name_of(db, gift.friend_id)))

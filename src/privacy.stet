@@ -16,8 +16,8 @@ import ./rows { CircleName, Habit, Note }
 import ./state { State }
 
 // Every route that takes a circle's id, apart from `invitations.withdraw`, which is for outsiders.
-// Add a case for each new one, or test/outsider_routes.mjs fails. `offers.forecast` fetches its own
-// rows, so the proof calls `forecast_from`, which it hands them to.
+// Add a case for each new one, or test/outsider_routes.mjs fails. If a query `x` fetches its own
+// rows, the proof calls `x_from`, which it hands them to.
 pub type Route =
   | about
   | rename
@@ -93,11 +93,11 @@ fn call(user: User, edit db: State, edit tx: Tx, now: Now, route: Route, id: Tex
   match route {
     :about => _ = circles.about(user, db, now, id)
     :rename => _ = circles.rename(user, edit db, now, id, name)
-    :show_board => _ = board.show(user, db, now, id)
+    :show_board => _ = board.show_from(user, db, tx.members, now, id)
     :month => _ = calendar.month(user, db, now, id, month)
     :carried => _ = calendar.carried(user, db, now, id)
-    :yesterday => _ = covers.yesterday(user, db, now, id)
-    :cover => covers.give(user, edit db, now, id, person_id, day, Seen.of(flag), note)
+    :yesterday => _ = covers.yesterday_from(user, db, tx.members, now, id)
+    :cover => covers.give(user, edit db, edit tx, now, id, person_id, day, Seen.of(flag), note)
     :check_in => _ = check_ins.add(user, edit db, now, id, day, note)
     :undo => check_ins.undo(user, edit db, now, id, day)
     :nudge => nudges.send(user, edit db, edit tx, id, person_id)

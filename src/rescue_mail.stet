@@ -2,6 +2,7 @@
 import json { Json }
 import time { Date }
 import server/jobs
+import server/members { Members }
 import server/saved_state { Tx }
 import ./account
 import ./circle_mail { spoken }
@@ -65,12 +66,12 @@ pub fn send_queued() {
 
 // If this fails, it's called again later.
 fn send(letter: Letter, key: Str) {
-  (subject, words) = message(database.state(), letter, Clock.now()) else return
+  (subject, words) = message(database.state(), database.members(), letter, Clock.now()) else return
   circle_mail.send(letter.circle_id, letter.person_id, subject, words, key)
 }
 
 // Returns the subject and the text, or none if the email is no longer to be sent.
-fn message(db: State, letter: Letter, now: Moment) -> (Text, Text)? {
+fn message(db: State, accounts: Members, letter: Letter, now: Moment) -> (Text, Text)? {
   Letter { circle_id, person_id, day, news } = letter
   if not db.is_member(circle_id, person_id) or not db.wants_email(circle_id, person_id) {
     return none
@@ -80,7 +81,7 @@ fn message(db: State, letter: Letter, now: Moment) -> (Text, Text)? {
   match news {
     :offer_used(receipt) =>
       ("Your standing offer saved the streak", thanks(db, circle, day, receipt))
-    :friend_needed => ("Your streak is on the line", try appeal(db, circle, letter, now))
+    :friend_needed => ("Your streak is on the line", try appeal(db, accounts, circle, letter, now))
   }
 }
 
@@ -94,11 +95,11 @@ fn thanks(db: State, circle: Circle, day: Date, receipt: Receipt) -> Text {
 }
 
 // Returns none if it would come too late.
-fn appeal(db: State, circle: Circle, letter: Letter, now: Moment) -> Text? {
+fn appeal(db: State, accounts: Members, circle: Circle, letter: Letter, now: Moment) -> Text? {
   today = circle.today(now)
   if today != day_after(letter.day) { return none }
   history = Journal(db, letter.circle_id, circle.started_on, today)
-  (streak, misses) = (history.streak(db), history.misses(db))
+  (streak, misses) = (history.streak(db, accounts), history.misses(db))
   if not streak.is_on_the_line or not can_help(db, letter.circle_id, letter.person_id, misses) {
     return none
   }

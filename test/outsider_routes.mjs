@@ -5,10 +5,11 @@ import assert from "node:assert/strict";
 import { exportedCalls, readSource } from "./support/exported_calls.mjs";
 
 const proof = readSource("privacy.stet");
+const fetchOwnRows = ["board.show", "covers.yesterday", "offers.forecast"]; // The proof says why.
 const leftOut = exportedCalls()
   .filter(({ parameters }) => parameters.some(({ name }) => name.includes("circle")))
   .map(({ file, name }) => `${file}.${name}`)
-  .map((route) => (route === "offers.forecast" ? "offers.forecast_from" : route)) // The proof says why.
+  .map((route) => (fetchOwnRows.includes(route) ? `${route}_from` : route))
   .filter((route) => !proof.includes(` ${route}(`));
 
 assert.deepEqual(leftOut, ["invitations.withdraw"]); // That one is for outsiders.

@@ -12,12 +12,13 @@ spec fn was_rescued(miss: PersonDay, before: State, after: State, accounts: Memb
 }
 
 // Whether it's the evening after this miss, and a streak is on the line.
-spec fn is_tonights(miss: PersonDay, db: State, now: Moment) -> Bool {
+spec fn is_tonights(miss: PersonDay, db: State, accounts: Members, now: Moment) -> Bool {
   db.circles.row(miss.0) is some(circle)
     and circle.is_evening(now)
     and miss.2 == meaning.yesterday(circle.today(now))
     and meaning.follows_a_streak(db, miss.0, circle.started_on, miss.2)
-    and Journal(db, miss.0, circle.started_on, circle.today(now)).streak(db).is_on_the_line
+    and Journal(db, miss.0, circle.started_on, circle.today(now))
+      .streak(db, accounts).is_on_the_line
 }
 
 spec fn only_adds_looks(before: State, after: State) -> Bool {

@@ -51,7 +51,8 @@ pub fn offers_only_save_streaks(before: State, after: State, tx: Tx) -> Bool {
     circle = before.circles.get(circle_id) else return false
     today = circle.today(tx.now)
     circle.is_evening(tx.now)
-      and Journal(before, circle_id, circle.started_on, today).streak(before).is_on_the_line
+      and Journal(before, circle_id, circle.started_on, today)
+        .streak(before, tx.members).is_on_the_line
       and is_yesterday_whole(after, circle_id, circle.started_on, today)
   })
 }
