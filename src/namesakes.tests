@@ -1,0 +1,100 @@
+import calls { Edit }
+import test_tabs { BrowserTab, css }
+import server/scenarios { TestClient, becomes_true, wait }
+import ./account
+import ./calendar
+import ./friends { Larks, after_a_week, plan }
+import ./main { play }
+import ./pauses
+import ./roster
+
+with scenarios, test_tabs
+
+fn rename(member: TestClient, name: Str) {
+  _ = member.send(Server.account.rename(Edit.of(member.send(Server.account.my_name()), name)))
+}
+
+// Returns the circle on March 8, with Bo, who reads, and Cy, who swims. Both are now called Sam.
+fn with_two_sams() -> (Larks, TestClient, TestClient) {
+  (larks, reader, swimmer) = after_a_week()
+  _ = swimmer.send(Server.roster.set_habit(larks.id, Edit.of("Read", "Swim")))
+  for member in [reader, swimmer] { rename(member, "Sam") }
+  (larks, reader, swimmer)
+}
+
+// Returns the heading of the question that's open, and cancels it.
+fn dismissed_question(tab: BrowserTab) -> Text {
+  question = tab.texts(css("dialog h2")).join("")
+  tab.click("Cancel")
+  question
+}
+
+test "the organizer can tell two Sams apart when granting a pause, and when ending it" {
+  play(() => {
+    (larks, reader, swimmer) = with_two_sams()
+    reader.send(Server.pauses.ask(larks.id, plan(20, 21)))
+    tab = larks.open(larks.ann, "/pauses")
+    expect tab.texts(css("option")) == ["Choose a member", "Sam (Read)", "Sam (Swim)", "ann"]
+    tab.type("Who", "Sam (Swim)")
+    tab.type("First day", "2027-03-12")
+    tab.type("Last day", "2027-03-13")
+    tab.click("Grant the pause")
+    expect swimmer.send(Server.pauses.list(larks.id)).map(it => it.is_mine) == [true]
+    expect tab.texts(css(".granted strong")) == ["Sam (Swim)"]
+    expect tab.texts(css(".requests strong")) == ["Sam (Read)"]
+    tab.click("End")
+    expect tab.has_text(css("dialog"), "The streak will need Sam (Swim) on the pause's later days.")
+    tab.click("Cancel")
+
+    rename(swimmer, "cy")
+    expect becomes_true(5s, () => tab.texts(css(".list strong")) == ["Sam", "cy"])
+    expect tab.texts(css("option")) == ["Choose a member", "Sam", "ann", "cy"]
+  })
+}
+
+test "the organizer is told which Sam they're removing, or handing the job to" {
+  play(() => {
+    (larks, _, _) = with_two_sams()
+    tab = larks.open(larks.ann, "/members")
+    expect tab.texts(css(".members strong")) == ["Sam", "Sam", "ann"]
+    (item, question) = each(
+      ("Remove from circle", "Remove Sam (Swim)?"),
+      ("Make organizer", "Make Sam (Swim) the organizer?"),
+    )
+    tab.click(css(".members li:nth-child(2) [aria-label='Manage Sam']"))
+    tab.click(item)
+    expect dismissed_question(tab) == question
+  })
+}
+
+test "the board says which Sam missed yesterday, and so does the question before a cover" {
+  play(() => {
+    (larks, reader, swimmer) = with_two_sams()
+    larks.pass_days(1, [larks.ann, reader])
+    (has_left, label) = each((false, "Sam (Swim)"), (true, "Sam (has left)"))
+    if has_left { swimmer.send(Server.roster.leave(larks.id)) }
+    tab = larks.open(larks.ann)
+    expect tab.texts(css(".rescue strong")) == ["{label} missed it"]
+    tab.click("Cover {label}")
+    expect dismissed_question(tab) == "Give {label} a spare day?"
+  })
+}
+
+test "if both Sams missed, covering one leaves the other's row, and the calendar has plain names" {
+  play(() => {
+    (larks, reader, _) = with_two_sams()
+    larks.pass_days(1, [larks.ann])
+    tab = larks.open(reader)
+    expect tab.texts(css(".rescue strong")) == ["You missed it", "Sam (Swim) missed it"]
+    anns = larks.open(larks.ann)
+    expect anns.texts(css(".rescue strong")) == ["Sam (Read) missed it", "Sam (Swim) missed it"]
+    tab.click("Cover Sam (Swim)")
+    tab.click("Give my spare day")
+    wait(5s)
+    expect anns.texts(css(".rescue strong"))
+      == ["Sam (Read) missed it", "Sam (Read) covered Sam (Swim)"]
+    expect anns.texts(css(".who strong")) == ["Sam", "Sam", "ann"]
+    carried = larks.ann.send(Server.calendar.carried(larks.id))
+    expect carried.map(it => (it.giver, it.receiver)) == [("Sam", "Sam")]
+  })
+}
