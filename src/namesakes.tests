@@ -98,3 +98,85 @@ test "if both Sams missed, covering one leaves the other's row, and the calendar
     expect carried.map(it => (it.giver, it.receiver)) == [("Sam", "Sam")]
   })
 }
+
+// ## Any names
+
+// A page doesn't show the space that a phone adds after a word. Ann is the one who is looking.
+table Name   | typed: Str | seen: Str {
+  sam        | "Sam"      | "Sam"
+  spaced_sam | "Sam "     | "Sam"
+  kim        | "Kim"      | "Kim"
+  ann        | "ann"      | "ann"
+}
+
+data Someone { name: Name, has_left: Bool }
+
+// Ann's comes last.
+const habits: List<Text> = ["Read", "Swim", "Cook", "Run"]
+
+// Returns how the page should show each of these people.
+fn expected_labels(everyone: [Someone]) -> List<Text> {
+  List.filled_by(everyone.size, at => {
+    Someone { name, has_left } = everyone[at]
+    if everyone.count(it => it.name.seen == name.seen) == 1 { return Text(name.seen) }
+    "{name.seen} ({if has_left { "has left" } else { habits[at] }})"
+  })
+}
+
+// Each friend has missed yesterday, and has a pause, until they leave.
+test "wherever a choice can't be taken back, just those who share a name have more beside it" (
+  first: Someone,
+  second: Someone,
+  third: Someone,
+) {
+  set_time_limit(5m)
+  friends = [first, second, third]
+  labels = expected_labels(friends + [Someone { name: :ann, has_left: false }])
+  play(() => {
+    larks = Larks()
+    clients = ["bo", "cy", "di"].map(name => larks.admitted(name))
+    larks.pass_days(7, [larks.ann])
+    for at, name in ["bo", "cy", "di"] { larks.grant_pause(name, 12 + at, 12 + at) }
+    var staying = List<Text>()
+    for at, client in clients {
+      _ = client.send(Server.roster.set_habit(larks.id, Edit.of("Read", habits[at])))
+      rename(client, friends[at].name.typed)
+      if friends[at].has_left {
+        client.send(Server.roster.leave(larks.id))
+      } else {
+        staying.push(labels[at])
+      }
+    }
+
+    tab = larks.open(larks.ann)
+    expect tab.texts(css(".rescue strong")).sorted()
+      == labels[..3].map(it => "{it} missed it").sorted()
+    var asked = List<Text>()
+    for row in 1..=3 {
+      tab.click(css(".rescue li:nth-child({row}) button"))
+      asked.push(dismissed_question(tab))
+    }
+
+    expect asked.sorted() == labels[..3].map(it => "Give {it} a spare day?").sorted()
+
+    tab.click("Pauses")
+    expect tab.texts(css("option"))[1..].sorted() == (staying + [labels[3]]).sorted()
+    expect tab.texts(css(".granted strong")) == staying
+    for at, label in staying {
+      tab.click(css(".granted li:nth-child({at + 1}) button"))
+      expect tab.has_text(css("dialog"), "will need {label} on")
+      tab.click("Cancel")
+    }
+
+    tab.click("Members")
+    for at, member in larks.roster().members {
+      if member.is_me { continue }
+      label = labels[habits.find(member.habit) else never]
+      for item in ["Remove from circle", "Make organizer"] {
+        tab.click(css(".members li:nth-child({at + 1}) [aria-label^='Manage']"))
+        tab.click(item)
+        expect ["Remove {label}?", "Make {label} the organizer?"].has(dismissed_question(tab))
+      }
+    }
+  })
+}
