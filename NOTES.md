@@ -65,7 +65,7 @@ A *circle* is a group of friends with one streak. Someone is *due* on a day if t
 - A missing member can be nudged once a day in each circle. The email isn't sent if they're no longer missing by then, or the day is over.
 - A member can turn off a circle's emails about rescues and pauses, with one switch. That lasts even if they leave and come back, and doesn't stop nudges.
 - A circle has up to 12 members. A person is in up to 20 circles, counting those that they've asked to join, and can start up to 40 a day.
-- Two members may have the same name.
+- Two members may have the same name. They're then shown as "Sam (Swim)" or "Sam (has left)" in the form for granting a pause, the list of pauses and requests, yesterday's misses, covered or not, and each confirmation that names one of them. A namesake who has left counts, however long ago, and so does one whose name differs only in its spacing. The form for an offer does the same among the friends that it lists. Everywhere else, names are plain.
 - Dates are the circle's, and the time of a check-in is shown by the reader's own clock.
 
 ### Standing offers

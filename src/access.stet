@@ -146,6 +146,11 @@ pub fn Viewer.open(self, sealed: Private<Text>) -> Text {
   sealed.read(@reader) else panic("that belongs to another circle")
 }
 
+// Returns none if they aren't a member.
+pub fn Viewer.habit_of(self, db: State, person_id: Str) -> Text? {
+  db.members.get((@circle_id, person_id)).map(member => @open(member.habit))
+}
+
 // ## People who aren't members yet
 
 // All that an invitation shows of a circle.

@@ -3,19 +3,21 @@ import calls { Seen }
 import time { Date }
 import server/backend { Now, Request, Tx, User }
 import server/members { Members }
-import ./access
+import ./access { Viewer }
 import ./account
 import ./journal { Entry, Journal }
 import ./ledger { Standing }
 import ./meaning
+import ./namesakes { Namesakes }
 import ./rescue { Effect, Friend, Prospect, after_cover, has_plan, none_in_debt }
 import ./rows { Cover, Note }
 import ./rules/earning { has_earned_gifts }
 import ./span { day_before }
 import ./state { PersonDay, State, database }
 
-// `effect` is what the user's cover would do, or none if they can't give one.
-pub data Miss { key id: Text, name: Text, is_me: Bool, effect: Effect? }
+// `label` tells them from a namesake. `effect` is what the user's cover would do, or none if they
+// can't give one.
+pub data Miss { key id: Text, name: Text, label: Text, is_me: Bool, effect: Effect? }
 
 pub data Yesterday { date: Date, prospect: Prospect, misses: List<Miss>, covered: List<Entry> }
 
@@ -46,9 +48,25 @@ pub fn yesterday_from(
   Yesterday {
     date,
     prospect: rescue.prospect(history.rescuers(db, accounts)),
-    misses: misses(db, accounts, history, viewer.id),
-    covered: history.entries(db, viewer, date).filter(entry => entry.standing is :covered),
+    misses: misses(db, accounts, history, viewer),
+    covered: covered_misses(db, viewer, history, date),
   }
+}
+
+// Unlike the calendar's entries, these tell namesakes apart.
+fn covered_misses(db: State, viewer: Viewer, history: Journal, date: Date) -> List<Entry> {
+  proved require history.agrees_with(db)
+
+  namesakes = Namesakes(db, viewer.circle_id)
+  covered = history.entries(db, viewer, date).filter(entry => entry.standing is :covered)
+  covered.map(entry => {
+    cover = db.covers.get((viewer.circle_id, entry.id, date))
+    Entry {
+      ..entry,
+      name: namesakes.label(db, viewer, entry.id),
+      covered_by: cover.map(it => namesakes.label(db, viewer, it.giver_id)),
+    }
+  })
 }
 
 // Whether these are just the people who missed yesterday, each with what the viewer's cover would
@@ -95,33 +113,35 @@ spec fn is_the_miss(
     }
 }
 
-fn misses(db: State, accounts: Members, history: Journal, viewer_id: Str) -> List<Miss> {
+fn misses(db: State, accounts: Members, history: Journal, viewer: Viewer) -> List<Miss> {
   proved require history.agrees_with(db)
-  claim are_the_misses(result, db, viewer_id, history, history.rescuers(db, accounts))
+  claim are_the_misses(result, db, viewer.id, history, history.rescuers(db, accounts))
 
   (circle_id, today, friends) = (history.circle_id, history.today, history.rescuers(db, accounts))
-  me = history.people.find_where(person => person.person_id == viewer_id)
+  me = history.people.find_where(person => person.person_id == viewer.id)
     else panic("a viewer is a member")
+  namesakes = Namesakes(db, circle_id)
   var found = List<Miss>()
   for at, person in history.people {
     invariant every miss in found {
-      any i in 0..at { is_the_miss(miss, db, viewer_id, history, friends, i) }
+      any i in 0..at { is_the_miss(miss, db, viewer.id, history, friends, i) }
     }
 
     invariant every i in 0..at {
       if friends[i].has_missed {
-        any miss in found { is_the_miss(miss, db, viewer_id, history, friends, i) }
+        any miss in found { is_the_miss(miss, db, viewer.id, history, friends, i) }
       }
     }
 
     if not friends[at].has_missed { continue }
     id = person.person_id
     prove meaning.is_their_part(friends[at], db, accounts, circle_id, id, today)
-    may_cover = obstacle(db, circle_id, viewer_id, id, day_before(today), today) is none
-    prove may_cover == (id != viewer_id and meaning.spare_days(db, circle_id, viewer_id) >= 1)
+    may_cover = obstacle(db, circle_id, viewer.id, id, day_before(today), today) is none
+    prove may_cover == (id != viewer.id and meaning.spare_days(db, circle_id, viewer.id) >= 1)
     effect = if may_cover { some(rescue.effect_of_cover(friends, me, at)) } else { none }
-    miss = Miss { id, name: account.name_of(db, id), is_me: at == me, effect }
-    prove is_the_miss(miss, db, viewer_id, history, friends, at)
+    label = namesakes.label(db, viewer, id)
+    miss = Miss { id, name: account.name_of(db, id), label, is_me: at == me, effect }
+    prove is_the_miss(miss, db, viewer.id, history, friends, at)
     found.push(miss)
   }
 
@@ -149,9 +169,10 @@ export mutation give(
   // A valid cover is accepted, and only needs a warning if it leaves no way to rescue yesterday.
   claim if succeeds { is_valid } else { identical(db, old db) }
   claim if is_valid
-      and Journal.for_viewer(old db, access.member(old db, user, circle_id, now)) returns history {
+      and access.member(old db, user, circle_id, now) returns giver
+      and Journal.for_viewer(old db, giver) returns history {
     succeeds
-      == (is_warned.value or not is_useless(old db, (old tx).members, history, user.id, friend_id))
+      == (is_warned.value or not is_useless(old db, (old tx).members, history, giver, friend_id))
   }
 
   // It's saved, and nothing else changes.
@@ -182,7 +203,7 @@ export mutation give(
 
   if not is_warned.value {
     is_warned.check_unchanged(
-      is_useless(db, tx.members, Journal.for_viewer(db, viewer), user.id, friend_id),
+      is_useless(db, tx.members, Journal.for_viewer(db, viewer), viewer, friend_id),
       message: "This cover would no longer save yesterday, so you've kept your spare day.",
     )
   }
@@ -217,14 +238,14 @@ fn is_useless(
   db: State,
   accounts: Members,
   history: Journal,
-  viewer_id: Str,
+  viewer: Viewer,
   friend_id: Str,
 ) -> Bool {
   proved require history.agrees_with(db)
   claim if history.rescuers(db, accounts) returns friends and none_in_debt(friends) {
     every me, giver in history.people {
       every at, receiver in history.people {
-        if (giver.person_id, receiver.person_id) == (viewer_id, friend_id)
+        if (giver.person_id, receiver.person_id) == (viewer.id, friend_id)
             and rescue.may_cover(friends, me, at, later: false) {
           result == not has_plan(after_cover(friends, me, at), later: true)
         }
@@ -232,7 +253,7 @@ fn is_useless(
     }
   }
 
-  misses(db, accounts, history, viewer_id)
+  misses(db, accounts, history, viewer)
     .any(it => it.id == friend_id and it.effect is some(:strands | :in_vain))
 }
 

@@ -57,7 +57,7 @@ pub fn Journal.for_viewer(db: State, viewer: Viewer) -> Journal {
   Journal(db, viewer.circle_id, viewer.circle.started_on, viewer.today)
 }
 
-fn members_past_and_present(db: State, circle_id: Str) -> List<Text> {
+pub fn members_past_and_present(db: State, circle_id: Str) -> List<Text> {
   claim every id: Text {
     every day: Date {
       if meaning.was_member(db, circle_id, id, day) { result.has(id) }

@@ -121,9 +121,7 @@ fn candidates(db: State, viewer: Viewer) -> List<Candidate> {
     if not ids.has(id) { ids.push(id) }
   }
 
-  ids.filter(id => id != viewer.id).map(id => Candidate {
-    id,
-    name: account.name_of(db, id),
-    habit: db.members.get((viewer.circle_id, id)).map(member => viewer.open(member.habit)),
-  })
+  ids
+    .filter(id => id != viewer.id)
+    .map(id => Candidate { id, name: account.name_of(db, id), habit: viewer.habit_of(db, id) })
 }

@@ -126,7 +126,7 @@ test "the form keeps someone left out who has gone, and tells namesakes apart" w
     (bo, cy, di) = (larks.admitted("bo"), larks.admitted("cy"), larks.admitted("di"))
     larks.offer(larks.ann, left_out: ["bo", "cy"])
     bo.send(Server.roster.leave(larks.id))
-    _ = di.send(Server.account.rename(Edit.of("di", "cy")))
+    _ = di.send(Server.account.rename(Edit.of("di", each("cy", "cy "))))
     _ = cy.send(Server.roster.set_habit(larks.id, Edit.of("Read", "Swim")))
     tab = larks.open(larks.ann)
     tab.click("Change your offer")

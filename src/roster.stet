@@ -6,14 +6,17 @@ import ./access { Viewer }
 import ./account
 import ./ledger
 import ./meaning
+import ./namesakes { Namesakes }
 import ./pauses
 import ./rows { Circle, Habit, Member }
 import ./span { day_after }
 import ./state { State }
 
+// `label` tells them from a namesake.
 pub data Friend {
   key id: Text,
   name: Text,
+  label: Text,
   habit: Habit,
   since: Date,
   is_me: Bool,
@@ -30,9 +33,11 @@ export query list(user: User, db: State, now: Now, circle_id: Text) -> Roster {
   claim if succeeds and not db.is_organizer(circle_id, user.id) { result.applicants.is_empty() }
 
   viewer = access.member(db, user, circle_id, now)
+  namesakes = Namesakes(db, circle_id)
   members = db.members.all().under(circle_id).to_list().map((((_, id), member)) => Friend {
     id,
     name: account.name_of(db, id),
+    label: namesakes.label(db, viewer, id),
     habit: habit_of(viewer, member),
     since: member.since,
     is_me: id == viewer.id,

@@ -5,6 +5,7 @@ import text_search
 import widgets/combobox { MultiSelect, Option }
 import widgets/dialog { Dialog }
 import widgets/toasts
+import ../../../share/names { as_seen, with_habit }
 import ../../../src/offers { Candidate, MyOffer, Terms }
 import ../wording { zone_label }
 
@@ -69,12 +70,8 @@ fn describe(terms: Terms, friends: [Candidate]) -> Text {
 
 // Two friends may have the same name.
 fn label(friend: Candidate, friends: [Candidate]) -> Text {
-  habit = friend.habit else return "{friend.name} (has left)"
-  if friends.count(it => it.name == friend.name) > 1 {
-    "{friend.name} ({habit})"
-  } else {
-    friend.name
-  }
+  is_shared = friends.count(it => as_seen(it.name) == as_seen(friend.name)) > 1
+  if is_shared or friend.habit is none { with_habit(friend.name, friend.habit) } else { friend.name }
 }
 
 view OfferForm(circle_id: Str, zone_name: Str, offer: MyOffer, on.close) {

@@ -61,7 +61,7 @@ view MissRow(circle_id: Str, day: Date, miss: Miss) {
     <Avatar name={miss.name}/>
     <div>
       <strong>
-        if miss.is_me { "You missed it" } else { "{miss.name} missed it" }
+        if miss.is_me { "You missed it" } else { "{miss.label} missed it" }
       </strong>
       if miss.is_me {
         <small>"Only a friend can cover you."</small>
@@ -70,7 +70,7 @@ view MissRow(circle_id: Str, day: Date, miss: Miss) {
       }
     </div>
     if miss.effect is some(effect) {
-      <button class="gift" aria-label="Cover {miss.name}" on.click={@is_covering = true}>
+      <button class="gift" aria-label="Cover {miss.label}" on.click={@is_covering = true}>
         <Icon name={icons.heart}/>"Cover"
       </button>
       if @is_covering {

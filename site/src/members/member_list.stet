@@ -28,7 +28,7 @@ pub view MemberList(circle_id: Str, members: [Friend], may_manage: Bool) {
 view MemberMenu(circle_id: Str, member: Friend) {
   fn hand_over() {
     detail = "You'll be an ordinary member, and only they can hand it back."
-    if await dialog.confirm("Make {member.name} the organizer?", detail, accept: "Hand over") {
+    if await dialog.confirm("Make {member.label} the organizer?", detail, accept: "Hand over") {
       await Server.roster.hand_over(circle_id, member.id)
     }
   }
@@ -36,7 +36,7 @@ view MemberMenu(circle_id: Str, member: Friend) {
   fn remove() {
     detail = "The streak won't need them from today. Their earlier days stay as they are."
     if await dialog.confirm(
-      "Remove {member.name}?",
+      "Remove {member.label}?",
       detail,
       accept: "Remove",
       is_destructive: true,
