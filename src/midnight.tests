@@ -1,6 +1,7 @@
 // A check-in that's begun on one day, and sent on the next.
+import random
 import test_tabs { BrowserTab, css }
-import server/scenarios { becomes_true, wait }
+import server/scenarios { TestClient, becomes_true, wait }
 import ./calendar
 import ./friends { Larks, after_a_week, set_time }
 import ./main { play }
@@ -71,5 +72,85 @@ test "a press that fails and is made again that day brings no warning, then or t
     await_march(tab, 9)
     tab.click("Check in")
     expect not is_warned(tab) and bos_check_ins(larks).map(it => it.0) == [8, 9]
+  })
+}
+
+// ## Any way there
+
+type Step =
+  | types
+  | presses
+  | double_clicks
+  | presses_offline
+  | presses_with_a_long_note
+  | reloads
+  | looks_at_another_screen
+  | checks_in_on_another_device
+
+// `begun_on` is the day on which Bo began the check-in that he hasn't made, or was last warned.
+data Story { day: Int = 8, begun_on: Int? = none, days_in: List<Int> = [], warnings: Int = 0 }
+
+fn Story.take_step(edit self, step: Step, larks: Larks, bo: TestClient, tab: BrowserTab) {
+  if @days_in.has(@day) and step is not :reloads { return }
+  match step {
+    :types => {
+      tab.type(note, "Ran 5k")
+      @begun_on = @begun_on else @day
+    }
+    :presses | :double_clicks | :presses_offline | :presses_with_a_long_note => @press(step, tab)
+    :reloads => tab.reload()
+    :looks_at_another_screen => for link in ["Pauses", "Today"] { tab.click(link) }
+    :checks_in_on_another_device => {
+      larks.check_in([bo])
+      @finish()
+    }
+  }
+
+  wait(5s)
+  expect bos_check_ins(larks).map(it => it.0) == @days_in
+}
+
+fn Story.press(edit self, step: Step, tab: BrowserTab) {
+  is_late = (@begun_on else @day) < @day
+  @begun_on = @day
+  if is_late { @warnings += 1 }
+  if step is :presses_with_a_long_note { tab.type(note, "x".repeat(141)) }
+  if step is :presses_offline and not is_late {
+    press_while_offline(tab)
+  } else if step is :double_clicks {
+    tab.double_click("Check in")
+  } else {
+    tab.click("Check in")
+  }
+
+  expect is_warned(tab) == is_late
+  if step is :presses_with_a_long_note { tab.type(note, "Ran 5k") }
+  if step is :presses | :double_clicks and not is_late { @finish() }
+}
+
+fn Story.finish(edit self) {
+  @days_in.push(@day)
+  @begun_on = none
+}
+
+test "a press is stopped just if its check-in was begun on an earlier day, and only once" {
+  set_time_limit(5m)
+  var dice = random.new(each(0..4))
+  play(() => {
+    (larks, bo, _) = after_a_week()
+    var story = Story {}
+    tab = larks.open(bo)
+    while story.day < 31 {
+      for _ in 0..dice.below(4) {
+        story.take_step(Step.all[dice.below(Step.all.size)], larks, bo, tab)
+      }
+
+      story.day += 1
+      set_time(story.day, 0, 2)
+      await_march(tab, story.day)
+    }
+
+    // Otherwise this would hardly test midnight.
+    expect story.warnings >= 3 and story.days_in.size >= 3
   })
 }
