@@ -21,6 +21,7 @@ A *circle* is a group of friends with one streak. Someone is *due* on a day if t
 ### The streak
 - A day joins the streak only when every unpaused member checked in or was covered.
 - You check in only for yourself, only for today, and only once.
+- A check-in that was begun before midnight never counts for the new day without a warning.
 - Every seven of your check-ins earn you a spare day.
 - Nobody spends a day that they haven't earned.
 - Nobody covers their own miss.
@@ -48,7 +49,8 @@ A *circle* is a group of friends with one streak. Someone is *due* on a day if t
 - Spare days never expire, and stay in the circle where they were earned, even if their owner leaves and comes back. A paused member can give one.
 - A spare day is never given back, even if yesterday is lost anyway.
 - Today's check-in can be undone until midnight, unless the spare day that it earned has been given. Its note goes with it. An undo may leave someone with less than their offer keeps back.
-- A press is stopped once if its meaning changed while the person was deciding: a cover that can no longer save yesterday, a departure that would now close the circle, or a check-in whose note was begun before midnight.
+- A press is stopped once if its meaning changed while the person was deciding: a cover that can no longer save yesterday, a departure that would now close the circle, or a check-in that was begun on a day that's now over, which keeps its note.
+- A check-in is begun by typing its note or by pressing, even if the press fails. Its tab remembers that through a reload or a look at another screen, until the check-in is made or the tab is closed. A double click is one press.
 - Today joins the streak as soon as everyone is in, and can't end it before midnight.
 - Yesterday can be rescued if there's a way to cover every miss, counting spare days that today's check-ins would earn. While it can, the board says what a rescue would make the streak, and shows the streak up to the day before as "on the line", if there was one. Once it can't, the streak starts again.
 - While an account is disabled, neither its spare days nor one that its check-in would earn count toward a rescue. The member keeps those days, which count again once they're enabled, and their miss still needs covering.

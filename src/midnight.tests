@@ -11,7 +11,8 @@ with scenarios, test_tabs
 const note = "A note for your friends (optional)"
 const warning = "You began this on a day that's now over"
 
-fn is_warned(tab: BrowserTab) -> Bool { tab.has_text(css("body"), warning) }
+// An earlier warning can linger in the page's notices, so this reads only the form.
+fn is_warned(tab: BrowserTab) -> Bool { tab.texts(css("form")).any(it => it.contains(warning)) }
 
 // The day of March and the note of each of Bo's check-ins since the first week.
 fn bos_check_ins(larks: Larks) -> List<(Int, Text)> {
@@ -38,6 +39,7 @@ test "a check-in whose press failed before midnight is stopped once after it, an
     (larks, bo, _) = after_a_week()
     set_time(8, 23, 58)
     (tab, typed) = (larks.open(bo), each("Ran 5k on Monday", "", "x".repeat(141)))
+    tab.set_storage_full(each(false, true))
     if typed != "" { tab.type(note, typed) }
     if typed.size > 140 {
       tab.click("Check in")
@@ -75,6 +77,22 @@ test "a press that fails and is made again that day brings no warning, then or t
   })
 }
 
+test "a check-in that's saved before midnight and answered after it leaves the next day's form blank" {
+  play(() => {
+    (larks, bo, _) = after_a_week()
+    set_time(8, 23, 58)
+    tab = larks.open(bo)
+    tab.type(note, "Ran 5k on Monday")
+    tab.set_network(:late_reply(1.5s))
+    tab.click("Check in")
+    set_time(9, 0, 2)
+    wait(5s)
+    await_march(tab, 9)
+    tab.click("Check in")
+    expect not is_warned(tab) and bos_check_ins(larks) == [(8, "Ran 5k on Monday"), (9, "")]
+  })
+}
+
 // ## Any way there
 
 type Step =
@@ -90,11 +108,18 @@ type Step =
 // `begun_on` is the day on which Bo began the check-in that he hasn't made, or was last warned.
 data Story { day: Int = 8, begun_on: Int? = none, days_in: List<Int> = [], warnings: Int = 0 }
 
+// Once a field has gone from under the cursor, Chromium's page takes no typing until a click.
+fn write_note(tab: BrowserTab, text: Str) {
+  tab.click(note)
+  tab.type(note, text)
+  expect tab.value(note) == text
+}
+
 fn Story.take_step(edit self, step: Step, larks: Larks, bo: TestClient, tab: BrowserTab) {
   if @days_in.has(@day) and step is not :reloads { return }
   match step {
     :types => {
-      tab.type(note, "Ran 5k")
+      write_note(tab, "Ran 5k")
       @begun_on = @begun_on else @day
     }
     :presses | :double_clicks | :presses_offline | :presses_with_a_long_note => @press(step, tab)
@@ -114,7 +139,7 @@ fn Story.press(edit self, step: Step, tab: BrowserTab) {
   is_late = (@begun_on else @day) < @day
   @begun_on = @day
   if is_late { @warnings += 1 }
-  if step is :presses_with_a_long_note { tab.type(note, "x".repeat(141)) }
+  if step is :presses_with_a_long_note { write_note(tab, "x".repeat(141)) }
   if step is :presses_offline and not is_late {
     press_while_offline(tab)
   } else if step is :double_clicks {
@@ -124,7 +149,7 @@ fn Story.press(edit self, step: Step, tab: BrowserTab) {
   }
 
   expect is_warned(tab) == is_late
-  if step is :presses_with_a_long_note { tab.type(note, "Ran 5k") }
+  if step is :presses_with_a_long_note { write_note(tab, "Ran 5k") }
   if step is :presses | :double_clicks and not is_late { @finish() }
 }
 
