@@ -22,6 +22,15 @@ pub fn send(
   screen: Screen = :board,
   may_repeat: Bool = true,
 ) {
+  // A job that fails is run again. That mustn't happen once the relay may have the email, and has
+  // to if the relay couldn't take it just now.
+  claim mail.try_send.calls.size <= 1
+  claim if mail.try_send returned :done(_) or mail.try_send returned :outcome_unknown(_) {
+    succeeds
+  }
+
+  claim if mail.try_send returned :retry(_) or mail.try_send returned :busy(_) { fails }
+
   person = database.members().get(person_id) else return
   if person.disabled { return }
   address = smtp.Address.parse_international(person.name) else return

@@ -1,8 +1,9 @@
 // What trouble with the relay does to each kind of email about a circle.
-import server/scenarios { Checkpoint, TestClient, checkpoint, set_peer, wait }
-import ./friends { Larks, after_a_week, mails_to, set_time }
+import server/scenarios { Checkpoint, PeerResponse, TestClient, checkpoint, set_peer, wait }
+import ./friends { Larks, after_a_week, mails_to, plan, set_time }
 import ./main { play }
 import ./nudges
+import ./pauses
 import ./state { march }
 
 with scenarios
@@ -37,5 +38,52 @@ test "a relay that hangs up without confirming is sent an offer's email, an appe
     set_peer("smtp", :ok)
     wait_until(9, 19)
     expect counts(since) == expected and since.was_logged("the relay didn't confirm an email")
+  })
+}
+
+// ## Every kind of email
+
+table Kind   | reader: Str {
+  offer_used | "bo"
+  appeal     | "bo"
+  nudge      | "ann"
+  request    | "ann"
+  answer     | "bo"
+}
+
+// Has one such email fall due at about 18:00 on March 9, with the relay in this state. Returns the
+// point from which to count.
+fn Kind.cause(self, relay: PeerResponse) -> Checkpoint {
+  (larks, bo) = before_the_evening(has_offer: self is :offer_used)
+  if self is not :offer_used | :appeal { bo.send(larks.cover("cy", 8)) }
+  asking = Server.pauses.ask(larks.id, plan(30, 31))
+  if self is :answer { bo.send(asking) }
+  wait(10s)
+
+  since = checkpoint()
+  set_peer("smtp", relay)
+  match self {
+    :offer_used | :appeal => {}
+    :nudge => bo.send(Server.nudges.send(larks.id, larks.id_of("ann")))
+    :request => bo.send(asking)
+    :answer => {
+      asked = bo.send(Server.pauses.list(larks.id))[0]
+      larks.ann.send(Server.pauses.approve(larks.id, asked.person_id, asked.id))
+    }
+  }
+
+  since
+}
+
+test "whatever the relay does for half an hour, it's sent each kind of email exactly once" {
+  kind = Kind.all[each(0..Kind.all.size)]
+  relay: PeerResponse = each(:drop, :stall, :slow(5m), :down)
+  play(() => {
+    since = kind.cause(relay)
+    wait_until(9, 18, 30)
+    set_peer("smtp", :ok)
+    wait_until(9, 19)
+    expect mails_to(kind.reader, since).size == 1
+    expect since.was_logged("the relay didn't confirm an email") == (relay is :drop | :stall)
   })
 }
