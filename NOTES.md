@@ -36,9 +36,9 @@ A *circle* is a group of friends with one streak. Someone is *due* on a day if t
 - If you aren't due today, nothing that someone else does makes you due today.
 - No pause, arrival or departure changes who was due on a day that's over.
 
-### Emails about pauses
-- A request or an answer that's refused sends no email.
-- Each request or answer sends a person one email at most, unless the server stops just as it's sent.
+### Emails
+- A request for a pause, or an answer, that's refused sends no email.
+- Each rescue, appeal, nudge, request or answer sends a person one email at most, unless the server stops just as it's sent.
 - Trouble with mail never stops or delays asking or answering.
 
 ## Other rules
@@ -66,6 +66,7 @@ A *circle* is a group of friends with one streak. Someone is *due* on a day if t
 - Every member can share the circle's link. It works until the organizer replaces it, even for someone who was removed, though they'd have to be admitted again.
 - A missing member can be nudged once a day in each circle. The email isn't sent if they're no longer missing by then, or the day is over.
 - A member can turn off a circle's emails about rescues and pauses, with one switch. That lasts even if they leave and come back, and doesn't stop nudges.
+- If the mail relay is sent the whole of an email about a circle and never confirms it, that's logged and it isn't sent again, so it may be lost. One that couldn't reach the relay is tried again.
 - A circle has up to 12 members. A person is in up to 20 circles, counting those that they've asked to join, and can start up to 40 a day.
 - Two members may have the same name. They're then shown as "Sam (Swim)" or "Sam (has left)" in the form for granting a pause, the list of pauses and requests, yesterday's misses, covered or not, and each confirmation that names one of them. A namesake who has left counts, however long ago, and so does one whose name differs only in its spacing. The form for an offer does the same among the friends that it lists. Everywhere else, names are plain.
 - Dates are the circle's, and the time of a check-in is shown by the reader's own clock.
@@ -90,4 +91,3 @@ A *circle* is a group of friends with one streak. Someone is *due* on a day if t
 - These emails link to the circle's pauses, and give the year if a day isn't in this one. Nobody is emailed about what they did themselves, and nothing goes to a disabled account or to someone who has left.
 - One that's held up is sent within about ten minutes of mail working again, however long that takes, and even after a restart. One about a request is dropped if that has been answered or withdrawn by then, or its days are over. One about an answer is sent even if the pause has since ended.
 - The email about a request has its details just if its reader is the organizer when it's sent, and speaks of taking over only if the organizer is still away.
-- If the mail relay is sent the whole of one and never confirms it, it isn't sent again, so it may be lost.

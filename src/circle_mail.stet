@@ -11,8 +11,7 @@ import ./state { database }
 pub type Screen = board | pauses
 
 // Call this in a job. It adds a link to `screen`, and sends nothing to a disabled account. Many
-// mailboxes hide a second email with the same `key`. If the relay takes the email and never
-// confirms it, `may_repeat` says whether to try again.
+// mailboxes hide a second email with the same `key`.
 pub fn send(
   circle_id: Str,
   person_id: Str,
@@ -20,7 +19,6 @@ pub fn send(
   words: Str,
   key: Str = "",
   screen: Screen = :board,
-  may_repeat: Bool = true,
 ) {
   // A job that fails is run again. That mustn't happen once the relay may have the email, and has
   // to if the relay couldn't take it just now.
@@ -49,7 +47,7 @@ pub fn send(
 
   with mail.Transport = mailer.relay {
     verdict = mail.try_send(key, email)
-    if verdict is :outcome_unknown(_) and not may_repeat {
+    if verdict is :outcome_unknown(_) {
       logging.warn("the relay didn't confirm an email, which won't be sent again")
       return
     }

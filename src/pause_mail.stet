@@ -64,15 +64,7 @@ pub fn send_queued() {
 // If this fails, it's called again later.
 fn send(letter: Letter, key: Str) {
   (subject, words) = message(database.state(), letter, Clock.now())?.written() else return
-  circle_mail.send(
-    letter.circle_id,
-    letter.person_id,
-    subject,
-    words,
-    key,
-    screen: :pauses,
-    may_repeat: false,
-  )
+  circle_mail.send(letter.circle_id, letter.person_id, subject, words, key, screen: :pauses)
 }
 
 // ## What the reader is told
