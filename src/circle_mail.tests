@@ -1,5 +1,7 @@
 // What trouble with the relay does to each kind of email about a circle.
-import server/scenarios { Checkpoint, PeerResponse, TestClient, checkpoint, set_peer, wait }
+import server/scenarios {
+  Checkpoint, PeerResponse, TestClient, checkpoint, kill, set_peer, start, wait,
+}
 import ./friends { Larks, after_a_week, mails_to, plan, set_time }
 import ./main { play }
 import ./nudges
@@ -38,6 +40,26 @@ test "a relay that hangs up without confirming is sent an offer's email, an appe
     set_peer("smtp", :ok)
     wait_until(9, 19)
     expect counts(since) == expected and since.was_logged("the relay didn't confirm an email")
+  })
+}
+
+test "an offer's email comes after eleven days without mail and a restart, but a nudge doesn't" {
+  play(() => {
+    ((larks, bo), since) = (before_the_evening(has_offer: true), checkpoint())
+    set_peer("smtp", :down)
+    wait_until(9, 18, 1)
+    bo.send(Server.nudges.send(larks.id, larks.id_of("ann")))
+    wait_until(15, 12)
+    kill()
+    start([])
+    wait_until(20, 18)
+    set_peer("smtp", :ok)
+    wait_until(20, 18, 11)
+    expect counts(since) == [0, 1, 0]
+    expect mails_to("bo", since)[0].lines()[..2] == [
+      "Your standing offer in Larks covered cy for March 8.",
+      "That made the streak 8 days, and left you 0 spare days.",
+    ]
   })
 }
 
