@@ -65,12 +65,13 @@ test "an offer's email comes after eleven days without mail and a restart, but a
 
 // ## Every kind of email
 
-table Kind   | reader: Str {
-  offer_used | "bo"
-  appeal     | "bo"
-  nudge      | "ann"
-  request    | "ann"
-  answer     | "bo"
+// `last_day` is the last day of March on which it's worth sending.
+table Kind   | reader: Str | last_day: Int {
+  offer_used | "bo"        | 31
+  appeal     | "bo"        | 9
+  nudge      | "ann"       | 9
+  request    | "ann"       | 21
+  answer     | "bo"        | 31
 }
 
 // Has one such email fall due at about 18:00 on March 9, with the relay in this state. Returns the
@@ -78,7 +79,7 @@ table Kind   | reader: Str {
 fn Kind.cause(self, relay: PeerResponse) -> Checkpoint {
   (larks, bo) = before_the_evening(has_offer: self is :offer_used)
   if self is not :offer_used | :appeal { bo.send(larks.cover("cy", 8)) }
-  asking = Server.pauses.ask(larks.id, plan(30, 31))
+  asking = Server.pauses.ask(larks.id, plan(20, 21))
   if self is :answer { bo.send(asking) }
   wait(10s)
 
@@ -107,5 +108,24 @@ test "whatever the relay does for half an hour, it's sent each kind of email exa
     wait_until(9, 19)
     expect mails_to(kind.reader, since).size == 1
     expect since.was_logged("the relay didn't confirm an email") == (relay is :drop | :stall)
+  })
+}
+
+test "however long mail is down, each kind of email then goes in ten minutes, unless it's too late" {
+  set_time_limit(5m)
+  kind = Kind.all[each(0..Kind.all.size)]
+  (day, restarts) = each((9, false), (10, true), (13, false), (31, true))
+  play(() => {
+    since = kind.cause(:down)
+    wait_until(day, 22)
+    if restarts {
+      kill()
+      start([])
+    }
+
+    wait_until(day, 23)
+    set_peer("smtp", :ok)
+    wait(11m)
+    expect mails_to(kind.reader, since).size == if day <= kind.last_day { 1 } else { 0 }
   })
 }
