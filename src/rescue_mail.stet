@@ -61,7 +61,8 @@ fn can_help(db: State, circle_id: Str, person_id: Str, misses: [Text]) -> Bool {
 
 // This runs until the server stops.
 pub fn send_queued() {
-  Letters {}.run_calls(database, :one_peer, job => send(job.value, job.idempotency_key))
+  options = jobs.Options { give_up: :not_ever }
+  Letters {}.run_calls(database, :one_peer, job => send(job.value, job.idempotency_key), options)
 }
 
 // If this fails, it's called again later.
