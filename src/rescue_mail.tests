@@ -1,5 +1,7 @@
+import error
+import tasks
 import test_tabs
-import server/scenarios { Checkpoint, checkpoint, kill, set_peer, start, wait }
+import server/scenarios { Checkpoint, checkpoint, kill, run_command, set_peer, start, wait }
 import ./circles
 import ./friends { Larks, after_a_fortnight, mails_to, set_time }
 import ./main { play }
@@ -59,6 +61,43 @@ test "an email about an offer that's held up is sent later, unless it's no longe
     set_peer("smtp", :ok)
     wait(3m)
     expect counts(since) == [0, if meanwhile is :nothing | :day_ends { 1 } else { 0 }, 0, 0]
+  })
+}
+
+// Stands in for a release that stopped trying after three days.
+fn give_up_on_every_letter(_program: Str) -> u8 {
+  with saved_state.Store = database.open(state.store_options) {
+    tasks.limit_waits(1m, () => {
+      Letters {}.run_calls(
+        database,
+        :one_peer,
+        _ => fail jobs.give_up(error.other("it's been days")),
+      )
+    })
+  } catch _ {
+    return 1
+  }
+
+  0
+}
+
+test "an email about an offer that an earlier release gave up on is sent, once" {
+  play(other_programs: give_up_on_every_letter, () => {
+    (larks, bo, _, di) = after_a_fortnight()
+    larks.offer(bo)
+    larks.pass_days(1, [larks.ann, bo, di])
+    set_peer("smtp", :down)
+    set_time(16, 18)
+    wait(5s)
+    kill()
+    since = checkpoint()
+    expect run_command("", program: "earlier").exit_code == 0
+    set_peer("smtp", :ok)
+    for _ in 0..2 {
+      start([])
+      wait(11m)
+      expect counts(since) == [0, 1, 0, 0]
+    }
   })
 }
 
