@@ -79,7 +79,7 @@ A *circle* is a group of friends with one streak. Someone is *due* on a day if t
 - The misses are taken in order of name. Each goes to whoever then has the most spare days above what they keep back, among those who may cover it and whose paying leaves a way to cover the rest. Ties go by name. In that order, "Zoe" comes before "ann".
 - An offer's cover is an ordinary one with no note, and the board and the calendar say that it came from a standing offer. Covering by hand ignores the giver's offer.
 - While a streak is on the line, the board says whether offers will rescue yesterday at 18:00 or a friend has to step in, and tells each member only whom their own offer would cover.
-- Someone whose offer was used gets one email, with whom they covered, and the streak and their spare days as the rescue left them. If it's held up, it's sent within about ten minutes of mail working again, however long that takes, and even after a restart.
+- Someone whose offer was used gets one email, with whom they covered, and the streak and their spare days as the rescue left them. If it's held up, it's sent within about ten minutes of mail working again, however long that takes, and even after a restart. That includes one that an earlier release gave up on in the last thirty days.
 - If at 18:00 a streak is on the line and offers can't rescue it, each member who then has a spare day for one of the misses gets one email that day, with the streak, who missed and the deadline. If the server was down then, that's decided when it starts. The email isn't sent if, by the time that it would go, the streak is no longer on the line, the day is over, or they no longer have a day for one of the misses.
 - Both emails link to the board, and neither goes to a disabled account or to someone who has left.
 

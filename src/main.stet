@@ -18,6 +18,7 @@ import ./evenings
 import ./pause_mail
 import ./people
 import ./privacy  // so that it's proved
+import ./rescue_mail
 import ./routes
 import ./state { database }
 
@@ -38,6 +39,7 @@ fn main() {
     earlier_pages.remember(edit page, database.upload_folder().path)
     people.add_first_admin()
     database.change(rules.no_caller(), (db, tx) => evenings.include_older_circles(edit db, tx.now))
+    database.change(rules.no_caller(), (_, tx) => rescue_mail.retry_older_letters(edit tx))
 
     // Up to four cores serve requests. They share what's provided above, and each has its own
     // copy of anything that's created inside this call (stet doc SERVICE.cores).

@@ -59,6 +59,9 @@ fn can_help(db: State, circle_id: Str, person_id: Str, misses: [Text]) -> Bool {
   ledger.savings(db, circle_id, person_id).spare_days() > 0 and misses.any(id => id != person_id)
 }
 
+// Earlier releases gave up on a letter after three days.
+pub fn retry_older_letters(edit tx: Tx) { Letters {}.retry_all_now(edit tx) }
+
 // This runs until the server stops.
 pub fn send_queued() {
   options = jobs.Options { give_up: :not_ever }
