@@ -1,8 +1,7 @@
 # Notes
 
 ## Open questions
-- May the other members be told who asked for a pause, and for which days, while the organizer is away? For now they aren't, since only its member and the organizer see a request. Their email says only that one is waiting, though in a circle of three that gives away who asked.
-- If the organizer changes while the email about a request is held up, should the new one get it? For now it goes only to those whom it was first for, and the old organizer is told only that a request is waiting.
+There are none.
 
 ## Rules that always hold
 A *circle* is a group of friends with one streak. Someone is *due* on a day if they're a member then, and aren't paused.
@@ -67,7 +66,7 @@ A *circle* is a group of friends with one streak. Someone is *due* on a day if t
 - A missing member can be nudged once a day in each circle. The email isn't sent if they're no longer missing by then, or the day is over.
 - A member can turn off a circle's emails about rescues and pauses, with one switch. That lasts even if they leave and come back, and doesn't stop nudges.
 - If the mail relay is sent the whole of an email about a circle and never confirms it, that's logged and it isn't sent again, so it may be lost. One that couldn't reach the relay is tried again.
-- A circle has up to 12 members. A person is in up to 20 circles, counting those that they've asked to join, and can start up to 40 a day.
+- A circle has up to 12 members. A person is in up to 20 circles, counting those that they've asked to join, and can start up to 40 a day, counted by each new circle's own date.
 - Two members may have the same name. They're then shown as "Sam (Swim)" or "Sam (has left)" in the form for granting a pause, the list of pauses and requests, yesterday's misses, covered or not, and each confirmation that names one of them. A namesake who has left counts, however long ago, and so does one whose name differs only in its spacing. The form for an offer does the same among the friends that it lists. Everywhere else, names are plain.
 - Dates are the circle's, and the time of a check-in is shown by the reader's own clock.
 
@@ -85,9 +84,9 @@ A *circle* is a group of friends with one streak. Someone is *due* on a day if t
 
 ### Asking for a pause, and answering
 - Within a minute of a request, the organizer gets an email with the circle, who asked, the first and last days, and the reason if there is one.
-- If the organizer is away when it's made, the other members get an email too, which says that a request is waiting and how to take over.
+- If the organizer is away when it's made, the other members get an email too, which says that a request is waiting and how to take over. It doesn't say who asked or for which days, though in a circle of three they can tell who.
 - Within a minute of a request being granted or declined, whoever asked gets an email with the circle, the answer and who gave it. It has the days that were really granted, or else those that were asked for.
 - A pause that's granted without a request, ended or withdrawn sends nothing. Nor does a request that was open before there were these emails, until it's answered.
 - These emails link to the circle's pauses, and give the year if a day isn't in this one. Nobody is emailed about what they did themselves, and nothing goes to a disabled account or to someone who has left.
 - One that's held up is sent within about ten minutes of mail working again, however long that takes, and even after a restart. One about a request is dropped if that has been answered or withdrawn by then, or its days are over. One about an answer is sent even if the pause has since ended.
-- The email about a request has its details just if its reader is the organizer when it's sent, and speaks of taking over only if the organizer is still away.
+- The email about a request goes only to those whom it was first for, even if the organizer changes while it's held up. It has the details just if its reader is the organizer when it's sent, and speaks of taking over only if the organizer is still away.

@@ -1,5 +1,7 @@
 # Reviews
 
+Bugs 1 to 5 have since been fixed. The owner has left everything else as it is, and README.md and NOTES.md say what holds today.
+
 ## 2027-01-08, at 26c1ce3
 
 **Tried.** On the built server: strangers, an admin and a fellow member on someone's request; twenty asks, answers and check-ins at once; odd text, addresses, dates and time zones; and a kill with 265 emails queued, which all arrived once. Its relay refused, hung or hung up at each step, for everyone or for one address. In scenes: double presses, lost replies, forms left open over midnight, an offer edited in two places, two covers at once and then a restart, disabled accounts, outages of days, and a phone's screen. I found no way to see or change what isn't yours, to overspend, or to miscount a streak, and no bug in the emails about pauses.
