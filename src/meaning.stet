@@ -147,7 +147,14 @@ pub spec fn may_cover(
 }
 
 // Whether this is what someone needs from yesterday's rescue, and can bring to it.
-pub spec fn is_their_part(friend: Friend, db: State, accounts: Members, circle_id: Str, id: Str, today: Date) -> Bool {
+pub spec fn is_their_part(
+  friend: Friend,
+  db: State,
+  accounts: Members,
+  circle_id: Str,
+  id: Str,
+  today: Date,
+) -> Bool {
   opaque
 
   can_act = was_member(db, circle_id, id, today) and accounts.get(id)?.disabled != true

@@ -31,7 +31,8 @@ pub view MyDay(circle_id: Str, today: Date, me: MemberToday, children: view()) {
 view CheckIn(circle_id: Str, today: Date, is_done: Bool) {
   // The board turns over at midnight, which someone who is typing or trying again may not notice.
   // The tab keeps this, since they may reload first.
-  live begun_on = storage.slot<Date?>("begun {circle_id}", none, area: :session, shows_notice: false)
+  live begun_on =
+    storage.slot<Date?>("begun {circle_id}", none, area: :session, shows_notice: false)
 
   if is_done {
     <div class="done" on.mount={@begun_on.set(none)}>
@@ -70,7 +71,10 @@ view CheckIn(circle_id: Str, today: Date, is_done: Bool) {
     />
 
     // The rest of a double click would count before the warning could be read.
-    <button class="primary check-in" on.click={if event.click_count > 1 { event.prevent_default() }}>
+    <button
+      class="primary check-in"
+      on.click={if event.click_count > 1 { event.prevent_default() }}
+    >
       <Icon name={icons.check}/>"Check in"
     </button>
   </form>

@@ -71,7 +71,11 @@ fn describe(terms: Terms, friends: [Candidate]) -> Text {
 // Two friends may have the same name.
 fn label(friend: Candidate, friends: [Candidate]) -> Text {
   is_shared = friends.count(it => as_seen(it.name) == as_seen(friend.name)) > 1
-  if is_shared or friend.habit is none { with_habit(friend.name, friend.habit) } else { friend.name }
+  if is_shared or friend.habit is none {
+    with_habit(friend.name, friend.habit)
+  } else {
+    friend.name
+  }
 }
 
 view OfferForm(circle_id: Str, zone_name: Str, offer: MyOffer, on.close) {
