@@ -20,7 +20,7 @@ pub fn Namesakes.new(db: State, circle_id: Str) -> Namesakes {
 
 // Returns their name, with their habit if someone else has that name too.
 pub fn Namesakes.label(self, db: State, viewer: Viewer, person_id: Str) -> Text {
-  name = account.name_of(db, person_id)
-  is_shared = @counts.get(names.as_seen(name)) is some(count) and count > 1
+  name = names.as_seen(account.name_of(db, person_id))
+  is_shared = @counts.get(name) is some(count) and count > 1
   if is_shared { names.with_habit(name, viewer.habit_of(db, person_id)) } else { name }
 }

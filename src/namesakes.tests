@@ -99,6 +99,17 @@ test "if both Sams missed, covering one leaves the other's row, and the calendar
   })
 }
 
+test "a space after a name that nobody shares doesn't show in a question" {
+  play(() => {
+    larks = Larks()
+    rename(larks.admitted("bo"), "Sam ")
+    tab = larks.open(larks.ann, "/members")
+    tab.click(css("[aria-label^='Manage']"))
+    tab.click("Remove from circle")
+    expect dismissed_question(tab) == "Remove Sam?"
+  })
+}
+
 // ## Any names
 
 // A page doesn't show the space that a phone adds after a word. Ann is the one who is looking.
