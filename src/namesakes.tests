@@ -136,12 +136,12 @@ fn expected_labels(everyone: [Someone]) -> List<Text> {
 
 // Each friend has missed yesterday, and has a pause, until they leave.
 test "wherever a choice can't be taken back, just those who share a name have more beside it" (
-  first: Someone,
+  has_sam_left: Bool,
   second: Someone,
   third: Someone,
 ) {
   set_time_limit(5m)
-  friends = [first, second, third]
+  friends = [Someone { name: :sam, has_left: has_sam_left }, second, third]
   labels = expected_labels(friends + [Someone { name: :ann, has_left: false }])
   play(() => {
     larks = Larks()
