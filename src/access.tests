@@ -59,6 +59,8 @@ fn try_hard_calls(outsider: TestClient, larks: Larks) {
   _ = outsider.post_call(Server.calendar.month(larks.id, march(1).year_month()))
   _ = outsider.post_call(Server.circles.rename(larks.id, Edit.of("Larks", "Owls")))
   _ = outsider.post_call(Server.roster.set_habit(larks.id, Edit.of("Read", "Swim")))
+  name = outsider.send(Server.account.my_name())
+  _ = outsider.post_call(Server.account.rename(Edit.of(name, name)))
   _ = outsider.post_call(larks.cover("bo", 8))
   _ = outsider.post_call(new_offer(larks.id))
   _ = outsider.post_call(Server.nudges.send(larks.id, larks.id_of("ann")))
