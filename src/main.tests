@@ -2,8 +2,12 @@
 import server/scenarios
 import ./account { joined }  // so that stet eval has it
 
-// Starts the server and runs a scene. Put any settings that the server needs here, as in "LIMIT=5".
-pub fn play(other_programs: concurrent fn(Str) -> u8 = scenarios.no_other_programs, scene: fn()) {
+// Starts the server and runs a scene. `stet eval` runs its lines in this too, but only so long as it
+// takes nothing but the scene.
+pub fn play(scene: fn()) { play_beside(scenarios.no_other_programs, scene) }
+
+// Put any settings that the server needs here, as in "LIMIT=5".
+pub fn play_beside(other_programs: concurrent fn(Str) -> u8, scene: fn()) {
   settings: [Str] = [
     "ADMIN_EMAIL=admin@example.com",
     "ADMIN_PASSWORD=a-password",

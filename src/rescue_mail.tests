@@ -4,7 +4,7 @@ import test_tabs
 import server/scenarios { Checkpoint, checkpoint, kill, run_command, set_peer, start, wait }
 import ./circles
 import ./friends { Larks, after_a_fortnight, mails_to, set_time }
-import ./main { play }
+import ./main { play, play_beside }
 import ./nudges
 import ./offers
 import ./roster
@@ -82,7 +82,7 @@ fn give_up_on_every_letter(_program: Str) -> u8 {
 }
 
 test "an email about an offer that an earlier release gave up on is sent, once" {
-  play(other_programs: give_up_on_every_letter, () => {
+  play_beside(give_up_on_every_letter, () => {
     (larks, bo, _, di) = after_a_fortnight()
     larks.offer(bo)
     larks.pass_days(1, [larks.ann, bo, di])
