@@ -2,17 +2,12 @@
 import server/scenarios {
   Checkpoint, PeerResponse, TestClient, checkpoint, kill, set_peer, start, wait,
 }
-import ./friends { Larks, after_a_week, mails_to, plan, set_time }
+import ./friends { Larks, after_a_week, mail_counts, mails_to, plan, set_time, wait_until }
 import ./main { play }
 import ./nudges
 import ./pauses
-import ./state { march }
 
 with scenarios
-
-fn wait_until(day: Int, hour: Int, minute: Int = 0) {
-  wait(march(day).start_of_day() + 1h * hour + 1m * minute - Clock.now())
-}
 
 // Returns the circle and Bo at 17:59 on March 9. Only Cy has missed yesterday.
 fn before_the_evening(has_offer: Bool) -> (Larks, TestClient) {
@@ -21,11 +16,6 @@ fn before_the_evening(has_offer: Bool) -> (Larks, TestClient) {
   larks.pass_days(1, [larks.ann, bo])
   set_time(9, 17, 59)
   (larks, bo)
-}
-
-// How many emails Ann, Bo and Cy have each been sent.
-fn counts(since: Checkpoint) -> List<Int> {
-  ["ann", "bo", "cy"].map(name => mails_to(name, since).size)
 }
 
 test "a relay that hangs up without confirming is sent an offer's email, an appeal or a nudge once" {
@@ -39,7 +29,7 @@ test "a relay that hangs up without confirming is sent an offer's email, an appe
     wait_until(9, 18, 10)
     set_peer("smtp", :ok)
     wait_until(9, 19)
-    expect counts(since) == expected and since.was_logged("the relay didn't confirm an email")
+    expect mail_counts(since) == expected and since.was_logged("the relay didn't confirm an email")
   })
 }
 
@@ -55,7 +45,7 @@ test "an offer's email comes after eleven days without mail and a restart, but a
     wait_until(20, 18)
     set_peer("smtp", :ok)
     wait_until(20, 18, 11)
-    expect counts(since) == [0, 1, 0]
+    expect mail_counts(since) == [0, 1, 0]
     expect mails_to("bo", since)[0].lines()[..2] == [
       "Your standing offer in Larks covered cy for March 8.",
       "That made the streak 8 days, and left you 0 spare days.",

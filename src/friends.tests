@@ -1,7 +1,7 @@
 // Helpers for scenes that are about one circle.
 import calls { Edit, ExportCall, Seen }
 import test_tabs { BrowserTab }
-import server/scenarios { Checkpoint, TestClient, move_clock }
+import server/scenarios { Checkpoint, TestClient, move_clock, wait }
 import ./account { joined, signed_in }
 import ./board
 import ./check_ins
@@ -103,15 +103,16 @@ pub fn with_ann_away() -> (Larks, TestClient, TestClient) {
   (larks, bo, cy)
 }
 
-// Moves the clock to this time in UTC, on this day of March.
-pub fn set_time(day: Int, hour: Int, minute: Int = 0) {
-  move_clock(march(day).start_of_day() + 1h * hour + 1m * minute - Clock.now())
+// How long it is until this time in UTC, on this day of March.
+fn time_until(day: Int, hour: Int, minute: Int) -> Duration {
+  march(day).start_of_day() + 1h * hour + 1m * minute - Clock.now()
 }
 
-// Moves the clock to 23:58 UTC on this day of March.
-pub fn last_minute_of(day: Int) {
-  move_clock(march(day).start_of_day() + 23h + 58m - Clock.now())
-}
+// The clock jumps, and nothing runs in between.
+pub fn set_time(day: Int, hour: Int, minute: Int = 0) { move_clock(time_until(day, hour, minute)) }
+
+// The server goes on working meanwhile.
+pub fn wait_until(day: Int, hour: Int, minute: Int = 0) { wait(time_until(day, hour, minute)) }
 
 pub fn Larks.cover(self, name: Str, day: Int, is_warned: Bool = false) -> ExportCall<()> {
   Server.covers.give(@id, @id_of(name), march(day), Seen.of(is_warned), "")
@@ -150,4 +151,14 @@ pub fn Larks.open(self, member: TestClient, screen: Str = "") -> BrowserTab {
 
 pub fn mails_to(name: Str, since: Checkpoint) -> List<Text> {
   since.outgoing_calls("MAIL {name}@example.com").map(mail => mail.body.replace("\r\n", "\n"))
+}
+
+// How many emails each of these people has been sent, once `after` has passed.
+pub fn mail_counts(
+  since: Checkpoint,
+  to: [Str] = ["ann", "bo", "cy"],
+  after: Duration = 0s,
+) -> List<Int> {
+  wait(after)
+  to.map(name => mails_to(name, since).size)
 }

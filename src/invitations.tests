@@ -2,7 +2,7 @@ import test_tabs { css, open_tab }
 import server/scenarios { becomes_true, move_clock, wait }
 import ./account { join_by_form, joined }
 import ./circles
-import ./friends { Larks, after_a_week, last_minute_of }
+import ./friends { Larks, after_a_week, set_time }
 import ./main { play }
 import ./pauses
 import ./roster
@@ -32,7 +32,7 @@ test "a newcomer isn't due until tomorrow, and the organizer can't change that" 
     (larks, bo, cy) = after_a_week()
     larks.check_in([larks.ann, bo, cy])
     di = larks.applicant("di")
-    last_minute_of(8)
+    set_time(8, 23, 58)
     larks.ann.send(Server.invitations.admit(larks.id, larks.id_of("di")))
     expect larks.standing("di") == :paused
     pause = larks.ann.send(Server.pauses.list(larks.id))[0]

@@ -9,7 +9,7 @@ import ./calendar
 import ./check_ins
 import ./circles
 import ./covers
-import ./friends { plan }
+import ./friends { mail_counts, plan }
 import ./invitations
 import ./main { play }
 import ./offers { Forecast, Terms }
@@ -20,7 +20,7 @@ import ./rows { KeepBack }
 import ./state { march }
 import ./tally { Answer, Line, Promise, Slip, Tally }
 
-const names: List<Text> = ["ann", "bo", "cy", "di", "ed"]
+const names: [Str] = ["ann", "bo", "cy", "di", "ed"]
 
 // How far ahead of UTC each place is in March 2027, and the last day that it begins that way.
 table Place  | zone: Str            | minutes_ahead: Int | springs_forward: Int {
@@ -331,8 +331,7 @@ test "offers are used, and emails sent, just as on the tally" with scenarios {
       }
 
       game.compare_calendar()
-      expect names.map(name => since.outgoing_calls("MAIL {name}@example.com").size)
-        == game.tally.lines.map(line => line.mails)
+      expect mail_counts(since, names) == game.tally.lines.map(line => line.mails)
     })
   }
 
@@ -386,8 +385,7 @@ test "a rescue is only promised if those who can sign in could make it" with sce
         game.tally.pass_midnight()
       }
 
-      expect names.map(name => since.outgoing_calls("MAIL {name}@example.com").size)
-        == game.tally.lines.map(line => line.mails)
+      expect mail_counts(since, names) == game.tally.lines.map(line => line.mails)
     })
   }
 

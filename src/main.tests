@@ -2,8 +2,8 @@
 import server/scenarios
 import ./account { joined }  // so that stet eval has it
 
-// Starts the server and runs a scene. `stet eval` runs its lines in this too, but only so long as it
-// takes nothing but the scene.
+// Starts the server and runs a scene. `stet eval` runs its lines in this too, but only so long as
+// it takes nothing but the scene.
 pub fn play(scene: fn()) { play_beside(scenarios.no_other_programs, scene) }
 
 // Put any settings that the server needs here, as in "LIMIT=5".

@@ -1,7 +1,7 @@
 import test_tabs
 import server/scenarios { checkpoint, last_as_reply, move_clock, set_peer, wait }
 import ./account { signed_in }
-import ./friends { Larks }
+import ./friends { Larks, mail_counts, mails_to }
 import ./main { play }
 import ./people
 import ./roster
@@ -18,9 +18,8 @@ test "a missing friend gets one nudge a day, on the board and by email" with tes
     expect not tab.is_visible("Nudge bo") and not tab.is_visible("Nudge ann")
     expect larks.open(bo).is_visible("Nudged by ann")
     expect cy.send(nudging) fails e and e.message == "They've already been nudged today."
-    wait(30s)
-    mails = since.outgoing_calls("MAIL bo@example.com")
-    expect mails.size == 1 and last_as_reply(mails).contains("ann nudged you in Larks.")
+    expect mail_counts(since, after: 30s) == [0, 1, 0]
+    expect mails_to("bo", since)[0].contains("ann nudged you in Larks.")
 
     move_clock(24h)
     cy.send(nudging)
@@ -60,8 +59,6 @@ test "an email that's held up is sent later, but only if the friend can still ac
 
     since = checkpoint()
     set_peer("smtp", :ok)
-    wait(3m)
-    expect since.outgoing_calls("MAIL bo@example.com").size
-      == (if meanwhile is :still_missing { 1 } else { 0 })
+    expect mail_counts(since, after: 3m) == [0, if meanwhile is :still_missing { 1 } else { 0 }, 0]
   })
 }

@@ -2,7 +2,9 @@ import calls { ExportCall }
 import tasks
 import test_tabs { css }
 import server/scenarios { Checkpoint, TestClient, checkpoint, kill, set_peer, start, wait }
-import ./friends { Larks, after_a_week, mails_to, plan, set_time, with_ann_away }
+import ./friends {
+  Larks, after_a_week, mail_counts, mails_to, plan, set_time, wait_until, with_ann_away,
+}
 import ./main { play }
 import ./offers
 import ./pauses { Listed, Plan }
@@ -10,12 +12,6 @@ import ./roster
 import ./state { march }
 
 with scenarios
-
-// How many emails Ann, Bo and Cy have each been sent, a minute from now.
-fn counts_soon(since: Checkpoint) -> List<Int> {
-  wait(1m)
-  ["ann", "bo", "cy"].map(name => mails_to(name, since).size)
-}
 
 // The lines of someone's only email, before its link to the circle's pauses.
 fn words_to(name: Str, larks: Larks, since: Checkpoint) -> List<Text> {
@@ -39,7 +35,7 @@ test "the organizer is emailed a request, with a link to it, and nobody else is"
     (larks, bo, _) = after_a_week()
     since = checkpoint()
     _ = ask(larks, bo, plan(10, 12, "Dentist"))
-    expect counts_soon(since) == [1, 0, 0]
+    expect mail_counts(since, after: 1m) == [1, 0, 0]
     expect words_to("ann", larks, since)
       == ["bo asked for a pause in Larks, for March 10 to March 12.", "Reason: \"Dentist\""]
     expect since.places_reached("Dentist") == [:mail("ann@example.com")]
@@ -55,7 +51,7 @@ test "a request with no reason has no line for one" {
     (larks, bo, _) = after_a_week()
     since = checkpoint()
     _ = ask(larks, bo, plan(10, 12, each("", " \t\u{a0}")))
-    expect counts_soon(since) == [1, 0, 0]
+    expect mail_counts(since, after: 1m) == [1, 0, 0]
     expect words_to("ann", larks, since)
       == ["bo asked for a pause in Larks, for March 10 to March 12."]
   })
@@ -67,7 +63,7 @@ test "odd characters in a reason don't stop its email" {
     since = checkpoint()
     odd = each("\r\n.\r\nBcc: cy@example.com", "\r", "\u{0}", "🦷".repeat(133))
     _ = ask(larks, bo, plan(10, 12, "{odd}Dentist"))
-    expect counts_soon(since) == [1, 0, 0]
+    expect mail_counts(since, after: 1m) == [1, 0, 0]
     expect words_to("ann", larks, since).last()?.ends_with("Dentist\"") == true
   })
 }
@@ -81,7 +77,7 @@ test "a refused request sends nothing, and nor does a pause that's granted unask
     larks.grant_pause("cy", 10, 12)
     granted = larks.ann.send(Server.pauses.list(larks.id))[0]
     larks.ann.send(Server.pauses.end(larks.id, granted.person_id, granted.id))
-    expect counts_soon(since) == [0, 0, 0]
+    expect mail_counts(since, after: 1m) == [0, 0, 0]
   })
 }
 
@@ -91,9 +87,9 @@ test "an organizer isn't emailed their own request, and a withdrawal sends nothi
     since = checkpoint()
     _ = ask(larks, larks.ann, plan(10, 12))
     asked = ask(larks, bo, plan(10, 12))
-    expect counts_soon(since) == [1, 0, 0]
+    expect mail_counts(since, after: 1m) == [1, 0, 0]
     bo.send(Server.pauses.end(larks.id, asked.person_id, asked.id))
-    expect counts_soon(since) == [1, 0, 0]
+    expect mail_counts(since, after: 1m) == [1, 0, 0]
   })
 }
 
@@ -109,7 +105,7 @@ test "the other members hear that a request is waiting, but not whose it is, its
     (larks, bo, _) = with_ann_away()
     since = checkpoint()
     _ = ask(larks, bo, plan(13, 15, "Dentist"))
-    expect counts_soon(since) == [1, 0, 1]
+    expect mail_counts(since, after: 1m) == [1, 0, 1]
     expect words_to("ann", larks, since)
       == ["bo asked for a pause in Larks, for March 13 to March 15.", "Reason: \"Dentist\""]
     expect words_to("cy", larks, since) == [is_waiting, take_over]
@@ -127,9 +123,9 @@ test "the other members hear nothing if the organizer wasn't away when the reque
     if is_back { larks.check_in([larks.ann]) }
     since = checkpoint()
     _ = ask(larks, bo, plan(20, 22))
-    expect counts_soon(since) == [1, 0, 0]
+    expect mail_counts(since, after: 1m) == [1, 0, 0]
     larks.pass_days(1, [])
-    expect counts_soon(since) == [1, 0, 0]
+    expect mail_counts(since, after: 1m) == [1, 0, 0]
   })
 }
 
@@ -145,7 +141,7 @@ test "the other members hear of a request though the organizer's own email isn't
 
     since = checkpoint()
     _ = ask(larks, bo, plan(13, 15))
-    expect counts_soon(since) == [0, 0, 1] and mails_to("di", since).is_empty()
+    expect mail_counts(since, after: 1m) == [0, 0, 1] and mails_to("di", since).is_empty()
   })
 }
 
@@ -163,10 +159,10 @@ test "whoever asked is emailed the answer, and a second answer is refused and se
   play(() => {
     (larks, bo, _) = after_a_week()
     (since, asked) = (checkpoint(), ask(larks, bo, plan(10, 12, "Dentist")))
-    expect counts_soon(since) == [1, 0, 0]
+    expect mail_counts(since, after: 1m) == [1, 0, 0]
     (is_granted, verb) = each((true, "granted"), (false, "declined"))
     larks.ann.send(answering(larks, asked, is_granted))
-    expect counts_soon(since) == [1, 1, 0]
+    expect mail_counts(since, after: 1m) == [1, 1, 0]
     expect words_to("bo", larks, since)
       == ["You asked for a pause, and ann {verb} March 10 to 12 in Larks."]
     expect since.outgoing_calls("MAIL bo@example.com")[0].header("subject")
@@ -174,7 +170,7 @@ test "whoever asked is emailed the answer, and a second answer is refused and se
 
     expect larks.ann.send(answering(larks, asked, each(true, false))) fails e
       and e.kind is :not_found
-    expect counts_soon(since) == [1, 1, 0]
+    expect mail_counts(since, after: 1m) == [1, 1, 0]
   })
 }
 
@@ -200,7 +196,7 @@ test "an answer that's refused sends nothing" {
     expect cy.send(answering(larks, asked, each(true, false))) fails e and e.kind is :forbidden
     larks.pass_days(2, [larks.ann, bo, cy])
     expect larks.ann.send(answering(larks, asked, true)) fails e and e.kind is :invalid
-    expect counts_soon(since) == [0, 0, 0]
+    expect mail_counts(since, after: 1m) == [0, 0, 0]
   })
 }
 
@@ -208,11 +204,11 @@ test "an organizer who answers their own request isn't emailed" {
   play(() => {
     (larks, bo, _) = after_a_week()
     (since, asked) = (checkpoint(), ask(larks, bo, plan(10, 12)))
-    expect counts_soon(since) == [1, 0, 0]
+    expect mail_counts(since, after: 1m) == [1, 0, 0]
     set_time(8, 10)
     larks.ann.send(Server.roster.hand_over(larks.id, larks.id_of("bo")))
     bo.send(answering(larks, asked, each(true, false)))
-    expect counts_soon(since) == [1, 0, 0]
+    expect mail_counts(since, after: 1m) == [1, 0, 0]
   })
 }
 
@@ -220,11 +216,11 @@ test "an answer names the member who took over to give it" {
   play(() => {
     (larks, bo, cy) = with_ann_away()
     (since, asked) = (checkpoint(), ask(larks, bo, plan(13, 15)))
-    expect counts_soon(since) == [1, 0, 1]
+    expect mail_counts(since, after: 1m) == [1, 0, 1]
     larks.check_in([cy])
     cy.send(Server.roster.take_over(larks.id))
     cy.send(answering(larks, asked, true))
-    expect counts_soon(since) == [1, 1, 1]
+    expect mail_counts(since, after: 1m) == [1, 1, 1]
     expect words_to("bo", larks, since)
       == ["You asked for a pause, and cy granted March 13 to 15 in Larks."]
   })
@@ -238,7 +234,7 @@ test "of two answers at once, only the one that's accepted is emailed" {
     both = [answering(larks, asked, true), answering(larks, asked, false)]
     replies = simulate(only: [], () => tasks.map_index(2, i => larks.ann.post_call(both[i])))
     expect replies.map(reply => reply.status()).sorted() == [200, 404]
-    expect counts_soon(since) == [1, 1, 0]
+    expect mail_counts(since, after: 1m) == [1, 1, 0]
     expect mails_to("bo", since)[0].contains("granted") == (replies[0].status() == 200)
   })
 }
@@ -252,11 +248,11 @@ test "the switch says that it covers pauses, and a request still shows with it o
       "Email me when my offer is used, a rescue is needed, or a pause is asked for or answered"
     )
     (since, _) = (checkpoint(), ask(larks, bo, plan(10, 12, "Dentist")))
-    expect counts_soon(since) == [0, 0, 0]
+    expect mail_counts(since, after: 1m) == [0, 0, 0]
     tab = larks.open(larks.ann, "/pauses")
     expect tab.is_visible("Dentist")
     tab.click("Grant")
-    expect counts_soon(since) == [0, 1, 0]
+    expect mail_counts(since, after: 1m) == [0, 1, 0]
   })
 }
 
@@ -264,7 +260,7 @@ test "no answer goes to someone who has turned the emails off, or is disabled" {
   play(() => {
     (larks, bo, _) = after_a_week()
     (since, asked) = (checkpoint(), ask(larks, bo, plan(10, 12)))
-    expect counts_soon(since) == [1, 0, 0]
+    expect mail_counts(since, after: 1m) == [1, 0, 0]
     if each(true, false) {
       bo.send(Server.offers.set_email(larks.id, false))
     } else {
@@ -272,7 +268,7 @@ test "no answer goes to someone who has turned the emails off, or is disabled" {
     }
 
     larks.ann.send(answering(larks, asked, true))
-    expect counts_soon(since) == [1, 0, 0]
+    expect mail_counts(since, after: 1m) == [1, 0, 0]
   })
 }
 
@@ -281,8 +277,7 @@ test "no answer goes to someone who has turned the emails off, or is disabled" {
 // How many emails each is sent once mail works again. The tries are up to ten minutes apart.
 fn counts_once_mended(since: Checkpoint) -> List<Int> {
   set_peer("smtp", :ok)
-  wait(10m)
-  counts_soon(since)
+  mail_counts(since, after: 11m)
 }
 
 test "a request that's held up is sent after a restart, unless it's withdrawn or its days are over" {
@@ -295,7 +290,7 @@ test "a request that's held up is sent after a restart, unless it's withdrawn or
     kill()
     start([])
     (day, hour) = each((8, 12), (12, 23), (13, 0))
-    wait(march(day).start_of_day() + 1h * hour - Clock.now())
+    wait_until(day, hour)
     expect counts_once_mended(since) == [if day < 13 { 1 } else { 0 }, 0, 0]
     if day < 13 {
       expect words_to("ann", larks, since)
@@ -396,7 +391,7 @@ test "a relay that's slow, or never confirms an email, delays nobody and gets it
     (since, began) = (checkpoint(), Clock.now())
     asked = ask(larks, bo, plan(10, 12))
     expect Clock.now() - began < 1s
-    expect counts_soon(since) == [1, 0, 0]
+    expect mail_counts(since, after: 1m) == [1, 0, 0]
     resumed = Clock.now()
     larks.ann.send(answering(larks, asked, true))
     expect Clock.now() - resumed < 1s
@@ -431,7 +426,7 @@ test "an email that's cut off on its way arrives once, or else is logged as unco
     simulate(only: [:lost_request], () => bo.send(Server.pauses.ask(larks.id, plan(10, 12))))
     wait(11m)
     is_unconfirmed = since.was_logged("the relay didn't confirm an email")
-    expect counts_soon(since) == [if is_unconfirmed { 0 } else { 1 }, 0, 0]
+    expect mail_counts(since, after: 1m) == [if is_unconfirmed { 0 } else { 1 }, 0, 0]
   })
 }
 

@@ -1,6 +1,6 @@
 import test_tabs { css }
 import server/scenarios { move_clock, wait }
-import ./friends { Larks, after_a_week, last_minute_of, plan }
+import ./friends { Larks, after_a_week, plan, set_time }
 import ./invitations
 import ./main { play }
 import ./roster
@@ -58,7 +58,7 @@ test "the organizer can't pause their own today, and needs a friend to cover it"
   play(() => {
     (larks, bo, cy) = after_a_week()
     larks.check_in([bo, cy])
-    last_minute_of(8)
+    set_time(8, 23, 58)
     expect larks.ann.send(Server.pauses.grant(larks.id, larks.id_of("ann"), plan(8, 10))) fails e
       and e.message.contains("tomorrow at the earliest")
     larks.grant_pause("ann", 9, 10)
@@ -107,7 +107,7 @@ test "a pause that the organizer ends for someone else keeps today, and loses th
     (larks, _, cy) = after_a_week()
     larks.grant_pause("bo", 8, each(9, 12))
     larks.check_in([larks.ann, cy])
-    last_minute_of(8)
+    set_time(8, 23, 58)
     ending = Server.pauses.end(larks.id, larks.id_of("bo"), first_pause(larks).id)
     larks.ann.send(ending)
     expect larks.standing("bo") == :paused and larks.board().streak.days == 8

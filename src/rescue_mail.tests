@@ -3,7 +3,7 @@ import tasks
 import test_tabs
 import server/scenarios { Checkpoint, checkpoint, kill, run_command, set_peer, start, wait }
 import ./circles
-import ./friends { Larks, after_a_fortnight, mails_to, set_time }
+import ./friends { Larks, after_a_fortnight, mail_counts, mails_to, set_time }
 import ./main { play, play_beside }
 import ./nudges
 import ./offers
@@ -11,10 +11,7 @@ import ./roster
 
 with scenarios
 
-// How many emails Ann, Bo, Cy and Di have each been sent.
-fn counts(since: Checkpoint) -> List<Int> {
-  ["ann", "bo", "cy", "di"].map(name => mails_to(name, since).size)
-}
+const all_four: [Str] = ["ann", "bo", "cy", "di"]
 
 test "someone whose offer was used gets one email, and nobody else gets any" {
   play(() => {
@@ -27,7 +24,7 @@ test "someone whose offer was used gets one email, and nobody else gets any" {
     wait(1m)
     larks.check_in([larks.ann])
     wait(1m)
-    expect counts(since) == [1, 0, 0, 0]
+    expect mail_counts(since, all_four) == [1, 0, 0, 0]
     (whom, left) = if both_miss { ("cy and di", "0 spare days") } else { ("cy", "1 spare day") }
     expect mails_to("ann", since)[0].trim().lines() == [
       "Your standing offer in Larks covered {whom} for March 15.",
@@ -60,7 +57,8 @@ test "an email about an offer that's held up is sent later, unless it's no longe
     since = checkpoint()
     set_peer("smtp", :ok)
     wait(3m)
-    expect counts(since) == [0, if meanwhile is :nothing | :day_ends { 1 } else { 0 }, 0, 0]
+    expect mail_counts(since, all_four)
+      == [0, if meanwhile is :nothing | :day_ends { 1 } else { 0 }, 0, 0]
   })
 }
 
@@ -96,7 +94,7 @@ test "an email about an offer that an earlier release gave up on is sent, once" 
     for _ in 0..2 {
       start([])
       wait(11m)
-      expect counts(since) == [0, 1, 0, 0]
+      expect mail_counts(since, all_four) == [0, 1, 0, 0]
     }
   })
 }
@@ -121,7 +119,7 @@ test "the switch turns the emails off in one circle with no offer, and leaves nu
     since = checkpoint()
     larks.ann.send(Server.nudges.send(larks.id, larks.id_of("bo")))
     wait(30s)
-    expect counts(since) == [0, 1, 0, 0]
+    expect mail_counts(since, all_four) == [0, 1, 0, 0]
     tab.click(switch)
     expect bo.send(Server.offers.mine(larks.id)).wants_email
   })
@@ -136,9 +134,9 @@ test "if offers can't rescue yesterday, those who could are told once" {
     since = checkpoint()
     set_time(16, 17, 58)
     wait(1m)
-    expect counts(since) == [0, 0, 0, 0]
+    expect mail_counts(since, all_four) == [0, 0, 0, 0]
     wait(2m)
-    expect counts(since) == [1, 1, 1, 0]
+    expect mail_counts(since, all_four) == [1, 1, 1, 0]
     for name in ["ann", "bo", "cy"] {
       expect mails_to(name, since)[0].trim().lines() == [
         "The streak of 14 days in Larks is on the line.",
@@ -155,7 +153,8 @@ test "if offers can't rescue yesterday, those who could are told once" {
     set_time(16, 21)
     bo.send(larks.cover("cy", 15))
     wait(1m)
-    expect counts(since) == [2, 1, 1, 0] and mails_to("ann", since)[1].contains("covered di")
+    expect mail_counts(since, all_four) == [2, 1, 1, 0]
+      and mails_to("ann", since)[1].contains("covered di")
   })
 }
 
@@ -168,7 +167,7 @@ test "nobody is asked to cover their own miss, or to give a day that they don't 
     since = checkpoint()
     set_time(16, 18)
     wait(1m)
-    expect counts(since) == [1, 1, 0, 1] and mails_to("ed", since).is_empty()
+    expect mail_counts(since, all_four) == [1, 1, 0, 1] and mails_to("ed", since).is_empty()
   })
 }
 
@@ -182,7 +181,7 @@ test "friends are asked about a third miss running, but not when no streak is on
       since = checkpoint()
       set_time(day, 18)
       wait(1m)
-      expect counts(since) == expected[day - 16]
+      expect mail_counts(since, all_four) == expected[day - 16]
     }
   })
 }
@@ -203,7 +202,7 @@ test "a server that was down sends the evening's emails, but none after midnight
     }
 
     expected = if has_offer { [1, 0, 0, 0] } else { [1, 1, 0, 1] }
-    expect counts(since) == if is_in_time { expected } else { [0, 0, 0, 0] }
+    expect mail_counts(since, all_four) == if is_in_time { expected } else { [0, 0, 0, 0] }
   })
 }
 
@@ -244,6 +243,6 @@ test "a call for help that's held up is only sent to those who can still act on 
     since = checkpoint()
     set_peer("smtp", :ok)
     wait(3m)
-    expect counts(since)[..3] == [delay.ann, delay.bo, delay.cy]
+    expect mail_counts(since) == [delay.ann, delay.bo, delay.cy]
   })
 }
