@@ -55,54 +55,6 @@ test "a check-in counts once, whatever the network does" {
   })
 }
 
-test "a check-in that arrives after midnight doesn't count for the new day" {
-  play(() => {
-    larks = Larks()
-    tab = larks.open(larks.ann)
-    tab.set_network(:late_request(1.5s))
-    tab.click("Check in")
-    move_clock(15h)
-    expect becomes_true(
-      5s,
-      () => tab.is_visible("That day is over. Only a friend can cover it now."),
-    )
-    expect tab.is_visible("Tuesday, March 2, 2027") and tab.count(css(".punched")) == 0
-  })
-}
-
-test "a check-in that was begun before midnight only counts for the new day if it's sent again" {
-  play(() => {
-    larks = Larks()
-    move_clock(14h + 59m)
-    (tab, note) = (larks.open(larks.ann), "A note for your friends (optional)")
-    tab.type(note, "Just made it")
-    expect becomes_true(70s, () => tab.is_visible("Tuesday, March 2, 2027"))
-    tab.press_in(note, "enter")
-    expect larks.board().members[0].entry.standing is :missing
-    expect tab.has_text(css("form"), "now over") and tab.value(note) == "Just made it"
-    wait(1s)
-    tab.press_in(note, "enter")
-    expect tab.is_visible("Done for today")
-  })
-}
-
-test "a board that was left open overnight takes the morning's check-in at once" {
-  play(() => {
-    larks = Larks()
-    tab = larks.open(larks.ann)
-    if each(true, false) {
-      tab.type("A note for your friends (optional)", "In the rain")
-      tab.click("Check in")
-    }
-
-    move_clock(24h)
-    expect becomes_true(10s, () => tab.is_visible("Tuesday, March 2, 2027"))
-    wait(1s)
-    tab.click("Check in")
-    expect tab.is_visible("Done for today")
-  })
-}
-
 test "a friend rescues yesterday, and the one who missed sees it happen" {
   play(() => {
     (larks, bo, cy) = after_a_week()

@@ -1,7 +1,7 @@
-// A check-in that's begun on one day, and sent on the next.
+// Check-ins around midnight, such as one that's begun on one day and sent on the next.
 import random
 import test_tabs { BrowserTab, css }
-import server/scenarios { TestClient, becomes_true, wait }
+import server/scenarios { TestClient, becomes_true, move_clock, wait }
 import ./calendar
 import ./friends { Larks, after_a_week, set_time }
 import ./main { play }
@@ -32,6 +32,54 @@ fn press_while_offline(tab: BrowserTab) {
 fn await_march(tab: BrowserTab, day: Int) {
   expect becomes_true(45s, () => tab.has_text(css("main > header"), "March {day}, 2027"))
   wait(1s)
+}
+
+test "a check-in that arrives after midnight doesn't count for the new day" {
+  play(() => {
+    larks = Larks()
+    tab = larks.open(larks.ann)
+    tab.set_network(:late_request(1.5s))
+    tab.click("Check in")
+    move_clock(15h)
+    expect becomes_true(
+      5s,
+      () => tab.is_visible("That day is over. Only a friend can cover it now."),
+    )
+    expect tab.is_visible("Tuesday, March 2, 2027") and tab.count(css(".punched")) == 0
+  })
+}
+
+test "a check-in that was begun before midnight only counts for the new day if it's sent again" {
+  play(() => {
+    larks = Larks()
+    move_clock(14h + 59m)
+    tab = larks.open(larks.ann)
+    tab.type(note, "Just made it")
+    expect becomes_true(70s, () => tab.is_visible("Tuesday, March 2, 2027"))
+    tab.press_in(note, "enter")
+    expect larks.board().members[0].entry.standing is :missing
+    expect tab.has_text(css("form"), "now over") and tab.value(note) == "Just made it"
+    wait(1s)
+    tab.press_in(note, "enter")
+    expect tab.is_visible("Done for today")
+  })
+}
+
+test "a board that was left open overnight takes the morning's check-in at once" {
+  play(() => {
+    larks = Larks()
+    tab = larks.open(larks.ann)
+    if each(true, false) {
+      tab.type(note, "In the rain")
+      tab.click("Check in")
+    }
+
+    move_clock(24h)
+    expect becomes_true(10s, () => tab.is_visible("Tuesday, March 2, 2027"))
+    wait(1s)
+    tab.click("Check in")
+    expect tab.is_visible("Done for today")
+  })
 }
 
 test "a check-in whose press failed before midnight is stopped once after it, and keeps its note" {
