@@ -1,7 +1,9 @@
 // What trouble with the relay does to each kind of email about a circle.
+import calls { Edit }
 import server/scenarios {
   Checkpoint, PeerResponse, TestClient, checkpoint, kill, set_peer, start, wait,
 }
+import ./circles
 import ./friends { Larks, after_a_week, mail_counts, mails_to, plan, set_time, wait_until }
 import ./main { play }
 import ./nudges
@@ -49,6 +51,27 @@ test "an offer's email comes after eleven days without mail and a restart, but a
     expect mails_to("bo", since)[0].lines()[..2] == [
       "Your standing offer in Larks covered cy for March 8.",
       "That made the streak 8 days, and left you 0 spare days.",
+    ]
+  })
+}
+
+test "emails of three kinds outlast a crash, and have the circle's name as it is when they go" {
+  play(() => {
+    ((larks, bo), since) = (before_the_evening(has_offer: true), checkpoint())
+    set_peer("smtp", :down)
+    wait_until(9, 18, 1)
+    bo.send(Server.nudges.send(larks.id, larks.id_of("cy")))
+    bo.send(Server.pauses.ask(larks.id, plan(30, 31, "Trip")))
+    _ = larks.ann.send(Server.circles.rename(larks.id, Edit.of("Larks", "Owls")))
+    kill()
+    set_time(9, 19)
+    set_peer("smtp", :ok)
+    start([])
+    expect mail_counts(since, after: 11m) == [1, 1, 1]
+    expect ["ann", "bo", "cy"].map(name => Text(mails_to(name, since)[0].lines()[0])) == [
+      "bo asked for a pause in Owls, for March 30 to March 31.",
+      "Your standing offer in Owls covered cy for March 8.",
+      "bo nudged you in Owls. There's still time to check in today.",
     ]
   })
 }

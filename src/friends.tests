@@ -133,6 +133,10 @@ pub fn Larks.offer(self, member: TestClient, keep_back: KeepBack = 0, left_out: 
   })))
 }
 
+pub fn rename(member: TestClient, name: Str) {
+  _ = member.send(Server.account.rename(Edit.of(member.send(Server.account.my_name()), name)))
+}
+
 pub fn Larks.set_disabled(self, name: Str, is_disabled: Bool) {
   signed_in("admin").send(Server.people.set_disabled(@id_of(name), is_disabled))
 }
@@ -151,6 +155,10 @@ pub fn Larks.open(self, member: TestClient, screen: Str = "") -> BrowserTab {
 
 pub fn mails_to(name: Str, since: Checkpoint) -> List<Text> {
   since.outgoing_calls("MAIL {name}@example.com").map(mail => mail.body.replace("\r\n", "\n"))
+}
+
+pub fn subjects_to(name: Str, since: Checkpoint) -> List<Text> {
+  since.outgoing_calls("MAIL {name}@example.com").filter_map(mail => mail.header("subject"))
 }
 
 // How many emails each of these people has been sent, once `after` has passed.

@@ -3,6 +3,7 @@ import random
 import test_tabs { BrowserTab, css }
 import server/scenarios { TestClient, becomes_true, move_clock, wait }
 import ./calendar
+import ./circles
 import ./friends { Larks, after_a_week, set_time }
 import ./main { play }
 
@@ -138,6 +139,26 @@ test "a check-in that's saved before midnight and answered after it leaves the n
     await_march(tab, 9)
     tab.click("Check in")
     expect not is_warned(tab) and bos_check_ins(larks) == [(8, "Ran 5k on Monday"), (9, "")]
+  })
+}
+
+test "a check-in that's begun in one circle doesn't stop a press in another" {
+  play(() => {
+    (larks, bo, _) = after_a_week()
+    owls = bo.send(Server.circles.start("Owls", "Read", "UTC"))
+    set_time(8, 23, 58)
+    tab = larks.open(bo)
+    tab.type(note, "Ran 5k on Monday")
+    set_time(9, 0, 2)
+    tab.visit("/circles/{owls}")
+    await_march(tab, 9)
+    tab.click("Check in")
+    expect tab.is_visible("Done for today")
+
+    tab.visit("/circles/{larks.id}")
+    await_march(tab, 9)
+    tab.click("Check in")
+    expect is_warned(tab) and bos_check_ins(larks).is_empty()
   })
 }
 

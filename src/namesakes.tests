@@ -1,18 +1,14 @@
 import calls { Edit }
 import test_tabs { BrowserTab, css }
-import server/scenarios { TestClient, becomes_true, wait }
+import server/scenarios { TestClient, becomes_true, checkpoint, wait }
 import ./account
 import ./calendar
-import ./friends { Larks, after_a_week, plan }
+import ./friends { Larks, after_a_week, mails_to, plan, rename, set_time }
 import ./main { play }
 import ./pauses
 import ./roster
 
 with scenarios, test_tabs
-
-fn rename(member: TestClient, name: Str) {
-  _ = member.send(Server.account.rename(Edit.of(member.send(Server.account.my_name()), name)))
-}
 
 // Returns the circle on March 8, with Bo, who reads, and Cy, who swims. Both are now called Sam.
 fn with_two_sams() -> (Larks, TestClient, TestClient) {
@@ -107,6 +103,45 @@ test "a space after a name that nobody shares doesn't show in a question" {
     tab.click(css("[aria-label^='Manage']"))
     tab.click("Remove from circle")
     expect dismissed_question(tab) == "Remove Sam?"
+  })
+}
+
+test "an offer compares just the friends that it can leave out, and marks anyone who has left" {
+  play(() => {
+    (larks, bo, cy) = after_a_week()
+    larks.pass_days(1, [larks.ann, bo])
+    larks.offer(larks.ann, keep_back: 30, left_out: ["bo", "cy"])
+    cy.send(Server.roster.leave(larks.id))
+    for member in [larks.ann, bo] { rename(member, "Sam") }
+    tab = larks.open(larks.ann)
+    expect tab.is_visible(
+      "It's good for any friend but Sam and cy (has left), and keeps 30 spare days back."
+    )
+    expect tab.texts(css(".rescue strong")) == ["cy missed it"]
+    tab.click("Pauses")
+    expect tab.texts(css("option"))[1..].sorted() == ["Sam (Read)", "Sam (Run)"]
+  })
+}
+
+test "a namesake who left long ago counts on the board, but the forecast and the email are plain" {
+  play(() => {
+    (larks, bo, cy) = after_a_week()
+    for member in [bo, cy] { rename(member, "Sam") }
+    cy.send(Server.roster.leave(larks.id))
+    larks.pass_days(10, [larks.ann, bo])
+    larks.pass_days(1, [larks.ann])
+    larks.offer(larks.ann)
+    (tab, since) = (larks.open(larks.ann), checkpoint())
+    expect tab.texts(css(".rescue strong")) == ["Sam (Read) missed it"]
+    expect tab.has_text(css(".forecast"), "Yours would cover Sam.")
+
+    set_time(19, 18)
+    wait(1m)
+    expect tab.texts(css(".rescue strong")) == ["ann covered Sam (Read)"]
+    expect mails_to("ann", since)[0].lines()[..2] == [
+      "Your standing offer in Larks covered Sam for March 18.",
+      "That made the streak 18 days, and left you 1 spare day.",
+    ]
   })
 }
 

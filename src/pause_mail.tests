@@ -3,7 +3,8 @@ import tasks
 import test_tabs { css }
 import server/scenarios { Checkpoint, TestClient, checkpoint, kill, set_peer, start, wait }
 import ./friends {
-  Larks, after_a_week, mail_counts, mails_to, plan, set_time, wait_until, with_ann_away,
+  Larks, after_a_week, mail_counts, mails_to, plan, set_time, subjects_to, wait_until,
+  with_ann_away,
 }
 import ./main { play }
 import ./offers
@@ -110,8 +111,7 @@ test "the other members hear that a request is waiting, but not whose it is, its
       == ["bo asked for a pause in Larks, for March 13 to March 15.", "Reason: \"Dentist\""]
     expect words_to("cy", larks, since) == [is_waiting, take_over]
     expect since.places_reached("Dentist") == [:mail("ann@example.com")]
-    expect since.outgoing_calls("MAIL cy@example.com")[0].header("subject")
-      == "A request for a pause is waiting"
+    expect subjects_to("cy", since) == ["A request for a pause is waiting"]
   })
 }
 
@@ -165,8 +165,7 @@ test "whoever asked is emailed the answer, and a second answer is refused and se
     expect mail_counts(since, after: 1m) == [1, 1, 0]
     expect words_to("bo", larks, since)
       == ["You asked for a pause, and ann {verb} March 10 to 12 in Larks."]
-    expect since.outgoing_calls("MAIL bo@example.com")[0].header("subject")
-      == "Your pause was {verb}"
+    expect subjects_to("bo", since) == ["Your pause was {verb}"]
 
     expect larks.ann.send(answering(larks, asked, each(true, false))) fails e
       and e.kind is :not_found

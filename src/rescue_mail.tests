@@ -3,7 +3,9 @@ import tasks
 import test_tabs
 import server/scenarios { Checkpoint, checkpoint, kill, run_command, set_peer, start, wait }
 import ./circles
-import ./friends { Larks, after_a_fortnight, mail_counts, mails_to, set_time }
+import ./friends {
+  Larks, after_a_fortnight, after_a_week, mail_counts, mails_to, set_time, subjects_to,
+}
 import ./main { play, play_beside }
 import ./nudges
 import ./offers
@@ -99,6 +101,31 @@ test "an email about an offer that an earlier release gave up on is sent, once" 
   })
 }
 
+test "the switch stays off for someone who comes back, and stops an appeal but not a nudge" {
+  play(() => {
+    (larks, bo, _) = after_a_week()
+    bo.send(Server.offers.set_email(larks.id, false))
+    bo.send(Server.roster.leave(larks.id))
+    larks.readmit(bo, "bo")
+    larks.pass_days(1, [larks.ann])
+    expect not bo.send(Server.offers.mine(larks.id)).wants_email
+
+    since = checkpoint()
+    larks.ann.send(Server.nudges.send(larks.id, larks.id_of("bo")))
+    expect mail_counts(since, after: 1m) == [0, 1, 0]
+    expect subjects_to("bo", since) == ["Your friends are waiting for your check-in"]
+    expect mails_to("bo", since)[0].trim().lines() == [
+      "ann nudged you in Larks. There's still time to check in today.",
+      "",
+      "https://app.example/circles/{larks.id}",
+    ]
+
+    set_time(9, 18)
+    expect mail_counts(since, after: 1m) == [1, 1, 0]
+    expect subjects_to("ann", since) == ["Your streak is on the line"]
+  })
+}
+
 test "the switch turns the emails off in one circle with no offer, and leaves nudges"
     with test_tabs {
   play(() => {
@@ -155,6 +182,21 @@ test "if offers can't rescue yesterday, those who could are told once" {
     wait(1m)
     expect mail_counts(since, all_four) == [2, 1, 1, 0]
       and mails_to("ann", since)[1].contains("covered di")
+  })
+}
+
+test "an appeal names everyone who missed, and gives the deadline in the circle's zone" {
+  play(() => {
+    (larks, _, _, _) = after_a_fortnight("America/New_York")
+    larks.pass_days(1, [larks.ann])
+    since = checkpoint()
+    set_time(16, 22)
+    expect mail_counts(since, all_four, after: 1m) == [1, 1, 1, 1]
+    expect subjects_to("ann", since) == ["Your streak is on the line"]
+    expect mails_to("ann", since)[0].lines()[1..3] == [
+      "bo, cy and di missed March 15, and standing offers can't rescue it.",
+      "You have a spare day to give. The deadline is midnight at the end of March 16, in America/New York.",
+    ]
   })
 }
 
