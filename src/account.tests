@@ -88,6 +88,6 @@ test "someone changes the name that their friends see" with scenarios, test_tabs
     tab = larks.admitted("bo").open_tab("/account")
     tab.type("The name that your friends see", "bodil")
     tab.click("Save")
-    expect larks.roster().members.map(member => member.name) == ["ann", "bodil"]
+    expect larks.roster().members.map(member => member.name.plain) == ["ann", "bodil"]
   })
 }

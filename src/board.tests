@@ -146,7 +146,8 @@ test "whatever happens while a giver decides, only a second press can waste thei
     }
 
     misses = bo.send(Server.covers.yesterday(larks.id)).misses
-    is_useful = misses.any(it => it.name == friend and it.effect is some(:helps | :saves_the_day))
+    is_useful =
+      misses.any(it => it.name.plain == friend and it.effect is some(:helps | :saves_the_day))
     tab.set_network(:ok)
     wait(10s)
     if has_page_heard { tab.press_in(note, "enter") }

@@ -8,18 +8,24 @@ import ./account
 import ./journal { Entry, Journal }
 import ./ledger { Standing }
 import ./meaning
-import ./namesakes { Namesakes }
+import ./namesakes { Name, Namesakes }
 import ./rescue { Effect, Friend, Prospect, after_cover, has_plan, none_in_debt }
 import ./rows { Cover, Note }
 import ./rules/earning { has_earned_gifts }
 import ./span { day_before }
 import ./state { PersonDay, State, database }
 
-// `label` tells them from a namesake. `effect` is what the user's cover would do, or none if they
-// can't give one.
-pub data Miss { key id: Text, name: Text, label: Text, is_me: Bool, effect: Effect? }
+// `effect` is what the user's cover would do, or none if they can't give one.
+pub data Miss { key id: Text, name: Name, is_me: Bool, effect: Effect? }
 
-pub data Yesterday { date: Date, prospect: Prospect, misses: List<Miss>, covered: List<Entry> }
+pub data CoveredMiss { key id: Text, name: Name, giver: Name, is_from_offer: Bool, note: Text }
+
+pub data Yesterday {
+  date: Date,
+  prospect: Prospect,
+  misses: List<Miss>,
+  covered: List<CoveredMiss>,
+}
 
 // A query that takes `db` can't see whose account is disabled.
 export query yesterday(user: User, request: Request, now: Now, circle_id: Text) -> Yesterday {
@@ -53,19 +59,21 @@ pub fn yesterday_from(
   }
 }
 
-// Unlike the calendar's entries, these tell namesakes apart.
-fn covered_misses(db: State, viewer: Viewer, history: Journal, date: Date) -> List<Entry> {
+fn covered_misses(db: State, viewer: Viewer, history: Journal, date: Date) -> List<CoveredMiss> {
   proved require history.agrees_with(db)
 
-  namesakes = Namesakes(db, viewer.circle_id)
+  namesakes = Namesakes.in_circle(db, viewer.circle_id)
   covered = history.entries(db, viewer, date).filter(entry => entry.standing is :covered)
-  covered.map(entry => {
-    cover = db.covers.get((viewer.circle_id, entry.id, date))
-    Entry {
-      ..entry,
-      name: namesakes.label(db, viewer, entry.id),
-      covered_by: cover.map(it => namesakes.label(db, viewer, it.giver_id)),
-    }
+  covered.filter_map(entry => CoveredMiss {
+    id: entry.id,
+    name: namesakes.name_of(db, viewer, entry.id),
+    giver: namesakes.name_of(
+      db,
+      viewer,
+      try db.covers.get((viewer.circle_id, entry.id, date))?.giver_id,
+    ),
+    is_from_offer: entry.is_from_offer,
+    note: entry.note,
   })
 }
 
@@ -120,7 +128,7 @@ fn misses(db: State, accounts: Members, history: Journal, viewer: Viewer) -> Lis
   (circle_id, today, friends) = (history.circle_id, history.today, history.rescuers(db, accounts))
   me = history.people.find_where(person => person.person_id == viewer.id)
     else panic("a viewer is a member")
-  namesakes = Namesakes(db, circle_id)
+  namesakes = Namesakes.in_circle(db, circle_id)
   var found = List<Miss>()
   for at, person in history.people {
     invariant every miss in found {
@@ -139,8 +147,7 @@ fn misses(db: State, accounts: Members, history: Journal, viewer: Viewer) -> Lis
     may_cover = obstacle(db, circle_id, viewer.id, id, day_before(today), today) is none
     prove may_cover == (id != viewer.id and meaning.spare_days(db, circle_id, viewer.id) >= 1)
     effect = if may_cover { some(rescue.effect_of_cover(friends, me, at)) } else { none }
-    label = namesakes.label(db, viewer, id)
-    miss = Miss { id, name: account.name_of(db, id), label, is_me: at == me, effect }
+    miss = Miss { id, name: namesakes.name_of(db, viewer, id), is_me: at == me, effect }
     prove is_the_miss(miss, db, viewer.id, history, friends, at)
     found.push(miss)
   }

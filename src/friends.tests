@@ -27,12 +27,12 @@ pub fn Larks.new(zone: Str = "UTC") -> Larks {
 pub fn Larks.roster(self) -> roster.Roster { @ann.send(Server.roster.list(@id)) }
 
 pub fn Larks.organizers(self) -> List<Text> {
-  @roster().members.filter(it => it.is_organizer).map(it => it.name)
+  @roster().members.filter(it => it.is_organizer).map(it => it.name.plain)
 }
 
 pub fn Larks.id_of(self, name: Str) -> Text {
   everyone = @roster()
-  if everyone.members.first_where(it => it.name == name) is some(member) { return member.id }
+  if everyone.members.first_where(it => it.name.plain == name) is some(member) { return member.id }
   everyone.applicants.first_where(it => it.name == name)?.id else panic("they aren't listed")
 }
 
@@ -125,7 +125,7 @@ pub fn Larks.terms(self, member: TestClient) -> Terms? {
 // Makes or changes this member's offer. `left_out` has names.
 pub fn Larks.offer(self, member: TestClient, keep_back: KeepBack = 0, left_out: [Str] = []) {
   shown = member.send(Server.offers.mine(@id))
-  ids = shown.friends.filter(it => left_out.has(it.name)).map(it => it.id)
+  ids = shown.friends.filter(it => left_out.has(it.name.plain)).map(it => it.id)
   expect ids.size == left_out.size
   _ = member.send(Server.offers.save(@id, Edit<Terms?>.of(shown.terms, Terms {
     keep_back,

@@ -22,7 +22,8 @@ test "someone who has asked sees nothing until the organizer, and nobody else, a
     expect bo.send(Server.roster.list(larks.id)).applicants.is_empty()
 
     larks.ann.send(admitting)
-    expect cy.send(Server.roster.list(larks.id)).members.map(it => it.name) == ["ann", "bo", "cy"]
+    expect cy.send(Server.roster.list(larks.id)).members.map(it => it.name.plain)
+      == ["ann", "bo", "cy"]
     expect larks.ann.send(admitting) fails e and e.message.contains("already been answered")
   })
 }

@@ -190,7 +190,7 @@ fn Game.compare_forecast(self, giver: Int) {
 
   shown = @clients[giver].send(Server.covers.yesterday(@id))
   expect shown.prospect == @tally.prospect()
-  expect shown.misses.map(miss => (miss.name, miss.effect)) == expected
+  expect shown.misses.map(miss => (miss.name.plain, miss.effect)) == expected
 }
 
 // Whatever has happened since, each day that's over still has the marks that it ended with.

@@ -1,7 +1,6 @@
 import calls { Edit }
 import test_tabs { BrowserTab, css }
 import server/scenarios { TestClient, becomes_true, checkpoint, wait }
-import ./account
 import ./calendar
 import ./friends { Larks, after_a_week, mails_to, plan, rename, set_time }
 import ./main { play }
@@ -148,14 +147,14 @@ test "a namesake who left long ago counts on the board, but the forecast and the
 // ## Any names
 
 // A page doesn't show the space that a phone adds after a word. Ann is the one who is looking.
-table Name   | typed: Str | seen: Str {
-  sam        | "Sam"      | "Sam"
-  spaced_sam | "Sam "     | "Sam"
-  kim        | "Kim"      | "Kim"
-  ann        | "ann"      | "ann"
+table SampleName | typed: Str | seen: Str {
+  sam            | "Sam"      | "Sam"
+  spaced_sam     | "Sam "     | "Sam"
+  kim            | "Kim"      | "Kim"
+  ann            | "ann"      | "ann"
 }
 
-data Someone { name: Name, has_left: Bool }
+data Someone { name: SampleName, has_left: Bool }
 
 // Ann's comes last.
 const habits: List<Text> = ["Read", "Swim", "Cook", "Run"]

@@ -5,6 +5,7 @@ import server/members { Members }
 import ./access { Viewer }
 import ./account
 import ./journal { Journal }
+import ./namesakes { Name, Namesakes }
 import ./offer_plan
 import ./rows { KeepBack, Offer }
 import ./state { State, database }
@@ -12,8 +13,8 @@ import ./state { State, database }
 // `left_out` has ids.
 pub data Terms { keep_back: KeepBack, left_out: List<Text> }
 
-// Someone whom the user can leave out. They have no habit if they've left the circle.
-pub data Candidate { key id: Text, name: Text, habit: Text? }
+// Someone whom the user can leave out.
+pub data Candidate { key id: Text, name: Name }
 
 pub data MyOffer { terms: Terms?, friends: List<Candidate>, wants_email: Bool }
 
@@ -52,8 +53,7 @@ export mutation save(
 
   viewer = access.member(db, user, circle_id, now)
   terms = change.over(own_terms(db, viewer)) else fail calls.invalid("Say what to keep back.")
-  friends = candidates(db, viewer)
-  if friends.count(friend => terms.left_out.has(friend.id)) != terms.left_out.size {
+  if candidate_ids(db, viewer).count(id => terms.left_out.has(id)) != terms.left_out.size {
     fail calls.invalid("You can only leave out friends from this circle, once each.")
   }
 
@@ -112,8 +112,15 @@ fn own_terms(db: State, viewer: Viewer) -> Terms? {
   viewer.offer(db).map(offer => Terms { keep_back: offer.keep_back, left_out: offer.left_out })
 }
 
-// Those who have left are listed too, since they may still need covering, or come back.
+// The user isn't among them, so sharing the user's own name makes nobody a namesake here.
 fn candidates(db: State, viewer: Viewer) -> List<Candidate> {
+  ids = candidate_ids(db, viewer)
+  namesakes = Namesakes.among(db, ids)
+  ids.map(id => Candidate { id, name: namesakes.name_in_offer(db, viewer, id) })
+}
+
+// Those who have left are listed too, since they may still need covering, or come back.
+fn candidate_ids(db: State, viewer: Viewer) -> List<Text> {
   var ids = Journal.for_viewer(db, viewer).people.map(person => person.person_id)
 
   // The journal forgets someone who left on the day that they joined.
@@ -121,7 +128,5 @@ fn candidates(db: State, viewer: Viewer) -> List<Candidate> {
     if not ids.has(id) { ids.push(id) }
   }
 
-  ids
-    .filter(id => id != viewer.id)
-    .map(id => Candidate { id, name: account.name_of(db, id), habit: viewer.habit_of(db, id) })
+  ids.filter(id => id != viewer.id)
 }

@@ -84,7 +84,7 @@ test "someone stays left out if they leave and come back, though the offer is ed
     move_clock(each(0h, 24h))
     bo.send(Server.roster.leave(larks.id))
     expect larks.ann.send(Server.offers.mine(larks.id)).friends
-      == [Candidate { id: bo_id, name: "bo", habit: none }]
+      == [Candidate { id: bo_id, name: Name { plain: "bo", told_apart: "bo (has left)" } }]
     larks.offer(larks.ann, keep_back: 1, left_out: ["bo"])
     larks.readmit(bo, "bo")
     expect larks.terms(larks.ann) == Terms { keep_back: 1, left_out: [bo_id] }

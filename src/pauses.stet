@@ -4,7 +4,7 @@ import time { Date }
 import server/backend { Now, Tx, User }
 import ./access { Viewer }
 import ./account
-import ./namesakes { Namesakes }
+import ./namesakes { Name, Namesakes }
 import ./pause_mail
 import ./rows { Note, Pause, PauseStatus }
 import ./rules/pausing { granted_before, granted_days, is_within }
@@ -19,12 +19,11 @@ const own_is_too_soon =
 
 pub data Plan { first: Date, last: Date, reason: Note }
 
-// `label` tells its member from a namesake. `reason` is empty unless the user may see it.
+// `reason` is empty unless the user may see it.
 pub data Listed {
   key id: Text,
   person_id: Text,
-  name: Text,
-  label: Text,
+  name: Name,
   is_mine: Bool,
   first: Date,
   last: Date,
@@ -46,12 +45,11 @@ export query list(user: User, db: State, now: Now, circle_id: Text) -> List<List
   }
 
   viewer = access.member(db, user, circle_id, now)
-  namesakes = Namesakes(db, circle_id)
+  namesakes = Namesakes.in_circle(db, circle_id)
   listed = viewer.pauses(db).map((((_, person_id, id), pause)) => Listed {
     id,
     person_id,
-    name: account.name_of(db, person_id),
-    label: namesakes.label(db, viewer, person_id),
+    name: namesakes.name_of(db, viewer, person_id),
     is_mine: person_id == viewer.id,
     first: pause.days.first,
     last: pause.days.last(),

@@ -6,17 +6,15 @@ import ./access { Viewer }
 import ./account
 import ./ledger
 import ./meaning
-import ./namesakes { Namesakes }
+import ./namesakes { Name, Namesakes }
 import ./pauses
 import ./rows { Circle, Habit, Member }
 import ./span { day_after }
 import ./state { State }
 
-// `label` tells them from a namesake.
 pub data Friend {
   key id: Text,
-  name: Text,
-  label: Text,
+  name: Name,
   habit: Habit,
   since: Date,
   is_me: Bool,
@@ -33,11 +31,10 @@ export query list(user: User, db: State, now: Now, circle_id: Text) -> Roster {
   claim if succeeds and not db.is_organizer(circle_id, user.id) { result.applicants.is_empty() }
 
   viewer = access.member(db, user, circle_id, now)
-  namesakes = Namesakes(db, circle_id)
+  namesakes = Namesakes.in_circle(db, circle_id)
   members = db.members.all().under(circle_id).to_list().map((((_, id), member)) => Friend {
     id,
-    name: account.name_of(db, id),
-    label: namesakes.label(db, viewer, id),
+    name: namesakes.name_of(db, viewer, id),
     habit: habit_of(viewer, member),
     since: member.since,
     is_me: id == viewer.id,
@@ -52,7 +49,7 @@ export query list(user: User, db: State, now: Now, circle_id: Text) -> Roster {
   })
 
   Roster {
-    members: members.sorted_by(it => it.name[..]),
+    members: members.sorted_by(it => it.name.plain[..]),
     applicants,
     invite_code: viewer.circle.invite_code,
   }

@@ -94,7 +94,7 @@ test "the organizer hands over before leaving, and loses their powers by it" {
     expect ann.send(Server.circles.rename(larks.id, Edit.of("Larks", "Owls"))) fails e
       and e.kind is :forbidden
     ann.send(Server.roster.leave(larks.id))
-    expect bo.send(Server.roster.list(larks.id)).members.map(it => it.name) == ["bo"]
+    expect bo.send(Server.roster.list(larks.id)).members.map(it => it.name.plain) == ["bo"]
   })
 }
 

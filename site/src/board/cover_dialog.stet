@@ -12,7 +12,7 @@ pub view CoverDialog(circle_id: Str, day: Date, miss: Miss, effect: Effect, on.c
 
   <Dialog aria-label="Give a spare day" on.close={on.close()}>
     <form on.submit={await Server.covers.give(circle_id, miss.id, day, @decision.seen, form)}>
-      <h2>"Give {miss.label} a spare day?"</h2>
+      <h2>"Give {miss.name.told_apart} a spare day?"</h2>
       <p class="alert" class.warning={@is_warned}>{advice(effect)}</p>
       <Field
         label="A note to go with it (optional)"

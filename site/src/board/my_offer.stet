@@ -5,7 +5,6 @@ import text_search
 import widgets/combobox { MultiSelect, Option }
 import widgets/dialog { Dialog }
 import widgets/toasts
-import ../../../share/names { as_seen, with_habit }
 import ../../../src/offers { Candidate, MyOffer, Terms }
 import ../wording { zone_label }
 
@@ -57,7 +56,7 @@ pub view OfferSection(circle_id: Str, zone_name: Str, offer: MyOffer) {
 }
 
 fn describe(terms: Terms, friends: [Candidate]) -> Text {
-  names = friends.filter(it => terms.left_out.has(it.id)).map(it => label(it, friends))
+  names = friends.filter(it => terms.left_out.has(it.id)).map(it => it.name.told_apart)
   whom: Text = if names.is_empty() { "any friend" } else { "any friend but {locale.list(names)}" }
   kept: Text = if terms.keep_back == 0 {
     "nothing"
@@ -68,16 +67,6 @@ fn describe(terms: Terms, friends: [Candidate]) -> Text {
   "It's good for {whom}, and keeps {kept} back."
 }
 
-// Two friends may have the same name.
-fn label(friend: Candidate, friends: [Candidate]) -> Text {
-  is_shared = friends.count(it => as_seen(it.name) == as_seen(friend.name)) > 1
-  if is_shared or friend.habit is none {
-    with_habit(friend.name, friend.habit)
-  } else {
-    friend.name
-  }
-}
-
 view OfferForm(circle_id: Str, zone_name: Str, offer: MyOffer, on.close) {
   var draft = Draft.of(offer.terms).preset((edit new) => {
     if offer.terms is none { new.set(Terms { keep_back: 0, left_out: [] }) }
@@ -85,7 +74,7 @@ view OfferForm(circle_id: Str, zone_name: Str, offer: MyOffer, on.close) {
 
   var typed = ""
   live left_out = @draft.left_out.value() else []
-  live options = offer.friends.map(it => Option { value: it.id, label: label(it, offer.friends) })
+  live options = offer.friends.map(it => Option { value: it.id, label: it.name.told_apart })
 
   <form
     edits={edit @draft}

@@ -27,14 +27,13 @@ pub view RescuePanel(circle_id: Str, yesterday: Yesterday, is_on_the_line: Bool)
       for miss in yesterday.misses {
         <MissRow circle_id={circle_id} day={yesterday.date} miss={miss}/>
       }
-      for entry in yesterday.covered {
-        giver = entry.covered_by else continue
+      for miss in yesterday.covered {
         <li>
           <StandingMark standing={:covered}/>
           <div>
-            <strong>"{giver} covered {entry.name}"</strong>
-            if entry.is_from_offer { <small>"From a standing offer"</small> }
-            if not entry.note.is_blank() { <q>{entry.note}</q> }
+            <strong>"{miss.giver.told_apart} covered {miss.name.told_apart}"</strong>
+            if miss.is_from_offer { <small>"From a standing offer"</small> }
+            if not miss.note.is_blank() { <q>{miss.note}</q> }
           </div>
         </li>
       }
@@ -58,10 +57,10 @@ view MissRow(circle_id: Str, day: Date, miss: Miss) {
   var is_covering = false
 
   <li>
-    <Avatar name={miss.name}/>
+    <Avatar name={miss.name.plain}/>
     <div>
       <strong>
-        if miss.is_me { "You missed it" } else { "{miss.label} missed it" }
+        if miss.is_me { "You missed it" } else { "{miss.name.told_apart} missed it" }
       </strong>
       if miss.is_me {
         <small>"Only a friend can cover you."</small>
@@ -70,7 +69,7 @@ view MissRow(circle_id: Str, day: Date, miss: Miss) {
       }
     </div>
     if miss.effect is some(effect) {
-      <button class="gift" aria-label="Cover {miss.label}" on.click={@is_covering = true}>
+      <button class="gift" aria-label="Cover {miss.name.told_apart}" on.click={@is_covering = true}>
         <Icon name={icons.heart}/>"Cover"
       </button>
       if @is_covering {

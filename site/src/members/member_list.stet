@@ -12,9 +12,9 @@ pub view MemberList(circle_id: Str, members: [Friend], may_manage: Bool) {
     <ul class="list members">
       for member in members {
         <li>
-          <Avatar name={member.name}/>
+          <Avatar name={member.name.plain}/>
           <div>
-            <strong>{member.name}</strong>
+            <strong>{member.name.plain}</strong>
             <small>"{member.habit} · joined {locale.date(member.since)}"</small>
           </div>
           if member.is_organizer { <span class="badge primary">"Organizer"</span> }
@@ -28,7 +28,11 @@ pub view MemberList(circle_id: Str, members: [Friend], may_manage: Bool) {
 view MemberMenu(circle_id: Str, member: Friend) {
   fn hand_over() {
     detail = "You'll be an ordinary member, and only they can hand it back."
-    if await dialog.confirm("Make {member.label} the organizer?", detail, accept: "Hand over") {
+    if await dialog.confirm(
+      "Make {member.name.told_apart} the organizer?",
+      detail,
+      accept: "Hand over",
+    ) {
       await Server.roster.hand_over(circle_id, member.id)
     }
   }
@@ -36,7 +40,7 @@ view MemberMenu(circle_id: Str, member: Friend) {
   fn remove() {
     detail = "The streak won't need them from today. Their earlier days stay as they are."
     if await dialog.confirm(
-      "Remove {member.label}?",
+      "Remove {member.name.told_apart}?",
       detail,
       accept: "Remove",
       is_destructive: true,
@@ -45,7 +49,7 @@ view MemberMenu(circle_id: Str, member: Friend) {
     }
   }
 
-  <Menu class="icon ghost" aria-label="Manage {member.name}">
+  <Menu class="icon ghost" aria-label="Manage {member.name.plain}">
     view label() { <Icon name={icons.ellipsis}/> }
     <MenuItem on.click={await hand_over()}>"Make organizer"</MenuItem>
     <MenuItem on.click={await remove()}>"Remove from circle"</MenuItem>

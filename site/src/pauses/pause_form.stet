@@ -42,7 +42,9 @@ view GrantForm(circle_id: Str, today: Date, members: [Friend]) {
       "Who"
       <select name="person_id" required on.change={@chosen_id = value}>
         <option value="">"Choose a member"</option>
-        for member in members { <option value={member.id}>{member.label}</option> }
+        for member in members {
+          <option value={member.id}>{member.name.told_apart}</option>
+        }
       </select>
     </label>
     <PlanFields today={today} suggested={if @is_for_friend { today } else { today.plus_days(1) }}/>

@@ -7,9 +7,9 @@ import ../../../src/pauses { Listed }
 
 pub view PauseRow(circle_id: Str, today: Date, pause: Listed) {
   <li>
-    <Avatar name={pause.name}/>
+    <Avatar name={pause.name.plain}/>
     <div>
-      <strong>{pause.label}</strong>
+      <strong>{pause.name.told_apart}</strong>
       " "
       <StatusBadge pause={pause} today={today}/>
       <small>{describe_days(pause.first, pause.last, today)}</small>
@@ -56,7 +56,7 @@ view EndButton(circle_id: Str, pause: Listed) {
       detail: Text = if pause.is_mine {
         "The streak will need you on the days that are left of it, including today if it has begun."
       } else {
-        "Today doesn't change. The streak will need {pause.label} on the pause's later days."
+        "Today doesn't change. The streak will need {pause.name.told_apart} on the pause's later days."
       }
 
       if not await dialog.confirm("End this pause?", detail, accept: "End the pause") { return }
