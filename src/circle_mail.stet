@@ -1,8 +1,6 @@
 // Sending an email about a circle.
 import logging
 import smtp
-import time { Date }
-import zone
 import server/jobs
 import server/mail
 import ./mail_settings
@@ -55,5 +53,3 @@ pub fn send(
     jobs.require_sent(verdict)
   }
 }
-
-pub fn spoken(day: Date) -> Text { zone.format("%B %-d", day.start_of_day()) }

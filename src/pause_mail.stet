@@ -5,7 +5,8 @@ import server/jobs
 import server/saved_state { Tx }
 import ./access { Viewer }
 import ./account
-import ./circle_mail { spoken }
+import ./circle_mail
+import ./date_words { in_full, in_short }
 import ./rows { Pause }
 import ./span { Span }
 import ./state { database, State }
@@ -162,20 +163,4 @@ fn Message.written(self) -> (Text, Text) {
       )
     }
   }
-}
-
-// A pause can be a year away, so a day alone could be taken for the wrong one.
-fn in_full(first: Date, last: Date, today: Date) -> Text {
-  ends: List<Date> = if first == last { [first] } else { [first, last] }
-  is_this_year = ends.all(day => day.year == today.year)
-  ends.map(day => if is_this_year { spoken(day) } else { "{spoken(day)}, {day.year}" }).join(" to ")
-}
-
-// Names the month only once, where that's clear.
-fn in_short(first: Date, last: Date, today: Date) -> Text {
-  if first < last and first.year_month() == last.year_month() and last.year == today.year {
-    return "{spoken(first)} to {last.day}"
-  }
-
-  in_full(first, last, today)
 }

@@ -5,7 +5,8 @@ import server/jobs
 import server/members { Members }
 import server/saved_state { Tx }
 import ./account
-import ./circle_mail { spoken }
+import ./circle_mail
+import ./date_words { spoken }
 import ./journal { Journal }
 import ./ledger
 import ./payers { Gift }
