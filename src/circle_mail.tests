@@ -20,7 +20,7 @@ fn before_the_evening(has_offer: Bool) -> (Larks, TestClient) {
   (larks, bo)
 }
 
-test "a relay that hangs up without confirming is sent an offer's email, an appeal or a nudge once" {
+test "a relay that hangs up without confirming is sent a receipt, an appeal or a nudge once" {
   play(() => {
     (has_offer, is_nudged, expected) =
       each((true, false, [0, 1, 0]), (false, false, [1, 1, 0]), (true, true, [1, 1, 0]))
@@ -35,7 +35,7 @@ test "a relay that hangs up without confirming is sent an offer's email, an appe
   })
 }
 
-test "an offer's email comes after eleven days without mail and a restart, but a nudge doesn't" {
+test "a receipt comes after eleven days without mail and a restart, but a nudge doesn't" {
   play(() => {
     ((larks, bo), since) = (before_the_evening(has_offer: true), checkpoint())
     set_peer("smtp", :down)
@@ -76,22 +76,26 @@ test "emails of three kinds outlast a crash, and have the circle's name as it is
   })
 }
 
+// Nothing else would notice a new name, which would strand the letters that are waiting.
+expect (nudge_mail.Letter.queue_name, rescue_mail.Letter.queue_name, pause_mail.Letter.queue_name)
+  == ("nudges", "rescues", "pauses")
+
 // ## Every kind of email
 
 // `last_day` is the last day of March on which it's worth sending.
-table Kind   | reader: Str | last_day: Int {
-  offer_used | "bo"        | 31
-  appeal     | "bo"        | 9
-  nudge      | "ann"       | 9
-  request    | "ann"       | 21
-  answer     | "bo"        | 31
+table Kind | reader: Str | last_day: Int {
+  receipt  | "bo"        | 31
+  appeal   | "bo"        | 9
+  nudge    | "ann"       | 9
+  request  | "ann"       | 21
+  answer   | "bo"        | 31
 }
 
 // Has one such email fall due at about 18:00 on March 9, with the relay in this state. Returns the
 // point from which to count.
 fn Kind.cause(self, relay: PeerResponse) -> Checkpoint {
-  (larks, bo) = before_the_evening(has_offer: self is :offer_used)
-  if self is not :offer_used | :appeal { bo.send(larks.cover("cy", 8)) }
+  (larks, bo) = before_the_evening(has_offer: self is :receipt)
+  if self is not :receipt | :appeal { bo.send(larks.cover("cy", 8)) }
   asking = Server.pauses.ask(larks.id, plan(20, 21))
   if self is :answer { bo.send(asking) }
   wait(10s)
@@ -99,7 +103,7 @@ fn Kind.cause(self, relay: PeerResponse) -> Checkpoint {
   since = checkpoint()
   set_peer("smtp", relay)
   match self {
-    :offer_used | :appeal => {}
+    :receipt | :appeal => {}
     :nudge => bo.send(Server.nudges.send(larks.id, larks.id_of("ann")))
     :request => bo.send(asking)
     :answer => {

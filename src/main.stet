@@ -14,8 +14,8 @@ import server/private_rows
 import server/rules
 import server/saved_state
 import ./access
+import ./circle_mail
 import ./evenings
-import ./pause_mail
 import ./people
 import ./privacy  // so that it's proved
 import ./rescue_mail
@@ -26,7 +26,7 @@ import ./state { database }
 claim never uses private_rows.read_as except [access.member, access.addressee]
 
 // No route can get a Viewer for anyone but its caller.
-claim never uses access.addressee except [pause_mail.send_queued]
+claim never uses access.addressee except [circle_mail.add_senders]
 
 fn main() {
   system.private_file_modes()  // so that this machine's other users can't read what it saves

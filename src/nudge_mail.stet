@@ -1,47 +1,40 @@
 // The email that follows a nudge.
 import json { Json }
 import time { Date }
-import server/jobs
-import server/saved_state { Tx }
+import server/members { Members }
 import ./account
-import ./circle_mail
+import ./circle_mail { Email, Mailable }
 import ./ledger
-import ./state { database, State }
+import ./state { CircleId, PersonId, State }
 
-data Reminder { circle_id: Text, friend_id: Text, day: Date }
-Reminder is Json { is_saved = true }
+pub data Letter { circle_id: Text, friend_id: Text, day: Date }
+pub Letter is Json { is_saved = true }
 
-data Reminders {}
+pub Letter is Mailable {
+  queue_name = "nudges"
 
-Reminders is jobs.Queue {
-  name = "nudges"
-  Value = Reminder
-}
+  // A friend chose to send it, and the switch is for the emails that the server decides on.
+  obeys_switch = false
 
-pub fn queue(edit tx: Tx, circle_id: Str, friend_id: Str, day: Date) {
-  Reminders {}.add(edit tx, circle_id, Reminder { circle_id, friend_id, day })
-}
+  // It's no use after its day. This also drops it at once if the relay refuses it.
+  give_up = :after(72h)
 
-// This runs until the server stops.
-pub fn send_queued() {
-  Reminders {}.run_calls(database, :one_peer, job => send(job.value))
-}
+  // Nudges have never had one, so a crash just as one is sent can show its reader two.
+  has_key = false
 
-// If this fails, it's called again later.
-fn send(reminder: Reminder) {
-  words = message(database.state(), reminder, Clock.now()) else return
-  subject = "Your friends are waiting for your check-in"
-  circle_mail.send(reminder.circle_id, reminder.friend_id, subject, words)
-}
+  fn reader(self) -> (CircleId, PersonId) { (@circle_id, @friend_id) }
 
-// Returns none if the email would come too late, because they've checked in or the day is over.
-fn message(db: State, reminder: Reminder, now: Moment) -> Text? {
-  Reminder { circle_id, friend_id, day } = reminder
-  circle = try db.circles.get(circle_id)
-  if circle.today(now) != day or ledger.standing(db, circle_id, friend_id, day) != :missing {
-    return none
+  // It's too late once the day is over, or they're no longer missing.
+  fn write(self, db: State, _accounts: Members, now: Moment) -> Email? {
+    circle = try db.circles.get(@circle_id)
+    if circle.today(now) != @day or ledger.standing(db, @circle_id, @friend_id, @day) != :missing {
+      return none
+    }
+
+    sender = account.name_of(db, try db.nudges.get((@circle_id, @friend_id))?.sender_id)
+    Email {
+      subject: "Your friends are waiting for your check-in",
+      words: "{sender} nudged you in {circle.name}. There's still time to check in today.",
+    }
   }
-
-  sender = account.name_of(db, try db.nudges.get((circle_id, friend_id))?.sender_id)
-  "{sender} nudged you in {circle.name}. There's still time to check in today."
 }

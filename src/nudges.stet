@@ -3,6 +3,7 @@ import calls
 import server/backend { Tx, User }
 import ./access { Viewer }
 import ./account
+import ./circle_mail
 import ./ledger
 import ./nudge_mail
 import ./rows { Nudge }
@@ -21,7 +22,7 @@ export mutation send(user: User, edit db: State, edit tx: Tx, circle_id: Text, f
   }
 
   db.nudges.put((circle_id, friend_id), Nudge { sender_id: user.id, day: viewer.today })
-  nudge_mail.queue(edit tx, circle_id, friend_id, viewer.today)
+  circle_mail.queue(edit tx, nudge_mail.Letter { circle_id, friend_id, day: viewer.today })
 }
 
 // Returns the name of whoever has nudged this friend today.

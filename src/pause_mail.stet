@@ -1,15 +1,15 @@
 // The emails about a request for a pause, and about its answer.
 import json { Json }
 import time { Date }
-import server/jobs
+import server/members { Members }
 import server/saved_state { Tx }
 import ./access { Viewer }
 import ./account
-import ./circle_mail
+import ./circle_mail { Email, Mailable }
 import ./date_words { in_full, in_short }
 import ./rows { Pause }
 import ./span { Span }
-import ./state { database, State }
+import ./state { CircleId, PersonId, State }
 
 // An answer is kept as it was given, since its pause can be ended or replaced before it's sent.
 data Answer { organizer_id: Text, is_granted: Bool, first: Date, last: Date }
@@ -19,14 +19,18 @@ Answer is Json
 type News = asked(asker_id: Text, pause_id: Text) | answered(Answer)
 News is Json
 
-data Letter { circle_id: Text, person_id: Text, news: News }
-Letter is Json { is_saved = true }
+pub type Letter { circle_id: Text, person_id: Text, news: News }
+pub Letter is Json { is_saved = true }
 
-data Letters {}
+pub Letter is Mailable {
+  queue_name = "pauses"
+  links_to = :pauses
 
-Letters is jobs.Queue {
-  name = "pauses"
-  Value = Letter
+  fn reader(self) -> (CircleId, PersonId) { (@circle_id, @person_id) }
+
+  fn write(self, db: State, _accounts: Members, now: Moment) -> Email? {
+    message(db, self, now)?.written()
+  }
 }
 
 pub fn queue_request(db: State, edit tx: Tx, asker: Viewer, pause_id: Str) {
@@ -53,19 +57,32 @@ pub fn queue_answer(edit tx: Tx, organizer: Viewer, asker_id: Str, pause: Pause)
 // Nobody is emailed about what they did themselves.
 fn queue(edit tx: Tx, actor: Viewer, person_id: Str, take news: News) {
   if person_id == actor.id { return }
-  Letters {}.add(edit tx, actor.circle_id, Letter { circle_id: actor.circle_id, person_id, news })
+  circle_mail.queue(edit tx, Letter { circle_id: actor.circle_id, person_id, news })
 }
 
-// This runs until the server stops.
-pub fn send_queued() {
-  options = jobs.Options { give_up: :not_ever }
-  Letters {}.run_calls(database, :one_peer, job => send(job.value, job.idempotency_key), options)
+// ## When it's dropped
+
+pub proof fn is_sent_while_wanted_and_news(
+  letter: Letter,
+  db: State,
+  accounts: Members,
+  now: Moment,
+) {
+  spec is_wanted = db.is_member(letter.circle_id, letter.person_id)
+    and db.email_choices.row((letter.circle_id, letter.person_id)) != false
+  claim if circle_mail.email_for(letter, db, accounts, now) returns email {
+    (email is not none)
+      == (is_wanted
+        and db.today(letter.circle_id, now) is some(today)
+        and is_still_news(db, letter, today))
+  }
 }
 
-// If this fails, it's called again later.
-fn send(letter: Letter, key: Str) {
-  (subject, words) = message(database.state(), letter, Clock.now())?.written() else return
-  circle_mail.send(letter.circle_id, letter.person_id, subject, words, key, screen: :pauses)
+spec fn is_still_news(db: State, letter: Letter, today: Date) -> Bool {
+  :asked(asker_id, pause_id) = letter.news else return true
+  db.pauses.row((letter.circle_id, asker_id, pause_id)) is some(pause)
+    and pause.status is :asked
+    and today < pause.days.until
 }
 
 // ## What the reader is told
@@ -79,15 +96,8 @@ type Content =
   | unseen_request(organizer: Text, is_away: Bool)
   | answer(organizer: Text, given: Answer)
 
-// Returns none if the email is no longer to be sent.
+// Returns none if it's too late.
 fn message(db: State, letter: Letter, now: Moment) -> Message? {
-  spec is_wanted = db.is_member(letter.circle_id, letter.person_id)
-    and db.email_choices.row((letter.circle_id, letter.person_id)) != false
-  claim (result is not none)
-    == (is_wanted
-      and db.today(letter.circle_id, now) is some(today)
-      and is_still_news(db, letter, today))
-
   // Whoever it was queued for, only the organizer is told of someone else's request.
   claim if letter.news is :asked(asker_id, _)
       and asker_id != letter.person_id
@@ -100,7 +110,6 @@ fn message(db: State, letter: Letter, now: Moment) -> Message? {
   }
 
   reader = try access.addressee(db, letter.circle_id, letter.person_id, now)
-  if not db.wants_email(reader.circle_id, reader.id) { return none }
   content = match letter.news {
     :asked(asker_id, pause_id) => try about_request(db, reader, asker_id, pause_id)
     :answered(given) =>
@@ -108,13 +117,6 @@ fn message(db: State, letter: Letter, now: Moment) -> Message? {
   }
 
   Message { circle_name: reader.circle.name, today: reader.today, content }
-}
-
-spec fn is_still_news(db: State, letter: Letter, today: Date) -> Bool {
-  :asked(asker_id, pause_id) = letter.news else return true
-  db.pauses.row((letter.circle_id, asker_id, pause_id)) is some(pause)
-    and pause.status is :asked
-    and today < pause.days.until
 }
 
 fn about_request(db: State, reader: Viewer, asker_id: Str, pause_id: Str) -> Content? {
@@ -134,14 +136,13 @@ fn about_request(db: State, reader: Viewer, asker_id: Str, pause_id: Str) -> Con
 
 // ## Its words
 
-// Returns the subject and the text.
-fn Message.written(self) -> (Text, Text) {
+fn Message.written(self) -> Email {
   match @content {
     :request(asker, days, reason) => {
       dates = in_full(days.first, days.last(), @today)
       var words = "{asker} asked for a pause in {@circle_name}, for {dates}."
       if not reason.is_blank() { words.add("\nReason: \"{reason}\"") }
-      ("A friend has asked for a pause", words)
+      Email { subject: "A friend has asked for a pause", words }
     }
     :unseen_request(organizer, is_away) => {
       var words =
@@ -152,15 +153,15 @@ fn Message.written(self) -> (Text, Text) {
         )
       }
 
-      ("A request for a pause is waiting", words)
+      Email { subject: "A request for a pause is waiting", words }
     }
     :answer(organizer, given) => {
       verb = if given.is_granted { "granted" } else { "declined" }
       dates = in_short(given.first, given.last, @today)
-      (
-        "Your pause was {verb}",
-        "You asked for a pause, and {organizer} {verb} {dates} in {@circle_name}.",
-      )
+      Email {
+        subject: "Your pause was {verb}",
+        words: "You asked for a pause, and {organizer} {verb} {dates} in {@circle_name}.",
+      }
     }
   }
 }

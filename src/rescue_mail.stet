@@ -1,35 +1,48 @@
-// The emails about rescuing yesterday.
+// The emails about rescuing yesterday. A receipt says that the reader's offer was used, and an
+// appeal asks them to step in.
 import json { Json }
 import time { Date }
-import server/jobs
+import server/jobs { Queue }
 import server/members { Members }
 import server/saved_state { Tx }
 import ./account
-import ./circle_mail
+import ./circle_mail { Email, Mailable, Outbox }
 import ./date_words { spoken }
 import ./journal { Journal }
 import ./ledger
 import ./payers { Gift }
 import ./rows { Circle }
 import ./span { day_after }
-import ./state { database, State }
+import ./state { CircleId, PersonId, State }
 
 // A receipt has the figures as the rescue left them, so it's still true if it's held up.
 data Receipt { friend_ids: List<Text>, streak: Int, spare_days: Int }
 Receipt is Json
 
-type News = offer_used(Receipt) | friend_needed
-News is Json
+type News = receipt(Receipt) | appeal
+
+// Queued letters were saved with these names.
+News is Json {
+  receipt as "offer_used"
+  appeal as "friend_needed"
+}
 
 // `day` is the one that was missed.
-data Letter { circle_id: Text, person_id: Text, day: Date, news: News }
-Letter is Json { is_saved = true }
+pub type Letter { circle_id: Text, person_id: Text, day: Date, news: News }
+pub Letter is Json { is_saved = true }
 
-data Letters {}
+pub Letter is Mailable {
+  queue_name = "rescues"
 
-Letters is jobs.Queue {
-  name = "rescues"
-  Value = Letter
+  fn reader(self) -> (CircleId, PersonId) { (@circle_id, @person_id) }
+
+  fn write(self, db: State, accounts: Members, now: Moment) -> Email? {
+    circle = try db.circles.get(@circle_id)
+    match @news {
+      :receipt(receipt) => write_receipt(db, circle, @day, receipt)
+      :appeal => write_appeal(db, accounts, circle, self, now)
+    }
+  }
 }
 
 // Call this once the gifts have been saved.
@@ -44,15 +57,15 @@ pub fn queue_receipts(
   for person_id in Set.of(gifts.map(gift => gift.giver_id)) {
     friend_ids = gifts.filter(gift => gift.giver_id == person_id).map(gift => gift.friend_id)
     spare_days = ledger.savings(db, circle_id, person_id).spare_days()
-    news = News.offer_used(Receipt { friend_ids, streak, spare_days })
-    Letters {}.add(edit tx, circle_id, Letter { circle_id, person_id, day, news })
+    news = News.receipt(Receipt { friend_ids, streak, spare_days })
+    circle_mail.queue(edit tx, Letter { circle_id, person_id, day, news })
   }
 }
 
 pub fn queue_appeals(db: State, edit tx: Tx, circle_id: Str, day: Date, misses: [Text]) {
   for (_, person_id) in db.members.keys_in(:under(circle_id)) {
     if not can_help(db, circle_id, person_id, misses) { continue }
-    Letters {}.add(edit tx, circle_id, Letter { circle_id, person_id, day, news: :friend_needed })
+    circle_mail.queue(edit tx, Letter { circle_id, person_id, day, news: :appeal })
   }
 }
 
@@ -61,46 +74,26 @@ fn can_help(db: State, circle_id: Str, person_id: Str, misses: [Text]) -> Bool {
 }
 
 // Earlier releases gave up on a letter after three days.
-pub fn retry_older_letters(edit tx: Tx) { Letters {}.retry_all_now(edit tx) }
+pub fn retry_older_letters(edit tx: Tx) { Outbox<Letter> {}.retry_all_now(edit tx) }
 
-// This runs until the server stops.
-pub fn send_queued() {
-  options = jobs.Options { give_up: :not_ever }
-  Letters {}.run_calls(database, :one_peer, job => send(job.value, job.idempotency_key), options)
-}
-
-// If this fails, it's called again later.
-fn send(letter: Letter, key: Str) {
-  (subject, words) = message(database.state(), database.members(), letter, Clock.now()) else return
-  circle_mail.send(letter.circle_id, letter.person_id, subject, words, key)
-}
-
-// Returns the subject and the text, or none if the email is no longer to be sent.
-fn message(db: State, accounts: Members, letter: Letter, now: Moment) -> (Text, Text)? {
-  Letter { circle_id, person_id, day, news } = letter
-  if not db.is_member(circle_id, person_id) or not db.wants_email(circle_id, person_id) {
-    return none
-  }
-
-  circle = try db.circles.get(circle_id)
-  match news {
-    :offer_used(receipt) =>
-      ("Your standing offer saved the streak", thanks(db, circle, day, receipt))
-    :friend_needed => ("Your streak is on the line", try appeal(db, accounts, circle, letter, now))
-  }
-}
-
-fn thanks(db: State, circle: Circle, day: Date, receipt: Receipt) -> Text {
+fn write_receipt(db: State, circle: Circle, day: Date, receipt: Receipt) -> Email {
   streak = receipt.streak.with_noun("day", "days")
   left = receipt.spare_days.with_noun("spare day", "spare days")
-  """
+  words = """
     Your standing offer in {circle.name} covered {names(db, receipt.friend_ids)} for {spoken(day)}.
     That made the streak {streak}, and left you {left}.
     """
+  Email { subject: "Your standing offer saved the streak", words }
 }
 
 // Returns none if it would come too late.
-fn appeal(db: State, accounts: Members, circle: Circle, letter: Letter, now: Moment) -> Text? {
+fn write_appeal(
+  db: State,
+  accounts: Members,
+  circle: Circle,
+  letter: Letter,
+  now: Moment,
+) -> Email? {
   today = circle.today(now)
   if today != day_after(letter.day) { return none }
   history = Journal(db, letter.circle_id, circle.started_on, today)
@@ -111,11 +104,12 @@ fn appeal(db: State, accounts: Members, circle: Circle, letter: Letter, now: Mom
 
   length = streak.days.with_noun("day", "days")
   place = circle.zone_name.replace("_", " ")
-  """
+  words = """
     The streak of {length} in {circle.name} is on the line.
     {names(db, misses)} missed {spoken(letter.day)}, and standing offers can't rescue it.
     You have a spare day to give. The deadline is midnight at the end of {spoken(today)}, in {place}.
     """
+  Email { subject: "Your streak is on the line", words }
 }
 
 fn names(db: State, ids: [Text]) -> Text {

@@ -1,6 +1,7 @@
 import error
 import tasks
 import test_tabs
+import server/jobs { Queue }
 import server/scenarios { Checkpoint, checkpoint, kill, run_command, set_peer, start, wait }
 import ./circles
 import ./friends {
@@ -10,6 +11,7 @@ import ./main { play, play_beside }
 import ./nudges
 import ./offers
 import ./roster
+import ./state { database }
 
 with scenarios
 
@@ -39,7 +41,7 @@ test "someone whose offer was used gets one email, and nobody else gets any" {
 
 type Meanwhile = nothing | day_ends | turns_them_off | leaves | is_disabled
 
-test "an email about an offer that's held up is sent later, unless it's no longer wanted" {
+test "a receipt that's held up is sent later, unless it's no longer wanted" {
   play(() => {
     (larks, bo, _, di) = after_a_fortnight()
     larks.offer(bo)
@@ -68,7 +70,7 @@ test "an email about an offer that's held up is sent later, unless it's no longe
 fn give_up_on_every_letter(_program: Str) -> u8 {
   with saved_state.Store = database.open(state.store_options) {
     tasks.limit_waits(1m, () => {
-      Letters {}.run_calls(
+      Outbox<Letter> {}.run_calls(
         database,
         :one_peer,
         _ => fail jobs.give_up(error.other("it's been days")),
@@ -81,7 +83,7 @@ fn give_up_on_every_letter(_program: Str) -> u8 {
   0
 }
 
-test "an email about an offer that an earlier release gave up on is sent, once" {
+test "a receipt that an earlier release gave up on is sent, once" {
   play_beside(give_up_on_every_letter, () => {
     (larks, bo, _, di) = after_a_fortnight()
     larks.offer(bo)
@@ -259,7 +261,7 @@ table Delay      | ann: Int | bo: Int | cy: Int {
   day_ends       | 0        | 0       | 0
 }
 
-test "a call for help that's held up is only sent to those who can still act on it" {
+test "an appeal that's held up is only sent to those who can still act on it" {
   play(() => {
     larks = Larks()
     (bo, cy, di) = (larks.admitted("bo"), larks.admitted("cy"), larks.admitted("di"))
@@ -288,3 +290,14 @@ test "a call for help that's held up is only sent to those who can still act on 
     expect mail_counts(since) == [delay.ann, delay.bo, delay.cy]
   })
 }
+
+// Reads the news in a letter that was queued before receipts and appeals had those names.
+fn saved_news(news: Str) -> News {
+  saved = `{"circle_id":"larks","person_id":"bo","day":"2027-03-08","news":` + news + "}"
+  json.decode_saved<Letter>(saved).news
+}
+
+expect saved_news(`"friend_needed"`) == :appeal
+
+expect saved_news(`{"offer_used":{"friend_ids":["cy"],"streak":8,"spare_days":0}}`)
+  == :receipt(Receipt { friend_ids: ["cy"], streak: 8, spare_days: 0 })

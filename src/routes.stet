@@ -6,6 +6,7 @@ import ./account_mail
 import ./board
 import ./calendar
 import ./check_ins
+import ./circle_mail
 import ./circles
 import ./covers
 import ./evenings
@@ -46,9 +47,7 @@ pub fn add(edit router: backend.Router) {
   backend.add_sign_out(edit router, database)
   router.background(() => account_mail.send_codes(database))
   router.background(() => account_mail.send_links(database))
-  router.background(() => nudge_mail.send_queued())
-  router.background(() => pause_mail.send_queued())
-  router.background(() => rescue_mail.send_queued())
+  circle_mail.add_senders(edit router)
   router.background(() => evenings.look_when_due())
 }
 
