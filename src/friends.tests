@@ -88,6 +88,8 @@ pub fn after_a_week() -> (Larks, TestClient, TestClient) {
   (larks, bo, cy)
 }
 
+pub const all_four: [Str] = ["ann", "bo", "cy", "di"]
+
 // Returns the circle, Bo, Cy and Di on March 15. The streak is 14, and each has two spare days.
 pub fn after_a_fortnight(zone: Str = "UTC") -> (Larks, TestClient, TestClient, TestClient) {
   larks = Larks(zone)

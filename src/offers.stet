@@ -73,7 +73,8 @@ export mutation withdraw(user: User, edit db: State, now: Now, circle_id: Text) 
   db.offers.remove((circle_id, user.id))
 }
 
-// Turns the emails about rescues and pauses on or off, whether or not the user has an offer.
+// Turns the emails about rescues and pauses on or off, whether or not the user has an offer. It's
+// in this file only because a route's address has its file's name.
 export mutation set_email(user: User, edit db: State, now: Now, circle_id: Text, is_on: Bool) {
   _ = access.member(db, user, circle_id, now)
   db.email_choices.put((circle_id, user.id), is_on)

@@ -23,7 +23,7 @@ fn words_to(name: Str, larks: Larks, since: Checkpoint) -> List<Text> {
 }
 
 // Returns the request as its member is shown it.
-fn ask(larks: Larks, member: TestClient, wanted: Plan) -> Listed {
+pub fn ask(larks: Larks, member: TestClient, wanted: Plan) -> Listed {
   member.send(Server.pauses.ask(larks.id, wanted))
   listed = member.send(Server.pauses.list(larks.id))
   listed.first_where(it => it.is_mine and it.first == wanted.first) else panic("it isn't listed")
@@ -147,7 +147,7 @@ test "the other members hear of a request though the organizer's own email isn't
 
 // ## Answers
 
-fn answering(larks: Larks, asked: Listed, is_granted: Bool) -> ExportCall<()> {
+pub fn answering(larks: Larks, asked: Listed, is_granted: Bool) -> ExportCall<()> {
   if is_granted {
     return Server.pauses.approve(larks.id, asked.person_id, asked.id)
   }
@@ -238,34 +238,12 @@ test "of two answers at once, only the one that's accepted is emailed" {
   })
 }
 
-// ## The switch
-
-test "the switch says that it covers pauses, and a request still shows with it off" with test_tabs {
-  play(() => {
-    (larks, bo, _) = after_a_week()
-    larks.open(larks.ann).click(
-      "Email me when my offer is used, a rescue is needed, or a pause is asked for or answered"
-    )
-    (since, _) = (checkpoint(), ask(larks, bo, plan(10, 12, "Dentist")))
-    expect mail_counts(since, after: 1m) == [0, 0, 0]
-    tab = larks.open(larks.ann, "/pauses")
-    expect tab.is_visible("Dentist")
-    tab.click("Grant")
-    expect mail_counts(since, after: 1m) == [0, 1, 0]
-  })
-}
-
-test "no answer goes to someone who has turned the emails off, or is disabled" {
+test "no answer goes to a disabled account" {
   play(() => {
     (larks, bo, _) = after_a_week()
     (since, asked) = (checkpoint(), ask(larks, bo, plan(10, 12)))
     expect mail_counts(since, after: 1m) == [1, 0, 0]
-    if each(true, false) {
-      bo.send(Server.offers.set_email(larks.id, false))
-    } else {
-      larks.set_disabled("bo", true)
-    }
-
+    larks.set_disabled("bo", true)
     larks.ann.send(answering(larks, asked, true))
     expect mail_counts(since, after: 1m) == [1, 0, 0]
   })

@@ -1,21 +1,16 @@
 import error
 import tasks
-import test_tabs
 import server/jobs { Queue }
 import server/scenarios { Checkpoint, checkpoint, kill, run_command, set_peer, start, wait }
-import ./circles
 import ./friends {
-  Larks, after_a_fortnight, after_a_week, mail_counts, mails_to, set_time, subjects_to,
+  Larks, after_a_fortnight, after_a_week, all_four, mail_counts, mails_to, set_time, subjects_to,
 }
 import ./main { play, play_beside }
-import ./nudges
 import ./offers
 import ./roster
 import ./state { database }
 
 with scenarios
-
-const all_four: [Str] = ["ann", "bo", "cy", "di"]
 
 test "someone whose offer was used gets one email, and nobody else gets any" {
   play(() => {
@@ -100,57 +95,6 @@ test "a receipt that an earlier release gave up on is sent, once" {
       wait(11m)
       expect mail_counts(since, all_four) == [0, 1, 0, 0]
     }
-  })
-}
-
-test "the switch stays off for someone who comes back, and stops an appeal but not a nudge" {
-  play(() => {
-    (larks, bo, _) = after_a_week()
-    bo.send(Server.offers.set_email(larks.id, false))
-    bo.send(Server.roster.leave(larks.id))
-    larks.readmit(bo, "bo")
-    larks.pass_days(1, [larks.ann])
-    expect not bo.send(Server.offers.mine(larks.id)).wants_email
-
-    since = checkpoint()
-    larks.ann.send(Server.nudges.send(larks.id, larks.id_of("bo")))
-    expect mail_counts(since, after: 1m) == [0, 1, 0]
-    expect subjects_to("bo", since) == ["Your friends are waiting for your check-in"]
-    expect mails_to("bo", since)[0].trim().lines() == [
-      "ann nudged you in Larks. There's still time to check in today.",
-      "",
-      "https://app.example/circles/{larks.id}",
-    ]
-
-    set_time(9, 18)
-    expect mail_counts(since, after: 1m) == [1, 1, 0]
-    expect subjects_to("ann", since) == ["Your streak is on the line"]
-  })
-}
-
-test "the switch turns the emails off in one circle with no offer, and leaves nudges"
-    with test_tabs {
-  play(() => {
-    (larks, bo, _, _) = after_a_fortnight()
-    (tab, switch) = (
-      larks.open(bo),
-      "Email me when my offer is used, a rescue is needed, or a pause is asked for or answered",
-    )
-    expect tab.is_checked(switch)
-    tab.click(switch)
-    tab.reload()
-    expect not tab.is_checked(switch)
-    expect larks.ann.send(Server.offers.mine(larks.id)).wants_email
-    expect bo.send(
-      Server.offers.mine(bo.send(Server.circles.start("Owls", "Read", "UTC")))
-    ).wants_email
-
-    since = checkpoint()
-    larks.ann.send(Server.nudges.send(larks.id, larks.id_of("bo")))
-    wait(30s)
-    expect mail_counts(since, all_four) == [0, 1, 0, 0]
-    tab.click(switch)
-    expect bo.send(Server.offers.mine(larks.id)).wants_email
   })
 }
 

@@ -10,6 +10,7 @@ import ./meaning
 import ./roles { Role }
 import ./rows { CheckIn, Circle, Cover, Evening, JoinRequest, Member, Nudge, Offer, Pause }
 import ./rules/earning
+import ./rules/emailing
 import ./rules/membership
 import ./rules/nudging
 import ./rules/offering
@@ -238,7 +239,7 @@ pub State is saved_state.Stored {
 
     kept_choices = tx.keeps_rule(
       "nobody turns someone else's emails on or off",
-      offering.email_choices_are_personal(before, after, tx),
+      emailing.email_choices_are_personal(before, after, tx),
     )
     proved require kept_choices
 

@@ -70,7 +70,3 @@ pub fn evenings_go_on(before: State, after: State) -> Bool {
     becomes is not none or after.members.count_under(circle_id) == 0
   })
 }
-
-pub fn email_choices_are_personal(before: State, after: State, tx: Tx) -> Bool {
-  after.email_choices.all_changes(before.email_choices, ((_, id), _, _) => id == tx.user_id)
-}

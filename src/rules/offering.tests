@@ -105,8 +105,3 @@ test "only a closed circle's evenings stop" {
   expect allows(db, "", it => it.evenings.remove("closed"))
   expect not allows(db, "", it => it.evenings.remove("larks"))
 }
-
-test "nobody turns someone else's emails off" {
-  user = each("ann", "bo")
-  expect is_allowed(user, db => db.email_choices.put(("larks", "bo"), false)) == (user == "bo")
-}

@@ -8,9 +8,9 @@ import widgets/toasts
 import ../../../src/offers { Candidate, MyOffer, Terms }
 import ../wording { zone_label }
 
-pub view OfferSection(circle_id: Str, zone_name: Str, offer: MyOffer) {
+// Its children go under its buttons.
+pub view OfferSection(circle_id: Str, zone_name: Str, offer: MyOffer, children: view()) {
   var is_editing = false
-  live wants_email = Server.offers.set_email.pending_for(circle_id)?.is_on else offer.wants_email
 
   <section class="stack offer">
     <hgroup>
@@ -33,15 +33,7 @@ pub view OfferSection(circle_id: Str, zone_name: Str, offer: MyOffer) {
         </button>
       }
     </div>
-    <label>
-      <input
-        type="checkbox"
-        role="switch"
-        checked={@wants_email}
-        on.change={Server.offers.set_email(circle_id, checked)}
-      />
-      "Email me when my offer is used, a rescue is needed, or a pause is asked for or answered"
-    </label>
+    children()
     if @is_editing {
       <Dialog aria-label="Your standing offer" on.close={@is_editing = false}>
         <OfferForm

@@ -6,6 +6,7 @@ import ../../../src/covers
 import ../../../src/offers
 import ../circle_layout { CircleLayout }
 import ./away_notice { AwayNotice }
+import ./email_switch { EmailSwitch }
 import ./my_day { MyDay }
 import ./my_offer { OfferSection }
 import ./rescue_panel { RescuePanel }
@@ -46,7 +47,9 @@ view BoardScreen(circle_id: Text) at "/circles/{circle_id}" in CircleLayout {
   <div class="board">
     if @shown.members.first_where(member => member.entry.is_me) is some(me) {
       <MyDay circle_id={circle_id} today={@shown.today} me={me}>
-        <OfferSection circle_id={circle_id} zone_name={@circle.zone_name} offer={@offer}/>
+        <OfferSection circle_id={circle_id} zone_name={@circle.zone_name} offer={@offer}>
+          <EmailSwitch circle_id={circle_id} is_on={@offer.wants_email}/>
+        </OfferSection>
       </MyDay>
     }
     <TodayList circle_id={circle_id} board={@shown} zone_name={@circle.zone_name}/>
