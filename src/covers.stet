@@ -126,8 +126,8 @@ fn misses(db: State, accounts: Members, history: Journal, viewer: Viewer) -> Lis
   claim are_the_misses(result, db, viewer.id, history, history.rescuers(db, accounts))
 
   (circle_id, today, friends) = (history.circle_id, history.today, history.rescuers(db, accounts))
-  me = history.people.find_where(person => person.person_id == viewer.id)
-    else panic("a viewer is a member")
+  me = history.position_of(viewer.id)
+  can_pay = ledger.savings(db, circle_id, viewer.id).spare_days() > 0
   namesakes = Namesakes.in_circle(db, circle_id)
   var found = List<Miss>()
   for at, person in history.people {
@@ -144,7 +144,7 @@ fn misses(db: State, accounts: Members, history: Journal, viewer: Viewer) -> Lis
     if not friends[at].has_missed { continue }
     id = person.person_id
     prove meaning.is_their_part(friends[at], db, accounts, circle_id, id, today)
-    may_cover = obstacle(db, circle_id, viewer.id, id, day_before(today), today) is none
+    may_cover = id != viewer.id and can_pay
     prove may_cover == (id != viewer.id and meaning.spare_days(db, circle_id, viewer.id) >= 1)
     effect = if may_cover { some(rescue.effect_of_cover(friends, me, at)) } else { none }
     miss = Miss { id, name: namesakes.name_of(db, viewer, id), is_me: at == me, effect }
@@ -224,7 +224,9 @@ export mutation give(
 // A cover is the only record of its charge, so these claims would notice an index that charged the
 // wrong person.
 fn save(edit db: State, miss: PersonDay, cover: Cover) {
-  require ledger.savings(db, miss.0, cover.giver_id).spare_days() >= 1
+  // The proof needs the first line to follow the store's counts through the insert.
+  proved require ledger.savings(db, miss.0, cover.giver_id) returns _
+  proved require ledger.savings(db, miss.0, cover.giver_id).spare_days() >= 1
   claim identical(db, State { ..old db, covers: db.covers })
   claim identical(db.covers.row(miss), some(cover))
   claim db.covers.differs_only_at((old db).covers, miss)
@@ -260,8 +262,8 @@ fn is_useless(
     }
   }
 
-  misses(db, accounts, history, viewer)
-    .any(it => it.id == friend_id and it.effect is some(:strands | :in_vain))
+  (giver, receiver) = (history.position_of(viewer.id), history.position_of(friend_id))
+  rescue.effect_of_cover(history.rescuers(db, accounts), giver, receiver) is :strands | :in_vain
 }
 
 // Returns why the giver can't cover this friend, or none if they can.

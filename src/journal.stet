@@ -57,6 +57,12 @@ pub fn Journal.for_viewer(db: State, viewer: Viewer) -> Journal {
   Journal(db, viewer.circle_id, viewer.circle.started_on, viewer.today)
 }
 
+// Where someone is in `people`, and so in `rescuers`.
+pub fn Journal.position_of(self, person_id: Str) -> Int {
+  @people.find_where(person => person.person_id == person_id)
+    else panic("they've never been a member")
+}
+
 pub fn members_past_and_present(db: State, circle_id: Str) -> List<Text> {
   claim every id: Text {
     every day: Date {
