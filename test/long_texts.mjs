@@ -8,7 +8,7 @@ import { exportedCalls } from "./support/exported_calls.mjs";
 
 const longText = "é".repeat(950_000); // A request can have 2 MB.
 const limitMs = 1000;
-const accountFiles = ["account", "people", "reset"]; // These came with the starter.
+const accountModules = ["account", "people", "reset"]; // These came with the starter.
 const admin = { email: "admin@example.com", password: "a-password" };
 let cookie = "";
 
@@ -55,15 +55,15 @@ try {
   const circleId = JSON.parse(started.text);
   const { today } = JSON.parse((await post("circles/about", { circle_id: circleId })).text);
 
-  for (const { file, name, parameters } of exportedCalls()) {
-    if (accountFiles.includes(file)) continue;
+  for (const { module, name, parameters } of exportedCalls()) {
+    if (accountModules.includes(module)) continue;
     for (const stretched of parameters) {
       const values = parameters.map((it) => {
         const text = it === stretched ? longText : it.name === "circle_id" ? circleId : "UTC";
         return [it.name, sample(it.type, text, today)];
       });
-      const { reply, text, ms } = await post(`${file}/${name}`, Object.fromEntries(values));
-      const call = `${file}.${name} with a long ${stretched.name}`;
+      const { reply, text, ms } = await post(`${module}/${name}`, Object.fromEntries(values));
+      const call = `${module}.${name} with a long ${stretched.name}`;
       assert(reply.status < 500, `${call} got ${reply.status}: ${text}`);
       assert(!text.includes("unknown_name"), `${call} wasn't understood: ${text}`);
       assert(ms < limitMs, `${call} took ${Math.round(ms)} ms`);

@@ -8,7 +8,7 @@ const proof = readSource("privacy.stet");
 const fetchOwnRows = ["board.show", "covers.yesterday", "offers.forecast"]; // The proof says why.
 const leftOut = exportedCalls()
   .filter(({ parameters }) => parameters.some(({ name }) => name.includes("circle")))
-  .map(({ file, name }) => `${file}.${name}`)
+  .map(({ module, name }) => `${module}.${name}`)
   .map((route) => (fetchOwnRows.includes(route) ? `${route}_from` : route))
   .filter((route) => !proof.includes(` ${route}(`));
 

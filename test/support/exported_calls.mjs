@@ -9,13 +9,15 @@ export function readSource(path) {
   return readFileSync(new URL(path, source), "utf8");
 }
 
-// Returns each one's file and name, and the names and types of the parameters that a page passes.
+// Returns each one's module and name, and the names and types of the parameters that a page passes.
 export function exportedCalls() {
   const paths = readdirSync(source, { recursive: true }).filter((path) => path.endsWith(".stet"));
   const calls = paths.flatMap((path) => {
-    const signatures = readSource(path).matchAll(/^export (?:query|mutation) (\w+)\(([^)]*)\)/gm);
+    const text = readSource(path);
+    const module = text.match(/^part of (\w+)/m)?.[1] ?? path.replace(/\.stet$/, "");
+    const signatures = text.matchAll(/^export (?:query|mutation) (\w+)\(([^)]*)\)/gm);
     return [...signatures].map(([, name, list]) => ({
-      file: path.replace(/\.stet$/, ""),
+      module,
       name,
       parameters: [...list.matchAll(/(\w+): ([\w<>?.]+)/g)]
         .map(([, name, type]) => ({ name, type }))
