@@ -1,4 +1,4 @@
-// The cases are those of the ticket that brought offers. Each begins with `after_a_fortnight`.
+// When standing offers are used, and who pays.
 import tasks
 import test_tabs { css }
 import server/saved_state

@@ -8,7 +8,7 @@ import ./access { Viewer }
 import ./account
 import ./ledger { Attendance, Standing }
 import ./meaning
-import ./rescue { Friend, has_plan, none_in_debt }
+import ./rescue { Rescuer, has_plan, none_in_debt }
 import ./span { Span, day_before }
 import ./state { PersonDay, State }
 import ./streak { Outcome, Streak, kept_in_a_row, most_in_a_row, outcome_of }
@@ -160,7 +160,7 @@ pub fn Journal.misses(self, db: State) -> List<Text> {
 
 // What each of `people` needs from yesterday's rescue, and can bring to it. Someone who has just
 // left, or whose account is disabled, may still need covering, but can't give.
-pub fn Journal.rescuers(self, db: State, accounts: Members) -> List<Friend> {
+pub fn Journal.rescuers(self, db: State, accounts: Members) -> List<Rescuer> {
   proved require @agrees_with(db)
   claim result.size == @people.size
   claim every at, person in @people {
@@ -170,19 +170,19 @@ pub fn Journal.rescuers(self, db: State, accounts: Members) -> List<Friend> {
   @people.map(person => part_in_rescue(db, accounts, person, @today))
 }
 
-fn part_in_rescue(db: State, accounts: Members, person: Attendance, today: Date) -> Friend {
+fn part_in_rescue(db: State, accounts: Members, person: Attendance, today: Date) -> Rescuer {
   proved require person.agrees_with(db)
   claim meaning.is_their_part(result, db, accounts, person.circle_id, person.person_id, today)
 
   has_missed = person.standing(db, day_before(today)) == :missing
   standing = person.standing(db, today)
   if standing is none or accounts.get(person.person_id)?.disabled == true {
-    return Friend { has_missed, spare_days: 0 }
+    return Rescuer { has_missed, spare_days: 0 }
   }
 
   savings = ledger.savings(db, person.circle_id, person.person_id)
   earns_one_today = standing != :checked_in and savings.check_ins_to_go() == 1
-  Friend { has_missed, spare_days: savings.spare_days(), earns_one_today }
+  Rescuer { has_missed, spare_days: savings.spare_days(), earns_one_today }
 }
 
 // One person's day. `note` is from their check-in, or from the friend who covered them.

@@ -181,7 +181,7 @@ fn Game.compare_board(self) {
   }
 }
 
-fn Game.compare_forecast(self, giver: Int) {
+fn Game.compare_misses(self, giver: Int) {
   if not @tally.lines[giver].can_act() { return }
   var expected = List<(Text, rescue.Effect?)>()
   for who, line in @tally.lines {
@@ -213,7 +213,7 @@ fn Game.play_a_round(edit self, is_organizer_idle: Bool) {
     if @tally.lines[who].yesterday() != :missing { continue }
     for _ in 0..2 {
       giver = @dice.below(names.size)
-      @compare_forecast(giver)
+      @compare_misses(giver)
       @cover(giver, who)
       if @dice.below(4) == 0 { @undo(giver) }
     }
@@ -274,7 +274,7 @@ fn Game.change_offer(edit self, who: Int) {
   @tally.lines[who].offer = Promise { keep_back, left_out }
 }
 
-fn Game.compare_offers_forecast(self) {
+fn Game.compare_forecast(self) {
   for who, line in @tally.lines {
     if not line.can_act() { continue }
     expected: Forecast = match @tally.offered_covers() {
@@ -306,7 +306,7 @@ test "offers are used, and emails sent, just as on the tally" with scenarios {
       since = checkpoint()
       for day in 2..=29 {
         for _ in 0..2 { game.change_offer(game.dice.below(names.size)) }
-        game.compare_offers_forecast()
+        game.compare_forecast()
         set_clock(place.start_of(day + 1) - 6h)
         game.tally.ask_for_help()
         rescues += game.settle()
@@ -372,12 +372,12 @@ test "a rescue is only promised if those who can sign in could make it" with sce
         for who in 0..=3 {
           if game.hangs_on_an_account() { close_calls += 1 }
           game.compare_board()
-          game.compare_forecast(who)
+          game.compare_misses(who)
           if game.dice.below(3) == 0 { game.cover(who, game.dice.below(4)) }
           if day <= 8 or game.dice.below(6) > 0 { game.check_in(who) }
         }
 
-        game.compare_offers_forecast()
+        game.compare_forecast()
         set_clock(place.start_of(day + 1) - 6h)
         game.tally.ask_for_help()
         _ = game.settle()

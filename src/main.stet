@@ -38,8 +38,7 @@ fn main() {
     // After a deploy, a returning visitor then downloads only what has changed in the scripts.
     earlier_pages.remember(edit page, database.upload_folder().path)
     people.add_first_admin()
-    database.change(rules.no_caller(), (db, tx) => evenings.include_older_circles(edit db, tx.now))
-    database.change(rules.no_caller(), (_, tx) => rescue_mail.retry_older_letters(edit tx))
+    repair_older_data()
 
     // Up to four cores serve requests. They share what's provided above, and each has its own
     // copy of anything that's created inside this call (stet doc SERVICE.cores).
@@ -61,4 +60,12 @@ fn main() {
       )
     })
   }
+}
+
+// Two one-off repairs of what earlier releases saved. Nothing records that they've been made, so
+// they run at every start, which does no harm. They can go once every store, and every backup that
+// might be restored, has been through a start with them.
+fn repair_older_data() {
+  database.change(rules.no_caller(), (db, tx) => evenings.include_older_circles(edit db, tx.now))
+  database.change(rules.no_caller(), (_, tx) => rescue_mail.retry_older_letters(edit tx))
 }

@@ -6,7 +6,7 @@ import ../share/spare_days { Savings }
 import ./journal { Entry }
 import ./ledger { Standing }
 import ./payers { Gift }
-import ./rescue { Friend }
+import ./rescue { Rescuer }
 import ./state { PauseKey, PersonDay, State }
 import ./streak { Outcome, Streak }
 
@@ -148,7 +148,7 @@ pub spec fn may_cover(
 
 // Whether this is what someone needs from yesterday's rescue, and can bring to it.
 pub spec fn is_their_part(
-  friend: Friend,
+  friend: Rescuer,
   db: State,
   accounts: Members,
   circle_id: Str,

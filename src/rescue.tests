@@ -1,12 +1,12 @@
-fn missed(spare_days: Int) -> Friend { Friend { has_missed: true, spare_days } }
-fn came(spare_days: Int) -> Friend { Friend { has_missed: false, spare_days } }
+fn missed(spare_days: Int) -> Rescuer { Rescuer { has_missed: true, spare_days } }
+fn came(spare_days: Int) -> Rescuer { Rescuer { has_missed: false, spare_days } }
 
 // Tries every way of giving out the spare days.
-fn has_a_plan(friends: [Friend]) -> Bool {
+fn has_a_plan(friends: [Rescuer]) -> Bool {
   receiver = friends.find_where(friend => friend.has_missed) else return true
   for giver, friend in friends {
     if giver == receiver or friend.spare_days == 0 { continue }
-    var rest: List<Friend> = friends
+    var rest: List<Rescuer> = friends
     rest[giver].spare_days -= 1
     rest[receiver].has_missed = false
     if has_a_plan(rest) { return true }
@@ -18,7 +18,7 @@ fn has_a_plan(friends: [Friend]) -> Bool {
 test "the shortcut agrees with a search, for every circle of four with up to three days each" {
   for circle in 0..4096 {
     digits = [circle % 8, circle / 8 % 8, circle / 64 % 8, circle / 512]
-    friends = digits.map(digit => Friend { has_missed: digit >= 4, spare_days: digit % 4 })
+    friends = digits.map(digit => Rescuer { has_missed: digit >= 4, spare_days: digit % 4 })
     expect (prospect(friends) is :ready) == has_a_plan(friends)
   }
 }
@@ -29,8 +29,8 @@ test "your own spare days can't rescue you" {
 }
 
 test "a spare day that a friend would earn today keeps hope alive" {
-  expect prospect([missed(0), Friend { ..came(0), earns_one_today: true }]) is :after_check_ins
-  expect prospect([Friend { ..missed(0), earns_one_today: true }, came(0)]) is :out_of_reach
+  expect prospect([missed(0), Rescuer { ..came(0), earns_one_today: true }]) is :after_check_ins
+  expect prospect([Rescuer { ..missed(0), earns_one_today: true }, came(0)]) is :out_of_reach
 }
 
 test "a giver is told what their cover would do" {

@@ -73,7 +73,7 @@ fn can_help(db: State, circle_id: Str, person_id: Str, misses: [Text]) -> Bool {
   ledger.savings(db, circle_id, person_id).spare_days() > 0 and misses.any(id => id != person_id)
 }
 
-// Earlier releases gave up on a letter after three days.
+// Earlier releases gave up on a letter after three days. The store keeps such a letter for thirty.
 pub fn retry_older_letters(edit tx: Tx) { Outbox<Letter> {}.retry_all_now(edit tx) }
 
 fn write_receipt(db: State, circle: Circle, day: Date, receipt: Receipt) -> Email {

@@ -12,7 +12,7 @@ import ./rows { Circle, Habit, Member }
 import ./span { day_after }
 import ./state { State }
 
-pub data Friend {
+pub data ListedMember {
   key id: Text,
   name: Name,
   habit: Habit,
@@ -22,7 +22,7 @@ pub data Friend {
 }
 
 pub data Applicant { key id: Text, name: Text, email: Text, habit: Text }
-pub data Roster { members: List<Friend>, applicants: List<Applicant>, invite_code: Text }
+pub data Roster { members: List<ListedMember>, applicants: List<Applicant>, invite_code: Text }
 
 export query list(user: User, db: State, now: Now, circle_id: Text) -> Roster {
   claim succeeds == (db.is_member(circle_id, user.id) and db.circles.has(circle_id))
@@ -32,7 +32,7 @@ export query list(user: User, db: State, now: Now, circle_id: Text) -> Roster {
 
   viewer = access.member(db, user, circle_id, now)
   namesakes = Namesakes.in_circle(db, circle_id)
-  members = db.members.all().under(circle_id).to_list().map((((_, id), member)) => Friend {
+  members = db.members.all().under(circle_id).to_list().map((((_, id), member)) => ListedMember {
     id,
     name: namesakes.name_of(db, viewer, id),
     habit: habit_of(viewer, member),

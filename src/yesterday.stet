@@ -4,7 +4,7 @@ part of covers
 
 import server/backend { Request }
 import ./namesakes { Name, Namesakes }
-import ./rescue { Effect, Friend, Prospect }
+import ./rescue { Effect, Rescuer, Prospect }
 import ./state { database }
 
 // `effect` is what the user's cover would do, or none if they can't give one.
@@ -76,7 +76,7 @@ spec fn are_the_misses(
   db: State,
   viewer_id: Str,
   history: Journal,
-  friends: [Friend],
+  friends: [Rescuer],
 ) -> Bool {
   are_right = every miss in listed {
     any at in 0..friends.size { is_the_miss(miss, db, viewer_id, history, friends, at) }
@@ -94,7 +94,7 @@ spec fn is_the_miss(
   db: State,
   viewer_id: Str,
   history: Journal,
-  friends: [Friend],
+  friends: [Rescuer],
   at: Int,
 ) -> Bool {
   opaque

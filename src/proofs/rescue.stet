@@ -1,21 +1,23 @@
 // Hall's theorem, for the one case that `can_cover_all` needs.
 part of rescue
 
-spec fn total(friends: [Friend], later: Bool) -> Int { friends.sum(friend => funds(friend, later)) }
+spec fn total(friends: [Rescuer], later: Bool) -> Int {
+  friends.sum(friend => funds(friend, later))
+}
 
-spec fn misses(friends: [Friend]) -> Int { friends.count(friend => friend.has_missed) }
+spec fn misses(friends: [Rescuer]) -> Int { friends.count(friend => friend.has_missed) }
 
-spec fn are_solvent(friends: [Friend], later: Bool) -> Bool {
+spec fn are_solvent(friends: [Rescuer], later: Bool) -> Bool {
   every friend in friends { funds(friend, later) >= 0 }
 }
 
-spec fn is_enough(friends: [Friend], later: Bool) -> Bool {
+spec fn is_enough(friends: [Rescuer], later: Bool) -> Bool {
   total(friends, later) >= misses(friends) and every friend in friends {
     if friend.has_missed { funds(friend, later) < total(friends, later) }
   }
 }
 
-proof fn counting_decides(covers: Int, friends: [Friend], later: Bool) {
+proof fn counting_decides(covers: Int, friends: [Rescuer], later: Bool) {
   claim if are_solvent(friends, later) and covers >= misses(friends) {
     has_plan_of(covers, friends, later) == is_enough(friends, later)
   }
@@ -38,7 +40,7 @@ proof fn counting_decides(covers: Int, friends: [Friend], later: Bool) {
   if is_enough(friends, later) and misses(friends) > 0 { some_cover_is_safe(friends, later) }
 }
 
-proof fn one_cover(friends: [Friend], giver: Int, receiver: Int, later: Bool) {
+proof fn one_cover(friends: [Rescuer], giver: Int, receiver: Int, later: Bool) {
   require are_solvent(friends, later) and may_cover(friends, giver, receiver, later)
 
   spec after = after_cover(friends, giver, receiver)
@@ -49,7 +51,7 @@ proof fn one_cover(friends: [Friend], giver: Int, receiver: Int, later: Bool) {
 
 // If the others hold just one spare day for someone who missed, cover that person first. Otherwise
 // any cover will do.
-proof fn some_cover_is_safe(friends: [Friend], later: Bool) {
+proof fn some_cover_is_safe(friends: [Rescuer], later: Bool) {
   require are_solvent(friends, later) and is_enough(friends, later) and misses(friends) > 0
   claim any giver in 0..friends.size {
     any receiver in 0..friends.size {
@@ -83,18 +85,18 @@ proof fn some_cover_is_safe(friends: [Friend], later: Bool) {
   prove is_enough(after_cover(friends, giver, receiver), later)
 }
 
-proof fn three_hold_no_more_than_all(friends: [Friend], a: Int, b: Int, c: Int, later: Bool) {
+proof fn three_hold_no_more_than_all(friends: [Rescuer], a: Int, b: Int, c: Int, later: Bool) {
   require are_solvent(friends, later) and a != b and b != c and a != c
   require 0 <= a < friends.size and 0 <= b < friends.size and 0 <= c < friends.size
   claim funds(friends[a], later) + funds(friends[b], later) + funds(friends[c], later)
     <= total(friends, later)
 }
 
-proof fn checking_in_never_hurts(friends: [Friend]) {
+proof fn checking_in_never_hurts(friends: [Rescuer]) {
   claim if is_enough(friends, false) { is_enough(friends, true) }
 }
 
-proof fn same_funds_same_answer(hopes: [Friend], friends: [Friend]) {
+proof fn same_funds_same_answer(hopes: [Rescuer], friends: [Rescuer]) {
   require hopes.size == friends.size
   require every at, hope in hopes {
     hope.has_missed == friends[at].has_missed and funds(hope, false) == funds(friends[at], true)
@@ -108,7 +110,7 @@ proof fn same_funds_same_answer(hopes: [Friend], friends: [Friend]) {
   }
 }
 
-proof fn no_cover_brings_a_plan(friends: [Friend], giver: Int, receiver: Int) {
+proof fn no_cover_brings_a_plan(friends: [Rescuer], giver: Int, receiver: Int) {
   claim if none_in_debt(friends)
       and may_cover(friends, giver, receiver, false)
       and has_plan(after_cover(friends, giver, receiver), true) {

@@ -4,9 +4,9 @@ import icons { Icon }
 import locale
 import widgets/dialog
 import widgets/menus { Menu, MenuItem }
-import ../../../src/roster { Friend }
+import ../../../src/roster { ListedMember }
 
-pub view MemberList(circle_id: Str, members: [Friend], may_manage: Bool) {
+pub view MemberList(circle_id: Str, members: [ListedMember], may_manage: Bool) {
   <section class="card stack">
     <h2>"In the circle"</h2>
     <ul class="list members">
@@ -25,7 +25,7 @@ pub view MemberList(circle_id: Str, members: [Friend], may_manage: Bool) {
   </section>
 }
 
-view MemberMenu(circle_id: Str, member: Friend) {
+view MemberMenu(circle_id: Str, member: ListedMember) {
   fn hand_over() {
     detail = "You'll be an ordinary member, and only they can hand it back."
     if await dialog.confirm(

@@ -4,10 +4,10 @@ import router
 import widgets/dialog
 import widgets/toasts
 import ../../../src/circles { About }
-import ../../../src/roster { Friend }
+import ../../../src/roster { ListedMember }
 import ../layout { Field }
 
-pub view SettingsCard(circle_id: Str, circle: About, me: Friend, is_alone: Bool) {
+pub view SettingsCard(circle_id: Str, circle: About, me: ListedMember, is_alone: Bool) {
   fn leave() {
     will_close = copy is_alone  // The others may leave while the question is open.
     detail = if will_close {
@@ -34,7 +34,7 @@ pub view SettingsCard(circle_id: Str, circle: About, me: Friend, is_alone: Bool)
   </section>
 }
 
-view HabitForm(circle_id: Str, me: Friend) {
+view HabitForm(circle_id: Str, me: ListedMember) {
   var draft = Draft.of(me.habit)
 
   <form

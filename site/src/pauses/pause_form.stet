@@ -2,10 +2,10 @@
 import time { Date }
 import ../../../src/circles { About }
 import ../../../src/pauses
-import ../../../src/roster { Friend }
+import ../../../src/roster { ListedMember }
 import ../layout { Field }
 
-pub view PauseForm(circle_id: Str, circle: About, members: [Friend]) {
+pub view PauseForm(circle_id: Str, circle: About, members: [ListedMember]) {
   if circle.is_organizer {
     <GrantForm circle_id={circle_id} today={circle.today} members={members}/>
   } else {
@@ -24,7 +24,7 @@ pub view PauseForm(circle_id: Str, circle: About, members: [Friend]) {
   }
 }
 
-view GrantForm(circle_id: Str, today: Date, members: [Friend]) {
+view GrantForm(circle_id: Str, today: Date, members: [ListedMember]) {
   var chosen_id = ""
   live is_for_friend = members.any(member => member.id == @chosen_id and not member.is_me)
 
