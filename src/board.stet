@@ -9,8 +9,9 @@ import ./journal { Entry, Journal }
 import ./ledger
 import ./meaning
 import ./nudges
+import ./snapshot
 import ./span { day_after }
-import ./state { State, database }
+import ./state { State }
 import ./streak { Outcome, Streak }
 
 pub data Board {
@@ -25,13 +26,23 @@ pub data Board {
 pub data RecentDay { key date: Date, outcome: Outcome, has_cover: Bool }
 pub data MemberToday { entry: Entry, habit: Text, savings: Savings, nudged_by: Text? }
 
-// A query that takes `db` can't see whose account is disabled.
 export query show(user: User, request: Request, now: Now, circle_id: Text) -> Board {
-  accounts = database.members()
-  database.read(request, db => show_from(user, db, accounts, now, circle_id))
+  claim if succeeds {
+    any snapshot.taken(db, accounts) returned _ {
+      show_from(user, db, accounts, now, circle_id) returns answer and identical(result, answer)
+    }
+  }
+
+  claim if fails and not snapshot.was_cut_short() {
+    any snapshot.taken(db, accounts) returned _ {
+      show_from(user, db, accounts, now, circle_id) fails _
+    }
+  }
+
+  snapshot.read(request, (db, accounts) => show_from(user, db, accounts, now, circle_id))
 }
 
-pub fn show_from(user: User, db: State, accounts: Members, now: Now, circle_id: Str) -> Board {
+fn show_from(user: User, db: State, accounts: Members, now: Now, circle_id: Str) -> Board {
   claim succeeds == (db.is_member(circle_id, user.id) and db.circles.has(circle_id))
   claim if succeeds and db.circles.row(circle_id) is some(circle) {
     result.today == circle.today(now)

@@ -10,7 +10,8 @@ import ./journal { Journal }
 import ./limits
 import ./meaning
 import ./rows { Circle, CircleName, Habit, Member }
-import ./state { State, database }
+import ./snapshot
+import ./state { State }
 import ./streak { Streak }
 
 // `missing` is how many members are still to check in today.
@@ -23,10 +24,18 @@ pub data Summary {
   is_my_turn: Bool,
 }
 
-// A query that takes `db` can't see whose account is disabled.
 export query mine(user: User, request: Request, now: Now) -> List<Summary> {
-  accounts = database.members()
-  database.read(request, db => mine_from(user, db, accounts, now))
+  claim if succeeds {
+    any snapshot.taken(db, accounts) returned _ {
+      mine_from(user, db, accounts, now) returns answer and identical(result, answer)
+    }
+  }
+
+  claim if fails and not snapshot.was_cut_short() {
+    any snapshot.taken(db, accounts) returned _ { mine_from(user, db, accounts, now) fails _ }
+  }
+
+  snapshot.read(request, (db, accounts) => mine_from(user, db, accounts, now))
 }
 
 fn mine_from(user: User, db: State, accounts: Members, now: Now) -> List<Summary> {

@@ -8,7 +8,8 @@ import ./journal { Journal }
 import ./namesakes { Name, Namesakes }
 import ./offer_plan
 import ./rows { KeepBack, Offer }
-import ./state { State, database }
+import ./snapshot
+import ./state { State }
 
 // `left_out` has ids.
 pub data Terms { keep_back: KeepBack, left_out: List<Text> }
@@ -83,19 +84,23 @@ export mutation set_email(user: User, edit db: State, now: Now, circle_id: Text,
 // `will_rescue` has the names of those whom the user's own offer would cover.
 pub type Forecast = nothing_at_stake | needs_a_friend | will_rescue(List<Text>)
 
-// A query that takes `db` can't see whose account is disabled.
 export query forecast(user: User, request: Request, now: Now, circle_id: Text) -> Forecast {
-  accounts = database.members()
-  database.read(request, db => forecast_from(user, db, accounts, now, circle_id))
+  claim if succeeds {
+    any snapshot.taken(db, accounts) returned _ {
+      forecast_from(user, db, accounts, now, circle_id) returns answer and identical(result, answer)
+    }
+  }
+
+  claim if fails and not snapshot.was_cut_short() {
+    any snapshot.taken(db, accounts) returned _ {
+      forecast_from(user, db, accounts, now, circle_id) fails _
+    }
+  }
+
+  snapshot.read(request, (db, accounts) => forecast_from(user, db, accounts, now, circle_id))
 }
 
-pub fn forecast_from(
-  user: User,
-  db: State,
-  accounts: Members,
-  now: Now,
-  circle_id: Str,
-) -> Forecast {
+fn forecast_from(user: User, db: State, accounts: Members, now: Now, circle_id: Str) -> Forecast {
   claim succeeds == (db.is_member(circle_id, user.id) and db.circles.has(circle_id))
   claim if succeeds
       and Journal.for_viewer(db, access.member(db, user, circle_id, now)) returns history {

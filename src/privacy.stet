@@ -1,7 +1,7 @@
 // Proves that a circle's routes tell an outsider nothing. Nothing calls this code.
 import calls { CallError, Edit, Seen }
 import time { Date, YearMonth }
-import server/backend { Now, Tx, User }
+import server/backend { Now, Request, Tx, User }
 import ./board
 import ./calendar
 import ./check_ins
@@ -13,18 +13,17 @@ import ./offers { Terms }
 import ./pauses { Plan }
 import ./roster
 import ./rows { CircleName, Habit, Note }
+import ./snapshot
 import ./state { State }
 
-// Every route that takes a circle's id, apart from `invitations.withdraw`, which is for outsiders.
-// Add a case for each new one, or test/outsider_routes.mjs fails. If a query `x` fetches its own
-// rows, the proof calls `x_from`, which it hands them to.
+// Every route that takes a circle's id is here or in `SnapshotQuery`, apart from
+// `invitations.withdraw`, which is for outsiders. Add a case for each new one, or
+// test/outsider_routes.mjs fails.
 pub type Route =
   | about
   | rename
-  | show_board
   | month
   | carried
-  | yesterday
   | cover
   | check_in
   | undo
@@ -33,7 +32,6 @@ pub type Route =
   | save_offer
   | withdraw_offer
   | set_email
-  | forecast
   | admit
   | turn_away
   | replace_link
@@ -64,6 +62,8 @@ pub data Inputs {
   terms: Edit<Terms?>,
 }
 
+fn fixed_refusal() -> CallError { calls.not_found("You aren't a member of this circle.") }
+
 // Someone who isn't a member gets one fixed refusal, whatever their role, whatever the circle
 // holds, and whether or not it exists. Nothing is changed.
 pub fn an_outsider_learns_nothing(
@@ -79,9 +79,8 @@ pub fn an_outsider_learns_nothing(
 
   if db.members.has((id, user.id)) { return proof_only(true) }
   call(user, edit db, edit tx, now, route, id, inputs) catch refusal {
-    expected = calls.not_found("You aren't a member of this circle.")
     return proof_only(
-      refusal is CallError(sent) and identical(sent, expected) and identical(db, old db)
+      refusal is CallError(sent) and identical(sent, fixed_refusal()) and identical(db, old db)
     )
   }
 
@@ -93,10 +92,8 @@ fn call(user: User, edit db: State, edit tx: Tx, now: Now, route: Route, id: Tex
   match route {
     :about => _ = circles.about(user, db, now, id)
     :rename => _ = circles.rename(user, edit db, now, id, name)
-    :show_board => _ = board.show_from(user, db, tx.members, now, id)
     :month => _ = calendar.month(user, db, now, id, month)
     :carried => _ = calendar.carried(user, db, now, id)
-    :yesterday => _ = covers.yesterday_from(user, db, tx.members, now, id)
     :cover => covers.give(user, edit db, edit tx, now, id, person_id, day, Seen.of(flag), note)
     :check_in => _ = check_ins.add(user, edit db, now, id, day, note)
     :undo => check_ins.undo(user, edit db, now, id, day)
@@ -105,7 +102,6 @@ fn call(user: User, edit db: State, edit tx: Tx, now: Now, route: Route, id: Tex
     :save_offer => _ = offers.save(user, edit db, now, id, terms)
     :withdraw_offer => offers.withdraw(user, edit db, now, id)
     :set_email => offers.set_email(user, edit db, now, id, flag)
-    :forecast => _ = offers.forecast_from(user, db, tx.members, now, id)
     :admit => invitations.admit(user, edit db, edit tx, id, person_id)
     :turn_away => invitations.decline(user, edit db, now, id, person_id)
     :replace_link => invitations.replace_link(user, edit db, edit tx, id)
@@ -121,5 +117,21 @@ fn call(user: User, edit db: State, edit tx: Tx, now: Now, route: Route, id: Tex
     :take_over => roster.take_over(user, edit db, now, id)
     :remove => roster.remove(user, edit db, now, id, person_id)
     :leave => roster.leave(user, edit db, now, id, flag)
+  }
+}
+
+pub type SnapshotQuery = show_board | yesterday | forecast
+
+// They get the same refusal from a query that reads a snapshot, which has no way to change
+// anything.
+pub fn nor_from_a_snapshot(user: User, request: Request, now: Now, query: SnapshotQuery, id: Text) {
+  claim (fails and snapshot.was_cut_short()) or any snapshot.taken(db, _) returned _ {
+    db.members.has((id, user.id)) or (fails CallError(sent) and identical(sent, fixed_refusal()))
+  }
+
+  match query {
+    :show_board => _ = board.show(user, request, now, id)
+    :yesterday => _ = covers.yesterday(user, request, now, id)
+    :forecast => _ = offers.forecast(user, request, now, id)
   }
 }

@@ -5,7 +5,7 @@ part of covers
 import server/backend { Request }
 import ./namesakes { Name, Namesakes }
 import ./rescue { Effect, Rescuer, Prospect }
-import ./state { database }
+import ./snapshot
 
 // `effect` is what the user's cover would do, or none if they can't give one.
 pub data Miss { key id: Text, name: Name, is_me: Bool, effect: Effect? }
@@ -19,19 +19,24 @@ pub data Yesterday {
   covered: List<CoveredMiss>,
 }
 
-// A query that takes `db` can't see whose account is disabled.
 export query yesterday(user: User, request: Request, now: Now, circle_id: Text) -> Yesterday {
-  accounts = database.members()
-  database.read(request, db => yesterday_from(user, db, accounts, now, circle_id))
+  claim if succeeds {
+    any snapshot.taken(db, accounts) returned _ {
+      yesterday_from(user, db, accounts, now, circle_id) returns answer
+        and identical(result, answer)
+    }
+  }
+
+  claim if fails and not snapshot.was_cut_short() {
+    any snapshot.taken(db, accounts) returned _ {
+      yesterday_from(user, db, accounts, now, circle_id) fails _
+    }
+  }
+
+  snapshot.read(request, (db, accounts) => yesterday_from(user, db, accounts, now, circle_id))
 }
 
-pub fn yesterday_from(
-  user: User,
-  db: State,
-  accounts: Members,
-  now: Now,
-  circle_id: Str,
-) -> Yesterday {
+fn yesterday_from(user: User, db: State, accounts: Members, now: Now, circle_id: Str) -> Yesterday {
   claim succeeds == (db.is_member(circle_id, user.id) and db.circles.has(circle_id))
   claim if succeeds
       and Journal.for_viewer(db, access.member(db, user, circle_id, now)) returns history {

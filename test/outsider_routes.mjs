@@ -5,11 +5,9 @@ import assert from "node:assert/strict";
 import { exportedCalls, readSource } from "./support/exported_calls.mjs";
 
 const proof = readSource("privacy.stet");
-const fetchOwnRows = ["board.show", "covers.yesterday", "offers.forecast"]; // The proof says why.
 const leftOut = exportedCalls()
   .filter(({ parameters }) => parameters.some(({ name }) => name.includes("circle")))
   .map(({ module, name }) => `${module}.${name}`)
-  .map((route) => (fetchOwnRows.includes(route) ? `${route}_from` : route))
   .filter((route) => !proof.includes(` ${route}(`));
 
 assert.deepEqual(leftOut, ["invitations.withdraw"]); // That one is for outsiders.
