@@ -54,7 +54,7 @@ A *circle* is a group of friends with one streak. Someone is *due* on a day if t
 - Someone who leaves or is removed isn't due from that day. They lose their offer and the rest of their pauses, and their check-in that day counts only toward their spare days. Their earlier days and notes stay, and their miss from yesterday can still be covered.
 - The organizer is *away* if they were due on each of the three days before today, checked in on none of them, covered or not, and are still missing today. The board then says so. A takeover has to be confirmed, and leaves the old organizer a member.
 - The organizer can only leave last. That closes the circle, whose rows are kept but shown to nobody. If the others left while they were deciding, their press is stopped once.
-- Namesakes are shown as "Sam (Swim)" or "Sam (has left)" in the form for granting a pause, the list of pauses and requests, yesterday's misses, covered or not, and each confirmation that names one of them. A namesake who has left counts, however long ago, and so does one whose name differs only in its spacing. An offer and its form compare only the friends that can be left out, and mark anyone who has left.
+- Namesakes are told apart, as "Sam (Swim)" or "Sam (has left)", only in the form for granting a pause, the list of pauses and requests, yesterday's misses, covered or not, and each confirmation that names one of them. A namesake who has left counts, however long ago, and so does one whose name differs only in its spacing. An offer and its form do it too, but compare only the friends that can be left out, and mark anyone who has left.
 
 ### Pauses
 - A pause lasts up to 60 days, and begins within a year. It replaces any declined request that it overlaps. A request that's granted late counts only from the day that it's granted.
